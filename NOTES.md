@@ -1,0 +1,20 @@
+# Notes
+
+## Open questions about the spec
+- **Which files are required?** SPEC.md doesn't say. Here it's every file that the active process
+  has mapped, or has open for reading.
+- **How slow is too slow?** No figure is given. A standby is ready if its estimated loading time is
+  at most a second, and the operator can choose another limit.
+- **May the twins use separate copies of their data?** Files are paired by identity, so a copy is
+  another file, even with the same name and bytes, and the standby is then not ready.
+- **What does memory that the standby never built cost?** Only the program knows. It's charged as
+  if it had to be read from disk, since a false "ready" does more harm than a false alarm.
+
+## Rules that must always hold
+1. A standby that is stopped is never called ready.
+2. A standby that lacks a required file is never called ready.
+3. The active process is only read. It's never signaled or changed.
+4. Pages are paired by which file they're in and where in it, whatever their addresses.
+5. A standby is never called ready when loading what it lacks is estimated to take too long.
+6. A shortfall is only called cured if it was there before the warmup and is measured as gone after.
+7. When a process can't be read, the checker says so, and doesn't guess.
