@@ -1,0 +1,126 @@
+// Decides what a standby lacks, how long that would take to load, and whether it's ready.
+import ./pages { Cold, FilePages, cold_pages }
+import ./snapshot { FileId, PrivateMemory, Snapshot, State }
+
+pub type TimeSpan = Duration where it >= 0s, "can't be negative"
+
+pub data Policy {
+  fault_time: TimeSpan,  // what each cold page costs
+  read_time: TimeSpan,   // what one costs on top of that if it has to come from disk
+  max_load: TimeSpan,
+}
+
+pub type Shortfall =
+  | not_running(State)
+  | missing_file(FileId, path: Text)
+  | cold_file(FileId, path: Text, Cold)
+  | cold_memory(Cold)
+
+// Whether this keeps a standby from being ready, however quick it would be to load.
+fn Shortfall.is_fatal(self) -> Bool {
+  match self {
+    :not_running(_) | :missing_file(_, _) => true
+    :cold_file(_, _, _) | :cold_memory(_) => false
+  }
+}
+
+pub fn Shortfall.cold(self) -> Cold {
+  match self {
+    :cold_file(_, _, cold) | :cold_memory(cold) => cold
+    :not_running(_) | :missing_file(_, _) => Cold {}
+  }
+}
+
+pub fn Policy.load_time(self, cold: Cold) -> Duration {
+  claim result
+    == @fault_time * (cold.swapped + cold.absent + cold.unmapped) + @read_time * cold.from_disk
+
+  @fault_time * cold.total() + @read_time * cold.from_disk
+}
+
+// Private pages have no identity to pair them by, so only the amounts are compared, and the worst
+// is assumed: that the swapped pages are ones that matter, and that what the standby never built
+// takes as long as reading it from disk.
+fn cold_memory(active: PrivateMemory, standby: PrivateMemory) -> Cold {
+  // With the cold pages loaded, the standby has as much in memory as its twin.
+  claim standby.resident + result.swapped + result.absent >= active.resident
+
+  // A standby that has that much already, and nothing in swap, lacks nothing.
+  claim if standby.resident >= active.resident and standby.swapped == 0 { result == Cold {} }
+
+  swapped = min(standby.swapped, active.resident)
+  absent = max(active.resident - standby.resident - swapped, 0)
+  Cold { swapped, absent, from_disk: swapped + absent }
+}
+
+fn missing_files(active: Snapshot, standby: Snapshot) -> List<Shortfall> {
+  claim result.is_empty() == every id, _ in active.files { standby.files.has(id) }
+  claim every shortfall in result { shortfall.is_fatal() }
+
+  var found = List<Shortfall>()
+  for id, file in active.files {
+    if not standby.files.has(id) { found.push(:missing_file(id, file.path)) }
+  }
+
+  found
+}
+
+fn cold_areas(active: Snapshot, standby: Snapshot) -> List<Shortfall> {
+  claim every shortfall in result { not shortfall.is_fatal() }
+
+  var found = List<Shortfall>()
+  for id, file in active.files {
+    cold = if standby.files.get(id) is some(twin) {
+      cold_pages(file.pages, twin.pages)
+    } else {
+      cold_pages(file.pages, FilePages.new())
+    }
+
+    if cold.total() > 0 { found.push(:cold_file(id, file.path, cold)) }
+  }
+
+  memory = cold_memory(active.memory, standby.memory)
+  if memory.total() > 0 { found.push(:cold_memory(memory)) }
+  found
+}
+
+fn total_load_time(shortfalls: [Shortfall], policy: Policy) -> Duration {
+  claim every shortfall in shortfalls { policy.load_time(shortfall.cold()) <= result }
+
+  var total = 0s
+  for at, shortfall in shortfalls {
+    invariant total >= 0s
+    invariant every done in shortfalls[..at] { policy.load_time(done.cold()) <= total }
+
+    total += policy.load_time(shortfall.cold())
+  }
+
+  total
+}
+
+// Only `assess` can make one.
+pub type Assessment {
+  pub readonly shortfalls: List<Shortfall>,
+  pub readonly load_time: Duration,
+  pub readonly is_ready: Bool,
+}
+
+pub fn assess(active: Snapshot, standby: Snapshot, policy: Policy) -> Assessment {
+  spec has_every_file = every id, _ in active.files { standby.files.has(id) }
+  claim result.is_ready
+    == (standby.state == :running and has_every_file and result.load_time <= policy.max_load)
+
+  // However the total is worked out, no one shortfall of a ready standby is over the limit.
+  claim if result.is_ready {
+    every shortfall in result.shortfalls { policy.load_time(shortfall.cold()) <= policy.max_load }
+  }
+
+  var shortfalls = List<Shortfall>()
+  if standby.state != :running { shortfalls.push(:not_running(standby.state)) }
+  shortfalls.append(missing_files(active, standby))
+  shortfalls.append(cold_areas(active, standby))
+
+  load_time = total_load_time(shortfalls, policy)
+  is_ready = load_time <= policy.max_load and not shortfalls.any(each => each.is_fatal())
+  Assessment { shortfalls, load_time, is_ready }
+}

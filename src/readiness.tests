@@ -1,0 +1,55 @@
+import ./samples { holding, mapped, postcodes, streets, usual_policy, with_streets }
+
+test "an exact twin is ready, even with no time allowed" {
+  policy = Policy { ..usual_policy(), max_load: 0s }
+  expect assess(with_streets(:shared), with_streets(:shared), policy)
+    == Assessment { shortfalls: [], load_time: 0s, is_ready: true }
+}
+
+test "a warm standby that isn't running is not ready" {
+  state = each(State.all.filter(state => state != :running))
+  standby = Snapshot { ..with_streets(:shared), state }
+  expect assess(with_streets(:shared), standby, usual_policy())
+    == Assessment { shortfalls: [:not_running(state)], load_time: 0s, is_ready: false }
+}
+
+test "a file is known by its identity, and not by its name" {
+  active = with_streets(:shared)
+  link = holding(streets, mapped("/other/name", 1000, :shared))
+  expect assess(active, link, usual_policy()).shortfalls == []
+
+  other_id = each(postcodes, FileId { ..streets, device: 2 })
+  found = assess(active, holding(other_id, mapped("/data/streets", 1000, :shared)), usual_policy())
+  expect not found.is_ready
+  expect found.shortfalls == [
+    :missing_file(streets, "/data/streets"),
+    :cold_file(streets, "/data/streets", Cold { unmapped: 1000 }),
+  ]
+}
+
+test "a page costs a read unless the active process shows that it's in the page cache" {
+  expect assess(with_streets(:shared), with_streets(:absent), usual_policy()).load_time == 1ms
+  expect assess(with_streets(:copied), with_streets(:absent), usual_policy()).load_time == 101ms
+  expect assess(with_streets(:shared), with_streets(:swapped), usual_policy()).load_time == 101ms
+  expect assess(with_streets(:swapped), with_streets(:absent), usual_policy()).load_time == 0s
+}
+
+test "the limit is on the total, and a standby that just meets it is ready" {
+  active = Snapshot { ..with_streets(:shared), memory: PrivateMemory { resident: 10 } }
+  standby = with_streets(:absent)
+  expect assess(active, standby, Policy { ..usual_policy(), max_load: 2010us }).is_ready
+  expect not assess(active, standby, Policy { ..usual_policy(), max_load: 2009us }).is_ready
+}
+
+fn memory_gap(active: Size, resident: Size, swapped: Size) -> (Int, Int, Int) {
+  cold = cold_memory(PrivateMemory { resident: active }, PrivateMemory { resident, swapped })
+  (cold.swapped, cold.absent, cold.from_disk)
+}
+
+test memory_gap {
+  100, 100, 0  => (0, 0, 0)
+  100, 10, 60  => (60, 30, 90)
+  100, 500, 60 => (60, 0, 60)
+  100, 0, 900  => (100, 0, 100)
+  0, 0, 900    => (0, 0, 0)
+}

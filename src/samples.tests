@@ -1,0 +1,26 @@
+// Snapshots for the tests of several modules.
+import ./pages { FilePages, PageState }
+import ./readiness { Policy }
+import ./snapshot { FileId, HeldFile, Snapshot }
+
+pub const streets = FileId { device: 1, inode: 10 }
+pub const postcodes = FileId { device: 1, inode: 11 }
+
+pub fn usual_policy() -> Policy { Policy { fault_time: 1us, read_time: 100us, max_load: 1s } }
+
+// A file whose first pages are mapped, and all in one state.
+pub fn mapped(path: Str, count: Size, state: PageState) -> HeldFile {
+  var pages = FilePages.new()
+  pages.add_mapping(0, count)
+  for page in 0..count { pages.mark(page, state) }
+  HeldFile { path, pages }
+}
+
+pub fn holding(id: FileId, take file: HeldFile) -> Snapshot {
+  Snapshot { name: "lookup", files: Map.of_pairs([(id, file)]) }
+}
+
+// A process that has mapped 1,000 pages of the street index.
+pub fn with_streets(state: PageState) -> Snapshot {
+  holding(streets, mapped("/data/streets", 1000, state))
+}

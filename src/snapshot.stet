@@ -1,0 +1,20 @@
+// What one process was seen to hold.
+import ./pages { FilePages }
+
+// A file's identity. Hard links share one, and a copy or a replacement has its own.
+pub data FileId { device: u64, inode: u64 }
+
+// A file that a process has mapped, or has open for reading. Its path is only a label.
+pub data HeldFile { path: Text, pages: FilePages = FilePages.new() }
+
+// The pages that belong to no file that a twin could share, such as the heap and the stacks.
+pub data PrivateMemory { resident: Size = 0, swapped: Size = 0 }
+
+pub type State = running | stopped | exited
+
+pub data Snapshot {
+  name: Text = "",
+  state: State = :running,
+  files: Map<FileId, HeldFile> = Map(),
+  memory: PrivateMemory = PrivateMemory {},
+}
