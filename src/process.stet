@@ -1,0 +1,96 @@
+// Finds a process in /proc, and says whether it's running.
+import io
+import ./snapshot { State }
+
+pub type Pid = Int where 1 <= it <= 0x7fff_ffff
+
+// The start time tells a process from a later one that's given the same ID.
+pub type Process { pub readonly pid: Pid, pub readonly name: Text, start_time: u64 }
+
+pub type Unreadable = garbled(file: Text) | kernel_thread | thread_of(Int)
+
+// Bits of the flags in a stat file.
+const exiting_flag: u64 = 0x4
+const kernel_thread_flag: u64 = 0x20_0000
+
+data Stat { name: Text, state: State, is_kernel_thread: Bool, start_time: u64 }
+
+// The name is in parentheses, and may have spaces and parentheses of its own.
+fn parse_stat(text: [u8]) -> Stat? {
+  (head, tail) = text.cut_last(')')
+  (_, name) = head.cut('(')
+  fields = (try tail).words().list()
+  flags = try (try fields.get(6)).to_u64()
+  letter = fields[0][0]
+
+  // A process that's exiting loses its memory and files before its letter changes.
+  state: State = if letter is 'Z' | 'X' | 'x' or (flags & exiting_flag) != 0 {
+    :exited
+  } else if letter is 'T' | 't' {
+    :stopped
+  } else {
+    :running
+  }
+
+  Stat {
+    name: (try name).utf8_lossy(),
+    state,
+    is_kernel_thread: (flags & kernel_thread_flag) != 0,
+    start_time: try (try fields.get(19)).to_u64(),
+  }
+}
+
+fn parse_thread_group(status: [u8]) -> Int? {
+  line = try status.split('\n').first_where(line => line.starts_with("Tgid:"))
+  (try line.strip_prefix("Tgid:")).trim().to_int()
+}
+
+// Returns none if the file's process or thread has gone. If it goes during the read, Linux gives
+// some other error than a missing file.
+fn read_unless_gone(path: Path) -> List<u8>? {
+  io.read(path) catch e {
+    if e.reason == :missing or not io.exists(path) { return none }
+    fail e
+  }
+}
+
+fn read_stat(path: Path) -> Stat? {
+  text = try read_unless_gone(path)
+  parse_stat(text) else fail Unreadable.garbled("stat")
+}
+
+// Returns none if there's no such process.
+pub fn find(pid: Pid) -> Process? {
+  stat = try read_stat("/proc/{pid}/stat")
+  if stat.is_kernel_thread { fail Unreadable.kernel_thread }
+
+  // A thread has a folder in /proc too, and would pass as a perfect twin of its own process.
+  status = try read_unless_gone("/proc/{pid}/status")
+  group = parse_thread_group(status) else fail Unreadable.garbled("status")
+  if group != pid { fail Unreadable.thread_of(group) }
+
+  Process { pid, name: stat.name, start_time: stat.start_time }
+}
+
+// A debugger can stop one thread and leave the others running.
+fn Process.has_stopped_thread(self) -> Bool {
+  threads = io.list_names("/proc/{@pid}/task") catch e {
+    if not io.exists("/proc/{@pid}/task") { return false }
+    fail e
+  }
+
+  for thread in threads {
+    if read_stat("/proc/{@pid}/task/{thread}/stat")?.state == :stopped { return true }
+  }
+
+  false
+}
+
+pub fn Process.state(self) -> State {
+  is_stopped = @has_stopped_thread()
+
+  // This is read last, to show that all that was read before was of this process, and whole.
+  stat = read_stat("/proc/{@pid}/stat") else return :exited
+  if stat.start_time != @start_time { return :exited }
+  if stat.state == :running and is_stopped { :stopped } else { stat.state }
+}

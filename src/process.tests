@@ -1,0 +1,63 @@
+import system { FakeDisk }
+import ./fake_proc { add_process, set_stat, set_thread, stat_line }
+
+with Fs, Disk, FileInfo, FileControl = FakeDisk.new()
+
+fn started() -> Process {
+  add_process(7)
+  find(7) else panic("it was just added")
+}
+
+test "a process is found by its ID" {
+  expect started().name == "look) up"
+  expect find(8) is none
+}
+
+test "each of Linux's letters gives a state" {
+  (letter, state) = each(
+    ("R", State.running),
+    ("S", State.running),
+    ("D", State.running),
+    ("T", State.stopped),
+    ("t", State.stopped),
+    ("Z", State.exited),
+    ("X", State.exited),
+  )
+  process = started()
+  set_stat(7, stat_line(letter))
+  expect process.state() == state
+}
+
+test "one stopped thread is enough" {
+  process = started()
+  set_thread(7, 9, stat_line("Z"))
+  expect process.state() == :running
+  set_thread(7, 8, stat_line("t"))
+  expect process.state() == :stopped
+}
+
+test "a process that's exiting, replaced or gone has exited" {
+  process = started()
+  set_stat(7, stat_line("R", flags: 0x40_0004))
+  expect process.state() == :exited
+  set_stat(7, stat_line("S", start_time: 778))
+  expect process.state() == :exited
+  io.remove_tree("/proc/7")
+  expect process.state() == :exited
+}
+
+test "a thread or a kernel thread is refused" {
+  add_process(7)
+  io.save("/proc/7/status", "Tgid:\t5\n")
+  expect find(7) fails Unreadable.thread_of(5)
+  set_stat(7, stat_line("I", flags: 0x20_0040))
+  expect find(7) fails Unreadable.kernel_thread
+}
+
+test "a stat file that's garbled or denied gives no state" {
+  process = started()
+  set_stat(7, "7 (lookup) S 1")
+  expect process.state() fails Unreadable.garbled("stat")
+  Fs.read.answer_next(:failed(:denied))
+  expect process.state() fails io.Error { reason: :denied, .. }
+}
