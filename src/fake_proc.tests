@@ -1,5 +1,22 @@
-// Puts processes in the /proc of a fake disk.
+// Puts processes in the /proc of a fake disk, and in a fake Kernel.
 import io
+import ./kernel { Kernel, PageSize }
+import ./process { Pid }
+
+// Entries of a pagemap.
+pub const shared_entry: u64 = 0xa000_0000_0000_0000
+pub const copied_entry: u64 = 0x8000_0000_0000_0000
+pub const swapped_entry: u64 = 0x4000_0000_0000_0000
+
+pub shared type FakeKernel { pub entries: Map<(Int, Int), u64> = Map() }
+
+pub FakeKernel is Kernel {
+  fn page_size(self) -> PageSize { 4096 }
+
+  fn read_pagemap(self, pid: Pid, first_page: Size, edit entries: [u64]) {
+    for at in 0..entries.size { entries[at] = @entries.get((pid, first_page + at)) else 0 }
+  }
+}
 
 pub fn stat_line(letter: Str, flags: Int = 0x40_0000, start_time: Int = 777) -> Text {
   "1 (look) up) {letter} 1 1 1 0 -1 {flags} 0 0 0 0 0 0 0 0 20 0 1 0 {start_time} 8192 2 0\n"
@@ -19,4 +36,35 @@ pub fn set_stat(pid: Int, stat: Str) {
 pub fn add_process(pid: Int) {
   set_stat(pid, stat_line("S"))
   io.save("/proc/{pid}/status", "Name:\tlook) up\nTgid:\t{pid}\nPid:\t{pid}\n")
+  io.save("/proc/{pid}/smaps", "")
+}
+
+// A mapping whose pages all have the same entry. Its places and its size are in pages.
+pub data Region {
+  address: Int,
+  size: Int,
+  entry: u64,
+  offset: Int = 0,
+  inode: Int = 10,
+  path: Text = "/data/streets",
+}
+
+pub fn FakeKernel.add_region(edit self, pid: Int, region: Region) {
+  for at in 0..region.size { @entries[(pid, region.address + at)] = region.entry }
+}
+
+pub fn add_to_smaps(pid: Int, region: Region) {
+  start = (region.address * 4096).hex(8)
+  end = ((region.address + region.size) * 4096).hex(8)
+  offset = (region.offset * 4096).hex(8)
+  resident = if region.entry == shared_entry or region.entry == copied_entry {
+    region.size
+  } else {
+    0
+  }
+
+  swapped = if region.entry == swapped_entry { region.size } else { 0 }
+  lines = "{start}-{end} r--p {offset} 00:01 {region.inode}   {region.path}\n"
+    + "Rss: {resident * 4} kB\nSwap: {swapped * 4} kB\n"
+  io.save("/proc/{pid}/smaps", io.read_text("/proc/{pid}/smaps") + lines)
 }
