@@ -17,7 +17,7 @@ pub type Shortfall =
   | cold_memory(Cold)
 
 // Whether this keeps a standby from being ready, however quick it would be to load.
-fn Shortfall.is_fatal(self) -> Bool {
+pub fn Shortfall.is_fatal(self) -> Bool {
   match self {
     :not_running(_) | :missing_file(_, _) => true
     :cold_file(_, _, _) | :cold_memory(_) => false

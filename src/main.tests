@@ -1,0 +1,96 @@
+import system { FakeDisk, FakeEnv, FakeLog, FakeStdout }
+import ./fake_proc { FakeKernel, Region, copied_entry, shared_entry, stat_line, swapped_entry }
+
+with Env = FakeEnv.new(),
+  Fs, Disk, FileInfo, FileControl = FakeDisk.new(),
+  Log = FakeLog.new(),
+  Stdout, Console = FakeStdout.new(),
+  Kernel = FakeKernel {}
+
+fn start(pid: Pid, regions: [Region]) {
+  fake_proc.add_process(pid)
+  for region in regions {
+    fake_proc.add_to_smaps(pid, region)
+    Kernel.add_region(pid, region)
+  }
+}
+
+fn streets(entry: u64) -> Region { Region { address: 4096, size: 256, entry } }
+
+fn heap(entry: u64) -> Region {
+  Region { address: 16, size: 512, entry, inode: 0, path: "[heap]" }
+}
+
+fn run(arguments: Str) -> u8 {
+  Env.arguments = arguments.words().map(word => copy word)
+  main()
+}
+
+test "a warm twin is ready" {
+  start(1, [streets(shared_entry)])
+  start(2, [streets(shared_entry)])
+  expect run("1 2") == 0
+  expect Stdout.out == """
+    Active 1 (look) up): running, 1 file, 1.0 MiB in memory
+    Standby 2 (look) up): running, 1 file, 1.0 MiB in memory
+    Estimated loading time: 0s (the limit is 1s)
+    READY
+
+    """
+}
+
+test "cold memory is listed, slowest first, and timed as the options say" {
+  start(1, [streets(shared_entry), heap(copied_entry)])
+  start(2, [streets(0), heap(swapped_entry)])
+  expect run("1 2 --fault-time 1ms --read-time 9ms --max-load 5s") == 1
+  expect Stdout.out == """
+    Active 1 (look) up): running, 1 file, 3.0 MiB in memory
+    Standby 2 (look) up): running, 1 file, 0 B in memory
+      cold private memory: 2.0 MiB swapped out (5.12s to load)
+      cold file /data/streets: 1.0 MiB absent (256ms to load)
+    Estimated loading time: 5.376s (the limit is 5s)
+    NOT READY: loading would take too long
+
+    """
+}
+
+test "no limit is generous enough for a standby that's stopped" {
+  start(1, [streets(shared_entry)])
+  start(2, [streets(shared_entry)])
+  fake_proc.set_stat(2, stat_line("T"))
+  expect run("1 2 --max-load 1000h") == 1
+  expect Stdout.out.ends_with("\nNOT READY: the standby is stopped\n")
+}
+
+test "a missing file is named, and its name can't forge a line" {
+  start(1, [Region { ..streets(0), path: "/data/\rREADY" }])
+  start(2, [])
+  expect run("1 2 --max-load 1000h") == 1
+  expect Stdout.out.contains("\n  missing file /data/\u{fffd}READY\n")
+  expect Stdout.out.ends_with("\nNOT READY: the standby lacks 1 required file\n")
+}
+
+test "a standby that's gone is not ready" {
+  start(1, [streets(shared_entry)])
+  expect run("1 2") == 1
+  expect Stdout.out.ends_with("\nStandby 2: gone\nNOT READY: the standby is gone\n")
+}
+
+test "there's no verdict when the twins can't be compared" {
+  start(1, [streets(shared_entry)])
+  start(2, [streets(shared_entry)])
+  start(3, [])
+  fake_proc.set_stat(3, stat_line("Z"))
+  Fs.denied = ["/proc/2/smaps"]
+  (arguments, message) = each(
+    ("1 1", "its own standby"),
+    ("0 1", "ACTIVE_PID"),
+    ("1 2 --max-load=-1s", "--max-load"),
+    ("9 1", "the active process, 9, is gone"),
+    ("3 1", "the active process, 3, is gone"),
+    ("1 2", "/proc/2/smaps: access is denied"),
+  )
+
+  expect run(arguments) == 2 and Stdout.out == ""
+  expect Log.lines.any(line => line.contains(message))
+}

@@ -1,0 +1,83 @@
+// Words what was found.
+import printf
+import ./kernel { PageSize }
+import ./pages { Cold }
+import ./process { Pid }
+import ./readiness { Assessment, Policy, Shortfall }
+import ./snapshot { Snapshot, State }
+
+pub data Report { policy: Policy, page_size: PageSize }
+
+// Whoever names a file or a process could otherwise forge a line of the report.
+fn safe(name: Str) -> Text { printf.replace_control_chars(name) }
+
+table state_text(state: State) -> Str {
+  :running => "running"
+  :stopped => "stopped"
+  :exited  => "gone"
+}
+
+fn Report.size(self, pages: Int) -> Text { printf.format_size(pages * @page_size, :binary) }
+
+pub fn Report.heading(self, role: Str, pid: Pid, found: Snapshot) -> Text {
+  if found.state == :exited { return "{role} {pid}: gone\n" }
+
+  var resident = Int(found.memory.resident)
+  for _, file in found.files { resident += file.pages.resident_count() }
+  "{role} {pid} ({safe(found.name)}): {state_text(found.state)}, "
+    + "{found.files.size.with_noun("file", "files")}, {@size(resident)} in memory\n"
+}
+
+fn Report.cold_text(self, cold: Cold) -> Text {
+  var parts = List<Text>()
+  if cold.swapped > 0 { parts.push("{@size(cold.swapped)} swapped out") }
+  if cold.absent > 0 { parts.push("{@size(cold.absent)} absent") }
+  if cold.unmapped > 0 { parts.push("{@size(cold.unmapped)} not mapped") }
+  "{parts.join(", ")} ({@policy.load_time(cold)} to load)"
+}
+
+fn Report.describe(self, shortfall: Shortfall) -> Text {
+  match shortfall {
+    :not_running(state) => "the standby is {state_text(state)}"
+    :missing_file(_, path) => "missing file {safe(path)}"
+    :cold_file(_, path, cold) => "cold file {safe(path)}: {@cold_text(cold)}"
+    :cold_memory(cold) => "cold private memory: {@cold_text(cold)}"
+  }
+}
+
+// Lower ranks are listed first.
+fn Report.rank(self, shortfall: Shortfall) -> (Bool, Duration) {
+  (not shortfall.is_fatal(), -@policy.load_time(shortfall.cold()))
+}
+
+// Lists the shortfalls, worst first, and the time to load them.
+pub fn Report.findings(self, found: Assessment) -> Text {
+  // A process that's gone lacks everything, and there's no use in listing it all.
+  if found.shortfalls.has(:not_running(:exited)) { return "" }
+
+  var text = ""
+  for shortfall in found.shortfalls.sorted_by(each => @rank(each)) {
+    text.add("  {@describe(shortfall)}\n")
+  }
+
+  text + "Estimated loading time: {found.load_time} (the limit is {@policy.max_load})\n"
+}
+
+fn why_not_ready(found: Assessment) -> Text {
+  if found.shortfalls.first() is some(:not_running(state)) {
+    return "the standby is {state_text(state)}"
+  }
+
+  missing = found.shortfalls.count(shortfall => shortfall is :missing_file(_, _))
+  if missing > 0 {
+    "the standby lacks {missing.with_noun("required file", "required files")}"
+  } else {
+    "loading would take too long"
+  }
+}
+
+pub fn verdict(found: Assessment) -> Text {
+  claim (result == "READY\n") == found.is_ready
+
+  if found.is_ready { "READY\n" } else { "NOT READY: {why_not_ready(found)}\n" }
+}

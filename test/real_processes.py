@@ -1,0 +1,81 @@
+#!/usr/bin/env python3
+"""Runs the built checker on real processes."""
+import os
+import re
+import signal
+import time
+
+from twins import MIB, Twin, check, make_file
+
+streets = make_file("streets", 32 * MIB)
+LOAD = "data = map_file('streets'); touch(data)"
+
+
+def pages_that_go_cold_are_measured():
+    active, standby = Twin(LOAD), Twin(LOAD)
+    assert streets not in check(active, standby, code=0)
+
+    standby.do("data.madvise(mmap.MADV_DONTNEED, 8 << 20, 16 << 20)")
+    report = check(active, standby, "--fault-time", "1ms", code=1)
+    assert f"cold file {streets}: 16.0 MiB absent (" in report
+
+
+def regions_pair_by_identity_and_offset():
+    os.link("streets", "other name")
+    active = Twin("touch(map_file('streets', 0, 24 << 20))")
+    standby = Twin("touch(map_file('other name', 16 << 20))", "touch(map_file('streets', 0, 4 << 20))")
+    assert f"cold file {streets}: 12.0 MiB not mapped (" in check(active, standby, code=0)
+
+
+def a_replaced_file_is_missing():
+    postcodes = make_file("postcodes", MIB)
+    standby = Twin("touch(map_file('postcodes'))")
+    os.replace(make_file("new", MIB), postcodes)
+    active = Twin("touch(map_file('postcodes'))")
+    assert f"missing file {postcodes}" in check(active, standby, code=1)
+
+
+def memory_that_was_never_built_is_measured():
+    active = Twin("index = b'x' * (100 << 20)")
+    report = check(active, Twin(), code=1)
+    mebibytes = float(report.split("cold private memory: ")[1].split(" MiB absent")[0])
+    assert 97 < mebibytes < 103
+
+
+def a_stopped_or_dead_standby_is_not_ready():
+    active, standby = Twin(LOAD), Twin(LOAD)
+    standby.process.send_signal(signal.SIGSTOP)
+    os.waitid(os.P_PID, standby.pid, os.WSTOPPED)
+    assert check(active, standby, code=1).endswith("NOT READY: the standby is stopped\n")
+
+    standby.process.kill()
+    os.waitid(os.P_PID, standby.pid, os.WEXITED | os.WNOWAIT)  # It stays a zombie.
+    assert check(active, standby, code=1).endswith("NOT READY: the standby is gone\n")
+    assert check(standby, active, code=2) == ""
+
+
+def the_active_process_is_left_alone():
+    active = Twin(LOAD, "untouched = map_file('streets')")
+    active.do("signal.pthread_sigmask(signal.SIG_BLOCK, signal.valid_signals())")
+
+    # A signal would stay pending, and a stop or a debugger would show as a context switch.
+    def facts():
+        status = dict(line.split(":", 1) for line in open(f"/proc/{active.pid}/status"))
+        names = "State SigPnd ShdPnd RssAnon voluntary_ctxt_switches".split()
+        smaps = open(f"/proc/{active.pid}/smaps").read()
+        return [status[name] for name in names], re.findall(r"streets\n(?:.*\n)+?Rss:(.*)", smaps)
+
+    standby = Twin(LOAD)
+    while "sleeping" not in facts()[0][0]:
+        time.sleep(0.01)
+    before = facts()
+    check(active, standby, code=0)
+    assert facts() == before
+
+
+pages_that_go_cold_are_measured()
+regions_pair_by_identity_and_offset()
+a_replaced_file_is_missing()
+memory_that_was_never_built_is_measured()
+a_stopped_or_dead_standby_is_not_ready()
+the_active_process_is_left_alone()

@@ -1,0 +1,55 @@
+"""Real processes for the scripts to compare. A Twin runs each line of Python that it's sent."""
+import atexit
+import os
+import subprocess
+import sys
+
+MIB = 1 << 20
+
+SERVE = """
+import mmap, os, signal, socket, sys
+kept = []
+
+def map_file(path, offset=0, size=0):
+    with open(path, "rb") as file:
+        kept.append(mmap.mmap(file.fileno(), size, prot=mmap.PROT_READ, offset=offset))
+    return kept[-1]
+
+def touch(memory):
+    for at in range(0, len(memory), mmap.PAGESIZE):
+        memory[at]
+
+for line in sys.stdin:
+    exec(line)
+    print("done", flush=True)
+"""
+
+
+class Twin:
+    def __init__(self, *lines):
+        self.process = subprocess.Popen(
+            [sys.executable, "-c", SERVE], stdin=subprocess.PIPE, stdout=subprocess.PIPE, text=True)
+        self.pid = self.process.pid
+        atexit.register(self.process.kill)
+        for line in ("pass", *lines):
+            self.do(line)
+
+    def do(self, line):
+        print(line, file=self.process.stdin, flush=True)
+        assert self.process.stdout.readline() == "done\n", line
+
+
+def make_file(name, size):
+    with open(name, "wb") as file:
+        for _ in range(size // MIB):
+            file.write(b"x" * MIB)
+    return os.path.realpath(name)
+
+
+def check(active, standby, *options, code):
+    """Runs the checker, expects an exit code, and returns what it printed."""
+    command = [os.environ["PROGRAM"], str(active.pid), str(standby.pid), *options]
+    ran = subprocess.run(command, capture_output=True, text=True, timeout=120)
+    print(command, ran.stdout, ran.stderr, sep="\n")
+    assert ran.returncode == code, ran.returncode
+    return ran.stdout
