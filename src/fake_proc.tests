@@ -1,6 +1,6 @@
 // Puts processes in the /proc of a fake disk, and in a fake Kernel.
 import io
-import ./kernel { Kernel, PageSize }
+import ./kernel { Descriptor, Kernel, PageSize }
 import ./process { Pid }
 
 // Entries of a pagemap.
@@ -8,7 +8,10 @@ pub const shared_entry: u64 = 0xa000_0000_0000_0000
 pub const copied_entry: u64 = 0x8000_0000_0000_0000
 pub const swapped_entry: u64 = 0x4000_0000_0000_0000
 
-pub shared type FakeKernel { pub entries: Map<(Int, Int), u64> = Map() }
+pub shared type FakeKernel {
+  pub entries: Map<(Int, Int), u64> = Map(),
+  pub descriptors: Map<(Int, Int), Descriptor> = Map(),
+}
 
 pub FakeKernel is Kernel {
   fn page_size(self) -> PageSize { 4096 }
@@ -16,6 +19,8 @@ pub FakeKernel is Kernel {
   fn read_pagemap(self, pid: Pid, first_page: Size, edit entries: [u64]) {
     for at in 0..entries.size { entries[at] = @entries.get((pid, first_page + at)) else 0 }
   }
+
+  fn descriptor(self, pid: Pid, number: Int) -> Descriptor? { @descriptors.get((pid, number)) }
 }
 
 pub fn stat_line(letter: Str, flags: Int = 0x40_0000, start_time: Int = 777) -> Text {
@@ -37,6 +42,7 @@ pub fn add_process(pid: Int) {
   set_stat(pid, stat_line("S"))
   io.save("/proc/{pid}/status", "Name:\tlook) up\nTgid:\t{pid}\nPid:\t{pid}\n")
   io.save("/proc/{pid}/smaps", "")
+  io.make_folders("/proc/{pid}/fd")
 }
 
 // A mapping whose pages all have the same entry. Its places and its size are in pages.
@@ -67,4 +73,9 @@ pub fn add_to_smaps(pid: Int, region: Region) {
   lines = "{start}-{end} r--p {offset} 00:01 {region.inode}   {region.path}\n"
     + "Rss: {resident * 4} kB\nSwap: {swapped * 4} kB\n"
   io.save("/proc/{pid}/smaps", io.read_text("/proc/{pid}/smaps") + lines)
+}
+
+// By default it's of a regular file that's open for reading.
+pub fn descriptor_of(target: Str, mode: u32 = 0o100644, link_mode: u32 = 0o120500) -> Descriptor {
+  Descriptor { target: copy target.bytes, link_mode, mode, device: 1, inode: 10 }
 }

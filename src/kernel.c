@@ -7,8 +7,10 @@
 #include <errno.h>
 #include <fcntl.h>
 #include <inttypes.h>
+#include <limits.h>
 #include <stdio.h>
 #include <string.h>
+#include <sys/stat.h>
 #include <unistd.h>
 
 static int64_t kernel_page_size(void) { return sysconf(_SC_PAGESIZE); }
@@ -27,4 +29,34 @@ static StetOutcome kernel_read_pagemap(int64_t pid, int64_t first_page, U64List 
   if (got < 0) return stet_fail("%s: %s", path, strerror(error));
   if ((size_t)got != size) return stet_fail("%s: it ended early", path);
   return ok();
+}
+
+static StetOutcome kernel_descriptor(int64_t pid, int64_t number,
+                                     StetOutcome ok(DescriptorOrNone result)) {
+  char path[64];
+  snprintf(path, sizeof path, "/proc/%" PRId64 "/fd/%" PRId64, pid, number);
+
+  // O_PATH pins the file without opening it, so its name and its identity go together even if the
+  // process reuses the number meanwhile.
+  struct stat link;
+  int pinned = lstat(path, &link) == 0 ? open(path, O_PATH | O_CLOEXEC) : -1;
+  if (pinned < 0 && errno == ENOENT) return ok((DescriptorOrNone){.is_some = false});
+  if (pinned < 0) return stet_fail("%s: %s", path, strerror(errno));
+
+  char own_path[64], target[PATH_MAX];
+  snprintf(own_path, sizeof own_path, "/proc/self/fd/%d", pinned);
+  struct stat file;
+  ssize_t size = fstat(pinned, &file) == 0 ? readlink(own_path, target, sizeof target) : -1;
+  int error = errno;
+  close(pinned);
+  if (size < 0) return stet_fail("%s: %s", path, strerror(error));
+
+  Descriptor found = {
+    .target = stet_bytes(target, size),
+    .link_mode = link.st_mode,
+    .mode = file.st_mode,
+    .device = file.st_dev,
+    .inode = file.st_ino,
+  };
+  return ok((DescriptorOrNone){.is_some = true, .value = found});
 }

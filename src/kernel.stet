@@ -4,10 +4,23 @@ import ./process { Pid }
 
 pub type PageSize = Int where 4096 <= it <= 1 << 30
 
+// What /proc/PID/fd/NUMBER leads to.
+pub data Descriptor {
+  target: List<u8>,  // the link's text: a path, or a name such as pipe:[123]
+  link_mode: u32,    // the link's own mode, which shows how the descriptor was opened
+  mode: u32,
+  device: u64,
+  inode: u64,
+}
+
 pub port Kernel {
   page_size() readonly -> PageSize
 
   // Fills `entries` from /proc/PID/pagemap, starting at a page of the process's address space.
   // This looks at page tables, and brings no page into memory.
   read_pagemap(pid: Pid, first_page: Size, edit entries: [u64]) readonly fails glue.LibraryError
+
+  // Returns none if it has been closed. What it leads to isn't opened, since that could take data
+  // from a pipe or break a lease.
+  descriptor(pid: Pid, number: Int) readonly -> Descriptor? fails glue.LibraryError
 }

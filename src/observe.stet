@@ -1,5 +1,6 @@
 // Takes a snapshot of a process, by reading /proc.
 import io
+import ./descriptors
 import ./kernel { Kernel, PageSize }
 import ./pages { FilePages, PageState }
 import ./process { Pid, Process, Unreadable }
@@ -57,15 +58,33 @@ fn add_mappings(edit snapshot: Snapshot, pid: Pid) {
   }
 }
 
+fn add_descriptors(edit snapshot: Snapshot, pid: Pid) {
+  for name in io.list_names("/proc/{pid}/fd") {
+    number = name.to_int() else fail Unreadable.garbled("fd")
+    descriptor = Kernel.descriptor(pid, number) else continue
+    match descriptors.purpose(descriptor) {
+      :file(id, path) => if not snapshot.files.has(id) { snapshot.files[id] = HeldFile { path } }
+      // Twins are expected to have standard streams of their own.
+      :resource(resource) => if number > 2 { snapshot.resources.get_or_insert(resource, 0) += 1 }
+    }
+  }
+}
+
+fn holdings(pid: Pid) -> Snapshot {
+  var snapshot = Snapshot {}
+  add_mappings(edit snapshot, pid)
+  add_descriptors(edit snapshot, pid)
+  snapshot
+}
+
 // A process that has exited, even partway through being read, holds nothing.
 pub fn snapshot_of(process: Process) -> Snapshot {
   exited = Snapshot { name: process.name, state: :exited }
-  var snapshot = Snapshot { name: process.name }
-  add_mappings(edit snapshot, process.pid) catch e {
+  held = holdings(process.pid) catch e {
     if process.state() == :exited { return exited }
     fail e
   }
 
-  snapshot.state = process.state()
-  if snapshot.state == :exited { exited } else { snapshot }
+  state = process.state()
+  if state == :exited { exited } else { Snapshot { ..held, name: process.name, state } }
 }

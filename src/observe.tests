@@ -66,3 +66,22 @@ test "a read that fails is only excused if the process has exited" {
   Fs.denied = []
   expect snapshot_of(twin).files.is_empty()
 }
+
+test "descriptors give files and resources, apart from standard streams and those just closed" {
+  twin = started(1, [])
+  for number in 0..6 { io.save("/proc/1/fd/{number}", "") }
+  Kernel.descriptors[(1, 0)] = fake_proc.descriptor_of("/data/streets")
+  for number in 1..5 {
+    Kernel.descriptors[(1, number)] = fake_proc.descriptor_of("pipe:[{number}]", mode: 0o10600)
+  }
+
+  found = snapshot_of(twin)
+  expect found.files.keys() == [streets] and found.resources == Map.of_pairs([("pipe", 2)])
+}
+
+test "a file that's both mapped and open keeps its pages" {
+  twin = started(1, [Region { address: 16, size: 3, entry: shared_entry }])
+  io.save("/proc/1/fd/3", "")
+  Kernel.descriptors[(1, 3)] = fake_proc.descriptor_of("/data/streets")
+  expect snapshot_of(twin).files.get(streets)?.pages.resident_count() == 3
+}

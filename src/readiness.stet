@@ -15,19 +15,20 @@ pub type Shortfall =
   | missing_file(FileId, path: Text)
   | cold_file(FileId, path: Text, Cold)
   | cold_memory(Cold)
+  | unopened(resource: Text, count: Int)
 
 // Whether this keeps a standby from being ready, however quick it would be to load.
 pub fn Shortfall.is_fatal(self) -> Bool {
   match self {
     :not_running(_) | :missing_file(_, _) => true
-    :cold_file(_, _, _) | :cold_memory(_) => false
+    :cold_file(_, _, _) | :cold_memory(_) | :unopened(_, _) => false
   }
 }
 
 pub fn Shortfall.cold(self) -> Cold {
   match self {
     :cold_file(_, _, cold) | :cold_memory(cold) => cold
-    :not_running(_) | :missing_file(_, _) => Cold {}
+    :not_running(_) | :missing_file(_, _) | :unopened(_, _) => Cold {}
   }
 }
 
@@ -84,6 +85,19 @@ fn cold_areas(active: Snapshot, standby: Snapshot) -> List<Shortfall> {
   found
 }
 
+// These are only reported. A standby often can't have them yet, as with its twin's listening port.
+fn unopened_resources(active: Snapshot, standby: Snapshot) -> List<Shortfall> {
+  claim every shortfall in result { not shortfall.is_fatal() }
+
+  var found = List<Shortfall>()
+  for name, count in active.resources {
+    fewer = count - (standby.resources.get(name) else 0)
+    if fewer > 0 { found.push(:unopened(name, fewer)) }
+  }
+
+  found
+}
+
 fn total_load_time(shortfalls: [Shortfall], policy: Policy) -> Duration {
   claim every shortfall in shortfalls { policy.load_time(shortfall.cold()) <= result }
 
@@ -119,6 +133,7 @@ pub fn assess(active: Snapshot, standby: Snapshot, policy: Policy) -> Assessment
   if standby.state != :running { shortfalls.push(:not_running(standby.state)) }
   shortfalls.append(missing_files(active, standby))
   shortfalls.append(cold_areas(active, standby))
+  shortfalls.append(unopened_resources(active, standby))
 
   load_time = total_load_time(shortfalls, policy)
   is_ready = load_time <= policy.max_load and not shortfalls.any(each => each.is_fatal())

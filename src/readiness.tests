@@ -53,3 +53,10 @@ test memory_gap {
   100, 0, 900  => (100, 0, 100)
   0, 0, 900    => (0, 0, 0)
 }
+
+test "resources that the standby has fewer of are reported, and it's still ready" {
+  active = Snapshot { resources: Map.of_pairs([("pipe", 3), ("eventfd", 1), ("timerfd", 1)]) }
+  standby = Snapshot { resources: Map.of_pairs([("pipe", 1), ("eventfd", 2)]) }
+  found = assess(active, standby, usual_policy())
+  expect found.is_ready and found.shortfalls == [:unopened("pipe", 2), :unopened("timerfd", 1)]
+}

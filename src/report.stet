@@ -42,6 +42,7 @@ fn Report.describe(self, shortfall: Shortfall) -> Text {
     :missing_file(_, path) => "missing file {safe(path)}"
     :cold_file(_, path, cold) => "cold file {safe(path)}: {@cold_text(cold)}"
     :cold_memory(cold) => "cold private memory: {@cold_text(cold)}"
+    :unopened(resource, count) => "not open: {safe(resource)} ({count} fewer)"
   }
 }
 

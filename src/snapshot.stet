@@ -17,4 +17,5 @@ pub data Snapshot {
   state: State = :running,
   files: Map<FileId, HeldFile> = Map(),
   memory: PrivateMemory = PrivateMemory {},
+  resources: Map<Text, Size> = Map(),  // how many it has open of each other thing, such as "pipe"
 }

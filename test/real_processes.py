@@ -35,6 +35,17 @@ def a_replaced_file_is_missing():
     assert f"missing file {postcodes}" in check(active, standby, code=1)
 
 
+def a_file_is_required_if_it_is_open_for_reading():
+    active = Twin("index = open('streets', 'rb')", "log = open('log', 'a')", "pipe = os.pipe()")
+    standby = Twin("index = open('streets', 'ab')", "name = os.open('streets', os.O_PATH)")
+    assert f"missing file {streets}" in check(active, standby, code=1)
+
+    standby.do("index = open('streets', 'rb')")
+    report = check(active, standby, code=0)
+    assert f"not open: output file {os.path.realpath('log')} (1 fewer)" in report
+    assert "not open: pipe (2 fewer)" in report
+
+
 def memory_that_was_never_built_is_measured():
     active = Twin("index = b'x' * (100 << 20)")
     report = check(active, Twin(), code=1)
@@ -76,6 +87,7 @@ def the_active_process_is_left_alone():
 pages_that_go_cold_are_measured()
 regions_pair_by_identity_and_offset()
 a_replaced_file_is_missing()
+a_file_is_required_if_it_is_open_for_reading()
 memory_that_was_never_built_is_measured()
 a_stopped_or_dead_standby_is_not_ready()
 the_active_process_is_left_alone()
