@@ -5,7 +5,7 @@ import ./snapshot { FileId }
 
 // A file that's read pairs by its identity. Each twin has pipes and the like of its own, so those
 // pair by a description.
-pub type Purpose = file(FileId, path: Text) | resource(Text)
+pub type Purpose = file(FileId, path: Text) | socket(inode: u64) | resource(Text)
 
 const kind_mask: u32 = 0o170000
 const regular_file: u32 = 0o100000
@@ -24,6 +24,7 @@ fn kind_name(target: Str) -> Text {
 
 pub fn purpose(descriptor: Descriptor) -> Purpose {
   target = descriptor.target.utf8_lossy()
+  if target.starts_with("socket:") { return :socket(descriptor.inode) }
   if not target.starts_with("/") { return :resource(kind_name(target)) }
 
   // These look like files, but each process has its own, and they hold no data to load.

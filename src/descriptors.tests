@@ -16,6 +16,7 @@ test purpose_of {
   "/memfd:a (deleted)", 0o100777, 0o700 => :resource("/memfd:a (deleted)")
   "/proc/7/stat", 0o100444, 0o500       => :resource("file in /proc")
   "/sys/fs/cgroup/a", 0o100444, 0o500   => :resource("file in /sys")
+  "socket:[10]", 0o140777, 0o700        => :socket(10)
   "pipe:[123]", 0o10600, 0o500          => :resource("pipe")
   "anon_inode:[eventfd]", 0o600, 0o700  => :resource("eventfd")
   "anon_inode:inotify", 0o100600, 0o500 => :resource("inotify")

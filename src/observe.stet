@@ -6,6 +6,7 @@ import ./pages { FilePages, PageState }
 import ./process { Pid, Process, Unreadable }
 import ./smaps { Mapping }
 import ./snapshot { HeldFile, Snapshot }
+import ./tcp
 
 const pagemap_chunk_entries = 32_768
 
@@ -58,16 +59,40 @@ fn add_mappings(edit snapshot: Snapshot, pid: Pid) {
   }
 }
 
+fn add_sockets(edit snapshot: Snapshot, pid: Pid, inodes: Set<u64>) {
+  if inodes.is_empty() { return }
+
+  // A kernel without IPv6 has no table for it.
+  version_6 = io.read("/proc/{pid}/net/tcp6") catch io.Error { reason: :missing, .. } { [] }
+  roles =
+    tcp.roles(io.read("/proc/{pid}/net/tcp") + version_6) else fail Unreadable.garbled("net/tcp")
+  for inode in inodes {
+    description: Text? = if roles.get(inode) is some(role) {
+      role.description()
+    } else {
+      "other socket"
+    }
+
+    if description is some(resource) { snapshot.count_resource(resource) }
+  }
+}
+
 fn add_descriptors(edit snapshot: Snapshot, pid: Pid) {
+  var sockets = Set<u64>()
   for name in io.list_names("/proc/{pid}/fd") {
     number = name.to_int() else fail Unreadable.garbled("fd")
     descriptor = Kernel.descriptor(pid, number) else continue
+
+    // Twins are expected to have standard streams of their own.
+    is_standard_stream = number <= 2
     match descriptors.purpose(descriptor) {
       :file(id, path) => if not snapshot.files.has(id) { snapshot.files[id] = HeldFile { path } }
-      // Twins are expected to have standard streams of their own.
-      :resource(resource) => if number > 2 { snapshot.resources.get_or_insert(resource, 0) += 1 }
+      :socket(inode) => if not is_standard_stream { sockets.add(inode) }
+      :resource(resource) => if not is_standard_stream { snapshot.count_resource(resource) }
     }
   }
+
+  add_sockets(edit snapshot, pid, sockets)
 }
 
 fn holdings(pid: Pid) -> Snapshot {

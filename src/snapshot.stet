@@ -19,3 +19,7 @@ pub data Snapshot {
   memory: PrivateMemory = PrivateMemory {},
   resources: Map<Text, Size> = Map(),  // how many it has open of each other thing, such as "pipe"
 }
+
+pub fn Snapshot.count_resource(edit self, description: Str) {
+  @resources.get_or_insert(description, 0) += 1
+}

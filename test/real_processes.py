@@ -3,6 +3,7 @@
 import os
 import re
 import signal
+import socket
 import time
 
 from twins import MIB, Twin, check, make_file
@@ -44,6 +45,18 @@ def a_file_is_required_if_it_is_open_for_reading():
     report = check(active, standby, code=0)
     assert f"not open: output file {os.path.realpath('log')} (1 fewer)" in report
     assert "not open: pipe (2 fewer)" in report
+
+
+def sockets_pair_by_what_they_are_for():
+    with socket.create_server(("127.0.0.1", 0)) as database:
+        port = database.getsockname()[1]
+        connect = f"kept.append(socket.create_connection(('127.0.0.1', {port})))"
+        active = Twin(connect, connect, connect, "server = socket.create_server(('127.0.0.1', 0))")
+        active.do("pair = socket.socketpair()")
+        report = check(active, Twin(connect), code=0)
+    assert f"not open: TCP connection to 127.0.0.1:{port} (2 fewer)" in report
+    assert "not open: TCP listener on 127.0.0.1:" in report
+    assert "not open: other socket (2 fewer)" in report
 
 
 def memory_that_was_never_built_is_measured():
@@ -88,6 +101,7 @@ pages_that_go_cold_are_measured()
 regions_pair_by_identity_and_offset()
 a_replaced_file_is_missing()
 a_file_is_required_if_it_is_open_for_reading()
+sockets_pair_by_what_they_are_for()
 memory_that_was_never_built_is_measured()
 a_stopped_or_dead_standby_is_not_ready()
 the_active_process_is_left_alone()
