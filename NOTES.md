@@ -20,3 +20,8 @@
 5. A standby is never called ready when loading what it lacks is estimated to take too long.
 6. A shortfall is only called cured if it was there before the warmup and is measured as gone after.
 7. When a process can't be read, the checker says so, and doesn't guess.
+
+## Other rules that a user would notice
+- A process counts as stopped if any one of its threads is, or if its control group is frozen. If
+  its group can't be found below /sys/fs/cgroup, there's no verdict.
+- A process whose main thread has exited counts as gone.

@@ -2,6 +2,7 @@ import cli
 import glue
 import io
 import system
+import ./freezer { HiddenGroup }
 import ./kernel { Kernel }
 import ./observe
 import ./process { Pid, Process, Unreadable }
@@ -79,6 +80,7 @@ fn main() -> u8 {
       Unreadable(:garbled(file)) => "a process's {file} file couldn't be understood"
       Unreadable(:kernel_thread) => "a kernel thread can't be compared"
       Unreadable(:thread_of(pid)) => "that's the ID of a thread, whose process is {pid}"
+      HiddenGroup(group) => "can't see whether the control group {group.name} is frozen"
       io.Error(error) => error.unquoted()
       glue.LibraryError(error) => error.message
     }

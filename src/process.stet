@@ -1,5 +1,6 @@
 // Finds a process in /proc, and says whether it's running.
 import io
+import ./freezer
 import ./snapshot { State }
 
 pub type Pid = Int where 1 <= it <= 0x7fff_ffff
@@ -86,11 +87,31 @@ fn Process.has_stopped_thread(self) -> Bool {
   false
 }
 
+fn Process.is_frozen(self) -> Bool {
+  groups = read_unless_gone("/proc/{@pid}/cgroup") else return false
+  freezer.is_frozen(groups.utf8_lossy())
+}
+
+fn Process.main_thread_state(self) -> State {
+  stat = read_stat("/proc/{@pid}/stat") else return :exited
+  if stat.start_time == @start_time { stat.state } else { :exited }
+}
+
 pub fn Process.state(self) -> State {
+  // The group of a process that has exited may have been removed.
+  if @main_thread_state() == :exited { return :exited }
   is_stopped = @has_stopped_thread()
+  is_frozen = @is_frozen()
 
   // This is read last, to show that all that was read before was of this process, and whole.
-  stat = read_stat("/proc/{@pid}/stat") else return :exited
-  if stat.start_time != @start_time { return :exited }
-  if stat.state == :running and is_stopped { :stopped } else { stat.state }
+  state = @main_thread_state()
+  if state != :running {
+    state
+  } else if is_stopped {
+    :stopped
+  } else if is_frozen {
+    :frozen
+  } else {
+    :running
+  }
 }

@@ -36,6 +36,13 @@ test "one stopped thread is enough" {
   expect process.state() == :stopped
 }
 
+test "a sleeping process in a frozen group is frozen" {
+  process = started()
+  io.save("/proc/7/cgroup", "0::/lookup\n")
+  Fs.write_file("/sys/fs/cgroup/lookup/cgroup.events", "frozen 1\n")
+  expect process.state() == :frozen
+}
+
 test "a process that's exiting, replaced or gone has exited" {
   process = started()
   set_stat(7, stat_line("R", flags: 0x40_0004))

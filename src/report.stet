@@ -14,6 +14,7 @@ fn safe(name: Str) -> Text { printf.replace_control_chars(name) }
 table state_text(state: State) -> Str {
   :running => "running"
   :stopped => "stopped"
+  :frozen  => "frozen"
   :exited  => "gone"
 }
 

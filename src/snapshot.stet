@@ -10,7 +10,7 @@ pub data HeldFile { path: Text, pages: FilePages = FilePages.new() }
 // The pages that belong to no file that a twin could share, such as the heap and the stacks.
 pub data PrivateMemory { resident: Size = 0, swapped: Size = 0 }
 
-pub type State = running | stopped | exited
+pub type State = running | stopped | frozen | exited
 
 pub data Snapshot {
   name: Text = "",
