@@ -2,7 +2,7 @@
 
 ## Open questions about the spec
 - **Which files are required?** SPEC.md doesn't say. Here it's every file that the active process
-  has mapped, or has open for reading.
+  has mapped, or has open for reading. `--require` adds to those, and `--ignore` takes away.
 - **Should a missing connection or other resource make a standby not ready?** Here it's only
   reported, since a standby often can't have it yet, and there's no telling how long it takes to open.
 - **How slow is too slow?** No figure is given. A standby is ready if its estimated loading time is
@@ -25,3 +25,4 @@
 - A process counts as stopped if any one of its threads is, or if its control group is frozen. If
   its group can't be found below /sys/fs/cgroup, there's no verdict.
 - A process whose main thread has exited counts as gone.
+- A file that's both required and ignored is required.

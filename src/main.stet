@@ -1,4 +1,5 @@
 import cli
+import file_details
 import glue
 import io
 import system
@@ -8,13 +9,16 @@ import ./observe
 import ./process { Pid, Process, Unreadable }
 import ./readiness { Policy, TimeSpan, assess }
 import ./report { Report }
-import ./snapshot { Snapshot }
+import ./selection { FullPath, Selection }
+import ./snapshot { FileId, Snapshot }
 
 // Says whether a standby process could take over quickly from its active twin. Exits with 0 if it's
 // ready, 1 if it isn't, and 2 if that couldn't be checked.
 data Options {
   active: Pid,
   standby: Pid,
+  required: List<cli.File>,     // a file that the standby has to hold, even if its twin doesn't
+  ignored: List<FullPath>,      // a file or a folder to leave out of the comparison
   max_load: TimeSpan = 1s,      // the longest loading time that counts as ready
   fault_time: TimeSpan = 1us,   // what it takes to map one cold page
   read_time: TimeSpan = 100us,  // what it takes to read one page from disk or swap
@@ -23,6 +27,8 @@ data Options {
 Options is cli.Cli {
   active as "ACTIVE_PID",
   standby as "STANDBY_PID",
+  required as "--require FILE",
+  ignored as "--ignore PATH",
   max_load as "--max-load TIME",
   fault_time as "--fault-time TIME",
   read_time as "--read-time TIME"
@@ -47,6 +53,18 @@ fn observe_standby(standby: Process?) -> Snapshot {
   observe.snapshot_of(standby else return Snapshot { state: :exited })
 }
 
+fn read_selection(options: Options) -> Selection {
+  var required = Map<FileId, Text>()
+  for file in options.required {
+    found =
+      file_details.metadata(file.path(), follow: true) else fail io.error(file.path(), :missing)
+    if found.kind == :folder { fail io.error(file.path(), :is_folder) }
+    required[FileId { device: u64.wrap(found.device), inode: u64.wrap(found.inode) }] = file.text()
+  }
+
+  Selection { required, ignored: options.ignored }
+}
+
 // Prints the report, and returns whether the standby is ready.
 fn check(options: Options) -> Bool {
   policy = Policy {
@@ -58,7 +76,7 @@ fn check(options: Options) -> Bool {
   wording = Report { policy, page_size: Kernel.page_size() }
   active = observe_active(process.find(options.active))
   standby = observe_standby(process.find(options.standby))
-  found = assess(active, standby, policy)
+  found = assess(read_selection(options).target(active), standby, policy)
   io.write_stdout(
     wording.heading("Active", options.active, active)
       + wording.heading("Standby", options.standby, standby)

@@ -86,6 +86,8 @@ test "there's no verdict when the twins can't be compared" {
     ("1 1", "its own standby"),
     ("0 1", "ACTIVE_PID"),
     ("1 2 --max-load=-1s", "--max-load"),
+    ("1 2 --ignore data", "has to start with /"),
+    ("1 4 --require nothing", "nothing: no such file"),
     ("9 1", "the active process, 9, is gone"),
     ("3 1", "the active process, 3, is gone"),
     ("1 2", "/proc/2/smaps: access is denied"),

@@ -7,6 +7,9 @@ pub data FileId { device: u64, inode: u64 }
 // A file that a process has mapped, or has open for reading. Its path is only a label.
 pub data HeldFile { path: Text, pages: FilePages = FilePages.new() }
 
+// Returns a path without the note that Linux adds once the file is deleted or replaced.
+pub fn bare_path(path: Str) -> Str { path.trim_suffix(" (deleted)") }
+
 // The pages that belong to no file that a twin could share, such as the heap and the stacks.
 pub data PrivateMemory { resident: Size = 0, swapped: Size = 0 }
 

@@ -47,6 +47,18 @@ def a_file_is_required_if_it_is_open_for_reading():
     assert "not open: pipe (2 fewer)" in report
 
 
+def the_operator_can_require_or_ignore_a_file():
+    os.symlink(streets, "current")
+    active, standby = Twin("lock = open('lock', 'w+')"), Twin()
+    check(active, standby, code=1)
+    ignore = ("--ignore", os.path.realpath("lock"))
+    check(active, standby, *ignore, code=0)
+    assert "missing file current" in check(active, standby, *ignore, "--require", "current", code=1)
+
+    standby.do(LOAD)
+    check(active, standby, *ignore, "--require", "current", "--require", streets, code=0)
+
+
 def sockets_pair_by_what_they_are_for():
     with socket.create_server(("127.0.0.1", 0)) as database:
         port = database.getsockname()[1]
@@ -101,6 +113,7 @@ pages_that_go_cold_are_measured()
 regions_pair_by_identity_and_offset()
 a_replaced_file_is_missing()
 a_file_is_required_if_it_is_open_for_reading()
+the_operator_can_require_or_ignore_a_file()
 sockets_pair_by_what_they_are_for()
 memory_that_was_never_built_is_measured()
 a_stopped_or_dead_standby_is_not_ready()
