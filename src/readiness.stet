@@ -1,6 +1,6 @@
 // Decides what a standby lacks, how long that would take to load, and whether it's ready.
 import ./pages { Cold, FilePages, cold_pages }
-import ./snapshot { FileId, PrivateMemory, Snapshot, State }
+import ./snapshot { FileId, PrivateMemory, Snapshot, State, bare_path }
 
 pub type TimeSpan = Duration where it >= 0s, "can't be negative"
 
@@ -12,7 +12,7 @@ pub data Policy {
 
 pub type Shortfall =
   | not_running(State)
-  | missing_file(FileId, path: Text)
+  | missing_file(FileId, path: Text, has_namesake: Bool)
   | cold_file(FileId, path: Text, Cold)
   | cold_memory(Cold)
   | unopened(resource: Text, count: Int)
@@ -20,7 +20,7 @@ pub type Shortfall =
 // Whether this keeps a standby from being ready, however quick it would be to load.
 pub fn Shortfall.is_fatal(self) -> Bool {
   match self {
-    :not_running(_) | :missing_file(_, _) => true
+    :not_running(_) | :missing_file(_, _, _) => true
     :cold_file(_, _, _) | :cold_memory(_) | :unopened(_, _) => false
   }
 }
@@ -28,7 +28,7 @@ pub fn Shortfall.is_fatal(self) -> Bool {
 pub fn Shortfall.cold(self) -> Cold {
   match self {
     :cold_file(_, _, cold) | :cold_memory(cold) => cold
-    :not_running(_) | :missing_file(_, _) | :unopened(_, _) => Cold {}
+    :not_running(_) | :missing_file(_, _, _) | :unopened(_, _) => Cold {}
   }
 }
 
@@ -58,9 +58,11 @@ fn missing_files(active: Snapshot, standby: Snapshot) -> List<Shortfall> {
   claim result.is_empty() == every id, _ in active.files { standby.files.has(id) }
   claim every shortfall in result { shortfall.is_fatal() }
 
+  standby_paths = Set.of(standby.files.map((_, file) => copy bare_path(file.path)))
   var found = List<Shortfall>()
   for id, file in active.files {
-    if not standby.files.has(id) { found.push(:missing_file(id, file.path)) }
+    if standby.files.has(id) { continue }
+    found.push(:missing_file(id, file.path, standby_paths.has(bare_path(file.path))))
   }
 
   found

@@ -22,7 +22,7 @@ test "a file is known by its identity, and not by its name" {
   found = assess(active, holding(other_id, mapped("/data/streets", 1000, :shared)), usual_policy())
   expect not found.is_ready
   expect found.shortfalls == [
-    :missing_file(streets, "/data/streets"),
+    :missing_file(streets, "/data/streets", true),
     :cold_file(streets, "/data/streets", Cold { unmapped: 1000 }),
   ]
 }

@@ -40,7 +40,8 @@ fn Report.cold_text(self, cold: Cold) -> Text {
 fn Report.describe(self, shortfall: Shortfall) -> Text {
   match shortfall {
     :not_running(state) => "the standby is {state_text(state)}"
-    :missing_file(_, path) => "missing file {safe(path)}"
+    :missing_file(_, path, false) => "missing file {safe(path)}"
+    :missing_file(_, path, true) => "missing file {safe(path)}: it holds another of that name"
     :cold_file(_, path, cold) => "cold file {safe(path)}: {@cold_text(cold)}"
     :cold_memory(cold) => "cold private memory: {@cold_text(cold)}"
     :unopened(resource, count) => "not open: {safe(resource)} ({count} fewer)"
@@ -70,7 +71,7 @@ fn why_not_ready(found: Assessment) -> Text {
     return "the standby is {state_text(state)}"
   }
 
-  missing = found.shortfalls.count(shortfall => shortfall is :missing_file(_, _))
+  missing = found.shortfalls.count(shortfall => shortfall is :missing_file(_, _, _))
   if missing > 0 {
     "the standby lacks {missing.with_noun("required file", "required files")}"
   } else {

@@ -33,7 +33,7 @@ def a_replaced_file_is_missing():
     standby = Twin("touch(map_file('postcodes'))")
     os.replace(make_file("new", MIB), postcodes)
     active = Twin("touch(map_file('postcodes'))")
-    assert f"missing file {postcodes}" in check(active, standby, code=1)
+    assert f"missing file {postcodes}: it holds another of that name" in check(active, standby, code=1)
 
 
 def a_file_is_required_if_it_is_open_for_reading():
