@@ -17,6 +17,19 @@ pub type Shortfall =
   | cold_memory(Cold)
   | unopened(resource: Text, count: Int)
 
+// What a shortfall is about, which stays the same while its amount or its cause changes.
+pub type Subject = process | file(FileId) | pages(FileId) | memory | resource(Text)
+
+pub fn Shortfall.subject(self) -> Subject {
+  match self {
+    :not_running(_) => :process
+    :missing_file(id, _, _) => :file(id)
+    :cold_file(id, _, _) => :pages(id)
+    :cold_memory(_) => :memory
+    :unopened(resource, _) => :resource(resource)
+  }
+}
+
 // Whether this keeps a standby from being ready, however quick it would be to load.
 pub fn Shortfall.is_fatal(self) -> Bool {
   match self {
@@ -56,7 +69,13 @@ fn cold_memory(active: PrivateMemory, standby: PrivateMemory) -> Cold {
 
 fn missing_files(active: Snapshot, standby: Snapshot) -> List<Shortfall> {
   claim result.is_empty() == every id, _ in active.files { standby.files.has(id) }
-  claim every shortfall in result { shortfall.is_fatal() }
+  claim every shortfall in result {
+    shortfall is :missing_file(id, _, _) and active.files.has(id)
+  }
+
+  claim every id, _ in active.files {
+    standby.files.has(id) or result.any(shortfall => shortfall.subject() == :file(id))
+  }
 
   standby_paths = Set.of(standby.files.map((_, file) => copy bare_path(file.path)))
   var found = List<Shortfall>()
@@ -125,6 +144,15 @@ pub fn assess(active: Snapshot, standby: Snapshot, policy: Policy) -> Assessment
   spec has_every_file = every id, _ in active.files { standby.files.has(id) }
   claim result.is_ready
     == (standby.state == :running and has_every_file and result.load_time <= policy.max_load)
+
+  // Each missing file is listed, and no file is asked for that the active process doesn't hold.
+  claim every id, _ in active.files {
+    standby.files.has(id) or result.shortfalls.any(shortfall => shortfall.subject() == :file(id))
+  }
+
+  claim every shortfall in result.shortfalls {
+    if shortfall is :missing_file(id, _, _) { active.files.has(id) }
+  }
 
   // However the total is worked out, no one shortfall of a ready standby is over the limit.
   claim if result.is_ready {

@@ -1,0 +1,62 @@
+// Works out which shortfalls a warmup cured.
+import ./readiness { Policy, Shortfall, Subject, assess }
+import ./snapshot { Snapshot }
+
+// The last two hold what's left of the shortfall.
+pub type Outcome = cured | reduced(Shortfall) | not_cured(Shortfall)
+
+pub data Effect { before: Shortfall, outcome: Outcome }
+
+// Fewer cold pages are no gain if more of them have to come from disk.
+fn is_reduced(before: Shortfall, after: Shortfall) -> Bool {
+  if before is :unopened(_, lacked) and after is :unopened(_, lacks) { return lacks < lacked }
+  after.cold().total() < before.cold().total() and after.cold().from_disk <= before.cold().from_disk
+}
+
+fn by_subject(shortfalls: [Shortfall]) -> Map<Subject, Shortfall> {
+  claim every shortfall in shortfalls { result.has(shortfall.subject()) }
+  claim every subject, _ in result { shortfalls.any(shortfall => shortfall.subject() == subject) }
+
+  var found = Map<Subject, Shortfall>()
+  for shortfall in shortfalls { found[shortfall.subject()] = shortfall }
+  found
+}
+
+fn effect_on(before: Shortfall, left: Map<Subject, Shortfall>) -> Effect {
+  after = left.get(before.subject()) else return Effect { before, outcome: :cured }
+  Effect {
+    before,
+    outcome: if is_reduced(before, after) { :reduced(after) } else { :not_cured(after) },
+  }
+}
+
+fn compare(before: [Shortfall], after: [Shortfall]) -> List<Effect> {
+  claim result.size == before.size
+  claim every at, effect in result { effect.before == before[at] }
+  claim every effect in result {
+    (effect.outcome is :cured) == after.all(left => left.subject() != effect.before.subject())
+  }
+
+  left = by_subject(after)
+  before.map(shortfall => effect_on(shortfall, left))
+}
+
+// Both snapshots of the standby are held against the one target. Otherwise a shortfall would look
+// cured when the active process had merely let go of something.
+pub fn effects(
+  target: Snapshot,
+  before: Snapshot,
+  after: Snapshot,
+  policy: Policy,
+) -> List<Effect> {
+  // Nobody is told that the standby is running again, or has a file now, unless it's so.
+  claim every effect in result {
+    if effect.outcome is :cured and effect.before is :not_running(_) { after.state == :running }
+  }
+
+  claim every effect in result {
+    if effect.outcome is :cured and effect.before is :missing_file(id, _, _) { after.files.has(id) }
+  }
+
+  compare(assess(target, before, policy).shortfalls, assess(target, after, policy).shortfalls)
+}

@@ -1,0 +1,49 @@
+import ./pages { Cold }
+import ./samples { holding, mapped, streets, usual_policy, with_streets }
+import ./snapshot { PrivateMemory }
+
+fn outcomes(target: Snapshot, before: Snapshot, after: Snapshot) -> List<Outcome> {
+  effects(target, before, after, usual_policy()).map(effect => effect.outcome)
+}
+
+fn cold_streets(cold: Cold) -> Shortfall { :cold_file(streets, "/data/streets", cold) }
+
+test "pages that were all loaded are cured, and some of them are a reduction" {
+  target = with_streets(:shared)
+  expect outcomes(target, with_streets(:swapped), target) == [:cured]
+  expect outcomes(target, with_streets(:swapped), holding(streets, mapped("/a", 999, :shared)))
+    == [:reduced(cold_streets(Cold { unmapped: 1 }))]
+}
+
+test "pages that are cold in a new way aren't cured" {
+  target = with_streets(:shared)
+  expect outcomes(target, with_streets(:swapped), with_streets(:absent))
+    == [:not_cured(cold_streets(Cold { absent: 1000 }))]
+  expect not is_reduced(
+    cold_streets(Cold { absent: 9 }),
+    cold_streets(Cold { swapped: 8, from_disk: 8 }),
+  )
+}
+
+test "mapping a missing file cures that, but not its cold pages" {
+  expect outcomes(with_streets(:shared), Snapshot {}, with_streets(:absent))
+    == [:cured, :not_cured(cold_streets(Cold { absent: 1000 }))]
+}
+
+test "opening some of the resources is a reduction" {
+  target = Snapshot { resources: Map.of_pairs([("pipe", 3), ("eventfd", 1)]) }
+  after = Snapshot { resources: Map.of_pairs([("pipe", 1), ("eventfd", 1)]) }
+  expect outcomes(target, Snapshot {}, after) == [:reduced(:unopened("pipe", 2)), :cured]
+}
+
+test "a warmup that kills the standby cures nothing" {
+  target = Snapshot { ..with_streets(:shared), memory: PrivateMemory { resident: 9 } }
+  before = Snapshot {
+    ..with_streets(:swapped),
+    state: :stopped,
+    memory: PrivateMemory { swapped: 9 },
+  }
+
+  found = outcomes(target, before, Snapshot { state: :exited })
+  expect found.size == 3 and found.all(outcome => outcome is :not_cured(_))
+}
