@@ -26,3 +26,7 @@
   its group can't be found below /sys/fs/cgroup, there's no verdict.
 - A process whose main thread has exited counts as gone.
 - A file that's both required and ignored is required.
+- The warmup runs even if the standby is ready already, but not if it's gone. Its own failure is
+  reported, and doesn't change the verdict, which rests on the second measurement alone.
+- A cure is judged against what the active process held before the warmup, and the verdict against
+  what it holds after.

@@ -3,24 +3,28 @@ import file_details
 import glue
 import io
 import system
+import ./cures
 import ./freezer { HiddenGroup }
 import ./kernel { Kernel }
 import ./observe
 import ./process { Pid, Process, Unreadable }
-import ./readiness { Policy, TimeSpan, assess }
+import ./readiness { Assessment, Policy, TimeSpan, assess }
 import ./report { Report }
 import ./selection { FullPath, Selection }
 import ./snapshot { FileId, Snapshot }
+import ./warmup
 
 // Says whether a standby process could take over quickly from its active twin. Exits with 0 if it's
 // ready, 1 if it isn't, and 2 if that couldn't be checked.
 data Options {
   active: Pid,
   standby: Pid,
-  required: List<cli.File>,     // a file that the standby has to hold, even if its twin doesn't
-  ignored: List<FullPath>,      // a file or a folder to leave out of the comparison
-  max_load: TimeSpan = 1s,      // the longest loading time that counts as ready
-  fault_time: TimeSpan = 1us,   // what it takes to map one cold page
+  required: List<cli.File>,  // a file that the standby has to hold, even if its twin doesn't
+  ignored: List<FullPath>,  // a file or a folder to leave out of the comparison
+  warmup: Text?,  // a shell line to run between two measurements, with $STANDBY_PID set
+  warmup_timeout: TimeSpan?,  // how long the warmup may take
+  max_load: TimeSpan = 1s,  // the longest loading time that counts as ready
+  fault_time: TimeSpan = 1us,  // what it takes to map one cold page
   read_time: TimeSpan = 100us,  // what it takes to read one page from disk or swap
 } where active != standby, "a process can't be its own standby"
 
@@ -29,6 +33,8 @@ Options is cli.Cli {
   standby as "STANDBY_PID",
   required as "--require FILE",
   ignored as "--ignore PATH",
+  warmup as "--warmup COMMAND",
+  warmup_timeout as "--warmup-timeout TIME",
   max_load as "--max-load TIME",
   fault_time as "--fault-time TIME",
   read_time as "--read-time TIME"
@@ -65,8 +71,27 @@ fn read_selection(options: Options) -> Selection {
   Selection { required, ignored: options.ignored }
 }
 
-// Prints the report, and returns whether the standby is ready.
-fn check(options: Options) -> Bool {
+// Each twin is found once, so that a later process with the same ID isn't taken for it.
+data Twins { active: Process?, standby: Process? }
+
+data Measurement { target: Snapshot, standby: Snapshot, assessment: Assessment, text: Text }
+
+fn measure(twins: Twins, options: Options, wording: Report) -> Measurement {
+  active = observe_active(twins.active)
+  target = read_selection(options).target(active)
+  standby = observe_standby(twins.standby)
+  assessment = assess(target, standby, wording.policy)
+  text = wording.heading("Active", options.active, active)
+    + wording.heading("Standby", options.standby, standby)
+    + wording.findings(assessment)
+  Measurement { target, standby, assessment, text }
+}
+
+// Prints the report but for its verdict, and returns the assessment that the verdict rests on.
+fn examine(options: Options) -> Assessment {
+  claim warmup.run.calls.size <= 1
+  claim if options.warmup is none { warmup.run never called }
+
   policy = Policy {
     fault_time: options.fault_time,
     read_time: options.read_time,
@@ -74,25 +99,39 @@ fn check(options: Options) -> Bool {
   }
 
   wording = Report { policy, page_size: Kernel.page_size() }
-  active = observe_active(process.find(options.active))
-  standby = observe_standby(process.find(options.standby))
-  found = assess(read_selection(options).target(active), standby, policy)
-  io.write_stdout(
-    wording.heading("Active", options.active, active)
-      + wording.heading("Standby", options.standby, standby)
-      + wording.findings(found)
-      + report.verdict(found)
-  )
+  twins = Twins { active: process.find(options.active), standby: process.find(options.standby) }
+  before = measure(twins, options, wording)
+  io.write_stdout(before.text)
 
-  found.is_ready
+  shell_line = options.warmup else return before.assessment
+  if before.standby.state == :exited {
+    io.write_stdout("The warmup wasn't run.\n")
+    return before.assessment
+  }
+
+  status = warmup.run(shell_line, options.standby, options.warmup_timeout else forever)
+
+  // The active process is read again too, since it may have moved on to other files.
+  after = measure(twins, options, wording)
+  effects = cures.effects(before.target, before.standby, after.standby, policy)
+  io.write_stdout("\n{wording.warmup(status, effects)}\n{after.text}")
+  after.assessment
+}
+
+fn check(options: Options) -> u8 {
+  found = examine(options)
+  io.write_stdout(report.verdict(found))
+  if found.is_ready { ready_code } else { not_ready_code }
 }
 
 fn main() -> u8 {
+  // Apart from the operator's warmup, nothing is signaled, started or written.
+  claim never uses programs except [warmup.run, Kernel]
+  claim never uses files except [files.read, warmup.run, Kernel]
   claim never uses ProcessControl
-  claim never uses files except [files.read, Kernel]
 
   options = cli.read<Options>("standby-warm") catch e { return cli.report(e) }
-  is_ready = check(options) catch e {
+  check(options) catch e {
     why: Text = match e {
       ActiveGone(_) => "the active process, {options.active}, is gone"
       Unreadable(:garbled(file)) => "a process's {file} file couldn't be understood"
@@ -103,8 +142,6 @@ fn main() -> u8 {
       glue.LibraryError(error) => error.message
     }
 
-    return io.report(unchecked_code, "standby-warm: {system.unquoted_line(why)}")
+    io.report(unchecked_code, "standby-warm: {system.unquoted_line(why)}")
   }
-
-  if is_ready { ready_code } else { not_ready_code }
 }

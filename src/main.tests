@@ -1,3 +1,4 @@
+import exec { FakeExec, FakeStreams, Script, Scripts }
 import system { FakeDisk, FakeEnv, FakeLog, FakeStdout }
 import ./fake_proc { FakeKernel, Region, copied_entry, shared_entry, stat_line, swapped_entry }
 
@@ -5,6 +6,8 @@ with Env = FakeEnv.new(),
   Fs, Disk, FileInfo, FileControl = FakeDisk.new(),
   Log = FakeLog.new(),
   Stdout, Console = FakeStdout.new(),
+  Exec, Scripts = FakeExec.new(),
+  Net = FakeStreams.new(),
   Kernel = FakeKernel {}
 
 fn start(pid: Pid, regions: [Region]) {
@@ -95,4 +98,27 @@ test "there's no verdict when the twins can't be compared" {
 
   expect run(arguments) == 2 and Stdout.out == ""
   expect Log.lines.any(line => line.contains(message))
+}
+
+test "a warmup cures nothing by its exit code alone" {
+  (script, ending) = each(
+    (Script {}, "finished"),
+    (Script { code: 3 }, "failed with exit code 3"),
+    (Script { steps: [:sleep(1h)] }, "ran out of time, and was stopped"),
+    (Script { runnable: false }, "couldn't be started"),
+  )
+
+  start(1, [streets(shared_entry)])
+  start(2, [streets(0)])
+  Exec.register("/bin/sh", script)
+  expect run("1 2 --max-load 0s --warmup warm --warmup-timeout 1m") == 1
+  expect Stdout.out.contains("""
+    The warmup {ending}. Shortfalls cured: 0 of 1
+      not cured: cold file /data/streets: 1.0 MiB absent (0.256ms to load)
+    """)
+}
+
+test "a standby that's gone isn't warmed, since its ID may be another's by then" {
+  start(1, [streets(shared_entry)])
+  expect run("1 2 --warmup warm") == 1 and Exec.calls.is_empty()
 }

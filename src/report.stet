@@ -1,5 +1,7 @@
 // Words what was found.
+import exec
 import printf
+import ./cures { Effect }
 import ./kernel { PageSize }
 import ./pages { Cold }
 import ./process { Pid }
@@ -64,6 +66,31 @@ pub fn Report.findings(self, found: Assessment) -> Text {
   }
 
   text + "Estimated loading time: {found.load_time} (the limit is {@policy.max_load})\n"
+}
+
+fn ending_text(status: exec.ExitStatus) -> Text {
+  match status {
+    :exited(0) => "finished"
+    :exited(code) => "failed with exit code {code}"
+    :killed(signal) => "was killed by signal {signal}"
+    :timed_out => "ran out of time, and was stopped"
+    :needs_terminal | :too_large | :canceled => "was cut short"
+    :not_runnable | :failed(_) => "couldn't be started"
+  }
+}
+
+pub fn Report.warmup(self, status: exec.ExitStatus, effects: [Effect]) -> Text {
+  cured = effects.count(effect => effect.outcome is :cured)
+  var text = "The warmup {ending_text(status)}. Shortfalls cured: {cured} of {effects.size}\n"
+  for effect in effects.sorted_by(each => @rank(each.before)) {
+    text.add(match effect.outcome {
+      :cured => "  cured:     {@describe(effect.before)}\n"
+      :reduced(left) => "  reduced:   {@describe(left)}\n"
+      :not_cured(left) => "  not cured: {@describe(left)}\n"
+    })
+  }
+
+  text
 }
 
 fn why_not_ready(found: Assessment) -> Text {
