@@ -68,6 +68,7 @@ pub fn find(pid: Pid) -> Process? {
   // A thread has a folder in /proc too, and would pass as a perfect twin of its own process.
   status = try read_unless_gone("/proc/{pid}/status")
   group = parse_thread_group(status) else fail Unreadable.garbled("status")
+  if group == 0 { return none }  // It was reaped during the read.
   if group != pid { fail Unreadable.thread_of(group) }
 
   Process { pid, name: stat.name, start_time: stat.start_time }

@@ -53,6 +53,12 @@ test "a process that's exiting, replaced or gone has exited" {
   expect process.state() == :exited
 }
 
+test "a process that's reaped as it's found is gone" {
+  add_process(7)
+  io.save("/proc/7/status", "Tgid:\t0\n")
+  expect find(7) is none
+}
+
 test "a thread or a kernel thread is refused" {
   add_process(7)
   io.save("/proc/7/status", "Tgid:\t5\n")
