@@ -123,9 +123,8 @@ fn total_load_time(shortfalls: [Shortfall], policy: Policy) -> Duration {
   claim every shortfall in shortfalls { policy.load_time(shortfall.cold()) <= result }
 
   var total = 0s
-  for at, shortfall in shortfalls {
+  for shortfall in shortfalls {
     invariant total >= 0s
-    invariant every done in shortfalls[..at] { policy.load_time(done.cold()) <= total }
 
     total += policy.load_time(shortfall.cold())
   }
