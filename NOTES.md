@@ -4,7 +4,7 @@
 - **Which files are required?** SPEC.md doesn't say. Here it's every file that the active process
   has mapped, or has open for reading. `--require` adds to those, and `--ignore` takes away.
 - **Should a missing connection or other resource make a standby not ready?** Here it's only
-  reported, since a standby often can't have it yet, and there's no telling how long it takes to open.
+  reported, since a standby often can't have it yet, and there's no telling how long it would take.
 - **How slow is too slow?** No figure is given. A standby is ready if its estimated loading time is
   at most a second, and the operator can choose another limit.
 - **May the twins use separate copies of their data?** Files are paired by identity, so a copy is

@@ -40,15 +40,15 @@ from the page cache costs the standby only a fault, and any other cold page cost
 warmup has to make the standby itself touch its pages, and `cat` on the file won't cure them.
 
 The estimate is only as good as the two costs, so set them for your machine. The twins aren't paused
-to be read, so a busy one's figures are approximate. On btrfs, and overlayfs before Linux 6.8, a
+to be read, so a busy one's figures are approximate. On btrfs, and overlayfs on older kernels, a
 mapped file may be reported with another device number than an open one. There `--require` may only
 find files that the standby has open, and btrfs's snapshots of one mapped file can't be told apart.
 
 ## What's proved, and what's tested
 Proved, of the two snapshots that were read:
 - The standby is assessed as ready just when it's running, holds every required file, and has an
-  estimated loading time within the limit. That time is at least that of any one shortfall, and the
-  last line says `READY` just when the assessment does.
+  estimated loading time within the limit. The verdict on an assessment reads `READY` just when
+  it's ready, and then no one shortfall is over the limit either.
 - Each missing file is among the shortfalls. A file of the active process is only let off if it
   matches an `--ignore`, and one from `--require` never is.
 - Within a block of 64 pages, a page is cold just when the active process has it in memory and the
@@ -56,12 +56,13 @@ Proved, of the two snapshots that were read:
 - A shortfall is judged cured just when the second assessment has none about the same thing. A
   stopped standby or a missing file is never judged cured unless it's now running, or held.
 
-Proved or checked by the compiler, of the whole program: the Stet code signals no process but the
-warmup, writes no file, and starts nothing but the warmup, at most once and only if one was given.
+Proved or checked by the compiler, of the whole program: outside the function that runs the warmup,
+the Stet code signals no process, starts none and writes no file. A check calls that function at
+most once, and only if a warmup was given.
 That doesn't cover what your warmup does, or src/kernel.c, which has no sandbox and reads pagemaps
 and descriptors. A test checks that a real active process gets no signal and is never woken.
 
 Only tested: reading /proc, pairing blocks by offset, adding up pages and times, matching paths and
-sockets, the report's other lines and the exit codes. The scripts in test/ use real processes, with
-up to a terabyte mapped or 60,000 mappings. Swap, frozen control groups and denied reads are tested
-only against a fake /proc.
+sockets, that the verdict is on the latest snapshots, the report's other lines and the exit codes.
+The scripts in test/ use real processes, with up to a terabyte mapped or 60,000 mappings. Swap,
+frozen control groups and denied reads are tested only against a fake /proc.

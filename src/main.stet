@@ -65,6 +65,8 @@ fn read_selection(options: Options) -> Selection {
     found =
       file_details.metadata(file.path(), follow: true) else fail io.error(file.path(), :missing)
     if found.kind == :folder { fail io.error(file.path(), :is_folder) }
+
+    // Metadata holds these unsigned numbers in Ints.
     required[FileId { device: u64.wrap(found.device), inode: u64.wrap(found.inode) }] = file.text()
   }
 
@@ -89,9 +91,6 @@ fn measure(twins: Twins, options: Options, wording: Report) -> Measurement {
 
 // Prints the report but for its verdict, and returns the assessment that the verdict rests on.
 fn examine(options: Options) -> Assessment {
-  claim warmup.run.calls.size <= 1
-  claim if options.warmup is none { warmup.run never called }
-
   policy = Policy {
     fault_time: options.fault_time,
     read_time: options.read_time,
@@ -119,6 +118,9 @@ fn examine(options: Options) -> Assessment {
 }
 
 fn check(options: Options) -> u8 {
+  claim warmup.run.calls.size <= 1
+  claim if options.warmup is none { warmup.run never called }
+
   found = examine(options)
   io.write_stdout(report.verdict(found))
   if found.is_ready { ready_code } else { not_ready_code }

@@ -24,7 +24,8 @@ def pages_that_go_cold_are_measured():
 def regions_pair_by_identity_and_offset():
     os.link("streets", "other name")
     active = Twin("touch(map_file('streets', 0, 24 << 20))")
-    standby = Twin("touch(map_file('other name', 16 << 20))", "touch(map_file('streets', 0, 4 << 20))")
+    standby = Twin(
+        "touch(map_file('other name', 16 << 20))", "touch(map_file('streets', 0, 4 << 20))")
     assert f"cold file {streets}: 12.0 MiB not mapped (" in check(active, standby, code=0)
 
 
@@ -33,7 +34,8 @@ def a_replaced_file_is_missing():
     standby = Twin("touch(map_file('postcodes'))")
     os.replace(make_file("new", MIB), postcodes)
     active = Twin("touch(map_file('postcodes'))")
-    assert f"missing file {postcodes}: it holds another of that name" in check(active, standby, code=1)
+    report = check(active, standby, code=1)
+    assert f"missing file {postcodes}: it holds another of that name" in report
 
 
 def a_file_is_required_if_it_is_open_for_reading():

@@ -5,7 +5,8 @@ import signal
 
 from twins import MIB, Twin, check, make_file
 
-streets, postcodes, towns = (make_file(name, 16 * MIB) for name in ("streets", "postcodes", "towns"))
+streets, postcodes, towns = (
+    make_file(name, 16 * MIB) for name in ("streets", "postcodes", "towns"))
 MAP = "a, b, c = map(map_file, ['streets', 'postcodes', 'towns'])"
 TOUCH = "touch(a); touch(b); touch(c)"
 
@@ -37,7 +38,8 @@ def the_verdict_comes_after_the_warmup():
     report = check(active, standby, "--warmup", "kill -CONT $STANDBY_PID", code=0)
     assert "  cured:     the standby is stopped\n" in report
 
-    kill = "kill -KILL $STANDBY_PID; until grep -q zombie /proc/$STANDBY_PID/status; do sleep 0.05; done"
+    kill = ("kill -KILL $STANDBY_PID; "
+            "until grep -q zombie /proc/$STANDBY_PID/status; do sleep 0.05; done")
     report = check(active, standby, "--warmup", kill, code=1)
     assert "Shortfalls cured: 0 of" in report and report.endswith("the standby is gone\n")
 
