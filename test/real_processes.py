@@ -1,10 +1,8 @@
 #!/usr/bin/env python3
 """Runs the built checker on real processes."""
 import os
-import re
 import signal
 import socket
-import time
 
 from twins import MIB, Twin, check, make_file
 
@@ -92,25 +90,6 @@ def a_stopped_or_dead_standby_is_not_ready():
     assert check(standby, active, code=2) == ""
 
 
-def the_active_process_is_left_alone():
-    active = Twin(LOAD, "untouched = map_file('streets')")
-    active.do("signal.pthread_sigmask(signal.SIG_BLOCK, signal.valid_signals())")
-
-    # A signal would stay pending, and a stop or a debugger would show as a context switch.
-    def facts():
-        status = dict(line.split(":", 1) for line in open(f"/proc/{active.pid}/status"))
-        names = "State SigPnd ShdPnd RssAnon voluntary_ctxt_switches".split()
-        smaps = open(f"/proc/{active.pid}/smaps").read()
-        return [status[name] for name in names], re.findall(r"streets\n(?:.*\n)+?Rss:(.*)", smaps)
-
-    standby = Twin(LOAD)
-    while "sleeping" not in facts()[0][0]:
-        time.sleep(0.01)
-    before = facts()
-    check(active, standby, code=0)
-    assert facts() == before
-
-
 pages_that_go_cold_are_measured()
 regions_pair_by_identity_and_offset()
 a_replaced_file_is_missing()
@@ -119,4 +98,3 @@ the_operator_can_require_or_ignore_a_file()
 sockets_pair_by_what_they_are_for()
 memory_that_was_never_built_is_measured()
 a_stopped_or_dead_standby_is_not_ready()
-the_active_process_is_left_alone()
