@@ -1,9 +1,22 @@
 // Lets the operator change which files a standby needs.
+import ./pages { FilePages }
 import ./snapshot { FileId, HeldFile, Snapshot, bare_path }
 
 pub type FullPath = Text where it.starts_with("/"), "has to start with /"
 
 pub data Selection { required: Map<FileId, Text>, ignored: List<FullPath> }
+
+// What `--ignore PLACE` means: the file of that path, even once it's deleted, or all that's in that
+// folder. This is for the claims, and shares no code with `ignores`.
+spec fn covers(place: [u8], path: [u8]) -> Bool {
+  name = if place.ends_with("/") { place[..place.size - 1] } else { place }
+  path == name or path == name + " (deleted)" or path.starts_with(name + "/")
+}
+
+// Whether a standby needs a file that the active process holds.
+pub spec fn Selection.keeps(self, id: FileId, file: HeldFile) -> Bool {
+  @required.has(id) or every place in @ignored { not covers(place.bytes, file.path.bytes) }
+}
 
 fn is_at_or_below(path: Str, place: Str) -> Bool {
   rest = path.strip_prefix(place.trim_suffix("/")) else return false
@@ -11,14 +24,27 @@ fn is_at_or_below(path: Str, place: Str) -> Bool {
 }
 
 fn Selection.ignores(self, file: HeldFile) -> Bool {
-  @ignored.any(place => is_at_or_below(bare_path(file.path), place))
+  claim result == any place in @ignored { covers(place.bytes, file.path.bytes) }
+
+  // The report gives a deleted file's path with its note, so that may be copied or left off.
+  @ignored.any(
+    place => is_at_or_below(file.path, place) or is_at_or_below(bare_path(file.path), place)
+  )
 }
 
 // Returns what a standby has to match: the active process, with the operator's changes.
 pub fn Selection.target(self, active: Snapshot) -> Snapshot {
   claim every id, _ in @required { result.files.has(id) }
-  claim every id, file in active.files { result.files.has(id) or @ignores(file) }
+  claim every id, file in active.files { result.files.has(id) == @keeps(id, file) }
   claim every id, _ in result.files { active.files.has(id) or @required.has(id) }
+
+  // A file keeps all its pages, and one that's only required asks for none.
+  claim every id, file in result.files {
+    identical(file.pages, active.files.get(id)?.pages else FilePages.new())
+  }
+
+  // Private memory and the other resources are left as they are.
+  claim identical(result, Snapshot { ..active, files: result.files })
 
   var files = Map<FileId, HeldFile>()
   for id, file in active.files {

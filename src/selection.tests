@@ -16,6 +16,12 @@ test "an ignored file is left out, even once it's deleted" {
   expect selection.target(samples.holding(streets, HeldFile { path })).files.is_empty()
 }
 
+test "a deleted file can be ignored by the path that the report gives, and its successor isn't" {
+  selection = Selection { required: Map(), ignored: ["/data/streets (deleted)"] }
+  expect selection.ignores(HeldFile { path: "/data/streets (deleted)" })
+  expect not selection.ignores(HeldFile { path: "/data/streets" })
+}
+
 test "a required file is added, and keeps its pages even if it's ignored too" {
   required = Map.of_pairs([(streets, copy "streets"), (postcodes, copy "postcodes")])
   target = Selection { required, ignored: ["/data"] }.target(with_streets(:shared))
