@@ -1,5 +1,6 @@
 // The pages of one file as one process has them. They're kept by their place in the file, and no
 // address is stored, so two processes pair up however each has laid the file out.
+part proofs/pages
 
 pub type PageState =
   | absent
@@ -26,13 +27,48 @@ data Span { first: Size, end: Size }
 
 // Mappings are kept as spans and not as bits, since one may be terabytes long and nearly empty.
 pub type FilePages { spans: List<Span> = [], blocks: Map<Int, Block> = Map() }
+  claim every index, _ in @blocks { 0 <= index <= 1 << 50 }
 
-pub fn FilePages.new() -> FilePages { FilePages {} }
+// The claims see a file through these two, one page at a time.
+pub spec fn FilePages.maps(self, page: Int) -> Bool {
+  any span in @spans { span.first <= page < span.end }
+}
+
+pub spec fn FilePages.has(self, page: Int, state: PageState) -> Bool {
+  block = @blocks.get(page / 64) else Block {}
+  page >= 0 and match state {
+    :absent => false
+    :shared => has_bit(block.shared, page % 64)
+    :copied => has_bit(block.copied, page % 64)
+    :swapped => has_bit(block.swapped, page % 64)
+  }
+}
+
+pub fn FilePages.new() -> FilePages {
+  claim every page: Int, state: PageState { not result.maps(page) and not result.has(page, state) }
+
+  FilePages {}
+}
 
 // Records a mapping of the file's pages from `first` up to `end`.
-pub fn FilePages.add_mapping(edit self, first: Size, end: Size) { @spans.push(Span { first, end }) }
+pub fn FilePages.add_mapping(edit self, first: Size, end: Size) {
+  claim every page: Int {
+    @maps(page) == ((old self).maps(page) or first <= page < end)
+  }
+
+  claim every page: Int, state: PageState { @has(page, state) == (old self).has(page, state) }
+
+  @spans.push(Span { first, end })
+}
 
 pub fn FilePages.mark(edit self, page: Size, state: PageState) {
+  claim state == :absent or @has(page, state)
+  claim every other: Int, kind: PageState {
+    (other == page and kind == state) or @has(other, kind) == (old self).has(other, kind)
+  }
+
+  claim every other: Int { @maps(other) == (old self).maps(other) }
+
   index = page / block_pages
   bit = u64(1) << (page % block_pages)
   match state {
@@ -52,15 +88,29 @@ pub fn FilePages.resident_count(self) -> Int {
 }
 
 fn low_bits(count: Int) -> u64 {
+  claim every bit in 0..64 { has_bit(result, bit) == (bit < count) }
+
   if count <= 0 { 0 } else if count >= 64 { u64.max_value() } else { (u64(1) << count) - 1 }
 }
 
 // Returns which pages are mapped in each of these blocks, whose indexes are in rising order.
 fn FilePages.mapped_bits(self, indexes: [Int]) -> List<u64> {
+  proved require indexes.is_sorted()
+  claim result.size == indexes.size
+  claim every at, index in indexes {
+    every bit in 0..64 { has_bit(result[at], bit) == @maps(index * 64 + bit) }
+  }
+
   var bits = List.filled(indexes.size, u64(0))
-  for span in @spans {
+  for done, span in @spans {
+    invariant every i, index in indexes { shows_spans(bits[i], index, @spans[..done]) }
+
     var at = indexes.partition_point(index => index < span.first / block_pages)
     while at < indexes.size and indexes[at] * block_pages < span.end {
+      invariant bits.size == indexes.size and 0 <= at <= indexes.size
+      invariant every i in 0..at { shows_spans(bits[i], indexes[i], @spans[..done + 1]) }
+      invariant every i in at..indexes.size { shows_spans(bits[i], indexes[i], @spans[..done]) }
+
       start = indexes[at] * block_pages
       bits[at] |= low_bits(span.end - start) & ~low_bits(span.first - start)
       at += 1
@@ -99,19 +149,85 @@ fn cold_bits(active: Block, standby: Block, mapped: u64) -> ColdBits {
   }
 }
 
+pub spec fn FilePages.has_in_memory(self, page: Int) -> Bool {
+  @has(page, :shared) or @has(page, :copied)
+}
+
+// The counts of a Cold.
+pub type Count = swapped | absent | unmapped | from_disk
+
+pub spec fn Cold.get(self, count: Count) -> Int {
+  match count {
+    :swapped => @swapped
+    :absent => @absent
+    :unmapped => @unmapped
+    :from_disk => @from_disk
+  }
+}
+
+// Whether a page belongs in a count. That depends only on what each twin has at that same offset.
+pub spec fn counts_as(active: FilePages, standby: FilePages, page: Int, count: Count) -> Bool {
+  is_swapped = standby.has(page, :swapped)
+  is_lacking = not is_swapped and not standby.has_in_memory(page)
+  active.has_in_memory(page) and match count {
+    :swapped => is_swapped
+    :absent => is_lacking and standby.maps(page)
+    :unmapped => is_lacking and not standby.maps(page)
+    :from_disk => is_swapped or is_lacking and not active.has(page, :shared)
+  }
+}
+
+spec fn count_between(
+  active: FilePages,
+  standby: FilePages,
+  count: Count,
+  first: Int,
+  end: Int,
+) -> Int {
+  range_list(first, end).count(page => counts_as(active, standby, page, count))
+}
+
+// Looks at every page that a file could have, one by one.
+pub spec fn count_all(active: FilePages, standby: FilePages, count: Count) -> Int {
+  count_between(active, standby, count, 0, 1 << 57)
+}
+
+// Whether the standby could use each page that its twin has in memory, without loading it.
+pub spec fn is_warm(active: FilePages, standby: FilePages) -> Bool {
+  every page: Int {
+    if active.has_in_memory(page) {
+      standby.has_in_memory(page) and not standby.has(page, :swapped)
+    }
+  }
+}
+
 // Counts the pages of a file that the active process has in memory and the standby doesn't.
 pub fn cold_pages(active: FilePages, standby: FilePages) -> Cold {
+  claim every count: Count { result.get(count) == count_all(active, standby, count) }
+  claim (result.total() == 0) == is_warm(active, standby)
+  claim if result.total() == 0 { result == Cold {} }
+
+  proof no_cold_page_is_missed(active, standby)
   indexes = active.blocks.keys().sorted()
   mapped = standby.mapped_bits(indexes)
   var cold = Cold {}
+  spec var next = 0
   for at, index in indexes {
+    invariant next == if at == 0 { 0 } else { indexes[at - 1] + 1 }
+    invariant every count: Count {
+      cold.get(count) == count_between(active, standby, count, 0, next * 64)
+    }
+
     wanted = active.blocks.get(index) else panic("each index is one of the map's keys")
     bits = cold_bits(wanted, standby.blocks.get(index) else Block {}, mapped[at])
+    proof block_is_added(active, standby, next, index, bits)
+    spec next = index + 1
     cold.swapped += bits.swapped.count_ones()
     cold.absent += bits.absent.count_ones()
     cold.unmapped += bits.unmapped.count_ones()
     cold.from_disk += bits.from_disk.count_ones()
   }
 
+  proof skip_gap(active, standby, next, 1 << 51)
   cold
 }
