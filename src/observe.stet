@@ -25,8 +25,34 @@ fn page_state(entry: u64) -> PageState {
   }
 }
 
+// Whether the kernel has said that a page of a process's address space is in this state.
+spec fn was_read_as(pid: Pid, page: Int, state: PageState) -> Bool {
+  any Kernel.read_pagemap(of, first, entries) returned _ {
+    of == pid
+      and first <= page < first + entries.size
+      and page_state(entries[page - first]) == state
+  }
+}
+
 // This is where addresses are left behind, and pages are filed under their offsets.
 fn add_pages(edit pages: FilePages, pid: Pid, mapping: Mapping, page_size: PageSize) {
+  spec offset = mapping.offset / page_size
+  spec length = (mapping.end - mapping.start) / page_size
+
+  // A page is filed as far past the mapping's offset as its address is past the mapping's start.
+  claim before FilePages.mark(_, page, state) {
+    was_read_as(pid, mapping.start / page_size + page - offset, state)
+  }
+
+  claim before FilePages.mark(_, page, _) { offset <= page < offset + length }
+  claim before FilePages.add_mapping(_, first, end) { first == offset and end == offset + length }
+  claim FilePages.add_mapping called
+
+  // Every page is filed, unless smaps says that the mapping is empty.
+  claim if succeeds and (mapping.resident_kib > 0 or mapping.swapped_kib > 0) {
+    every page in offset..offset + length { FilePages.mark(_, page) called }
+  }
+
   address_page = Size(mapping.start / u64(page_size))
   file_page = Size(mapping.offset / u64(page_size))
   count = Size((mapping.end - mapping.start) / u64(page_size))
@@ -35,9 +61,17 @@ fn add_pages(edit pages: FilePages, pid: Pid, mapping: Mapping, page_size: PageS
 
   var buffer = List.filled(min(count, pagemap_chunk_entries), u64(0))
   for done in 0..count by pagemap_chunk_entries {
+    invariant every page in file_page..file_page + min(done, count) {
+      FilePages.mark(_, page) called
+    }
+
     size = min(count - done, pagemap_chunk_entries)
     Kernel.read_pagemap(pid, address_page + done, edit buffer[..size])
-    for at, entry in buffer[..size] { pages.mark(file_page + done + at, page_state(entry)) }
+    for at, entry in buffer[..size] {
+      invariant every page in file_page..file_page + done + at { FilePages.mark(_, page) called }
+
+      pages.mark(file_page + done + at, page_state(entry))
+    }
   }
 }
 
