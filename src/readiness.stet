@@ -1,6 +1,6 @@
 // Decides what a standby lacks, how long that would take to load, and whether it's ready.
-import ./pages { Cold, FilePages, cold_pages }
-import ./snapshot { FileId, PrivateMemory, Snapshot, State, bare_path }
+import ./pages { Cold, FilePages, cold_pages, count_all }
+import ./snapshot { FileId, HeldFile, PrivateMemory, Snapshot, State, bare_path }
 
 pub type TimeSpan = Duration where it >= 0s, "can't be negative"
 
@@ -52,10 +52,56 @@ pub fn Policy.load_time(self, cold: Cold) -> Duration {
   @fault_time * cold.total() + @read_time * cold.from_disk
 }
 
+// The claims work out the loading time from the two snapshots, and not from the shortfalls. Each
+// cold page costs a fault, and some cost a read too.
+type Cost = fault | read
+
+spec fn pages_of(process: Snapshot, id: FileId) -> FilePages {
+  process.files.get(id)?.pages else FilePages.new()
+}
+
+spec fn file_costs(id: FileId, file: HeldFile, standby: Snapshot, cost: Cost) -> Int {
+  held = pages_of(standby, id)
+  match cost {
+    :fault => count_all(file.pages, held, :swapped)
+      + count_all(file.pages, held, :absent)
+      + count_all(file.pages, held, :unmapped)
+    :read => count_all(file.pages, held, :from_disk)
+  }
+}
+
+// The private pages to load: what the standby has less of, or what it has in swap if that's more.
+spec fn private_gap(active: PrivateMemory, standby: PrivateMemory) -> Int {
+  max(active.resident - standby.resident, min(standby.swapped, active.resident))
+}
+
+spec fn all_costs(active: Snapshot, standby: Snapshot, cost: Cost) -> Int {
+  active.files.entry_list().sum(file => file_costs(file.key, file.value, standby, cost))
+    + private_gap(active.memory, standby.memory)
+}
+
+// A Duration stops at 2^60 microseconds, which is some 36,000 years.
+spec fn Policy.micros(self, faults: Int, reads: Int) -> Int {
+  min(@fault_time.micros() * faults + @read_time.micros() * reads, 1 << 60)
+}
+
+pub spec fn micros_to_load(active: Snapshot, standby: Snapshot, policy: Policy) -> Int {
+  policy.micros(all_costs(active, standby, :fault), all_costs(active, standby, :read))
+}
+
+spec fn listed_costs(shortfalls: [Shortfall], cost: Cost) -> Int {
+  shortfalls.sum(shortfall => {
+    cold = shortfall.cold()
+    if cost == :fault { cold.swapped + cold.absent + cold.unmapped } else { Int(cold.from_disk) }
+  })
+}
+
 // Private pages have no identity to pair them by, so only the amounts are compared, and the worst
 // is assumed: that the swapped pages are ones that matter, and that what the standby never built
 // takes as long as reading it from disk.
 fn cold_memory(active: PrivateMemory, standby: PrivateMemory) -> Cold {
+  claim result.total() == result.from_disk == private_gap(active, standby)
+
   // With the cold pages loaded, the standby has as much in memory as its twin.
   claim standby.resident + result.swapped + result.absent >= active.resident
 
@@ -89,9 +135,18 @@ fn missing_files(active: Snapshot, standby: Snapshot) -> List<Shortfall> {
 
 fn cold_areas(active: Snapshot, standby: Snapshot) -> List<Shortfall> {
   claim every shortfall in result { not shortfall.is_fatal() }
+  claim every cost: Cost {
+    listed_costs(result, cost) == all_costs(active, standby, cost)
+  }
 
   var found = List<Shortfall>()
   for id, file in active.files {
+    invariant every cost: Cost {
+      listed_costs(found, cost)
+          + _rest.entry_list().sum(left => file_costs(left.key, left.value, standby, cost))
+        == active.files.entry_list().sum(left => file_costs(left.key, left.value, standby, cost))
+    }
+
     cold = if standby.files.get(id) is some(twin) {
       cold_pages(file.pages, twin.pages)
     } else {
@@ -108,7 +163,7 @@ fn cold_areas(active: Snapshot, standby: Snapshot) -> List<Shortfall> {
 
 // These are only reported. A standby often can't have them yet, as with its twin's listening port.
 fn unopened_resources(active: Snapshot, standby: Snapshot) -> List<Shortfall> {
-  claim every shortfall in result { not shortfall.is_fatal() }
+  claim every shortfall in result { shortfall is :unopened(_, _) }
 
   var found = List<Shortfall>()
   for name, count in active.resources {
@@ -121,10 +176,16 @@ fn unopened_resources(active: Snapshot, standby: Snapshot) -> List<Shortfall> {
 
 fn total_load_time(shortfalls: [Shortfall], policy: Policy) -> Duration {
   claim every shortfall in shortfalls { policy.load_time(shortfall.cold()) <= result }
+  claim result.micros()
+    == policy.micros(listed_costs(shortfalls, :fault), listed_costs(shortfalls, :read))
 
   var total = 0s
-  for shortfall in shortfalls {
+  for at, shortfall in shortfalls {
     invariant total >= 0s
+    invariant total.micros() == policy.micros(
+      listed_costs(shortfalls[..at], :fault),
+      listed_costs(shortfalls[..at], :read),
+    )
 
     total += policy.load_time(shortfall.cold())
   }
@@ -143,6 +204,8 @@ pub fn assess(active: Snapshot, standby: Snapshot, policy: Policy) -> Assessment
   spec has_every_file = every id, _ in active.files { standby.files.has(id) }
   claim result.is_ready
     == (standby.state == :running and has_every_file and result.load_time <= policy.max_load)
+
+  claim result.load_time.micros() == micros_to_load(active, standby, policy)
 
   // Each missing file is listed, and no file is asked for that the active process doesn't hold.
   claim every id, _ in active.files {
@@ -163,6 +226,10 @@ pub fn assess(active: Snapshot, standby: Snapshot, policy: Policy) -> Assessment
   shortfalls.append(missing_files(active, standby))
   shortfalls.append(cold_areas(active, standby))
   shortfalls.append(unopened_resources(active, standby))
+
+  prove every cost: Cost {
+    listed_costs(shortfalls, cost) == all_costs(active, standby, cost)
+  }
 
   load_time = total_load_time(shortfalls, policy)
   is_ready = load_time <= policy.max_load and not shortfalls.any(each => each.is_fatal())
