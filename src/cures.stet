@@ -1,5 +1,5 @@
 // Works out which shortfalls a warmup cured.
-import ./readiness { Policy, Shortfall, Subject, assess }
+import ./readiness { Policy, Shortfall, Subject, assess, falls_short }
 import ./snapshot { Snapshot }
 
 // The last two hold what's left of the shortfall.
@@ -49,6 +49,16 @@ pub fn effects(
   after: Snapshot,
   policy: Policy,
 ) -> List<Effect> {
+  // There's an effect for each thing that the standby lacked before, and for nothing else.
+  claim every subject: Subject {
+    result.any(effect => effect.before.subject() == subject) == falls_short(target, before, subject)
+  }
+
+  // It's cured just when the standby no longer lacks that.
+  claim every effect in result {
+    (effect.outcome is :cured) == not falls_short(target, after, effect.before.subject())
+  }
+
   // Nobody is told that the standby is running again, or has a file now, unless it's so.
   claim every effect in result {
     if effect.outcome is :cured and effect.before is :not_running(_) { after.state == :running }

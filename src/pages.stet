@@ -194,6 +194,7 @@ pub spec fn count_all(active: FilePages, standby: FilePages, count: Count) -> In
 
 // Whether the standby could use each page that its twin has in memory, without loading it.
 pub spec fn is_warm(active: FilePages, standby: FilePages) -> Bool {
+  opaque
   every page: Int {
     if active.has_in_memory(page) {
       standby.has_in_memory(page) and not standby.has(page, :swapped)

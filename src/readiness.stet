@@ -1,5 +1,7 @@
 // Decides what a standby lacks, how long that would take to load, and whether it's ready.
-import ./pages { Cold, FilePages, cold_pages, count_all }
+part readiness_rules
+
+import ./pages { Cold, FilePages, cold_pages, count_all, is_warm }
 import ./snapshot { FileId, HeldFile, PrivateMemory, Snapshot, State, bare_path }
 
 pub type TimeSpan = Duration where it >= 0s, "can't be negative"
@@ -52,50 +54,6 @@ pub fn Policy.load_time(self, cold: Cold) -> Duration {
   @fault_time * cold.total() + @read_time * cold.from_disk
 }
 
-// The claims work out the loading time from the two snapshots, and not from the shortfalls. Each
-// cold page costs a fault, and some cost a read too.
-type Cost = fault | read
-
-spec fn pages_of(process: Snapshot, id: FileId) -> FilePages {
-  process.files.get(id)?.pages else FilePages.new()
-}
-
-spec fn file_costs(id: FileId, file: HeldFile, standby: Snapshot, cost: Cost) -> Int {
-  held = pages_of(standby, id)
-  match cost {
-    :fault => count_all(file.pages, held, :swapped)
-      + count_all(file.pages, held, :absent)
-      + count_all(file.pages, held, :unmapped)
-    :read => count_all(file.pages, held, :from_disk)
-  }
-}
-
-// The private pages to load: what the standby has less of, or what it has in swap if that's more.
-spec fn private_gap(active: PrivateMemory, standby: PrivateMemory) -> Int {
-  max(active.resident - standby.resident, min(standby.swapped, active.resident))
-}
-
-spec fn all_costs(active: Snapshot, standby: Snapshot, cost: Cost) -> Int {
-  active.files.entry_list().sum(file => file_costs(file.key, file.value, standby, cost))
-    + private_gap(active.memory, standby.memory)
-}
-
-// A Duration stops at 2^60 microseconds, which is some 36,000 years.
-spec fn Policy.micros(self, faults: Int, reads: Int) -> Int {
-  min(@fault_time.micros() * faults + @read_time.micros() * reads, 1 << 60)
-}
-
-pub spec fn micros_to_load(active: Snapshot, standby: Snapshot, policy: Policy) -> Int {
-  policy.micros(all_costs(active, standby, :fault), all_costs(active, standby, :read))
-}
-
-spec fn listed_costs(shortfalls: [Shortfall], cost: Cost) -> Int {
-  shortfalls.sum(shortfall => {
-    cold = shortfall.cold()
-    if cost == :fault { cold.swapped + cold.absent + cold.unmapped } else { Int(cold.from_disk) }
-  })
-}
-
 // Private pages have no identity to pair them by, so only the amounts are compared, and the worst
 // is assumed: that the swapped pages are ones that matter, and that what the standby never built
 // takes as long as reading it from disk.
@@ -116,7 +74,7 @@ fn cold_memory(active: PrivateMemory, standby: PrivateMemory) -> Cold {
 fn missing_files(active: Snapshot, standby: Snapshot) -> List<Shortfall> {
   claim result.is_empty() == every id, _ in active.files { standby.files.has(id) }
   claim every shortfall in result {
-    shortfall is :missing_file(id, _, _) and active.files.has(id)
+    shortfall is :missing_file(id, _, _) and active.files.has(id) and not standby.files.has(id)
   }
 
   claim every id, _ in active.files {
@@ -135,6 +93,12 @@ fn missing_files(active: Snapshot, standby: Snapshot) -> List<Shortfall> {
 
 fn cold_areas(active: Snapshot, standby: Snapshot) -> List<Shortfall> {
   claim every shortfall in result { not shortfall.is_fatal() }
+  claim every shortfall in result { falls_short(active, standby, shortfall.subject()) }
+  claim if falls_short(active, standby, :memory) { lists(result, :memory) }
+  claim every id, _ in active.files {
+    if falls_short(active, standby, :pages(id)) { lists(result, :pages(id)) }
+  }
+
   claim every cost: Cost {
     listed_costs(result, cost) == all_costs(active, standby, cost)
   }
@@ -147,12 +111,19 @@ fn cold_areas(active: Snapshot, standby: Snapshot) -> List<Shortfall> {
         == active.files.entry_list().sum(left => file_costs(left.key, left.value, standby, cost))
     }
 
+    invariant every done, _ in active.files {
+      if not _rest.has(done) and falls_short(active, standby, :pages(done)) {
+        lists(found, :pages(done))
+      }
+    }
+
     cold = if standby.files.get(id) is some(twin) {
       cold_pages(file.pages, twin.pages)
     } else {
       cold_pages(file.pages, FilePages.new())
     }
 
+    prove (cold.total() > 0) == falls_short(active, standby, :pages(id))
     if cold.total() > 0 { found.push(:cold_file(id, file.path, cold)) }
   }
 
@@ -164,6 +135,11 @@ fn cold_areas(active: Snapshot, standby: Snapshot) -> List<Shortfall> {
 // These are only reported. A standby often can't have them yet, as with its twin's listening port.
 fn unopened_resources(active: Snapshot, standby: Snapshot) -> List<Shortfall> {
   claim every shortfall in result { shortfall is :unopened(_, _) }
+  claim every cost: Cost { listed_costs(result, cost) == 0 }
+  claim every shortfall in result { falls_short(active, standby, shortfall.subject()) }
+  claim every name, _ in active.resources {
+    if falls_short(active, standby, :resource(name)) { lists(result, :resource(name)) }
+  }
 
   var found = List<Shortfall>()
   for name, count in active.resources {
@@ -172,6 +148,25 @@ fn unopened_resources(active: Snapshot, standby: Snapshot) -> List<Shortfall> {
   }
 
   found
+}
+
+fn find_shortfalls(active: Snapshot, standby: Snapshot) -> List<Shortfall> {
+  claim every shortfall in result { falls_short(active, standby, shortfall.subject()) }
+  claim every subject: Subject {
+    if falls_short(active, standby, subject) { lists(result, subject) }
+  }
+
+  claim every cost: Cost {
+    listed_costs(result, cost) == all_costs(active, standby, cost)
+  }
+
+  var shortfalls = List<Shortfall>()
+  if standby.state != :running { shortfalls.push(:not_running(standby.state)) }
+  shortfalls.append(missing_files(active, standby))
+  prove every cost: Cost { listed_costs(shortfalls, cost) == 0 }
+  shortfalls.append(cold_areas(active, standby))
+  shortfalls.append(unopened_resources(active, standby))
+  shortfalls
 }
 
 fn total_load_time(shortfalls: [Shortfall], policy: Policy) -> Duration {
@@ -207,6 +202,11 @@ pub fn assess(active: Snapshot, standby: Snapshot, policy: Policy) -> Assessment
 
   claim result.load_time.micros() == micros_to_load(active, standby, policy)
 
+  // What's listed is just what the standby lacks.
+  claim every subject: Subject {
+    lists(result.shortfalls, subject) == falls_short(active, standby, subject)
+  }
+
   // Each missing file is listed, and no file is asked for that the active process doesn't hold.
   claim every id, _ in active.files {
     standby.files.has(id) or result.shortfalls.any(shortfall => shortfall.subject() == :file(id))
@@ -221,16 +221,7 @@ pub fn assess(active: Snapshot, standby: Snapshot, policy: Policy) -> Assessment
     every shortfall in result.shortfalls { policy.load_time(shortfall.cold()) <= policy.max_load }
   }
 
-  var shortfalls = List<Shortfall>()
-  if standby.state != :running { shortfalls.push(:not_running(standby.state)) }
-  shortfalls.append(missing_files(active, standby))
-  shortfalls.append(cold_areas(active, standby))
-  shortfalls.append(unopened_resources(active, standby))
-
-  prove every cost: Cost {
-    listed_costs(shortfalls, cost) == all_costs(active, standby, cost)
-  }
-
+  shortfalls = find_shortfalls(active, standby)
   load_time = total_load_time(shortfalls, policy)
   is_ready = load_time <= policy.max_load and not shortfalls.any(each => each.is_fatal())
   Assessment { shortfalls, load_time, is_ready }

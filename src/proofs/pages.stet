@@ -79,7 +79,7 @@ proof fn block_is_added(
   }
 }
 
-proof fn no_cold_page_is_missed(active: FilePages, standby: FilePages) {
+pub proof fn no_cold_page_is_missed(active: FilePages, standby: FilePages) {
   claim (count_all(active, standby, :swapped)
         + count_all(active, standby, :absent)
         + count_all(active, standby, :unmapped)
