@@ -8,7 +8,7 @@ import ./freezer { HiddenGroup }
 import ./kernel { Kernel }
 import ./observe
 import ./process { Pid, Process, Unreadable }
-import ./readiness { Assessment, Policy, TimeSpan, assess }
+import ./readiness { Assessment, Policy, TimeSpan, assess, micros_to_load }
 import ./report { Report }
 import ./selection { FullPath, Selection }
 import ./snapshot { FileId, Snapshot }
@@ -49,6 +49,9 @@ type ActiveGone {}
 
 fn observe_active(active: Process?) -> Snapshot {
   claim if succeeds { result.state != :exited }
+  claim if succeeds {
+    last observe.snapshot_of(of) returned seen and active == of and identical(result, seen)
+  }
 
   found = observe.snapshot_of(active else fail ActiveGone {})
   if found.state == :exited { fail ActiveGone {} }
@@ -56,10 +59,27 @@ fn observe_active(active: Process?) -> Snapshot {
 }
 
 fn observe_standby(standby: Process?) -> Snapshot {
+  claim if succeeds and standby is none { result.state == :exited }
+  claim if succeeds and standby is some(process) {
+    last observe.snapshot_of(of) returned seen and process == of and identical(result, seen)
+  }
+
   observe.snapshot_of(standby else return Snapshot { state: :exited })
 }
 
 fn read_selection(options: Options) -> Selection {
+  claim if succeeds { result.ignored == options.ignored }
+  claim if succeeds {
+    every file in options.required {
+      any file_details.metadata(path, follows) returned some(found) {
+        path == file.path() and follows and result.required.has(FileId {
+          device: u64.wrap(found.device),
+          inode: u64.wrap(found.inode),
+        })
+      }
+    }
+  }
+
   var required = Map<FileId, Text>()
   for file in options.required {
     found =
@@ -117,7 +137,57 @@ fn examine(options: Options) -> Assessment {
   after.assessment
 }
 
+// Whether the latest snapshots are of the twins that the options name, each in its own role, and
+// the active one, with the operator's changes, gave the target.
+spec fn has_read_twins(options: Options) -> Bool {
+  last observe_active(of_active) returned active
+    and of_active?.pid == options.active
+    and last observe_standby(of_standby) returned _
+    and (of_standby?.pid == options.standby
+      or (of_standby is none and process.find(options.standby) returned none))
+    and last read_selection(given) returned selection
+    and identical(given, options)
+    and last Selection.target(applied, to) returned _
+    and identical(applied, selection)
+    and identical(to, active)
+}
+
+// Rules 1, 2 and 5 of NOTES.md, as they stand by the latest snapshots.
+spec fn has_seen_ready(options: Options) -> Bool {
+  policy = Policy {
+    fault_time: options.fault_time,
+    read_time: options.read_time,
+    max_load: options.max_load,
+  }
+
+  last Selection.target returned target
+    and last observe_standby returned standby
+    and standby.state == :running
+    and (every id, _ in target.files { standby.files.has(id) })
+    and micros_to_load(target, standby, policy) <= options.max_load.micros()
+}
+
 fn check(options: Options) -> u8 {
+  claim if succeeds {
+    has_read_twins(options) and result == if has_seen_ready(options) { 0 } else { 1 }
+  }
+
+  // READY is printed just when the exit code says so, and never ahead of the evidence.
+  claim if succeeds {
+    last io.write_stdout(text) returned _ and (text == "READY\n".bytes) == (result == 0)
+  }
+
+  claim before io.write_stdout(text) {
+    if text == "READY\n".bytes { has_read_twins(options) and has_seen_ready(options) }
+  }
+
+  // Nothing that was read before a warmup counts as the latest.
+  claim if succeeds {
+    after warmup.run returned _ {
+      observe_active returned _ and observe_standby returned _ and read_selection returned _
+    }
+  }
+
   claim warmup.run.calls.size <= 1
   claim if options.warmup is none { warmup.run never called }
 
@@ -132,7 +202,20 @@ fn main() -> u8 {
   claim never uses files except [files.read, warmup.run, Kernel]
   claim never uses ProcessControl
 
-  options = cli.read<Options>("standby-warm") catch e { return cli.report(e) }
+  // There's no other way to a verdict. Only --help, inside cli.read, also exits with 0.
+  claim result == 2 or any cli.read<Options>(_, _, _, _, _) returned options {
+    last check(given) returned code and identical(given, options) and code == result
+  }
+
+  claim check.calls.size <= 1
+  claim never uses Exit except [cli.read]
+  claim never uses Stdout except [check, cli.read, cli.report]
+
+  options = cli.read<Options>("standby-warm") catch e {
+    _ = cli.report(e)
+    return unchecked_code
+  }
+
   check(options) catch e {
     why: Text = match e {
       ActiveGone(_) => "the active process, {options.active}, is gone"

@@ -62,6 +62,8 @@ fn read_stat(path: Path) -> Stat? {
 
 // Returns none if there's no such process.
 pub fn find(pid: Pid) -> Process? {
+  claim if succeeds and result is some(found) { found.pid == pid }
+
   stat = try read_stat("/proc/{pid}/stat")
   if stat.is_kernel_thread { fail Unreadable.kernel_thread }
 
