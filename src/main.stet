@@ -188,8 +188,29 @@ fn check(options: Options) -> u8 {
     }
   }
 
+  // The cures that are reported compare the standby before the warmup with the standby after it.
+  claim before warmup.run(_, _, _) {
+    observe_standby.calls.size == 1 and Selection.target.calls.size == 1
+  }
+
+  claim before cures.effects(target, earlier, later, _) {
+    warmup.run returned _
+      and observe_standby.calls.size == 2
+      and Selection.target.calls.size >= 1
+      and identical(Selection.target.calls[0].result, some(target))
+      and identical(observe_standby.calls[0].result, some(earlier))
+      and identical(observe_standby.calls[1].result, some(later))
+  }
+
+  claim before Report.warmup(_, _, shown) {
+    last cures.effects returned effects and shown == effects
+  }
+
   claim warmup.run.calls.size <= 1
   claim if options.warmup is none { warmup.run never called }
+
+  // A warmup that was given the other ID would do to the active process what's meant for its twin.
+  claim before warmup.run(line, pid, _) { options.warmup == line and pid == options.standby }
 
   found = examine(options)
   io.write_stdout(report.verdict(found))
@@ -201,6 +222,7 @@ fn main() -> u8 {
   claim never uses programs except [warmup.run, Kernel]
   claim never uses files except [files.read, warmup.run, Kernel]
   claim never uses ProcessControl
+  claim never uses warmup.run except [check]
 
   // There's no other way to a verdict. Only --help, inside cli.read, also exits with 0.
   claim result == 2 or any cli.read<Options>(_, _, _, _, _) returned options {

@@ -1,5 +1,6 @@
 import exec { FakeExec, FakeStreams, Script, Scripts }
 import system { FakeDisk, FakeEnv, FakeLog, FakeStdout }
+import tasks
 import ./fake_proc { FakeKernel, Region, copied_entry, shared_entry, stat_line, swapped_entry }
 
 with Env = FakeEnv.new(),
@@ -121,4 +122,85 @@ test "a warmup cures nothing by its exit code alone" {
 test "a standby that's gone isn't warmed, since its ID may be another's by then" {
   start(1, [streets(shared_entry)])
   expect run("1 2 --warmup warm") == 1 and Exec.calls.is_empty()
+}
+
+test "the warmup is told the standby's ID, and nothing of the active process's" {
+  start(41, [])
+  start(52, [])
+  Exec.register("/bin/sh", Script {})
+  expect run("41 52 --warmup warm") == 0
+  expect Exec.calls == [["/bin/sh", "-c", "exec >&2; warm"]]
+  expect Exec.start_settings[0].env.map(each => "{each.name}={each.value}") == ["STANDBY_PID=52"]
+}
+
+// A whole process in a few words, for comparing the report with a plain model.
+type Area = lacking | untouched | resident | swapped
+data Twin { is_stopped: Bool, streets: Area, heap: Area, has_pipe: Bool }
+
+fn become(pid: Pid, twin: Twin) {
+  var regions = List<Region>()
+  if twin.streets != :lacking { regions.push(streets(entry_for(twin.streets, shared_entry))) }
+  if twin.heap != :lacking { regions.push(heap(entry_for(twin.heap, copied_entry))) }
+  start(pid, regions)
+  if twin.is_stopped { fake_proc.set_stat(pid, stat_line("T")) }
+
+  io.remove("/proc/{pid}/fd/3")
+  if twin.has_pipe { io.save("/proc/{pid}/fd/3", "") }
+  Kernel.descriptors[(pid, 3)] = fake_proc.descriptor_of("pipe:[{pid}]", mode: 0o10600)
+}
+
+fn entry_for(area: Area, resident: u64) -> u64 {
+  match area {
+    :lacking | :untouched => 0
+    :resident => resident
+    :swapped => swapped_entry
+  }
+}
+
+// How each of the report's lines on a standby's shortfalls begins.
+fn lacks(active: Twin, standby: Twin) -> List<Str> {
+  [
+    (standby.is_stopped, "the standby is stopped"),
+    (active.streets != :lacking and standby.streets == :lacking, "missing file /data/streets"),
+    (active.streets == :resident and standby.streets != :resident, "cold file /data/streets"),
+    (active.heap == :resident and standby.heap != :resident, "cold private memory"),
+    (active.has_pipe and not standby.has_pipe, "not open: pipe"),
+  ]
+    .filter(row => row.0)
+    .map(row => row.1)
+}
+
+// At the default costs, 10 ms is only enough to fault in the streets from the page cache.
+fn is_ready_in_10ms(active: Twin, standby: Twin) -> Bool {
+  not standby.is_stopped
+    and (active.streets == :lacking or standby.streets != :lacking)
+    and (active.streets != :resident or standby.streets != :swapped)
+    and (active.heap != :resident or standby.heap == :resident)
+}
+
+test "both twins may change during a warmup" (active: (Twin, Twin), standby: (Twin, Twin)) {
+  become(1, active.0)
+  become(2, standby.0)
+  Exec.register("/bin/sh", Script { steps: [:sleep(1m)] })
+  (code, _) = tasks.all(
+    () => run("1 2 --max-load 10ms --warmup warm"),
+    () => {
+      _ = tasks.sleep(30s)
+      become(1, active.1)
+      become(2, standby.1)
+    },
+  )
+
+  is_ready = is_ready_in_10ms(active.1, standby.1)
+  expect code == if is_ready { 0 } else { 1 }
+  expect Stdout.out.lines().count(line => line == "READY") == Int(is_ready)
+
+  before = lacks(active.0, standby.0)
+  cured = before.filter(line => not lacks(active.0, standby.1).has(line))
+  expect Stdout.out.contains("Shortfalls cured: {cured.size} of {before.size}\n")
+  expect Stdout.out.lines().count(line => line.starts_with("  cured: ")) == cured.size
+  for line in before {
+    label = if cured.has(line) { "cured:    " } else { "not cured:" }
+    expect Stdout.out.contains("\n  {label} {line}")
+  }
 }

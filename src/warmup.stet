@@ -4,6 +4,14 @@ import ./process { Pid }
 
 // The command is told the standby's ID, and never the active process's.
 pub fn run(shell_line: Str, standby: Pid, timeout: Duration) -> exec.ExitStatus {
+  // Main's claims let this function off, so it has its own. It does nothing but run one command.
+  claim never uses programs except [exec.run, exec.any_program]
+  claim never uses files except [exec.run]
+  claim exec.run.calls.size == 1
+
+  // In a session of its own, a signal to the command's group can't reach the active process.
+  claim before exec.run(_, options, _, _, _, _) { options.group is :tree_until_exit }
+
   options = exec.Start {
     output: :discard,
     error: :inherit,
