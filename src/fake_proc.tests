@@ -1,4 +1,5 @@
 // Puts processes in the /proc of a fake disk, and in a fake Kernel.
+import glue
 import io
 import ./kernel { Descriptor, Kernel, PageSize }
 import ./process { Pid }
@@ -11,16 +12,23 @@ pub const swapped_entry: u64 = 0x4000_0000_0000_0000
 pub shared type FakeKernel {
   pub entries: Map<(Int, Int), u64> = Map(),
   pub descriptors: Map<(Int, Int), Descriptor> = Map(),
+  pub refused: (Int, Text)? = none,  // a process, and "pagemap" or "fd"
 }
+
+fn refusal() -> glue.LibraryError { glue.LibraryError { message: "Permission denied" } }
 
 pub FakeKernel is Kernel {
   fn page_size(self) -> PageSize { 4096 }
 
   fn read_pagemap(self, pid: Pid, first_page: Size, edit entries: [u64]) {
+    if @refused == (pid, "pagemap") { fail refusal() }
     for at in 0..entries.size { entries[at] = @entries.get((pid, first_page + at)) else 0 }
   }
 
-  fn descriptor(self, pid: Pid, number: Int) -> Descriptor? { @descriptors.get((pid, number)) }
+  fn descriptor(self, pid: Pid, number: Int) -> Descriptor? {
+    if @refused == (pid, "fd") { fail refusal() }
+    @descriptors.get((pid, number))
+  }
 }
 
 pub fn stat_line(letter: Str, flags: Int = 0x40_0000, start_time: Int = 777) -> Text {

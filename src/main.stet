@@ -230,6 +230,7 @@ fn main() -> u8 {
   }
 
   claim check.calls.size <= 1
+  claim result == 2 or (process.find never failed and observe.snapshot_of never failed)
   claim never uses Exit except [cli.read]
   claim never uses Stdout except [check, cli.read, cli.report]
 

@@ -25,6 +25,14 @@ fn heap(entry: u64) -> Region {
   Region { address: 16, size: 512, entry, inode: 0, path: "[heap]" }
 }
 
+// The process has one of each thing that's read in its own way.
+fn start_with_socket(pid: Pid) {
+  start(pid, [streets(shared_entry)])
+  Fs.write_file("/proc/{pid}/fd/3", "")
+  Fs.write_file("/proc/{pid}/net/tcp", "")
+  Kernel.descriptors[(pid, 3)] = fake_proc.descriptor_of("socket:[10]", mode: 0o140777)
+}
+
 fn run(arguments: Str) -> u8 {
   Env.arguments = arguments.words().map(word => copy word)
   main()
@@ -99,6 +107,40 @@ test "there's no verdict when the twins can't be compared" {
 
   expect run(arguments) == 2 and Stdout.out == ""
   expect Log.lines.any(line => line.contains(message))
+}
+
+test "there's no verdict when a file of either twin's is garbled or denied" {
+  pid = each(1, 2)
+  (file, garbage, message) = each(
+    ("stat", "1 (lookup)", "stat file couldn't be understood"),
+    ("task/{pid}/stat", "", "stat file couldn't be understood"),
+    ("status", "Name: lookup", "status file couldn't be understood"),
+    ("smaps", "1000-2000", "smaps file couldn't be understood"),
+    ("net/tcp", "0: 0100007F", "net/tcp file couldn't be understood"),
+    ("net/tcp6", "0: 0100007F", "net/tcp file couldn't be understood"),
+    ("cgroup", "0::/hidden", "control group /hidden"),
+    ("cgroup", "hidden", "control group hidden"),
+  )
+
+  start_with_socket(1)
+  start_with_socket(2)
+  expect run("1 2") == 0
+
+  Stdout.out = ""
+  path = "/proc/{pid}/{file}"
+  Fs.write_file(path, garbage)
+  is_denied = each(false, true)
+  if is_denied { Fs.denied = [path] }
+  expect run("1 2") == 2 and Stdout.out == ""
+  expect Log.lines.any(line => line.contains(if is_denied { "access is denied" } else { message }))
+}
+
+test "there's no verdict when the kernel refuses a pagemap or a descriptor of either twin's" {
+  start_with_socket(1)
+  start_with_socket(2)
+  Kernel.refused = (each(1, 2), each("pagemap", "fd"))
+  expect run("1 2") == 2 and Stdout.out == ""
+  expect Log.lines.any(line => line.contains("Permission denied"))
 }
 
 test "a warmup cures nothing by its exit code alone" {

@@ -138,6 +138,20 @@ fn holdings(pid: Pid) -> Snapshot {
 
 // A process that has exited, even partway through being read, holds nothing.
 pub fn snapshot_of(process: Process) -> Snapshot {
+  // The state is this process's, and is read after all that it holds.
+  claim if succeeds {
+    last Process.state(of) returned state and of == process and state == result.state
+  }
+
+  claim before Process.state(_) { holdings called }
+
+  // Nothing stands in for what couldn't be read.
+  claim if succeeds and result.state != :exited {
+    last holdings(pid) returned held
+      and pid == process.pid
+      and identical(result, Snapshot { ..held, name: result.name, state: result.state })
+  }
+
   exited = Snapshot { name: process.name, state: :exited }
   held = holdings(process.pid) catch e {
     if process.state() == :exited { return exited }

@@ -101,6 +101,13 @@ fn Process.main_thread_state(self) -> State {
 }
 
 pub fn Process.state(self) -> State {
+  // A process is only called running once each way of being stopped has been ruled out.
+  claim if succeeds and result == :running {
+    last Process.main_thread_state returned :running
+      and last Process.has_stopped_thread returned false
+      and last Process.is_frozen returned false
+  }
+
   // The group of a process that has exited may have been removed.
   if @main_thread_state() == :exited { return :exited }
   is_stopped = @has_stopped_thread()
