@@ -82,6 +82,20 @@ test "a missing file is named, and its name can't forge a line" {
   expect Stdout.out.ends_with("\nNOT READY: the standby lacks 1 required file\n")
 }
 
+test "an ignored file takes only its own pages out of the loading time" {
+  postcodes = Region { ..streets(shared_entry), address: 8192, inode: 11, path: "/data/postcodes" }
+  start(1, [streets(shared_entry), postcodes, heap(copied_entry)])
+  start(2, [streets(0)])
+  expect run("1 2 --ignore /data/postcodes --max-load 50ms") == 1
+  expect Stdout.out.ends_with("""
+      cold private memory: 2.0 MiB absent (51.712ms to load)
+      cold file /data/streets: 1.0 MiB absent (0.256ms to load)
+    Estimated loading time: 51.968ms (the limit is 50ms)
+    NOT READY: loading would take too long
+
+    """)
+}
+
 test "a standby that's gone is not ready" {
   start(1, [streets(shared_entry)])
   expect run("1 2") == 1

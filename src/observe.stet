@@ -75,14 +75,32 @@ fn add_pages(edit pages: FilePages, pid: Pid, mapping: Mapping, page_size: PageS
   }
 }
 
+spec fn has_mapped_files(snapshot: Snapshot) -> Bool {
+  last smaps.parse returned mappings and every mapping in mappings {
+    if mapping.file is some(id) { snapshot.files.has(id) }
+  }
+}
+
+spec fn has_open_files(snapshot: Snapshot) -> Bool {
+  every descriptors.purpose returned purpose {
+    if purpose is :file(id, _) { snapshot.files.has(id) }
+  }
+}
+
 fn add_mappings(edit snapshot: Snapshot, pid: Pid) {
+  claim if succeeds { has_mapped_files(snapshot) }
+
   page_size = Kernel.page_size()
   page_kib = page_size / 1024
   mappings = smaps.parse(io.read("/proc/{pid}/smaps")) catch smaps.BadLine(_) {
     fail Unreadable.garbled("smaps")
   }
 
-  for mapping in mappings {
+  for at, mapping in mappings {
+    invariant every done in mappings[..at] {
+      if done.file is some(id) { snapshot.files.has(id) }
+    }
+
     if mapping.file is some(id) {
       edit file = snapshot.files.get_or_insert(id, HeldFile { path: mapping.path })
       add_pages(edit file.pages, pid, mapping, page_size)
@@ -112,8 +130,16 @@ fn add_sockets(edit snapshot: Snapshot, pid: Pid, inodes: Set<u64>) {
 }
 
 fn add_descriptors(edit snapshot: Snapshot, pid: Pid) {
+  claim if succeeds { has_open_files(snapshot) }
+  claim every id, file in (old snapshot).files { identical(snapshot.files.get(id), some(file)) }
+
   var sockets = Set<u64>()
   for name in io.list_names("/proc/{pid}/fd") {
+    invariant has_open_files(snapshot)
+    invariant every id, file in (old snapshot).files {
+      identical(snapshot.files.get(id), some(file))
+    }
+
     number = name.to_int() else fail Unreadable.garbled("fd")
     descriptor = Kernel.descriptor(pid, number) else continue
 
@@ -130,6 +156,9 @@ fn add_descriptors(edit snapshot: Snapshot, pid: Pid) {
 }
 
 fn holdings(pid: Pid) -> Snapshot {
+  // No file that's found is left out, or it wouldn't be required of the standby.
+  claim if succeeds { has_mapped_files(result) and has_open_files(result) }
+
   var snapshot = Snapshot {}
   add_mappings(edit snapshot, pid)
   add_descriptors(edit snapshot, pid)

@@ -41,6 +41,23 @@ test "the limit is on the total, and a standby that just meets it is ready" {
   expect not assess(active, standby, Policy { ..usual_policy(), max_load: 2009us }).is_ready
 }
 
+test "many files that would each load in time are too slow together" {
+  var active = Snapshot {}, standby = Snapshot {}
+  for inode in u64(0)..100 {
+    active.files[FileId { device: 1, inode }] = mapped("/data/part", 100, :copied)
+    standby.files[FileId { device: 1, inode }] = mapped("/data/part", 100, :absent)
+  }
+
+  found = assess(active, standby, usual_policy())
+  expect found.shortfalls.size == 100 and found.load_time == 1010ms and not found.is_ready
+}
+
+test "a loading time that's too long to hold doesn't wrap around to a short one" {
+  active = Snapshot { memory: PrivateMemory { resident: 1 << 56 } }
+  policy = Policy { fault_time: 1000h, read_time: 1000h, max_load: 1000h }
+  expect not assess(active, Snapshot {}, policy).is_ready
+}
+
 fn memory_gap(active: Size, resident: Size, swapped: Size) -> (Int, Int, Int) {
   cold = cold_memory(PrivateMemory { resident: active }, PrivateMemory { resident, swapped })
   (cold.swapped, cold.absent, cold.from_disk)
