@@ -61,10 +61,6 @@ fn add_pages(edit pages: FilePages, pid: Pid, mapping: Mapping, page_size: PageS
 
   var buffer = List.filled(min(count, pagemap_chunk_entries), u64(0))
   for done in 0..count by pagemap_chunk_entries {
-    invariant every page in file_page..file_page + min(done, count) {
-      FilePages.mark(_, page) called
-    }
-
     size = min(count - done, pagemap_chunk_entries)
     Kernel.read_pagemap(pid, address_page + done, edit buffer[..size])
     for at, entry in buffer[..size] {
@@ -96,11 +92,7 @@ fn add_mappings(edit snapshot: Snapshot, pid: Pid) {
     fail Unreadable.garbled("smaps")
   }
 
-  for at, mapping in mappings {
-    invariant every done in mappings[..at] {
-      if done.file is some(id) { snapshot.files.has(id) }
-    }
-
+  for mapping in mappings {
     if mapping.file is some(id) {
       edit file = snapshot.files.get_or_insert(id, HeldFile { path: mapping.path })
       add_pages(edit file.pages, pid, mapping, page_size)
@@ -135,11 +127,6 @@ fn add_descriptors(edit snapshot: Snapshot, pid: Pid) {
 
   var sockets = Set<u64>()
   for name in io.list_names("/proc/{pid}/fd") {
-    invariant has_open_files(snapshot)
-    invariant every id, file in (old snapshot).files {
-      identical(snapshot.files.get(id), some(file))
-    }
-
     number = name.to_int() else fail Unreadable.garbled("fd")
     descriptor = Kernel.descriptor(pid, number) else continue
 

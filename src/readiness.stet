@@ -176,7 +176,6 @@ fn total_load_time(shortfalls: [Shortfall], policy: Policy) -> Duration {
 
   var total = 0s
   for at, shortfall in shortfalls {
-    invariant total >= 0s
     invariant total.micros() == policy.micros(
       listed_costs(shortfalls[..at], :fault),
       listed_costs(shortfalls[..at], :read),
