@@ -136,16 +136,22 @@ def it_is_the_same_after_each(*cases):
         active.do(line)
 
 
+# Starts a process, waits until it's up and then for a line of input, and becomes its checker.
+BECOME_CHECKER = """
+import os, subprocess, sys
+idle = ("import signal, time; signal.pthread_sigmask(signal.SIG_BLOCK, signal.valid_signals()); "
+        "print(flush=True); time.sleep(100)")
+child = subprocess.Popen([sys.executable, "-c", idle], stdin=subprocess.DEVNULL,
+                         stdout=subprocess.PIPE, stderr=subprocess.DEVNULL)
+child.stdout.readline()
+print(child.pid, flush=True)
+input()
+os.execv(sys.argv[1], [sys.argv[1], str(child.pid), *sys.argv[2:]])
+"""
+
+
 def a_timeout_spares_an_active_process_that_is_the_checkers_own_child():
-    launch = (
-        "import os, signal, subprocess, sys; "
-        "signal.pthread_sigmask(signal.SIG_BLOCK, signal.valid_signals()); "
-        "null = subprocess.DEVNULL; "
-        "child = subprocess.Popen(['sleep', '100'], stdin=null, stdout=null, stderr=null); "
-        "signal.pthread_sigmask(signal.SIG_SETMASK, []); "
-        "print(child.pid, flush=True); input(); "
-        "os.execv(sys.argv[1], [sys.argv[1], str(child.pid), *sys.argv[2:]])")
-    command = [sys.executable, "-c", launch, os.environ["PROGRAM"], str(Twin().pid),
+    command = [sys.executable, "-c", BECOME_CHECKER, os.environ["PROGRAM"], str(Twin().pid),
                "--warmup", "sleep 60", "--warmup-timeout", "300ms"]
     checker = subprocess.Popen(command, stdin=subprocess.PIPE, stdout=subprocess.PIPE, text=True)
     active = int(checker.stdout.readline())
