@@ -85,6 +85,11 @@ spec fn has_open_files(snapshot: Snapshot) -> Bool {
 
 fn add_mappings(edit snapshot: Snapshot, pid: Pid) {
   claim if succeeds { has_mapped_files(snapshot) }
+  claim if succeeds {
+    last smaps.parse returned mappings and every found in mappings {
+      found.file is none or add_pages(pid: pid, mapping: found) returned _
+    }
+  }
 
   page_size = Kernel.page_size()
   page_kib = page_size / 1024
