@@ -21,7 +21,7 @@ It exits with 0 if the standby is ready, 1 if it isn't, and 2 if that couldn't b
 | `--warmup COMMAND` | A shell line to run between two measurements. It gets `$STANDBY_PID`, and its output goes to standard error |
 | `--warmup-timeout TIME` | Stops the warmup after that long. There's no limit by default |
 | `--require FILE` | A file that the standby has to hold, even if its twin doesn't. May be repeated |
-| `--ignore PATH` | A file or folder to leave out, such as a twin's own lock file, by the full path that the report gives. May be repeated |
+| `--ignore PATH` | A file or folder to leave out, such as a twin's own lock file, by the full path that the report gives, with or without its ` (deleted)`. May be repeated |
 | `--max-load TIME` | The longest loading time that counts as ready. 1s by default |
 | `--fault-time TIME` | What each cold page costs. 1us by default |
 | `--read-time TIME` | What a page costs on top of that if it comes from disk or swap. 100us by default, as for an SSD |
@@ -45,24 +45,47 @@ mapped file may be reported with another device number than an open one. There `
 find files that the standby has open, and btrfs's snapshots of one mapped file can't be told apart.
 
 ## What's proved, and what's tested
-Proved, of the two snapshots that were read:
-- The standby is assessed as ready just when it's running, holds every required file, and has an
-  estimated loading time within the limit. The verdict on an assessment reads `READY` just when
-  it's ready, and then no one shortfall is over the limit either.
-- Each missing file is among the shortfalls. A file of the active process is only let off if it
-  matches an `--ignore`, and one from `--require` never is.
-- Within a block of 64 pages, a page is cold just when the active process has it in memory and the
-  standby doesn't, or has a copy in swap. None is put in two categories.
-- A shortfall is judged cured just when the second assessment has none about the same thing. A
-  stopped standby or a missing file is never judged cured unless it's now running, or held.
+The proofs are about the snapshots that were taken of the twins, and about runs that don't panic.
+That a snapshot is true to the process is mostly only tested. The numbers are NOTES.md's rules.
 
-Proved or checked by the compiler, of the whole program: outside the function that runs the warmup,
-the Stet code signals no process, starts none and writes no file. A check calls that function at
-most once, and only if a warmup was given.
-That doesn't cover what your warmup does, or src/kernel.c, which has no sandbox and reads pagemaps
-and descriptors. A test checks that a real active process gets no signal and is never woken.
+**The verdict (1, 2, 5).** Proved of the whole program:
+- When a check reaches its verdict, it exits with 0 and ends with `READY` just when the standby is
+  running, holds every required file, and has an estimated loading time within the limit. Otherwise
+  it exits with 1. The only other way to exit with 0 is to ask for `--help`.
+- The verdict rests on the latest snapshots, of the two IDs that were given, each in its own role.
+  If a warmup ran, both were taken after it.
+- The required files are those from `--require`, and each in the active process's snapshot unless an
+  `--ignore` names it or a folder above it. Ignoring a file takes away nothing else.
+- The loading time is the sum over every cold page of the required files, and of private memory, at
+  the costs that were given. It stops at 36,000 years. With `--max-load 0s` and a fault time above
+  0, a ready standby has no cold page in any of those files.
+- A process only counts as running if, after its holdings were read, it was found to be still there,
+  with no stopped thread and no frozen group. Reading each of those from Linux is only tested.
+- No file that's recognized among the mappings or descriptors is left out of a snapshot.
 
-Only tested: reading /proc, pairing blocks by offset, adding up pages and times, matching paths and
-sockets, that the verdict is on the latest snapshots, the report's other lines and the exit codes.
-The scripts in test/ use real processes, with up to a terabyte mapped or 60,000 mappings. Swap,
-frozen control groups and denied reads are tested only against a fake /proc.
+**Pairing (4).** Proved: each page of a mapping is filed under its offset in the file, whatever its
+address, unless smaps says that the mapping is empty. Across the whole file, a page is counted as
+cold just when the active process has it in memory, and at the same offset of the same file the
+standby doesn't, or has a copy in swap. Each is counted once, as swapped, absent or not mapped.
+
+**Cures (6).** Proved, of a stop, a missing file, a file's cold pages, private memory and each other
+resource: it's listed just when the standby lacked it before the warmup, and judged cured just when
+the standby doesn't afterward. Both are measured against what the active process held before.
+Telling `reduced` from `not cured`, and printing the outcomes, are only tested.
+
+**Leaving the active process alone (3).** Proved or checked by the compiler: the Stet code signals
+no process, starts none and writes no file, except to run the warmup and to stop it. That's run at
+most once, only if one was given, and in a session of its own, and the function that runs it is
+given the standby's ID. This doesn't cover what your warmup does, or src/kernel.c, which has no
+sandbox and reads pagemaps and descriptors. A script checks that a real active process gets no
+signal, is never woken, and keeps its file positions, unread data, locks and leases, also when the
+warmup fails or times out, or the checker is killed during it.
+
+**No guessing (7).** Proved: if finding a twin or taking its snapshot fails, the exit code is 2.
+That a denied or garbled file makes those fail is only tested.
+
+**Also only tested:** parsing /proc, decoding a pagemap's entries, telling which file a mapping or a
+descriptor is of, adding up private memory, describing sockets and other resources, parsing the
+options, and the report's other lines. The scripts in test/ use real processes, with up to a
+terabyte mapped or 60,000 mappings. Swap, frozen control groups and denied reads are tested only
+against a fake /proc.
