@@ -59,6 +59,13 @@ def the_operator_can_require_or_ignore_a_file():
     check(active, standby, *ignore, "--require", "current", "--require", streets, code=0)
 
 
+def an_ignored_link_does_not_excuse_a_file():
+    os.link("streets", "scratch")
+    active = Twin("map_file('scratch')", "index = open('streets', 'rb')")
+    report = check(active, Twin(), "--ignore", os.path.realpath("scratch"), code=1)
+    assert f"missing file {streets}\n" in report
+
+
 def sockets_pair_by_what_they_are_for():
     with socket.create_server(("127.0.0.1", 0)) as database:
         port = database.getsockname()[1]
@@ -95,6 +102,7 @@ regions_pair_by_identity_and_offset()
 a_replaced_file_is_missing()
 a_file_is_required_if_it_is_open_for_reading()
 the_operator_can_require_or_ignore_a_file()
+an_ignored_link_does_not_excuse_a_file()
 sockets_pair_by_what_they_are_for()
 memory_that_was_never_built_is_measured()
 a_stopped_or_dead_standby_is_not_ready()
