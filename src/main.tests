@@ -260,3 +260,30 @@ test "both twins may change during a warmup" (active: (Twin, Twin), standby: (Tw
     expect Stdout.out.contains("\n  {label} {line}")
   }
 }
+
+// One way in which a process holds a file that has a hard link in each of three folders.
+type Folder = data | spare | scratch
+data Hold { folder: Folder, is_mapped: Bool }
+
+test "a file is required if any name of it isn't ignored" (
+  holds: List<Hold>,
+  ignored: List<Folder>,
+) {
+  start(1, [])
+  start(2, [])
+  for at, hold in holds {
+    path = "/{hold.folder.name}/streets"
+    if hold.is_mapped {
+      fake_proc.add_to_smaps(1, Region { address: at, size: 1, entry: 0, path })
+    } else {
+      Fs.write_file("/proc/1/fd/{at}", "")
+      Kernel.descriptors[(1, at)] = fake_proc.descriptor_of(path)
+    }
+  }
+
+  code = run("1 2 " + ignored.map(folder => "--ignore /{folder.name}").join(" "))
+  needed = holds.filter(hold => not ignored.has(hold.folder))
+  expect code == if needed.is_empty() { 0 } else { 1 }
+  expect needed.is_empty()
+    or needed.any(hold => Stdout.out.contains("missing file /{hold.folder.name}/streets\n"))
+}
