@@ -26,8 +26,8 @@
   its group can't be found below /sys/fs/cgroup, there's no verdict.
 - A process whose main thread has exited counts as gone.
 - A file that's both required and ignored is required.
-- A file that's held under several names is reported, and matched with `--ignore`, by the first
-  that's found.
+- A file that's held under several names is only ignored if all of them are. It's reported by the
+  first that isn't.
 - The warmup runs even if the standby is ready already, but not if it's gone. Its own failure is
   reported, and doesn't change the verdict, which rests on the second measurement alone.
 - A cure is judged against what the active process held before the warmup, and the verdict against

@@ -55,7 +55,7 @@ That a snapshot is true to the process is mostly only tested. The numbers are NO
 - The verdict rests on the latest snapshots, of the two IDs that were given, each in its own role.
   If a warmup ran, both were taken after it.
 - The required files are those from `--require`, and each in the active process's snapshot unless an
-  `--ignore` names it or a folder above it. Ignoring a file takes away nothing else.
+  `--ignore` covers each name that it's held under. Ignoring a file takes away nothing else.
 - The loading time is the sum over every cold page of the required files, and of private memory, at
   the costs that were given. It stops at 36,000 years. With `--max-load 0s` and a fault time above
   0, a ready standby has no cold page in any of those files.

@@ -100,6 +100,7 @@ fn add_mappings(edit snapshot: Snapshot, pid: Pid) {
   for mapping in mappings {
     if mapping.file is some(id) {
       edit file = snapshot.files.get_or_insert(id, HeldFile { path: mapping.path })
+      file.add_path(mapping.path)
       add_pages(edit file.pages, pid, mapping, page_size)
     } else {
       snapshot.memory.resident += mapping.resident_kib / page_kib
@@ -128,7 +129,11 @@ fn add_sockets(edit snapshot: Snapshot, pid: Pid, inodes: Set<u64>) {
 
 fn add_descriptors(edit snapshot: Snapshot, pid: Pid) {
   claim if succeeds { has_open_files(snapshot) }
-  claim every id, file in (old snapshot).files { identical(snapshot.files.get(id), some(file)) }
+  claim every id, file in (old snapshot).files {
+    snapshot.files.get(id) is some(kept)
+      and identical(kept.pages, file.pages)
+      and every path in file.paths() { kept.paths().has(path) }
+  }
 
   var sockets = Set<u64>()
   for name in io.list_names("/proc/{pid}/fd") {
@@ -138,7 +143,7 @@ fn add_descriptors(edit snapshot: Snapshot, pid: Pid) {
     // Twins are expected to have standard streams of their own.
     is_standard_stream = number <= 2
     match descriptors.purpose(descriptor) {
-      :file(id, path) => if not snapshot.files.has(id) { snapshot.files[id] = HeldFile { path } }
+      :file(id, path) => snapshot.files.get_or_insert(id, HeldFile { path }).add_path(path)
       :socket(inode) => if not is_standard_stream { sockets.add(inode) }
       :resource(resource) => if not is_standard_stream { snapshot.count_resource(resource) }
     }

@@ -15,7 +15,9 @@ spec fn covers(place: [u8], path: [u8]) -> Bool {
 
 // Whether a standby needs a file that the active process holds.
 pub spec fn Selection.keeps(self, id: FileId, file: HeldFile) -> Bool {
-  @required.has(id) or every place in @ignored { not covers(place.bytes, file.path.bytes) }
+  @required.has(id) or any path in file.paths() {
+    every place in @ignored { not covers(place.bytes, path.bytes) }
+  }
 }
 
 fn is_at_or_below(path: Str, place: Str) -> Bool {
@@ -23,13 +25,11 @@ fn is_at_or_below(path: Str, place: Str) -> Bool {
   rest.is_empty() or rest.starts_with("/")
 }
 
-fn Selection.ignores(self, file: HeldFile) -> Bool {
-  claim result == any place in @ignored { covers(place.bytes, file.path.bytes) }
+fn Selection.ignores(self, path: Str) -> Bool {
+  claim result == any place in @ignored { covers(place.bytes, path.bytes) }
 
   // The report gives a deleted file's path with its note, so that may be copied or left off.
-  @ignored.any(
-    place => is_at_or_below(file.path, place) or is_at_or_below(bare_path(file.path), place)
-  )
+  @ignored.any(place => is_at_or_below(path, place) or is_at_or_below(bare_path(path), place))
 }
 
 // Returns what a standby has to match: the active process, with the operator's changes.
@@ -48,7 +48,12 @@ pub fn Selection.target(self, active: Snapshot) -> Snapshot {
 
   var files = Map<FileId, HeldFile>()
   for id, file in active.files {
-    if @required.has(id) or not @ignores(file) { files[id] = file }
+    // It's reported by a path that isn't ignored.
+    if file.paths().first_where(each => not @ignores(each)) is some(path) {
+      files[id] = HeldFile { path, pages: file.pages }
+    } else if @required.has(id) {
+      files[id] = file
+    }
   }
 
   for id, path in @required {

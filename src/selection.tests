@@ -18,8 +18,8 @@ test "an ignored file is left out, even once it's deleted" {
 
 test "a deleted file can be ignored by the path that the report gives, and its successor isn't" {
   selection = Selection { required: Map(), ignored: ["/data/streets (deleted)"] }
-  expect selection.ignores(HeldFile { path: "/data/streets (deleted)" })
-  expect not selection.ignores(HeldFile { path: "/data/streets" })
+  expect selection.ignores("/data/streets (deleted)")
+  expect not selection.ignores("/data/streets")
 }
 
 test "a required file is added, and keeps its pages even if it's ignored too" {

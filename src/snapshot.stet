@@ -4,8 +4,18 @@ import ./pages { FilePages }
 // A file's identity. Hard links share one, and a copy or a replacement has its own.
 pub data FileId { device: u64, inode: u64 }
 
-// A file that a process has mapped, or has open for reading. Its path is only a label.
-pub data HeldFile { path: Text, pages: FilePages = FilePages.new() }
+// A file that a process has mapped, or has open for reading. It's never paired by its paths.
+pub data HeldFile {
+  path: Text,  // the one that's reported
+  other_paths: List<Text> = [],
+  pages: FilePages = FilePages.new(),
+}
+
+pub fn HeldFile.paths(self) -> List<Text> { [@path] + @other_paths }
+
+pub fn HeldFile.add_path(edit self, path: Str) {
+  if path != @path { @other_paths.push_unique(path) }
+}
 
 // Returns a path without the note that Linux adds once the file is deleted or replaced.
 pub fn bare_path(path: Str) -> Str { path.trim_suffix(" (deleted)") }
