@@ -74,3 +74,17 @@ test "a stat file that's garbled or denied gives no state" {
   Fs.read.answer_next(:failed(:denied))
   expect process.state() fails io.Error { reason: :denied, .. }
 }
+
+test "a process that has crashed and is dumping core has exited" {
+  add_process(7)
+  set_stat(
+    7,
+    "7 (python3) R 9127 9121 1440 0 -1 12584448 155644 0 0 0 4 51 0 0 20 0 1 0 23078 "
+      + "646545408 157073 18446744073709551615 94690614452224 94690614452565 140735465798496 "
+      + "140735465796200 140469311988397 0 0 16781312 2 0 0 0 17 0 0 0 0 0 0 94690614463920 "
+      + "94690614464536 94690749566976 140735465801134 140735465801569 140735465801569 "
+      + "140735465803727 11\n",
+  )
+  process = find(7) else panic("it was just added")
+  expect process.state() == :exited
+}

@@ -7,7 +7,7 @@ import subprocess
 import sys
 import time
 
-from twins import MIB, Twin, check, make_file
+from twins import MIB, Twin, check, make_file, read, wait_until
 
 os.mkdir("held")
 streets, locked, leased = (
@@ -45,18 +45,6 @@ STILL_HELD = (
     # The FIFO would be ready if a writer had come and gone.
     "assert select.select([fifo, watch], [], [], 0) == ([], [], [])",
 )
-
-
-def read(path):
-    with open(path) as file:
-        return file.read()
-
-
-def wait_until(is_so):
-    deadline = time.monotonic() + 60
-    while not is_so():
-        assert time.monotonic() < deadline
-        time.sleep(0.01)
 
 
 def facts(pid):

@@ -1,10 +1,11 @@
 #!/usr/bin/env python3
 """Runs the built checker on real processes."""
+import contextlib
 import os
 import signal
 import socket
 
-from twins import MIB, Twin, check, make_file
+from twins import MIB, Twin, check, make_file, read, wait_until
 
 streets = make_file("streets", 32 * MIB)
 LOAD = "data = map_file('streets'); touch(data)"
@@ -97,6 +98,28 @@ def a_stopped_or_dead_standby_is_not_ready():
     assert check(standby, active, code=2) == ""
 
 
+def has_child(pid):
+    for name in filter(str.isdigit, os.listdir("/proc")):
+        with contextlib.suppress(FileNotFoundError, ProcessLookupError):
+            if f"\nPPid:\t{pid}\n" in read(f"/proc/{name}/status"):
+                return True
+    return False
+
+
+def a_standby_that_is_stopped_during_a_long_wait_is_not_ready():
+    # Until its child has opened the FIFO, it waits as it would for a slow disk.
+    os.mkfifo("gate")
+    active, standby = Twin(), Twin()
+    actions = [(os.POSIX_SPAWN_OPEN, 3, "gate", os.O_RDONLY, 0)]
+    standby.begin(f"os.posix_spawnp('true', ['true'], {{}}, file_actions={actions})")
+    try:
+        wait_until(lambda: has_child(standby.pid))
+        standby.process.send_signal(signal.SIGSTOP)
+        assert check(active, standby, code=1).endswith("NOT READY: the standby is stopped\n")
+    finally:
+        open("gate", "wb").close()
+
+
 pages_that_go_cold_are_measured()
 regions_pair_by_identity_and_offset()
 a_replaced_file_is_missing()
@@ -106,3 +129,4 @@ an_ignored_link_does_not_excuse_a_file()
 sockets_pair_by_what_they_are_for()
 memory_that_was_never_built_is_measured()
 a_stopped_or_dead_standby_is_not_ready()
+a_standby_that_is_stopped_during_a_long_wait_is_not_ready()

@@ -3,6 +3,7 @@ import atexit
 import os
 import subprocess
 import sys
+import time
 
 MIB = 1 << 20
 
@@ -34,9 +35,24 @@ class Twin:
         for line in ("pass", *lines):
             self.do(line)
 
-    def do(self, line):
+    def begin(self, line):
         print(line, file=self.process.stdin, flush=True)
+
+    def do(self, line):
+        self.begin(line)
         assert self.process.stdout.readline() == "done\n", line
+
+
+def read(path):
+    with open(path, errors="replace") as file:
+        return file.read()
+
+
+def wait_until(is_so):
+    deadline = time.monotonic() + 60
+    while not is_so():
+        assert time.monotonic() < deadline
+        time.sleep(0.01)
 
 
 def make_file(name, size):
