@@ -31,8 +31,15 @@ pub FakeKernel is Kernel {
   }
 }
 
-pub fn stat_line(letter: Str, flags: Int = 0x40_0000, start_time: Int = 777) -> Text {
-  "1 (look) up) {letter} 1 1 1 0 -1 {flags} 0 0 0 0 0 0 0 0 20 0 1 0 {start_time} 8192 2 0\n"
+// `signals` has the masks of those that are pending, blocked, ignored and caught.
+pub fn stat_line(
+  letter: Str,
+  flags: Int = 0x40_0000,
+  start_time: Int = 777,
+  signals: Str = "0 0 0 0",
+) -> Text {
+  "1 (look) up) {letter} 1 1 1 0 -1 {flags} 0 0 0 0 0 0 0 0 20 0 1 0 {start_time} 8192 2 0 "
+    + "0 0 0 0 0 {signals} 0\n"
 }
 
 pub fn set_thread(pid: Int, thread: Int, stat: Str) {
@@ -45,10 +52,15 @@ pub fn set_stat(pid: Int, stat: Str) {
   io.save("/proc/{pid}/stat", stat)
 }
 
+pub fn set_status(pid: Int, pending: Int) {
+  status = "Name:\tlook) up\nTgid:\t{pid}\nPid:\t{pid}\nShdPnd:\t{pending.hex(16)}\n"
+  io.save("/proc/{pid}/status", status)
+}
+
 // Adds a sleeping process that holds nothing.
 pub fn add_process(pid: Int) {
   set_stat(pid, stat_line("S"))
-  io.save("/proc/{pid}/status", "Name:\tlook) up\nTgid:\t{pid}\nPid:\t{pid}\n")
+  set_status(pid, pending: 0)
   io.save("/proc/{pid}/smaps", "")
   io.make_folders("/proc/{pid}/fd")
 }

@@ -88,3 +88,41 @@ test "a process that has crashed and is dumping core has exited" {
   process = find(7) else panic("it was just added")
   expect process.state() == :exited
 }
+
+type Handling = usual | blocked | ignored | caught
+
+// What signal(7) says that each does to a process that leaves it alone.
+table Signal | number: Int | leaves: State | can_be_handled: Bool {
+  quit       | 3           | :exited       | true
+  abort      | 6           | :exited       | true
+  kill       | 9           | :exited       | false
+  child      | 17          | :running      | true
+  resume     | 18          | :running      | true
+  stop       | 19          | :stopped      | false
+  suspend    | 20          | :stopped      | true
+  tty_in     | 21          | :stopped      | true
+  tty_out    | 22          | :stopped      | true
+  urgent     | 23          | :running      | true
+}
+
+test "a pending signal counts as what it will do, whether it was sent to a process or a thread" {
+  signal = each(Signal.all)
+  handling = if signal.can_be_handled { each(Handling.all) } else { Handling.usual }
+  bit = 1 << (signal.number - 1)
+  (to_process, to_thread) = each((bit, 0), (0, bit))
+  masks =
+    [Handling.blocked, :ignored, :caught].map(kind => "{if kind == handling { bit } else { 0 }}")
+
+  process = started()
+  fake_proc.set_status(7, pending: to_process)
+  set_stat(7, stat_line(each("R", "D"), signals: "{to_thread} {masks.join(" ")}"))
+  expect process.state() == if handling == :usual { signal.leaves } else { :running }
+}
+
+test "a stop that the main thread blocks is taken by another" {
+  process = started()
+  fake_proc.set_status(7, pending: 1 << 19)
+  set_stat(7, stat_line("S", signals: "0 {1 << 19} 0 0"))
+  set_thread(7, 8, stat_line("D"))
+  expect process.state() == :stopped
+}
