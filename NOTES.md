@@ -24,6 +24,8 @@
 ## Other rules that a user would notice
 - A process counts as stopped if any one of its threads is, or if its control group is frozen. If
   its group can't be found below /sys/fs/cgroup, there's no verdict.
+- A signal that will stop or kill a process counts as soon as it's sent. A process that's dumping
+  core counts as gone.
 - A process whose main thread has exited counts as gone.
 - A file that's both required and ignored is required.
 - A file that's held under several names is only ignored if all of them are. It's reported by the

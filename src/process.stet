@@ -12,9 +12,39 @@ pub type Unreadable = garbled(file: Text) | kernel_thread | thread_of(Int)
 
 // Bits of the flags in a stat file.
 const exiting_flag: u64 = 0x4
+const signaled_flag: u64 = 0x400  // It has taken a fatal signal, and may be dumping core.
 const kernel_thread_flag: u64 = 0x20_0000
 
-data Stat { name: Text, state: State, is_kernel_thread: Bool, start_time: u64 }
+fn signal_mask(numbers: [Int]) -> u64 { u64(numbers.sum(number => 1 << (number - 1))) }
+
+// SIGSTOP, SIGTSTP, SIGTTIN and SIGTTOU.
+const stopping_signals = signal_mask([19, 20, 21, 22])
+
+// SIGKILL, and those that dump core. Linux turns the other fatal ones into SIGKILL as they're sent.
+const fatal_signals = signal_mask([9, 3, 4, 5, 6, 7, 8, 11, 24, 25, 31])
+
+data Stat {
+  name: Text,
+  state: State,
+  is_kernel_thread: Bool,
+  start_time: u64,
+  pending: u64,  // the signals that were sent to this thread, and that it has yet to take
+  handled: u64,  // those that it blocks, ignores or catches
+}
+
+// A thread takes no signal while it waits for a disk, but it will before it runs any more code.
+fn Stat.state_after(self, sent_to_process: u64) -> State {
+  due = (@pending | sent_to_process) & ~@handled
+  if @state != :running {
+    @state
+  } else if (due & fatal_signals) != 0 {
+    :exited
+  } else if (due & stopping_signals) != 0 {
+    :stopped
+  } else {
+    :running
+  }
+}
 
 // The name is in parentheses, and may have spaces and parentheses of its own.
 fn parse_stat(text: [u8]) -> Stat? {
@@ -23,9 +53,11 @@ fn parse_stat(text: [u8]) -> Stat? {
   fields = (try tail).words().list()
   flags = try (try fields.get(6)).to_u64()
   letter = fields[0][0]
+  [pending, blocked, ignored, caught] =
+    (try fields.slice(28, 32)).filter_map(mask => mask.to_u64()) else return none
 
   // A process that's exiting loses its memory and files before its letter changes.
-  state: State = if letter is 'Z' | 'X' | 'x' or (flags & exiting_flag) != 0 {
+  state: State = if letter is 'Z' | 'X' | 'x' or (flags & (exiting_flag | signaled_flag)) != 0 {
     :exited
   } else if letter is 'T' | 't' {
     :stopped
@@ -38,12 +70,21 @@ fn parse_stat(text: [u8]) -> Stat? {
     state,
     is_kernel_thread: (flags & kernel_thread_flag) != 0,
     start_time: try (try fields.get(19)).to_u64(),
+    pending,
+    handled: blocked | ignored | caught,
   }
 }
 
-fn parse_thread_group(status: [u8]) -> Int? {
-  line = try status.split('\n').first_where(line => line.starts_with("Tgid:"))
-  (try line.strip_prefix("Tgid:")).trim().to_int()
+fn status_field(status: [u8], label: Str) -> List<u8>? {
+  line = try status.split('\n').first_where(line => line.starts_with(label))
+  (try line.strip_prefix(label)).trim()
+}
+
+fn parse_thread_group(status: [u8]) -> Int? { (try status_field(status, "Tgid:")).to_int() }
+
+// Returns the signals up to 32 that are waiting for any thread of the process to take them.
+fn parse_pending(status: [u8]) -> u64? {
+  u64(try (try status_field(status, "ShdPnd:")).last_items(8).parse_digits(16))
 }
 
 // Returns none if the file's process or thread has gone. If it goes during the read, Linux gives
@@ -76,15 +117,22 @@ pub fn find(pid: Pid) -> Process? {
   Process { pid, name: stat.name, start_time: stat.start_time }
 }
 
+fn Process.pending_signals(self) -> u64 {
+  status = read_unless_gone("/proc/{@pid}/status") else return 0
+  parse_pending(status) else fail Unreadable.garbled("status")
+}
+
 // A debugger can stop one thread and leave the others running.
-fn Process.has_stopped_thread(self) -> Bool {
+fn Process.has_stopped_thread(self, pending: u64) -> Bool {
   threads = io.list_names("/proc/{@pid}/task") catch e {
     if not io.exists("/proc/{@pid}/task") { return false }
     fail e
   }
 
   for thread in threads {
-    if read_stat("/proc/{@pid}/task/{thread}/stat")?.state == :stopped { return true }
+    if read_stat("/proc/{@pid}/task/{thread}/stat")?.state_after(pending) == :stopped {
+      return true
+    }
   }
 
   false
@@ -95,9 +143,9 @@ fn Process.is_frozen(self) -> Bool {
   freezer.is_frozen(groups.utf8_lossy())
 }
 
-fn Process.main_thread_state(self) -> State {
+fn Process.main_thread_state(self, pending: u64) -> State {
   stat = read_stat("/proc/{@pid}/stat") else return :exited
-  if stat.start_time == @start_time { stat.state } else { :exited }
+  if stat.start_time == @start_time { stat.state_after(pending) } else { :exited }
 }
 
 pub fn Process.state(self) -> State {
@@ -108,13 +156,16 @@ pub fn Process.state(self) -> State {
       and last Process.is_frozen returned false
   }
 
+  // These are read first, so that a signal that's taken meanwhile shows in a thread's state.
+  pending = @pending_signals()
+
   // The group of a process that has exited may have been removed.
-  if @main_thread_state() == :exited { return :exited }
-  is_stopped = @has_stopped_thread()
+  if @main_thread_state(pending) == :exited { return :exited }
+  is_stopped = @has_stopped_thread(pending)
   is_frozen = @is_frozen()
 
   // This is read last, to show that all that was read before was of this process, and whole.
-  state = @main_thread_state()
+  state = @main_thread_state(pending)
   if state != :running {
     state
   } else if is_stopped {
