@@ -57,6 +57,11 @@ pub fn set_status(pid: Int, pending: Int) {
   io.save("/proc/{pid}/status", status)
 }
 
+pub fn set_groups(pid: Int, groups: Str) {
+  io.save("/proc/{pid}/task/{pid}/cgroup", groups)
+  io.save("/proc/{pid}/cgroup", groups)
+}
+
 // Adds a sleeping process that holds nothing.
 pub fn add_process(pid: Int) {
   set_stat(pid, stat_line("S"))

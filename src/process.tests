@@ -38,7 +38,7 @@ test "one stopped thread is enough" {
 
 test "a sleeping process in a frozen group is frozen" {
   process = started()
-  io.save("/proc/7/cgroup", "0::/lookup\n")
+  fake_proc.set_groups(7, "0::/lookup\n")
   Fs.write_file("/sys/fs/cgroup/lookup/cgroup.events", "frozen 1\n")
   expect process.state() == :frozen
 }
@@ -125,4 +125,29 @@ test "a stop that the main thread blocks is taken by another" {
   set_stat(7, stat_line("S", signals: "0 {1 << 19} 0 0"))
   set_thread(7, 8, stat_line("D"))
   expect process.state() == :stopped
+}
+
+test "a process is frozen while its group is still waiting for another member to freeze" {
+  process = started()
+  fake_proc.set_groups(7, "0::/lookup\n")
+  Fs.write_file("/sys/fs/cgroup/lookup/cgroup.freeze", "1\n")
+  Fs.write_file("/sys/fs/cgroup/lookup/cgroup.events", "populated 1\nfrozen 0\n")
+  expect process.state() == :frozen
+}
+
+test "one frozen thread is enough" {
+  process = started()
+  fake_proc.set_groups(7, "6:freezer:/\n")
+  set_thread(7, 8, stat_line("D"))
+  io.save("/proc/7/task/8/cgroup", "6:freezer:/workers\n")
+  Fs.write_file("/sys/fs/cgroup/freezer/workers/freezer.state", "FROZEN\n")
+  expect process.state() == :frozen
+}
+
+test "a paused container is frozen to a checker that has entered its namespaces" {
+  process = started()
+  fake_proc.set_groups(7, "0::/\n")
+  Fs.write_file("/proc/self/cgroup", "0::/../../user.slice\n")
+  Fs.write_file("/sys/fs/cgroup/cgroup.events", "populated 1\nfrozen 1\n")
+  expect process.state() == :frozen
 }
