@@ -151,3 +151,28 @@ test "a paused container is frozen to a checker that has entered its namespaces"
   Fs.write_file("/sys/fs/cgroup/cgroup.events", "populated 1\nfrozen 1\n")
   expect process.state() == :frozen
 }
+
+// The groups form a chain, from the root of the checker's namespace down.
+test "a process is frozen just when a thread is in or below a group that was told to freeze" {
+  groups = ["", "/a", "/a/b"]
+  told = each(0..=groups.size)
+  is_done = each(false, true)
+  hierarchy = each("0:", "6:freezer")
+  for depth, group in groups {
+    state = if depth < told { "THAWED" } else if is_done { "FROZEN" } else { "FREEZING" }
+    Fs.write_file("/sys/fs/cgroup/freezer{group}/freezer.state", "{state}\n")
+    Fs.write_file("/sys/fs/cgroup{group}/cgroup.events", "frozen {Int(state == "FROZEN")}\n")
+    Fs.write_file("/sys/fs/cgroup{group}/cgroup.freeze", "{Int(depth == told)}\n")
+  }
+
+  own_group = if told == 0 { "/../outside" } else { each("/../outside", "/..", "/", "/..own") }
+  Fs.write_file("/proc/self/cgroup", "{hierarchy}:{own_group}\n")
+
+  process = started()
+  main_depth = each(0..groups.size)
+  worker_depth = each(0..groups.size)
+  fake_proc.set_groups(7, "{hierarchy}:/{groups[main_depth].trim_prefix("/")}\n")
+  set_thread(7, 8, stat_line("S"))
+  io.save("/proc/7/task/8/cgroup", "{hierarchy}:/{groups[worker_depth].trim_prefix("/")}\n")
+  expect process.state() == if max(main_depth, worker_depth) >= told { :frozen } else { :running }
+}
