@@ -22,8 +22,8 @@
 7. When a process can't be read, the checker says so, and doesn't guess.
 
 ## Other rules that a user would notice
-- A process counts as stopped if any one of its threads is, or if its control group is frozen. If
-  its group can't be found below /sys/fs/cgroup, there's no verdict.
+- A process counts as stopped if any one of its threads is, or is in a control group that has been
+  told to freeze. If a group can't be found below /sys/fs/cgroup, there's no verdict.
 - A signal that will stop or kill a process counts as soon as it's sent. A process that's dumping
   core counts as gone.
 - A process whose main thread has exited counts as gone.

@@ -132,8 +132,8 @@ test "there's no verdict when a file of either twin's is garbled or denied" {
     ("smaps", "1000-2000", "smaps file couldn't be understood"),
     ("net/tcp", "0: 0100007F", "net/tcp file couldn't be understood"),
     ("net/tcp6", "0: 0100007F", "net/tcp file couldn't be understood"),
-    ("cgroup", "0::/hidden", "control group /hidden"),
-    ("cgroup", "hidden", "control group hidden"),
+    ("task/{pid}/cgroup", "0::/hidden", "control group /hidden"),
+    ("task/{pid}/cgroup", "hidden", "control group hidden"),
   )
 
   start_with_socket(1)

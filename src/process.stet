@@ -122,14 +122,16 @@ fn Process.pending_signals(self) -> u64 {
   parse_pending(status) else fail Unreadable.garbled("status")
 }
 
-// A debugger can stop one thread and leave the others running.
-fn Process.has_stopped_thread(self, pending: u64) -> Bool {
-  threads = io.list_names("/proc/{@pid}/task") catch e {
-    if not io.exists("/proc/{@pid}/task") { return false }
+fn Process.threads(self) -> List<Text> {
+  io.list_names("/proc/{@pid}/task") catch e {
+    if not io.exists("/proc/{@pid}/task") { return [] }
     fail e
   }
+}
 
-  for thread in threads {
+// A debugger can stop one thread and leave the others running.
+fn Process.has_stopped_thread(self, pending: u64) -> Bool {
+  for thread in @threads() {
     if read_stat("/proc/{@pid}/task/{thread}/stat")?.state_after(pending) == :stopped {
       return true
     }
@@ -138,9 +140,14 @@ fn Process.has_stopped_thread(self, pending: u64) -> Bool {
   false
 }
 
+// Each thread may be in groups of its own.
 fn Process.is_frozen(self) -> Bool {
-  groups = read_unless_gone("/proc/{@pid}/cgroup") else return false
-  freezer.is_frozen(groups.utf8_lossy())
+  for thread in @threads() {
+    groups = read_unless_gone("/proc/{@pid}/task/{thread}/cgroup") else continue
+    if freezer.is_frozen(groups.utf8_lossy()) { return true }
+  }
+
+  false
 }
 
 fn Process.main_thread_state(self, pending: u64) -> State {
