@@ -12,6 +12,7 @@ pub const swapped_entry: u64 = 0x4000_0000_0000_0000
 pub shared type FakeKernel {
   pub entries: Map<(Int, Int), u64> = Map(),
   pub descriptors: Map<(Int, Int), Descriptor> = Map(),
+  pub hidden: Set<Int> = Set(),      // processes that are there, whatever /proc shows
   pub refused: (Int, Text)? = none,  // a process, and "pagemap" or "fd"
 }
 
@@ -19,6 +20,8 @@ fn refusal() -> glue.LibraryError { glue.LibraryError { message: "Permission den
 
 pub FakeKernel is Kernel {
   fn page_size(self) -> PageSize { 4096 }
+
+  fn has_process(self, pid: Pid) -> Bool { @hidden.has(pid) }
 
   fn read_pagemap(self, pid: Pid, first_page: Size, edit entries: [u64]) {
     if @refused == (pid, "pagemap") { fail refusal() }

@@ -1,4 +1,4 @@
-// The C side of kernel.stet. It runs with no sandbox, so it's kept to plain reads of /proc, and
+// The C side of kernel.stet. It runs with no sandbox, so it's kept to plain reads, and
 // leaves their meaning to the Stet code.
 // cc:
 #define _GNU_SOURCE
@@ -14,6 +14,8 @@
 #include <unistd.h>
 
 static int64_t kernel_page_size(void) { return sysconf(_SC_PAGESIZE); }
+
+static bool kernel_has_process(int64_t pid) { return getpgid(pid) >= 0 || errno != ESRCH; }
 
 static StetOutcome kernel_read_pagemap(int64_t pid, int64_t first_page, U64List entries,
                                        StetOutcome ok(void)) {

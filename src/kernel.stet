@@ -16,6 +16,9 @@ pub data Descriptor {
 pub port Kernel {
   page_size() readonly -> PageSize
 
+  // Whether any process has this ID, even one that /proc hides. No signal is sent to find out.
+  has_process(pid: Pid) readonly -> Bool
+
   // Fills `entries` from /proc/PID/pagemap, starting at a page of the process's address space.
   // This looks at page tables, and brings no page into memory.
   read_pagemap(pid: Pid, first_page: Size, edit entries: [u64]) readonly fails glue.LibraryError

@@ -102,6 +102,13 @@ test "a standby that's gone is not ready" {
   expect Stdout.out.ends_with("\nStandby 2: gone\nNOT READY: the standby is gone\n")
 }
 
+test "a standby that /proc hides, as with hidepid=2, isn't called gone" {
+  start(1, [streets(shared_entry)])
+  Kernel.hidden.add(2)
+  expect run("1 2") == 2 and Stdout.out == ""
+  expect Log.lines.any(line => line.contains("process 2 is hidden"))
+}
+
 test "there's no verdict when the twins can't be compared" {
   start(1, [streets(shared_entry)])
   start(2, [streets(shared_entry)])

@@ -120,6 +120,17 @@ def a_standby_that_is_stopped_during_a_long_wait_is_not_ready():
         open("gate", "wb").close()
 
 
+def a_standby_that_outlives_its_main_thread_is_not_called_gone():
+    start = "import ctypes, threading; threading.Thread(target=signal.pause).start()"
+    active, standby = Twin(start), Twin(start)
+    standby.begin("ctypes.CDLL(None).pthread_exit(None)")
+    wait_until(lambda: "zombie" in read(f"/proc/{standby.pid}/status"))
+    assert check(active, standby, code=2) == ""
+
+    standby.process.kill()
+    assert check(active, standby, code=1).endswith("NOT READY: the standby is gone\n")
+
+
 pages_that_go_cold_are_measured()
 regions_pair_by_identity_and_offset()
 a_replaced_file_is_missing()
@@ -130,3 +141,4 @@ sockets_pair_by_what_they_are_for()
 memory_that_was_never_built_is_measured()
 a_stopped_or_dead_standby_is_not_ready()
 a_standby_that_is_stopped_during_a_long_wait_is_not_ready()
+a_standby_that_outlives_its_main_thread_is_not_called_gone()
