@@ -1,6 +1,7 @@
 // Finds a process in /proc, and says whether it's running.
 import io
 import ./freezer
+import ./kernel { Kernel }
 import ./snapshot { State }
 
 pub type Pid = Int where 1 <= it <= 0x7fff_ffff
@@ -104,6 +105,7 @@ fn read_stat(path: Path) -> Stat? {
 // Returns none if there's no such process.
 pub fn find(pid: Pid) -> Process? {
   claim if succeeds and result is some(found) { found.pid == pid }
+  claim if succeeds and result is none { Kernel.has_process(pid) returned false }
 
   stat = try read_stat("/proc/{pid}/stat")
   if stat.is_kernel_thread { fail Unreadable.kernel_thread }

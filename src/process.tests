@@ -1,7 +1,7 @@
 import system { FakeDisk }
-import ./fake_proc { add_process, set_stat, set_thread, stat_line }
+import ./fake_proc { FakeKernel, add_process, set_stat, set_thread, stat_line }
 
-with Fs, Disk, FileInfo, FileControl = FakeDisk.new()
+with Fs, Disk, FileInfo, FileControl = FakeDisk.new(), Kernel = FakeKernel {}
 
 fn started() -> Process {
   add_process(7)
@@ -175,4 +175,26 @@ test "a process is frozen just when a thread is in or below a group that was tol
   set_thread(7, 8, stat_line("S"))
   io.save("/proc/7/task/8/cgroup", "{hierarchy}:/{groups[worker_depth].trim_prefix("/")}\n")
   expect process.state() == if max(main_depth, worker_depth) >= told { :frozen } else { :running }
+}
+
+test "a process is only called gone when none of its threads lives on" {
+  lines = [
+    stat_line("S"),
+    stat_line("T"),
+    stat_line("Z"),
+    stat_line("R", flags: 0x40_0004),
+    stat_line("D", flags: 0x40_0400),
+  ]
+  process = started()
+  (main, worker) = (each(0..lines.size), each(0..lines.size))
+  is_alive = min(main, worker) < 2
+  set_stat(7, lines[main])
+  set_thread(7, 8, lines[worker])
+  if each(false, true) {
+    io.remove_tree("/proc/7")
+    if is_alive { Kernel.hidden.add(7) }
+  }
+
+  is_called_gone = (process.state() == :exited) catch Unreadable(_) { false }
+  expect is_called_gone == not is_alive
 }
