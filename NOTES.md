@@ -26,7 +26,7 @@
   told to freeze. If a group can't be found below /sys/fs/cgroup, there's no verdict.
 - A signal that will stop or kill a process counts as soon as it's sent. A process that's dumping
   core counts as gone.
-- A process whose main thread has exited counts as gone.
+- There's no verdict on a process that /proc hides, or that runs on after its main thread exits.
 - A file that's both required and ignored is required.
 - A file that's held under several names is only ignored if all of them are. It's reported by the
   first that isn't.

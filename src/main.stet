@@ -245,6 +245,8 @@ fn main() -> u8 {
       Unreadable(:garbled(file)) => "a process's {file} file couldn't be understood"
       Unreadable(:kernel_thread) => "a kernel thread can't be compared"
       Unreadable(:thread_of(pid)) => "that's the ID of a thread, whose process is {pid}"
+      Unreadable(:hidden(pid)) => "process {pid} is hidden in /proc"
+      Unreadable(:no_main_thread(pid)) => "process {pid} can't be read, as its main thread is gone"
       HiddenGroup(group) => "can't see whether the control group {group.name} is frozen"
       io.Error(error) => error.unquoted()
       glue.LibraryError(error) => error.message

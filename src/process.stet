@@ -9,7 +9,12 @@ pub type Pid = Int where 1 <= it <= 0x7fff_ffff
 // The start time tells a process from a later one that's given the same ID.
 pub type Process { pub readonly pid: Pid, pub readonly name: Text, start_time: u64 }
 
-pub type Unreadable = garbled(file: Text) | kernel_thread | thread_of(Int)
+pub type Unreadable =
+  | garbled(file: Text)
+  | kernel_thread
+  | thread_of(Int)
+  | hidden(Pid)
+  | no_main_thread(Pid)
 
 // Bits of the flags in a stat file.
 const exiting_flag: u64 = 0x4
@@ -102,11 +107,12 @@ fn read_stat(path: Path) -> Stat? {
   parse_stat(text) else fail Unreadable.garbled("stat")
 }
 
-// Returns none if there's no such process.
-pub fn find(pid: Pid) -> Process? {
-  claim if succeeds and result is some(found) { found.pid == pid }
-  claim if succeeds and result is none { Kernel.has_process(pid) returned false }
+// With the mount option hidepid, another user's process is missing from /proc too.
+fn confirm_gone(pid: Pid) {
+  if Kernel.has_process(pid) { fail Unreadable.hidden(pid) }
+}
 
+fn find_in_proc(pid: Pid) -> Process? {
   stat = try read_stat("/proc/{pid}/stat")
   if stat.is_kernel_thread { fail Unreadable.kernel_thread }
 
@@ -117,6 +123,16 @@ pub fn find(pid: Pid) -> Process? {
   if group != pid { fail Unreadable.thread_of(group) }
 
   Process { pid, name: stat.name, start_time: stat.start_time }
+}
+
+// Returns none if there's no such process.
+pub fn find(pid: Pid) -> Process? {
+  claim if succeeds and result is some(found) { found.pid == pid }
+  claim if succeeds and result is none { Kernel.has_process(pid) returned false }
+
+  process = find_in_proc(pid)
+  if process is none { confirm_gone(pid) }
+  process
 }
 
 fn Process.pending_signals(self) -> u64 {
@@ -131,16 +147,18 @@ fn Process.threads(self) -> List<Text> {
   }
 }
 
-// A debugger can stop one thread and leave the others running.
-fn Process.has_stopped_thread(self, pending: u64) -> Bool {
+fn Process.thread_states(self, pending: u64) -> List<State> {
+  var states = List<State>()
   for thread in @threads() {
-    if read_stat("/proc/{@pid}/task/{thread}/stat")?.state_after(pending) == :stopped {
-      return true
-    }
+    stat = read_stat("/proc/{@pid}/task/{thread}/stat") else continue
+    states.push(stat.state_after(pending))
   }
 
-  false
+  states
 }
+
+// A debugger can stop one thread and leave the others running.
+fn Process.has_stopped_thread(self, pending: u64) -> Bool { @thread_states(pending).has(:stopped) }
 
 // Each thread may be in groups of its own.
 fn Process.is_frozen(self) -> Bool {
@@ -153,8 +171,19 @@ fn Process.is_frozen(self) -> Bool {
 }
 
 fn Process.main_thread_state(self, pending: u64) -> State {
-  stat = read_stat("/proc/{@pid}/stat") else return :exited
-  if stat.start_time == @start_time { stat.state_after(pending) } else { :exited }
+  stat = read_stat("/proc/{@pid}/stat") else {
+    confirm_gone(@pid)
+    return :exited
+  }
+
+  if stat.start_time != @start_time { return :exited }
+
+  // Such a process is alive, but its folder in /proc shows no memory and no files.
+  if stat.state == :exited and @thread_states(pending).any(state => state != :exited) {
+    fail Unreadable.no_main_thread(@pid)
+  }
+
+  stat.state_after(pending)
 }
 
 pub fn Process.state(self) -> State {
