@@ -60,15 +60,16 @@ test parse_device {
 }
 
 test names_real_file {
-  "/data/streets"           => true
-  "/data/streets (deleted)" => true
-  "/dev/shm/streets"        => true
-  "/SYSVdata/streets"       => true
-  "/SYSV00000000 (deleted)" => false
-  "/memfd:cache (deleted)"  => false
-  "/dev/zero (deleted)"     => false
-  "/dev/zero"               => false
-  "anon_inode:[io_uring]"   => false
-  "[heap]"                  => false
-  ""                        => false
+  "/data/streets"             => true
+  "/data/streets (deleted)"   => true
+  "/dev/shm/streets"          => true
+  "/SYSVdata/streets"         => true
+  "/SYSVOL/streets (deleted)" => true
+  "/SYSV00000000 (deleted)"   => false
+  "/memfd:cache (deleted)"    => false
+  "/dev/zero (deleted)"       => false
+  "/dev/zero"                 => false
+  "anon_inode:[io_uring]"     => false
+  "[heap]"                    => false
+  ""                          => false
 }
