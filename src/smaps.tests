@@ -73,3 +73,8 @@ test names_real_file {
   "[heap]"                    => false
   ""                          => false
 }
+
+test "a file whose name only begins like one of Linux's own is real" (rest: Text) {
+  own = each("/SYSV", "/SYSV0000abcd", "/dev/zero", "/anon_hugepage", "/[aio]", "/secretmem")
+  expect names_real_file("{own}{each("", " ")}{rest}/streets{each("", " (deleted)")}")
+}
