@@ -14,19 +14,20 @@ pub data Mapping {
 pub data BadLine { line_number: Int }
 
 // Linux backs these kinds of anonymous memory with hidden files, and shows them as deleted.
-const hidden_file_prefixes: List<Text> = [
-  "/memfd:", "/SYSV", "/dev/zero ", "/anon_hugepage ", "/[aio] ", "/secretmem ",
-]
+fn names_hidden_file(name: Str) -> Bool {
+  bare = name.strip_suffix(" (deleted)") else return false
+  bare is "/dev/zero" | "/anon_hugepage" | "/[aio]" | "/secretmem"
+    or bare.starts_with("/memfd:")
+    or (bare.strip_prefix("/SYSV") is some(key) and key.size == 8 and parse_hex(key) is not none)
+}
 
 // Whether the name that Linux gives to a mapping or a descriptor is of a file in a file system,
 // which a twin could hold too. A file that has since been deleted still is.
 pub fn names_real_file(name: Str) -> Bool {
-  is_hidden =
-    name.ends_with(" (deleted)") and hidden_file_prefixes.any(prefix => name.starts_with(prefix))
   name.starts_with("/")
     and name != "/dev/zero"
     and not name.starts_with("/dmabuf:")
-    and not is_hidden
+    and not names_hidden_file(name)
 }
 
 fn parse_hex(digits: [u8]) -> u64? {
