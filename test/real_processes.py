@@ -28,6 +28,16 @@ def regions_pair_by_identity_and_offset():
     assert f"cold file {streets}: 12.0 MiB not mapped (" in check(active, standby, code=0)
 
 
+def shared_memory_pairs_by_offset_too():
+    memory = os.memfd_create("index")
+    os.ftruncate(memory, 32 * MIB)
+    path = f"/proc/{os.getpid()}/fd/{memory}"
+    active = Twin(f"touch(map_file('{path}', 0, 16 << 20))")
+    standby = Twin(f"touch(map_file('{path}', 16 << 20))")
+    report = check(active, standby, "--fault-time", "1ms", code=1)
+    assert "cold file /memfd:index (deleted): 16.0 MiB not mapped (" in report
+
+
 def a_replaced_file_is_missing():
     postcodes = make_file("postcodes", MIB)
     standby = Twin("touch(map_file('postcodes'))")
@@ -133,6 +143,7 @@ def a_standby_that_outlives_its_main_thread_is_not_called_gone():
 
 pages_that_go_cold_are_measured()
 regions_pair_by_identity_and_offset()
+shared_memory_pairs_by_offset_too()
 a_replaced_file_is_missing()
 a_file_is_required_if_it_is_open_for_reading()
 the_operator_can_require_or_ignore_a_file()
