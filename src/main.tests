@@ -294,3 +294,43 @@ test "a file is required if any name of it isn't ignored" (
   expect needed.is_empty()
     or needed.any(hold => Stdout.out.contains("missing file /{hold.folder.name}/streets\n"))
 }
+
+// A part of something that both twins map.
+type Place = Int where 0 <= it <= 20
+data Part { offset: Place, more_pages: Place, area: Area }
+
+// Returns the findings of a check during whose warmup the standby changes, without the path.
+fn report_on_sharing(path: Str, active: Part, standby: (Part, Part)) -> Text {
+  start(1, [heap(copied_entry), active.region(path)])
+  start(2, [heap(0), standby.0.region(path)])
+  Stdout.out = ""
+  _ = tasks.all(
+    () => run("1 2 --warmup warm"),
+    () => {
+      _ = tasks.sleep(30s)
+      start(2, [heap(copied_entry), standby.1.region(path)])
+    },
+  )
+
+  findings =
+    Stdout.out.utf8_lossy().lines().filter(line => not line.ends_with(" in memory")).join("\n")
+  findings.replace(path, "it")
+}
+
+fn Part.region(self, path: Str) -> Region {
+  Region { ..streets(entry_for(@area, shared_entry)), offset: @offset, size: 1 + @more_pages, path }
+}
+
+test "memory that both twins map is judged as a file is" (active: Part, standby: (Part, Part)) {
+  Exec.register("/bin/sh", Script { steps: [:sleep(1m)] })
+  expected = report_on_sharing("/data/streets", active, standby)
+  for path in [
+    "/memfd:index (deleted)",
+    "/SYSV0000abcd (deleted)",
+    "/dev/zero (deleted)",
+    "/anon_hugepage (deleted)",
+    "[anon_shmem:index]",
+  ] {
+    expect report_on_sharing(path, active, standby) == expected
+  }
+}
