@@ -35,9 +35,12 @@ It exits with 0 if the standby is ready, 1 if it isn't, and 2 if that couldn't b
 | `cold private memory` | The standby's heap and stacks are swapped out, or smaller than its twin's | Adds to the time |
 | `not open` | The standby has fewer of some connection, listener, pipe or other resource | Only reported |
 
-Files are paired by device and inode, and their pages by offset. A page that the active process has
-from the page cache costs the standby only a fault, and any other cold page costs a read too. So a
-warmup has to make the standby itself touch its pages, and `cat` on the file won't cure them.
+Files are paired by device and inode, and their pages by offset. So is a memfd or other shared memory
+that both twins hold. If only one does, it counts as private memory.
+
+A page that the active process has from the page cache costs the standby only a fault, and any other
+cold page costs a read too. So a warmup has to make the standby itself touch its pages, and `cat` on
+the file won't cure them.
 
 The estimate is only as good as the two costs, so set them for your machine. The twins aren't paused
 to be read, so a busy one's figures are approximate. On btrfs, and overlayfs on older kernels, a

@@ -12,7 +12,8 @@ pub const swapped_entry: u64 = 0x4000_0000_0000_0000
 pub shared type FakeKernel {
   pub entries: Map<(Int, Int), u64> = Map(),
   pub descriptors: Map<(Int, Int), Descriptor> = Map(),
-  pub hidden: Set<Int> = Set(),      // processes that are there, whatever /proc shows
+  pub hidden: Set<Int> = Set(),  // processes that are there, whatever /proc shows
+  pub ipc_namespaces: Map<Int, u32> = Map(),
   pub refused: (Int, Text)? = none,  // a process, and "pagemap" or "fd"
 }
 
@@ -22,6 +23,8 @@ pub FakeKernel is Kernel {
   fn page_size(self) -> PageSize { 4096 }
 
   fn has_process(self, pid: Pid) -> Bool { @hidden.has(pid) }
+
+  fn ipc_namespace(self, pid: Pid) -> u32 { @ipc_namespaces.get(pid) else 4026531839 }
 
   fn read_pagemap(self, pid: Pid, first_page: Size, edit entries: [u64]) {
     if @refused == (pid, "pagemap") { fail refusal() }

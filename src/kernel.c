@@ -17,6 +17,14 @@ static int64_t kernel_page_size(void) { return sysconf(_SC_PAGESIZE); }
 
 static bool kernel_has_process(int64_t pid) { return getpgid(pid) >= 0 || errno != ESRCH; }
 
+static StetOutcome kernel_ipc_namespace(int64_t pid, StetOutcome ok(uint32_t result)) {
+  char path[64];
+  snprintf(path, sizeof path, "/proc/%" PRId64 "/ns/ipc", pid);
+  struct stat found;
+  if (stat(path, &found) == 0) return ok(found.st_ino);
+  return errno == ENOENT ? ok(1) : stet_fail("%s: %s", path, strerror(errno));
+}
+
 static StetOutcome kernel_read_pagemap(int64_t pid, int64_t first_page, U64List entries,
                                        StetOutcome ok(void)) {
   char path[64];

@@ -19,6 +19,9 @@ pub port Kernel {
   // Whether any process has this ID, even one that /proc hides. No signal is sent to find out.
   has_process(pid: Pid) readonly -> Bool
 
+  // The inode of /proc/PID/ns/ipc, or 1 if the kernel has no such namespaces.
+  ipc_namespace(pid: Pid) readonly -> u32 fails glue.LibraryError
+
   // Fills `entries` from /proc/PID/pagemap, starting at a page of the process's address space.
   // This looks at page tables, and brings no page into memory.
   read_pagemap(pid: Pid, first_page: Size, edit entries: [u64]) readonly fails glue.LibraryError

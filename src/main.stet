@@ -96,17 +96,25 @@ fn read_selection(options: Options) -> Selection {
 // Each twin is found once, so that a later process with the same ID isn't taken for it.
 data Twins { active: Process?, standby: Process? }
 
-data Measurement { target: Snapshot, standby: Snapshot, assessment: Assessment, text: Text }
+data Measurement {
+  paired: Set<FileId>,
+  target: Snapshot,
+  standby: Snapshot,
+  assessment: Assessment,
+  text: Text,
+}
 
 fn measure(twins: Twins, options: Options, wording: Report) -> Measurement {
   active = observe_active(twins.active)
-  target = read_selection(options).target(active)
+  selection = read_selection(options)
   standby = observe_standby(twins.standby)
-  assessment = assess(target, standby, wording.policy)
+  paired = selection.paired(active, standby)
+  target = selection.target(active.pairing(paired))
+  assessment = assess(target, standby.pairing(paired), wording.policy)
   text = wording.heading("Active", options.active, active)
     + wording.heading("Standby", options.standby, standby)
     + wording.findings(assessment)
-  Measurement { target, standby, assessment, text }
+  Measurement { paired, target, standby, assessment, text }
 }
 
 // Prints the report but for its verdict, and returns the assessment that the verdict rests on.
@@ -132,7 +140,12 @@ fn examine(options: Options) -> Assessment {
 
   // The active process is read again too, since it may have moved on to other files.
   after = measure(twins, options, wording)
-  effects = cures.effects(before.target, before.standby, after.standby, policy)
+  effects = cures.effects(
+    before.target,
+    before.standby.pairing(before.paired),
+    after.standby.pairing(before.paired),
+    policy,
+  )
   io.write_stdout("\n{wording.warmup(status, effects)}\n{after.text}")
   after.assessment
 }
@@ -142,14 +155,16 @@ fn examine(options: Options) -> Assessment {
 spec fn has_read_twins(options: Options) -> Bool {
   last observe_active(of_active) returned active
     and of_active?.pid == options.active
-    and last observe_standby(of_standby) returned _
+    and last observe_standby(of_standby) returned standby
     and (of_standby?.pid == options.standby
       or (of_standby is none and process.find(options.standby) returned none))
     and last read_selection(given) returned selection
     and identical(given, options)
+    and last Selection.paired(chooser, first, second) returned paired
+    and identical((chooser, first, second), (selection, active, standby))
     and last Selection.target(applied, to) returned _
     and identical(applied, selection)
-    and identical(to, active)
+    and identical(to, active.pairing(paired))
 }
 
 // Rules 1, 2 and 5 of NOTES.md, as they stand by the latest snapshots.
@@ -162,9 +177,10 @@ spec fn has_seen_ready(options: Options) -> Bool {
 
   last Selection.target returned target
     and last observe_standby returned standby
+    and last Selection.paired returned paired
     and standby.state == :running
-    and (every id, _ in target.files { standby.files.has(id) })
-    and micros_to_load(target, standby, policy) <= options.max_load.micros()
+    and (every id, _ in target.files { standby.pairing(paired).files.has(id) })
+    and micros_to_load(target, standby.pairing(paired), policy) <= options.max_load.micros()
 }
 
 fn check(options: Options) -> u8 {
@@ -198,8 +214,12 @@ fn check(options: Options) -> u8 {
       and observe_standby.calls.size == 2
       and Selection.target.calls.size >= 1
       and identical(Selection.target.calls[0].result, some(target))
-      and identical(observe_standby.calls[0].result, some(earlier))
-      and identical(observe_standby.calls[1].result, some(later))
+      and Selection.paired.calls.size >= 1
+      and Selection.paired.calls[0].result is some(paired)
+      and observe_standby.calls[0].result is some(first)
+      and observe_standby.calls[1].result is some(second)
+      and identical(first.pairing(paired), earlier)
+      and identical(second.pairing(paired), later)
   }
 
   claim before Report.warmup(_, _, shown) {

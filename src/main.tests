@@ -334,3 +334,21 @@ test "memory that both twins map is judged as a file is" (active: Part, standby:
     expect report_on_sharing(path, active, standby) == expected
   }
 }
+
+test "memory that could be shared, but isn't, is compared by amount" {
+  // In two IPC namespaces, two segments may have the same number.
+  (path, other_inode) = each(("/memfd:index (deleted)", 11), ("/SYSV00000000 (deleted)", 10))
+  start(1, [Region { ..streets(shared_entry), path }])
+  start(2, [Region { ..streets(shared_entry), path, inode: other_inode, offset: 999, size: 128 }])
+  Kernel.ipc_namespaces[2] = 4026532201
+  expect run("1 2") == 0 and not Stdout.out.contains("cold file")
+  expect Stdout.out.contains("\n  cold private memory: 512.0 KiB absent")
+}
+
+test "shared memory that's ignored doesn't make up for a small heap" {
+  index = Region { ..streets(shared_entry), path: "/memfd:index (deleted)" }
+  start(1, [heap(copied_entry), index])
+  start(2, [index])
+  expect run("1 2 --ignore /memfd:index") == 0
+  expect Stdout.out.contains("\n  cold private memory: 2.0 MiB absent")
+}

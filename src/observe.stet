@@ -5,7 +5,7 @@ import ./kernel { Kernel, PageSize }
 import ./pages { FilePages, PageState }
 import ./process { Pid, Process, Unreadable }
 import ./smaps { Mapping }
-import ./snapshot { HeldFile, Snapshot }
+import ./snapshot { FileId, HeldFile, OptionalFile, PrivateMemory, Snapshot }
 import ./tcp
 
 const pagemap_chunk_entries = 32_768
@@ -71,6 +71,31 @@ fn add_pages(edit pages: FilePages, pid: Pid, mapping: Mapping, page_size: PageS
   }
 }
 
+fn add_amounts(edit memory: PrivateMemory, mapping: Mapping, page_size: PageSize) {
+  page_kib = page_size / 1024
+  memory.resident += mapping.resident_kib / page_kib
+  memory.swapped += mapping.swapped_kib / page_kib
+}
+
+// A System V segment's inode is only its number in an IPC namespace. So the namespace is added to
+// its device, above the 32 bits that Linux uses.
+fn segment_id(pid: Pid, shown: FileId) -> FileId {
+  FileId { ..shown, device: (u64(Kernel.ipc_namespace(pid)) << 32) | shown.device }
+}
+
+fn add_anonymous(edit snapshot: Snapshot, pid: Pid, mapping: Mapping, page_size: PageSize) {
+  add_amounts(edit snapshot.memory, mapping, page_size)
+
+  shown = mapping.hidden_file else return
+  id = if mapping.path.starts_with("/SYSV") { segment_id(pid, shown) } else { shown }
+  edit optional = snapshot.optional_files.get_or_insert(id, OptionalFile {
+    file: HeldFile { path: mapping.path },
+  })
+
+  add_amounts(edit optional.memory, mapping, page_size)
+  add_pages(edit optional.file.pages, pid, mapping, page_size)
+}
+
 spec fn has_mapped_files(snapshot: Snapshot) -> Bool {
   last smaps.parse returned mappings and every mapping in mappings {
     if mapping.file is some(id) { snapshot.files.has(id) }
@@ -92,7 +117,6 @@ fn add_mappings(edit snapshot: Snapshot, pid: Pid) {
   }
 
   page_size = Kernel.page_size()
-  page_kib = page_size / 1024
   mappings = smaps.parse(io.read("/proc/{pid}/smaps")) catch smaps.BadLine(_) {
     fail Unreadable.garbled("smaps")
   }
@@ -103,8 +127,7 @@ fn add_mappings(edit snapshot: Snapshot, pid: Pid) {
       file.add_path(mapping.path)
       add_pages(edit file.pages, pid, mapping, page_size)
     } else {
-      snapshot.memory.resident += mapping.resident_kib / page_kib
-      snapshot.memory.swapped += mapping.swapped_kib / page_kib
+      add_anonymous(edit snapshot, pid, mapping, page_size)
     }
   }
 }

@@ -32,6 +32,16 @@ fn Selection.ignores(self, path: Str) -> Bool {
   @ignored.any(place => is_at_or_below(path, place) or is_at_or_below(bare_path(path), place))
 }
 
+// Returns the optional files that are to be compared as any other file is.
+pub fn Selection.paired(self, active: Snapshot, standby: Snapshot) -> Set<FileId> {
+  claim every id: FileId {
+    result.has(id) == (@required.has(id) or (active.holds(id) and standby.holds(id)))
+  }
+
+  held = active.files.keys() + active.optional_files.keys()
+  Set.of(@required.keys() + held.filter(id => standby.holds(id)))
+}
+
 // Returns what a standby has to match: the active process, with the operator's changes.
 pub fn Selection.target(self, active: Snapshot) -> Snapshot {
   claim every id, _ in @required { result.files.has(id) }

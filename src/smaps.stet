@@ -5,7 +5,8 @@ pub data Mapping {
   start: u64,
   end: u64,
   offset: u64,
-  file: FileId?,  // none for private memory
+  file: FileId?,                // none for anonymous memory
+  hidden_file: FileId? = none,  // what backs anonymous memory that can be shared
   path: Text,
   resident_kib: Size = 0,
   swapped_kib: Size = 0,
@@ -62,7 +63,9 @@ fn parse_heading(line: [u8]) -> Mapping? {
   id = FileId { device: try parse_device(device), inode: try inode.to_u64() }
   path = (padded_path else []).trim_start().utf8_lossy()
   file: FileId? = if names_real_file(path) { id } else { none }
-  Mapping { start, end, offset: try parse_hex(offset), file, path }
+  can_be_shared = names_hidden_file(path) or path.starts_with("[anon_shmem:")
+  hidden_file: FileId? = if can_be_shared { id } else { none }
+  Mapping { start, end, offset: try parse_hex(offset), file, hidden_file, path }
 }
 
 // Adds a value such as "   12 kB" to a count.

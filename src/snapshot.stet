@@ -20,8 +20,12 @@ pub fn HeldFile.add_path(edit self, path: Str) {
 // Returns a path without the note that Linux adds once the file is deleted or replaced.
 pub fn bare_path(path: Str) -> Str { path.trim_suffix(" (deleted)") }
 
-// The pages that belong to no file that a twin could share, such as the heap and the stacks.
+// The pages that are paired with no file of the twin's, such as the heap and the stacks.
 pub data PrivateMemory { resident: Size = 0, swapped: Size = 0 }
+
+// Something with a file's identity that twins may share, but needn't, such as a memfd. Until it's
+// paired, its pages are counted as private memory, and `memory` is its part of that.
+pub data OptionalFile { file: HeldFile, memory: PrivateMemory = PrivateMemory {} }
 
 pub type State = running | stopped | frozen | exited
 
@@ -29,10 +33,35 @@ pub data Snapshot {
   name: Text = "",
   state: State = :running,
   files: Map<FileId, HeldFile> = Map(),
+  optional_files: Map<FileId, OptionalFile> = Map(),
   memory: PrivateMemory = PrivateMemory {},
   resources: Map<Text, Size> = Map(),  // how many it has open of each other thing, such as "pipe"
 }
 
 pub fn Snapshot.count_resource(edit self, description: Str) {
   @resources.get_or_insert(description, 0) += 1
+}
+
+pub fn Snapshot.holds(self, id: FileId) -> Bool { @files.has(id) or @optional_files.has(id) }
+
+// Returns the snapshot with these of its optional files moved in among the others.
+pub fn Snapshot.pairing(self, ids: Set<FileId>) -> Snapshot {
+  claim result.state == @state and result.resources == @resources
+  claim every id: FileId {
+    result.files.has(id) == (@files.has(id) or (ids.has(id) and @optional_files.has(id)))
+  }
+
+  claim every id, file in result.files {
+    identical(some(file), @files.get(id) else @optional_files.get(id)?.file)
+  }
+
+  var files = @files, memory = @memory
+  for id, optional in @optional_files {
+    if not ids.has(id) or @files.has(id) { continue }
+    files[id] = optional.file
+    memory.resident -= optional.memory.resident
+    memory.swapped -= optional.memory.swapped
+  }
+
+  Snapshot { ..self, files, optional_files: Map(), memory }
 }

@@ -1,6 +1,7 @@
 #!/usr/bin/env python3
 """Runs the built checker on real processes."""
 import contextlib
+import ctypes
 import os
 import signal
 import socket
@@ -36,6 +37,17 @@ def shared_memory_pairs_by_offset_too():
     standby = Twin(f"touch(map_file('{path}', 16 << 20))")
     report = check(active, standby, "--fault-time", "1ms", code=1)
     assert "cold file /memfd:index (deleted): 16.0 MiB not mapped (" in report
+
+
+def so_does_a_system_v_segment():
+    libc = "import ctypes as c; libc = c.CDLL(None); libc.shmat.restype = c.c_void_p"
+    segment = ctypes.CDLL(None).shmget(0, 32 * MIB, 0o600)
+    try:
+        fill = f"c.memset(libc.shmat({segment}, None, 0) + {{}}, 1, 16 << 20)"
+        active, standby = Twin(libc, fill.format(0)), Twin(libc, fill.format(16 * MIB))
+    finally:
+        ctypes.CDLL(None).shmctl(segment, 0, None)  # It's removed once the twins have gone.
+    assert "cold file /SYSV00000000 (deleted): 16.0 MiB absent (" in check(active, standby, code=0)
 
 
 def a_replaced_file_is_missing():
@@ -144,6 +156,7 @@ def a_standby_that_outlives_its_main_thread_is_not_called_gone():
 pages_that_go_cold_are_measured()
 regions_pair_by_identity_and_offset()
 shared_memory_pairs_by_offset_too()
+so_does_a_system_v_segment()
 a_replaced_file_is_missing()
 a_file_is_required_if_it_is_open_for_reading()
 the_operator_can_require_or_ignore_a_file()
