@@ -82,6 +82,10 @@ def the_operator_can_require_or_ignore_a_file():
     check(active, standby, *ignore, "--require", "current", "--require", streets, code=0)
 
 
+def a_required_device_is_found():
+    check(Twin(), Twin("noise = open('/dev/urandom')"), "--require", "/dev/urandom", code=0)
+
+
 def an_ignored_link_does_not_excuse_a_file():
     os.link("streets", "scratch")
     active = Twin("map_file('scratch')", "index = open('streets', 'rb')")
@@ -160,6 +164,7 @@ so_does_a_system_v_segment()
 a_replaced_file_is_missing()
 a_file_is_required_if_it_is_open_for_reading()
 the_operator_can_require_or_ignore_a_file()
+a_required_device_is_found()
 an_ignored_link_does_not_excuse_a_file()
 sockets_pair_by_what_they_are_for()
 memory_that_was_never_built_is_measured()
