@@ -86,6 +86,19 @@ def a_required_device_is_found():
     check(Twin(), Twin("noise = open('/dev/urandom')"), "--require", "/dev/urandom", code=0)
 
 
+def any_required_file_is_held_just_when_it_is_open_for_reading():
+    os.mkfifo("queue")
+    queue, memory = os.open("queue", os.O_RDWR), os.memfd_create("cache")
+    unnamed = [f"/proc/{os.getpid()}/fd/{number}" for number in (memory, os.pipe()[0])]
+    active, standby = Twin(), Twin()
+    for path in (streets, "queue", "/dev/zero", f"/proc/{os.getpid()}/comm", *unnamed):
+        for mode, code in (("O_RDONLY", 0), ("O_RDWR", 0), ("O_WRONLY", 1), ("O_PATH", 1)):
+            standby.do(f"file = os.open('{path}', os.{mode})")
+            check(active, standby, "--require", path, code=code)
+            standby.do("os.close(file)")
+    os.close(queue)
+
+
 def an_ignored_link_does_not_excuse_a_file():
     os.link("streets", "scratch")
     active = Twin("map_file('scratch')", "index = open('streets', 'rb')")
@@ -164,6 +177,7 @@ so_does_a_system_v_segment()
 a_replaced_file_is_missing()
 a_file_is_required_if_it_is_open_for_reading()
 the_operator_can_require_or_ignore_a_file()
+any_required_file_is_held_just_when_it_is_open_for_reading()
 a_required_device_is_found()
 an_ignored_link_does_not_excuse_a_file()
 sockets_pair_by_what_they_are_for()
