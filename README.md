@@ -20,7 +20,7 @@ It exits with 0 if the standby is ready, 1 if it isn't, and 2 if that couldn't b
 |-|-|
 | `--warmup COMMAND` | A shell line to run between two measurements. It gets `$STANDBY_PID`, and its output goes to standard error |
 | `--warmup-timeout TIME` | Stops the warmup after that long. There's no limit by default |
-| `--require FILE` | A file that the standby has to hold, even if its twin doesn't. May be repeated |
+| `--require FILE` | A file that the standby has to have mapped or open for reading, even if its twin doesn't. May be repeated |
 | `--ignore PATH` | A file or folder to leave out, such as a twin's own lock file, by the full path that the report gives, with or without its ` (deleted)`. May be repeated |
 | `--max-load TIME` | The longest loading time that counts as ready. 1s by default |
 | `--fault-time TIME` | What each cold page costs. 1us by default |

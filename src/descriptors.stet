@@ -22,6 +22,12 @@ fn kind_name(target: Str) -> Text {
   target.cut_text(":[").0
 }
 
+// Returns what a descriptor leads to, of whatever kind, if it's open for reading.
+pub fn readable_file(descriptor: Descriptor) -> FileId? {
+  if (descriptor.link_mode & owner_may_read) == 0 { return none }
+  FileId { device: descriptor.device, inode: descriptor.inode }
+}
+
 pub fn purpose(descriptor: Descriptor) -> Purpose {
   target = descriptor.target.utf8_lossy()
   if target.starts_with("socket:") { return :socket(descriptor.inode) }
@@ -33,8 +39,8 @@ pub fn purpose(descriptor: Descriptor) -> Purpose {
 
   kind = descriptor.mode & kind_mask
   holds_data = (kind == regular_file or kind == block_device) and names_real_file(target)
-  if holds_data and (descriptor.link_mode & owner_may_read) != 0 {
-    :file(FileId { device: descriptor.device, inode: descriptor.inode }, target)
+  if holds_data and readable_file(descriptor) is some(id) {
+    :file(id, target)
   } else if holds_data and (descriptor.link_mode & owner_may_write) != 0 {
     :resource("output file {target}")
   } else {

@@ -107,6 +107,11 @@ pub fn add_to_smaps(pid: Int, region: Region) {
 }
 
 // By default it's of a regular file that's open for reading.
-pub fn descriptor_of(target: Str, mode: u32 = 0o100644, link_mode: u32 = 0o120500) -> Descriptor {
-  Descriptor { target: copy target.bytes, link_mode, mode, device: 1, inode: 10 }
+pub fn descriptor_of(
+  target: Str,
+  mode: u32 = 0o100644,
+  link_mode: u32 = 0o120500,
+  inode: u64 = 10,
+) -> Descriptor {
+  Descriptor { target: copy target.bytes, link_mode, mode, device: 1, inode }
 }

@@ -209,7 +209,8 @@ fn become(pid: Pid, twin: Twin) {
 
   io.remove("/proc/{pid}/fd/3")
   if twin.has_pipe { io.save("/proc/{pid}/fd/3", "") }
-  Kernel.descriptors[(pid, 3)] = fake_proc.descriptor_of("pipe:[{pid}]", mode: 0o10600)
+  Kernel.descriptors[(pid, 3)] =
+    fake_proc.descriptor_of("pipe:[{pid}]", mode: 0o10600, inode: u64(pid))
 }
 
 fn entry_for(area: Area, resident: u64) -> u64 {

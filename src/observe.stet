@@ -168,7 +168,12 @@ fn add_descriptors(edit snapshot: Snapshot, pid: Pid) {
     match descriptors.purpose(descriptor) {
       :file(id, path) => snapshot.files.get_or_insert(id, HeldFile { path }).add_path(path)
       :socket(inode) => if not is_standard_stream { sockets.add(inode) }
-      :resource(resource) => if not is_standard_stream { snapshot.count_resource(resource) }
+      :resource(resource) => {
+        if not is_standard_stream { snapshot.count_resource(resource) }
+        if descriptors.readable_file(descriptor) is some(id) and not snapshot.holds(id) {
+          snapshot.optional_files[id] = OptionalFile { file: HeldFile { path: resource } }
+        }
+      }
     }
   }
 
