@@ -106,6 +106,14 @@ def an_ignored_link_does_not_excuse_a_file():
     assert f"missing file {streets}\n" in report
 
 
+def a_dead_helpers_folder_does_not_stop_the_check():
+    helper = Twin()
+    standby = Twin(f"os.open('/proc/{helper.pid}/fd', os.O_RDONLY)")
+    helper.process.kill()
+    helper.process.wait()
+    check(Twin(), standby, code=0)
+
+
 def sockets_pair_by_what_they_are_for():
     with socket.create_server(("127.0.0.1", 0)) as database:
         port = database.getsockname()[1]
@@ -180,6 +188,7 @@ the_operator_can_require_or_ignore_a_file()
 any_required_file_is_held_just_when_it_is_open_for_reading()
 a_required_device_is_found()
 an_ignored_link_does_not_excuse_a_file()
+a_dead_helpers_folder_does_not_stop_the_check()
 sockets_pair_by_what_they_are_for()
 memory_that_was_never_built_is_measured()
 a_stopped_or_dead_standby_is_not_ready()
