@@ -106,9 +106,12 @@ def an_ignored_link_does_not_excuse_a_file():
     assert f"missing file {streets}\n" in report
 
 
-def a_dead_helpers_folder_does_not_stop_the_check():
+def nothing_in_a_dead_helpers_folder_stops_the_check():
     helper = Twin()
     standby = Twin(f"os.open('/proc/{helper.pid}/fd', os.O_RDONLY)")
+    for folder in (f"/proc/{helper.pid}", f"/proc/{helper.pid}/task/{helper.pid}"):
+        for name in (".", *os.listdir(folder)):
+            standby.do(f"os.open('{folder}/{name}', os.O_PATH | os.O_NOFOLLOW)")
     helper.process.kill()
     helper.process.wait()
     check(Twin(), standby, code=0)
@@ -188,7 +191,7 @@ the_operator_can_require_or_ignore_a_file()
 any_required_file_is_held_just_when_it_is_open_for_reading()
 a_required_device_is_found()
 an_ignored_link_does_not_excuse_a_file()
-a_dead_helpers_folder_does_not_stop_the_check()
+nothing_in_a_dead_helpers_folder_stops_the_check()
 sockets_pair_by_what_they_are_for()
 memory_that_was_never_built_is_measured()
 a_stopped_or_dead_standby_is_not_ready()
