@@ -8,9 +8,11 @@
 #include <fcntl.h>
 #include <inttypes.h>
 #include <limits.h>
+#include <linux/magic.h>
 #include <stdio.h>
 #include <string.h>
 #include <sys/stat.h>
+#include <sys/vfs.h>
 #include <unistd.h>
 
 static int64_t kernel_page_size(void) { return sysconf(_SC_PAGESIZE); }
@@ -58,7 +60,13 @@ static StetOutcome kernel_descriptor(int64_t pid, int64_t number,
   struct stat file;
   ssize_t size = fstat(pinned, &file) == 0 ? readlink(own_path, target, sizeof target) : -1;
   int error = errno;
+
+  // Some folders of a process that has gone can't be looked at, even while they're open.
+  struct statfs system;
+  bool is_gone = size < 0 && error == ENOENT && fstatfs(pinned, &system) == 0 &&
+                 system.f_type == PROC_SUPER_MAGIC;
   close(pinned);
+  if (is_gone) return ok((DescriptorOrNone){.is_some = false});
   if (size < 0) return stet_fail("%s: %s", path, strerror(error));
 
   Descriptor found = {

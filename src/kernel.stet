@@ -26,7 +26,7 @@ pub port Kernel {
   // This looks at page tables, and brings no page into memory.
   read_pagemap(pid: Pid, first_page: Size, edit entries: [u64]) readonly fails glue.LibraryError
 
-  // Returns none if it has been closed. What it leads to isn't opened, since that could take data
-  // from a pipe or break a lease.
+  // Returns none if it has been closed, or is of a folder in /proc that has gone. What it leads to
+  // isn't opened, since that could take data from a pipe or break a lease.
   descriptor(pid: Pid, number: Int) readonly -> Descriptor? fails glue.LibraryError
 }
