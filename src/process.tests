@@ -1,4 +1,5 @@
 import system { FakeDisk }
+import tasks
 import ./fake_proc { FakeKernel, add_process, set_stat, set_thread, stat_line }
 
 with Fs, Disk, FileInfo, FileControl = FakeDisk.new(), Kernel = FakeKernel {}
@@ -197,4 +198,19 @@ test "a process is only called gone when none of its threads lives on" {
 
   is_called_gone = (process.state() == :exited) catch Unreadable(_) { false }
   expect is_called_gone == not is_alive
+}
+
+test "a thread that's slow to follow the main one out doesn't keep a process alive" {
+  process = started()
+  set_stat(7, stat_line("Z"))
+  set_thread(7, 8, stat_line("R"))
+  (state, _) = tasks.all(
+    () => process.state(),
+    () => {
+      _ = tasks.sleep(20ms)
+      io.remove_tree("/proc/7/task/8")
+    },
+  )
+
+  expect state == :exited
 }
