@@ -1,5 +1,6 @@
 // Finds a process in /proc, and says whether it's running.
 import io
+import tasks
 import ./freezer
 import ./kernel { Kernel }
 import ./snapshot { State }
@@ -170,6 +171,13 @@ fn Process.is_frozen(self) -> Bool {
   false
 }
 
+// A dying thread shows no sign of it just after it takes its SIGKILL, so this looks twice.
+fn Process.has_lasting_thread(self, pending: u64) -> Bool {
+  if @thread_states(pending).all(state => state == :exited) { return false }
+  _ = tasks.sleep(200ms)
+  @thread_states(pending).any(state => state != :exited)
+}
+
 fn Process.main_thread_state(self, pending: u64) -> State {
   stat = read_stat("/proc/{@pid}/stat") else {
     confirm_gone(@pid)
@@ -179,9 +187,7 @@ fn Process.main_thread_state(self, pending: u64) -> State {
   if stat.start_time != @start_time { return :exited }
 
   // Such a process is alive, but its folder in /proc shows no memory and no files.
-  if stat.state == :exited and @thread_states(pending).any(state => state != :exited) {
-    fail Unreadable.no_main_thread(@pid)
-  }
+  if stat.state == :exited and @has_lasting_thread(pending) { fail Unreadable.no_main_thread(@pid) }
 
   stat.state_after(pending)
 }
