@@ -228,6 +228,11 @@ fn check(options: Options) -> u8 {
 
   claim warmup.run.calls.size <= 1
   claim if options.warmup is none { warmup.run never called }
+  claim if succeeds and options.warmup is not none {
+    warmup.run called or (last observe_standby returned standby and standby.state == :exited)
+  }
+
+  claim before warmup.run(_, _, timeout) { timeout == (options.warmup_timeout else forever) }
 
   // A warmup that was given the other ID would do to the active process what's meant for its twin.
   claim before warmup.run(line, pid, _) { options.warmup == line and pid == options.standby }

@@ -96,15 +96,19 @@ fn add_anonymous(edit snapshot: Snapshot, pid: Pid, mapping: Mapping, page_size:
   add_pages(edit optional.file.pages, pid, mapping, page_size)
 }
 
+spec fn has_file(snapshot: Snapshot, id: FileId, path: Text) -> Bool {
+  snapshot.files.get(id) is some(file) and (file.path == path or file.other_paths.has(path))
+}
+
 spec fn has_mapped_files(snapshot: Snapshot) -> Bool {
   last smaps.parse returned mappings and every mapping in mappings {
-    if mapping.file is some(id) { snapshot.files.has(id) }
+    if mapping.file is some(id) { has_file(snapshot, id, mapping.path) }
   }
 }
 
 spec fn has_open_files(snapshot: Snapshot) -> Bool {
   every descriptors.purpose returned purpose {
-    if purpose is :file(id, _) { snapshot.files.has(id) }
+    if purpose is :file(id, path) { has_file(snapshot, id, path) }
   }
 }
 
@@ -121,7 +125,15 @@ fn add_mappings(edit snapshot: Snapshot, pid: Pid) {
     fail Unreadable.garbled("smaps")
   }
 
-  for mapping in mappings {
+  for at, mapping in mappings {
+    invariant every done in mappings[..at] {
+      if done.file is some(id) { has_file(snapshot, id, done.path) }
+    }
+
+    invariant every done in mappings[..at] {
+      done.file is none or add_pages(pid: pid, mapping: done) returned _
+    }
+
     if mapping.file is some(id) {
       edit file = snapshot.files.get_or_insert(id, HeldFile { path: mapping.path })
       file.add_path(mapping.path)
@@ -151,6 +163,14 @@ fn add_sockets(edit snapshot: Snapshot, pid: Pid, inodes: Set<u64>) {
 }
 
 fn add_descriptors(edit snapshot: Snapshot, pid: Pid) {
+  // No descriptor is passed over, unless the kernel says that it has been closed.
+  claim if succeeds {
+    last io.list_names returned names and every name in names {
+      name.to_int() is some(number) and Kernel.descriptor(pid, number) returned _
+    }
+  }
+
+  claim after Kernel.descriptor returned some(found) { descriptors.purpose(found) called }
   claim if succeeds { has_open_files(snapshot) }
   claim every id, file in (old snapshot).files {
     snapshot.files.get(id) is some(kept)
