@@ -58,6 +58,14 @@ pub fn Selection.target(self, active: Snapshot) -> Snapshot {
 
   var files = Map<FileId, HeldFile>()
   for id, file in active.files {
+    invariant every done, held in active.files {
+      files.has(done) == (not _rest.has(done) and @keeps(done, held))
+    }
+
+    invariant every done, kept in files {
+      active.files.get(done) is some(held) and identical(kept.pages, held.pages)
+    }
+
     // It's reported by a path that isn't ignored.
     if file.paths().first_where(each => not @ignores(each)) is some(path) {
       files[id] = HeldFile { path, pages: file.pages }
