@@ -1,6 +1,18 @@
 # Notes
 
 ## Open questions about the spec
+- **Will the data be on btrfs or overlayfs?** A mapped file is known by the device and inode in
+  smaps, which can be the same for two btrfs snapshots of it. A standby that maps an old snapshot
+  could then be called ready, against rule 2. /proc/PID/map_files would tell them apart, but it
+  needs root, and on an older overlayfs it would part files that two containers really share.
+- **Is it enough to have as much private memory?** Heaps have no identity, so a standby with a large
+  heap of something else passes. So does one that never attached a memfd or System V segment of its
+  twin's. Requiring those would fail twins that each make their own.
+- **Should each twin's own temporary file be excused?** Here it's required like any other, so it
+  needs an `--ignore`. Once deleted, it looks just like data that has been replaced.
+- **May the checker hold the active process's files during a warmup?** It doesn't. So if the active
+  process lets go of a deleted file then, and the standby opens a new one that's given the same
+  inode, the old one is listed as cured, against rule 6. The verdict isn't affected.
 - **Which files are required?** SPEC.md doesn't say. Here it's every file that the active process
   has mapped, or has open for reading. `--require` adds to those, and `--ignore` takes away.
 - **Should a missing connection or other resource make a standby not ready?** Here it's only
@@ -34,3 +46,8 @@
   reported, and doesn't change the verdict, which rests on the second measurement alone.
 - A cure is judged against what the active process held before the warmup, and the verdict against
   what it holds after.
+- A control character in a path is reported as U+FFFD, which `--ignore` doesn't match. Give it the
+  character itself, or the folder.
+- An open file whose path begins with /proc/ or /sys/ is only required if `--require` names it.
+- Sockets that aren't in the TCP tables are counted together as "other socket". That takes in Unix
+  and UDP sockets, and TCP ones that were reset or never connected, so one can stand in for another.

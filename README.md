@@ -45,7 +45,8 @@ the file won't cure them.
 The estimate is only as good as the two costs, so set them for your machine. The twins aren't paused
 to be read, so a busy one's figures are approximate. On btrfs, and overlayfs on older kernels, a
 mapped file may be reported with another device number than an open one. There `--require` may only
-find files that the standby has open, and btrfs's snapshots of one mapped file can't be told apart.
+find files that the standby has open, and btrfs's snapshots of one mapped file can't be told apart,
+which can give a false `READY`. NOTES.md has that and the other known limits.
 
 ## What's proved, and what's tested
 The proofs are about the snapshots that were taken of the twins, and about runs that don't panic.
@@ -64,16 +65,21 @@ That a snapshot is true to the process is mostly only tested. The numbers are NO
   0, a ready standby has no cold page in any of those files.
 - A process only counts as running if, after its holdings were read, it was found to be still there,
   with no stopped thread and no frozen group. Reading each of those from Linux is only tested.
-- No file that's recognized among the mappings or descriptors is left out of a snapshot.
+- Every descriptor that's listed is looked at. No file that's recognized among the mappings or
+  descriptors is left out of a snapshot, and nor is any of its names. That a snapshot has no other
+  files is only tested.
 
 **Pairing (4).** Proved: each page of a mapping is filed under its offset in the file, whatever its
 address, unless smaps says that the mapping is empty. Across the whole file, a page is counted as
 cold just when the active process has it in memory, and at the same offset of the same file the
 standby doesn't, or has a copy in swap. Each is counted once, as swapped, absent or not mapped.
+Shared memory that's in both snapshots is compared as a file is. Finding that memory, and keeping a
+mapping's pages with the right file until the snapshot is finished, are only tested.
 
 **Cures (6).** Proved, of a stop, a missing file, a file's cold pages, private memory and each other
 resource: it's listed just when the standby lacked it before the warmup, and judged cured just when
 the standby doesn't afterward. Both are measured against what the active process held before.
+A warmup that's given is run, with the time limit that was given, unless the standby is gone.
 Telling `reduced` from `not cured`, and printing the outcomes, are only tested.
 
 **Leaving the active process alone (3).** Proved or checked by the compiler: the Stet code signals
@@ -85,10 +91,12 @@ signal, is never woken, and keeps its file positions, unread data, locks and lea
 warmup fails or times out, or the checker is killed during it.
 
 **No guessing (7).** Proved: if finding a twin or taking its snapshot fails, the exit code is 2.
+A twin that isn't found in /proc at the start is only called gone if the kernel has no such process.
 That a denied or garbled file makes those fail is only tested.
 
 **Also only tested:** parsing /proc, decoding a pagemap's entries, telling which file a mapping or a
 descriptor is of, adding up private memory, describing sockets and other resources, parsing the
 options, and the report's other lines. The scripts in test/ use real processes, with up to a
-terabyte mapped or 60,000 mappings. Swap, frozen control groups and denied reads are tested only
-against a fake /proc.
+terabyte mapped or 60,000 mappings. Swap, frozen control groups, namespaces, core dumps, and hidden
+processes or denied reads are tested only against a fake /proc. Nothing is tested on btrfs or
+overlayfs.
