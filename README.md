@@ -42,11 +42,18 @@ A page that the active process has from the page cache costs the standby only a 
 cold page costs a read too. So a warmup has to make the standby itself touch its pages, and `cat` on
 the file won't cure them.
 
+## Known limits
 The estimate is only as good as the two costs, so set them for your machine. The twins aren't paused
 to be read, so a busy one's figures are approximate. On btrfs, and overlayfs on older kernels, a
 mapped file may be reported with another device number than an open one. There `--require` may only
 find files that the standby has open, and btrfs's snapshots of one mapped file can't be told apart,
-which can give a false `READY`. NOTES.md has that and the other known limits.
+which can give a false `READY`. So support for btrfs and overlayfs isn't promised.
+
+Private memory is compared by amount, so a standby with a large heap of something else passes. So
+does one that never attached a memfd or System V segment of its twin's.
+
+If the active process lets go of a deleted file during a warmup, and the standby opens a new one
+that's given the same inode, a live check lists the old one as cured. The verdict isn't affected.
 
 ## What's proved, and what's tested
 The proofs are about the snapshots that were taken of the twins, and about runs that don't panic.
