@@ -7,10 +7,12 @@ pub type Outcome = cured | reduced(Shortfall) | not_cured(Shortfall)
 
 pub data Effect { before: Shortfall, outcome: Outcome }
 
-// Fewer cold pages are no gain if more of them have to come from disk.
+// Fewer cold pages or fewer reads are a gain, unless there are more of the other.
 fn is_reduced(before: Shortfall, after: Shortfall) -> Bool {
   if before is :unopened(_, lacked) and after is :unopened(_, lacks) { return lacks < lacked }
-  after.cold().total() < before.cold().total() and after.cold().from_disk <= before.cold().from_disk
+  fewer_pages = before.cold().total() - after.cold().total()
+  fewer_reads = before.cold().from_disk - after.cold().from_disk
+  min(fewer_pages, fewer_reads) >= 0 and max(fewer_pages, fewer_reads) > 0
 }
 
 fn by_subject(shortfalls: [Shortfall]) -> Map<Subject, Shortfall> {

@@ -18,11 +18,26 @@ test "pages that were all loaded are cured, and some of them are a reduction" {
 test "pages that are cold in a new way aren't cured" {
   target = with_streets(:shared)
   expect outcomes(target, with_streets(:swapped), with_streets(:absent))
-    == [:not_cured(cold_streets(Cold { absent: 1000 }))]
+    == [:reduced(cold_streets(Cold { absent: 1000 }))]
   expect not is_reduced(
     cold_streets(Cold { absent: 9 }),
     cold_streets(Cold { swapped: 8, from_disk: 8 }),
   )
+}
+
+fn is_less_than_9_pages_and_5_reads(absent: Size, from_disk: Size) -> Bool {
+  is_reduced(
+    cold_streets(Cold { absent: 9, from_disk: 5 }),
+    cold_streets(Cold { absent, from_disk }),
+  )
+}
+
+test is_less_than_9_pages_and_5_reads {
+  9, 5  => false
+  9, 4  => true
+  8, 5  => true
+  9, 6  => false
+  10, 0 => false
 }
 
 test "mapping a missing file cures that, but not its cold pages" {
@@ -45,5 +60,9 @@ test "a warmup that kills the standby cures nothing" {
   }
 
   found = outcomes(target, before, Snapshot { state: :exited })
-  expect found.size == 3 and found.all(outcome => outcome is :not_cured(_))
+  expect found == [
+    :not_cured(:not_running(:exited)),
+    :reduced(cold_streets(Cold { unmapped: 1000 })),
+    :not_cured(:cold_memory(Cold { absent: 9, from_disk: 9 })),
+  ]
 }
