@@ -7,27 +7,33 @@ pub type PageState =
   | shared  // in memory, as the page cache's own page
   | copied  // in memory, as the process's private copy
   | swapped
+  | cached  // in the page cache, whether or not the process has it
 
 // What a standby lacks of the pages that its twin has in memory. All are counts of pages.
 pub data Cold {
   swapped: Size = 0,
   absent: Size = 0,  // mapped, but not in the standby's page tables
   unmapped: Size = 0,
+  evicted: Size = 0,    // not in a baseline's memory, but in the page cache then, and not now
   from_disk: Size = 0,  // those of the above that aren't known to be in the page cache
 }
 
-pub fn Cold.total(self) -> Int { @swapped + @absent + @unmapped }
+pub fn Cold.total(self) -> Int { @swapped + @absent + @unmapped + @evicted }
 
 const block_pages = 64
 
 // A bit for each of 64 pages. A page that's mapped more than once may be in several of these.
-data Block { shared: u64 = 0, copied: u64 = 0, swapped: u64 = 0 }
+data Block { shared: u64 = 0, copied: u64 = 0, swapped: u64 = 0, cached: u64 = 0 }
 
 data Span { first: Size, end: Size }
 
 // Mappings are kept as spans and not as bits, since one may be terabytes long and nearly empty.
 pub type FilePages { spans: List<Span> = [], blocks: Map<Int, Block> = Map() }
   claim every index, _ in @blocks { 0 <= index <= 1 << 50 }
+
+// Which of a file's pages are in the page cache now. Beside a live twin, that's assumed of those
+// that the twin shares with it.
+pub type Cache = assumed | measured(FilePages)
 
 // The claims see a file through these two, one page at a time.
 pub spec fn FilePages.maps(self, page: Int) -> Bool {
@@ -41,6 +47,7 @@ pub spec fn FilePages.has(self, page: Int, state: PageState) -> Bool {
     :shared => has_bit(block.shared, page % 64)
     :copied => has_bit(block.copied, page % 64)
     :swapped => has_bit(block.swapped, page % 64)
+    :cached => has_bit(block.cached, page % 64)
   }
 }
 
@@ -76,6 +83,7 @@ pub fn FilePages.mark(edit self, page: Size, state: PageState) {
     :shared => @blocks.get_or_insert(index, Block {}).shared |= bit
     :copied => @blocks.get_or_insert(index, Block {}).copied |= bit
     :swapped => @blocks.get_or_insert(index, Block {}).swapped |= bit
+    :cached => @blocks.get_or_insert(index, Block {}).cached |= bit
   }
 }
 
@@ -120,10 +128,24 @@ fn FilePages.mapped_bits(self, indexes: [Int]) -> List<u64> {
   bits
 }
 
-// A Cold for one block, with a bit for each page.
-data ColdBits { swapped: u64, absent: u64, unmapped: u64, from_disk: u64 }
+pub spec fn Cache.lacks(self, page: Int) -> Bool {
+  self is :measured(found) and not found.has(page, :cached)
+}
 
-fn cold_bits(active: Block, standby: Block, mapped: u64) -> ColdBits {
+// Returns the pages of a block that were looked for in the page cache, and not found.
+fn Cache.lacking_bits(self, index: Size) -> u64 {
+  claim every bit in 0..64 { has_bit(result, bit) == @lacks(index * 64 + bit) }
+
+  match self {
+    :assumed => 0
+    :measured(found) => ~(found.blocks.get(index) else Block {}).cached
+  }
+}
+
+// A Cold for one block, with a bit for each page.
+data ColdBits { swapped: u64, absent: u64, unmapped: u64, evicted: u64, from_disk: u64 }
+
+fn cold_bits(active: Block, standby: Block, mapped: u64, uncached: u64) -> ColdBits {
   spec cold = result.swapped | result.absent | result.unmapped
 
   // A page is cold just when the active process has it in memory, and the standby doesn't, or has
@@ -131,21 +153,28 @@ fn cold_bits(active: Block, standby: Block, mapped: u64) -> ColdBits {
   claim cold
     == (active.shared | active.copied) & (~(standby.shared | standby.copied) | standby.swapped)
 
+  // Any other page that was cached is evicted if it's in neither the cache nor the standby's
+  // memory.
+  claim result.evicted == active.cached & ~cold & uncached & ~(standby.shared | standby.copied)
+
   // No page is counted twice.
+  claim (cold & result.evicted) == 0
   claim (result.swapped & result.absent) == 0
   claim ((result.swapped | result.absent) & result.unmapped) == 0
 
   // A cold page is only taken to be quick to load if it's in the page cache and not in swap.
-  claim (cold & ~result.from_disk) == (cold & active.shared & ~standby.swapped)
-  claim (result.from_disk & ~cold) == 0
+  claim (cold & ~result.from_disk) == (cold & active.shared & ~uncached & ~standby.swapped)
+  claim (result.from_disk & ~cold) == result.evicted
 
   swapped = active.resident() & standby.swapped
   lacking = active.resident() & ~standby.resident() & ~standby.swapped
+  evicted = active.cached & uncached & ~active.resident() & ~standby.resident()
   ColdBits {
     swapped,
     absent: lacking & mapped,
     unmapped: lacking & ~mapped,
-    from_disk: swapped | (lacking & ~active.shared),
+    evicted,
+    from_disk: swapped | (lacking & (~active.shared | uncached)) | evicted,
   }
 }
 
@@ -154,61 +183,86 @@ pub spec fn FilePages.has_in_memory(self, page: Int) -> Bool {
 }
 
 // The counts of a Cold.
-pub type Count = swapped | absent | unmapped | from_disk
+pub type Count = swapped | absent | unmapped | evicted | from_disk
 
 pub spec fn Cold.get(self, count: Count) -> Int {
   match count {
     :swapped => @swapped
     :absent => @absent
     :unmapped => @unmapped
+    :evicted => @evicted
     :from_disk => @from_disk
   }
 }
 
-// Whether a page belongs in a count. That depends only on what each twin has at that same offset.
-pub spec fn counts_as(active: FilePages, standby: FilePages, page: Int, count: Count) -> Bool {
+spec fn is_evicted(active: FilePages, standby: FilePages, cache: Cache, page: Int) -> Bool {
+  active.has(page, :cached) and cache.lacks(page) and not standby.has_in_memory(page)
+}
+
+// Whether a page belongs in a count. That depends only on what each twin and the cache have at that
+// same offset.
+pub spec fn counts_as(
+  active: FilePages,
+  standby: FilePages,
+  cache: Cache,
+  page: Int,
+  count: Count,
+) -> Bool {
+  if not active.has_in_memory(page) {
+    return count is :evicted | :from_disk and is_evicted(active, standby, cache, page)
+  }
+
   is_swapped = standby.has(page, :swapped)
   is_lacking = not is_swapped and not standby.has_in_memory(page)
-  active.has_in_memory(page) and match count {
+  match count {
     :swapped => is_swapped
     :absent => is_lacking and standby.maps(page)
     :unmapped => is_lacking and not standby.maps(page)
-    :from_disk => is_swapped or is_lacking and not active.has(page, :shared)
+    :evicted => false
+    :from_disk => is_swapped or is_lacking and (not active.has(page, :shared) or cache.lacks(page))
   }
 }
 
 spec fn count_between(
   active: FilePages,
   standby: FilePages,
+  cache: Cache,
   count: Count,
   first: Int,
   end: Int,
 ) -> Int {
-  range_list(first, end).count(page => counts_as(active, standby, page, count))
+  range_list(first, end).count(page => counts_as(active, standby, cache, page, count))
 }
 
 // Looks at every page that a file could have, one by one.
-pub spec fn count_all(active: FilePages, standby: FilePages, count: Count) -> Int {
-  count_between(active, standby, count, 0, 1 << 57)
+pub spec fn count_all(active: FilePages, standby: FilePages, cache: Cache, count: Count) -> Int {
+  count_between(active, standby, cache, count, 0, 1 << 57)
 }
 
-// Whether the standby could use each page that its twin has in memory, without loading it.
-pub spec fn is_warm(active: FilePages, standby: FilePages) -> Bool {
+// Whether the standby could use each page that its twin has in memory, without loading it, and
+// each that its twin had in the page cache, without reading it.
+pub spec fn is_warm(active: FilePages, standby: FilePages, cache: Cache) -> Bool {
   opaque
   every page: Int {
     if active.has_in_memory(page) {
       standby.has_in_memory(page) and not standby.has(page, :swapped)
+    } else {
+      not is_evicted(active, standby, cache, page)
     }
   }
 }
 
-// Counts the pages of a file that the active process has in memory and the standby doesn't.
-pub fn cold_pages(active: FilePages, standby: FilePages) -> Cold {
-  claim every count: Count { result.get(count) == count_all(active, standby, count) }
-  claim (result.total() == 0) == is_warm(active, standby)
+// Counts the pages of a file that the active process has in memory and the standby doesn't, and
+// those that have been evicted.
+pub fn cold_pages(active: FilePages, standby: FilePages, cache: Cache) -> Cold {
+  claim every count: Count {
+    result.get(count) == count_all(active, standby, cache, count)
+  }
+
+  claim (result.total() == 0) == is_warm(active, standby, cache)
   claim if result.total() == 0 { result == Cold {} }
 
-  proof no_cold_page_is_missed(active, standby)
+  proof no_cold_page_is_missed(active, standby, cache)
   indexes = active.blocks.keys().sorted()
   mapped = standby.mapped_bits(indexes)
   var cold = Cold {}
@@ -216,19 +270,34 @@ pub fn cold_pages(active: FilePages, standby: FilePages) -> Cold {
   for at, index in indexes {
     invariant next == if at == 0 { 0 } else { indexes[at - 1] + 1 }
     invariant every count: Count {
-      cold.get(count) == count_between(active, standby, count, 0, next * 64)
+      cold.get(count) == count_between(active, standby, cache, count, 0, next * 64)
     }
 
     wanted = active.blocks.get(index) else panic("each index is one of the map's keys")
-    bits = cold_bits(wanted, standby.blocks.get(index) else Block {}, mapped[at])
-    proof block_is_added(active, standby, next, index, bits)
+    bits = cold_bits(
+      wanted,
+      standby.blocks.get(index) else Block {},
+      mapped[at],
+      cache.lacking_bits(index),
+    )
+    proof block_is_added(active, standby, cache, next, index, bits)
     spec next = index + 1
     cold.swapped += bits.swapped.count_ones()
     cold.absent += bits.absent.count_ones()
     cold.unmapped += bits.unmapped.count_ones()
+    cold.evicted += bits.evicted.count_ones()
     cold.from_disk += bits.from_disk.count_ones()
   }
 
-  proof skip_gap(active, standby, next, 1 << 51)
+  proof skip_gap(active, standby, cache, next, 1 << 51)
   cold
+}
+
+// Rule 9 of NOTES.md: no page that would have to be read is passed off as only a fault.
+pub proof fn only_a_cached_page_is_spared(active: FilePages, standby: FilePages, found: FilePages) {
+  claim every page: Int, count: Count {
+    if counts_as(active, standby, :measured(found), page, count) {
+      found.has(page, :cached) or counts_as(active, standby, :measured(found), page, :from_disk)
+    }
+  }
 }

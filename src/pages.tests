@@ -32,8 +32,31 @@ test "the counts agree with a look at each page" (active: List<Run>, standby: Li
     }
   }
 
-  expect cold_pages(pages_of(active), pages_of(standby)) == expected
+  expect cold_pages(pages_of(active), pages_of(standby), :assumed) == expected
   expect pages_of(active).resident_count() == resident
+}
+
+test "a measured cache adds reads and evicted pages to the counts" (
+  active: List<Run>,
+  standby: List<Run>,
+  cache: List<Run>,
+) {
+  var expected = cold_pages(pages_of(active), pages_of(standby), :assumed)
+  for page in 0..400 {
+    if not states_at(cache, page).is_empty() { continue }
+    saved = states_at(active, page)
+    held = states_at(standby, page)
+    is_held = held.has(:shared) or held.has(:copied)
+    is_cold = (saved.has(:shared) or saved.has(:copied)) and (held.has(:swapped) or not is_held)
+    if is_cold and saved.has(:shared) and not held.has(:swapped) { expected.from_disk += 1 }
+    if not is_cold and saved.has(:cached) and not is_held {
+      expected.evicted += 1
+      expected.from_disk += 1
+    }
+  }
+
+  found = pages_of(cache.map(run => Run { ..run, state: :cached }))
+  expect cold_pages(pages_of(active), pages_of(standby), :measured(found)) == expected
 }
 
 test "as many pages from another part of the file don't make a standby warm" {
@@ -43,7 +66,7 @@ test "as many pages from another part of the file don't make a standby warm" {
     Run { first: 100, size: 100, state: :shared },
   ])
 
-  expect cold_pages(active, standby) == Cold { absent: 30, unmapped: 70 }
+  expect cold_pages(active, standby, :assumed) == Cold { absent: 30, unmapped: 70 }
 }
 
 test "a huge mapping costs nothing for its empty pages" {
@@ -51,5 +74,5 @@ test "a huge mapping costs nothing for its empty pages" {
   active.mark((1 << 50) - 1, :shared)
   active.mark(1 << 50, :shared)
   standby.add_mapping(0, 1 << 50)
-  expect cold_pages(active, standby) == Cold { absent: 1, unmapped: 1 }
+  expect cold_pages(active, standby, :assumed) == Cold { absent: 1, unmapped: 1 }
 }

@@ -118,9 +118,9 @@ fn cold_areas(active: Snapshot, standby: Snapshot) -> List<Shortfall> {
     }
 
     cold = if standby.files.get(id) is some(twin) {
-      cold_pages(file.pages, twin.pages)
+      cold_pages(file.pages, twin.pages, standby.cache_of(id))
     } else {
-      cold_pages(file.pages, FilePages.new())
+      cold_pages(file.pages, FilePages.new(), standby.cache_of(id))
     }
 
     prove (cold.total() > 0) == falls_short(active, standby, :pages(id))

@@ -34,6 +34,13 @@ test "a page costs a read unless the active process shows that it's in the page 
   expect assess(with_streets(:swapped), with_streets(:absent), usual_policy()).load_time == 0s
 }
 
+test "once the cache is measured, only the file's own pages in it are spared a read" {
+  cache = Map.of_pairs([(each(streets, postcodes), mapped("", 600, :cached).pages)])
+  standby = Snapshot { ..with_streets(:absent), cache }
+  expect assess(with_streets(:shared), standby, usual_policy()).load_time
+    == if cache.has(streets) { 41ms } else { 101ms }
+}
+
 test "the limit is on the total, and a standby that just meets it is ready" {
   active = Snapshot { ..with_streets(:shared), memory: PrivateMemory { resident: 10 } }
   standby = with_streets(:absent)

@@ -13,16 +13,20 @@ spec fn file_costs(id: FileId, file: HeldFile, standby: Snapshot, cost: Cost) ->
   opaque
 
   claim result >= 0
-  claim if cost == :fault { (result == 0) == is_warm(file.pages, pages_of(standby, id)) } by {
-    pages.no_cold_page_is_missed(file.pages, pages_of(standby, id))
+  claim if cost == :fault {
+    (result == 0) == is_warm(file.pages, pages_of(standby, id), standby.cache_of(id))
+  } by {
+    pages.no_cold_page_is_missed(file.pages, pages_of(standby, id), standby.cache_of(id))
   }
 
   held = pages_of(standby, id)
+  cache = standby.cache_of(id)
   match cost {
-    :fault => count_all(file.pages, held, :swapped)
-      + count_all(file.pages, held, :absent)
-      + count_all(file.pages, held, :unmapped)
-    :read => count_all(file.pages, held, :from_disk)
+    :fault => count_all(file.pages, held, cache, :swapped)
+      + count_all(file.pages, held, cache, :absent)
+      + count_all(file.pages, held, cache, :unmapped)
+      + count_all(file.pages, held, cache, :evicted)
+    :read => count_all(file.pages, held, cache, :from_disk)
   }
 }
 
@@ -50,8 +54,8 @@ pub spec fn falls_short(active: Snapshot, standby: Snapshot, subject: Subject) -
   match subject {
     :process => standby.state != :running
     :file(id) => active.files.has(id) and not standby.files.has(id)
-    :pages(id) =>
-      active.files.get(id) is some(file) and not is_warm(file.pages, pages_of(standby, id))
+    :pages(id) => active.files.get(id) is some(file)
+      and not is_warm(file.pages, pages_of(standby, id), standby.cache_of(id))
     :memory => standby.memory.resident < active.memory.resident
       or (standby.memory.swapped > 0 and active.memory.resident > 0)
     :resource(name) => (standby.resources.get(name) else 0) < (active.resources.get(name) else 0)
@@ -66,7 +70,11 @@ spec fn lists(shortfalls: [Shortfall], subject: Subject) -> Bool {
 spec fn listed_costs(shortfalls: [Shortfall], cost: Cost) -> Int {
   shortfalls.sum(shortfall => {
     cold = shortfall.cold()
-    if cost == :fault { cold.swapped + cold.absent + cold.unmapped } else { Int(cold.from_disk) }
+    if cost == :fault {
+      cold.swapped + cold.absent + cold.unmapped + cold.evicted
+    } else {
+      Int(cold.from_disk)
+    }
   })
 }
 
@@ -76,7 +84,7 @@ pub proof fn no_time_allows_no_cold_page(active: Snapshot, standby: Snapshot, po
   require policy.max_load == 0s and policy.fault_time > 0s
   claim if assess(active, standby, policy).is_ready {
     every id, file in active.files {
-      standby.files.get(id) is some(twin) and is_warm(file.pages, twin.pages)
+      standby.files.get(id) is some(twin) and is_warm(file.pages, twin.pages, standby.cache_of(id))
     }
   }
 }

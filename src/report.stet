@@ -36,6 +36,7 @@ fn Report.cold_text(self, cold: Cold) -> Text {
   if cold.swapped > 0 { parts.push("{@size(cold.swapped)} swapped out") }
   if cold.absent > 0 { parts.push("{@size(cold.absent)} absent") }
   if cold.unmapped > 0 { parts.push("{@size(cold.unmapped)} not mapped") }
+  if cold.evicted > 0 { parts.push("{@size(cold.evicted)} evicted") }
   "{parts.join(", ")} ({@policy.load_time(cold)} to load)"
 }
 

@@ -1,5 +1,5 @@
 // What one process was seen to hold.
-import ./pages { FilePages }
+import ./pages { Cache, FilePages }
 
 // A file's identity. Hard links share one, and a copy or a replacement has its own.
 pub data FileId { device: u64, inode: u64 }
@@ -36,6 +36,19 @@ pub data Snapshot {
   optional_files: Map<FileId, OptionalFile> = Map(),
   memory: PrivateMemory = PrivateMemory {},
   resources: Map<Text, Size> = Map(),  // how many it has open of each other thing, such as "pipe"
+  // For a standby that's held against a baseline, what the page cache has of the baseline's files.
+  cache: Map<FileId, FilePages>? = none,
+}
+
+pub fn Snapshot.cache_of(self, id: FileId) -> Cache {
+  // A file that wasn't measured has nothing in the cache.
+  claim every page: Int {
+    result.lacks(page)
+      == (@cache is some(files) and not (files.get(id) is some(found) and found.has(page, :cached)))
+  }
+
+  files = @cache else return :assumed
+  :measured(files.get(id) else FilePages.new())
 }
 
 pub fn Snapshot.count_resource(edit self, description: Str) {

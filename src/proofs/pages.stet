@@ -13,21 +13,22 @@ spec fn ColdBits.get(self, count: Count) -> u64 {
     :swapped => @swapped
     :absent => @absent
     :unmapped => @unmapped
+    :evicted => @evicted
     :from_disk => @from_disk
   }
 }
 
 // The blocks that the active process has nothing in add nothing to any count.
-proof fn skip_gap(active: FilePages, standby: FilePages, first: Int, end: Int) {
+proof fn skip_gap(active: FilePages, standby: FilePages, cache: Cache, first: Int, end: Int) {
   require 0 <= first <= end
   require every index, _ in active.blocks { index < first or index >= end }
   claim every count: Count {
-    count_between(active, standby, count, 0, end * 64)
-      == count_between(active, standby, count, 0, first * 64)
+    count_between(active, standby, cache, count, 0, end * 64)
+      == count_between(active, standby, cache, count, 0, first * 64)
   }
 
   prove every count: Count {
-    count_between(active, standby, count, first * 64, end * 64) == 0
+    count_between(active, standby, cache, count, first * 64, end * 64) == 0
   }
 }
 
@@ -38,26 +39,29 @@ proof fn ones_are_counted(word: u64) {
 proof fn block_is_counted(
   active: FilePages,
   standby: FilePages,
+  cache: Cache,
   count: Count,
   index: Int,
   word: u64,
 ) {
   require index >= 0
   require every bit in 0..64 {
-    has_bit(word, bit) == counts_as(active, standby, index * 64 + bit, count)
+    has_bit(word, bit) == counts_as(active, standby, cache, index * 64 + bit, count)
   }
 
-  claim count_between(active, standby, count, 0, index * 64 + 64)
-    == count_between(active, standby, count, 0, index * 64) + word.count_ones()
+  claim count_between(active, standby, cache, count, 0, index * 64 + 64)
+    == count_between(active, standby, cache, count, 0, index * 64) + word.count_ones()
 
   ones_are_counted(word)
-  prove count_between(active, standby, count, index * 64, index * 64 + 64) == word.count_ones()
+  prove count_between(active, standby, cache, count, index * 64, index * 64 + 64)
+    == word.count_ones()
 }
 
 // One iteration of `cold_pages`, which skips from block `next` to block `index` and counts that.
 proof fn block_is_added(
   active: FilePages,
   standby: FilePages,
+  cache: Cache,
   next: Int,
   index: Int,
   bits: ColdBits,
@@ -66,29 +70,30 @@ proof fn block_is_added(
   require every other, _ in active.blocks { other < next or other >= index }
   require every count: Count {
     every bit in 0..64 {
-      has_bit(bits.get(count), bit) == counts_as(active, standby, index * 64 + bit, count)
+      has_bit(bits.get(count), bit) == counts_as(active, standby, cache, index * 64 + bit, count)
     }
   }
 
   claim every count: Count {
-    count_between(active, standby, count, 0, index * 64 + 64)
-      == count_between(active, standby, count, 0, next * 64) + bits.get(count).count_ones()
+    count_between(active, standby, cache, count, 0, index * 64 + 64)
+      == count_between(active, standby, cache, count, 0, next * 64) + bits.get(count).count_ones()
   } by {
-    skip_gap(active, standby, next, index)
-    block_is_counted(active, standby, count, index, bits.get(count))
+    skip_gap(active, standby, cache, next, index)
+    block_is_counted(active, standby, cache, count, index, bits.get(count))
   }
 }
 
-pub proof fn no_cold_page_is_missed(active: FilePages, standby: FilePages) {
-  claim (count_all(active, standby, :swapped)
-        + count_all(active, standby, :absent)
-        + count_all(active, standby, :unmapped)
+pub proof fn no_cold_page_is_missed(active: FilePages, standby: FilePages, cache: Cache) {
+  claim (count_all(active, standby, cache, :swapped)
+        + count_all(active, standby, cache, :absent)
+        + count_all(active, standby, cache, :unmapped)
+        + count_all(active, standby, cache, :evicted)
       == 0)
-    == is_warm(active, standby)
-  claim if is_warm(active, standby) { count_all(active, standby, :from_disk) == 0 }
+    == is_warm(active, standby, cache)
+  claim if is_warm(active, standby, cache) { count_all(active, standby, cache, :from_disk) == 0 }
 
   prove every count: Count {
-    (count_all(active, standby, count) == 0)
-      == every page: Int { not counts_as(active, standby, page, count) }
+    (count_all(active, standby, cache, count) == 0)
+      == every page: Int { not counts_as(active, standby, cache, page, count) }
   }
 }
