@@ -1,15 +1,24 @@
 // Puts processes in the /proc of a fake disk, and in a fake Kernel.
 import glue
 import io
-import ./kernel { Descriptor, Kernel, PageSize }
+import ./kernel { Descriptor, Kernel, PageSize, Stamp }
 import ./process { Pid }
+import ./snapshot { FileId }
 
 // Entries of a pagemap.
 pub const shared_entry: u64 = 0xa000_0000_0000_0000
 pub const copied_entry: u64 = 0x8000_0000_0000_0000
 pub const swapped_entry: u64 = 0x4000_0000_0000_0000
 
+// A file on ext4. One that's given another's inode has another generation.
+pub data FakeFile { inode: u64 = 10, generation: u8? = 1 }
+
+pub fn FakeFile.stamp(self) -> Stamp {
+  Stamp { file_system: 0xef53, handle: @generation.map(each => List.filled(1, each)), birth: none }
+}
+
 pub shared type FakeKernel {
+  pub files: Map<Text, FakeFile> = Map(),  // by each path that leads to one
   pub entries: Map<(Int, Int), u64> = Map(),
   pub descriptors: Map<(Int, Int), Descriptor> = Map(),
   pub hidden: Set<Int> = Set(),  // processes that are there, whatever /proc shows
@@ -34,6 +43,11 @@ pub FakeKernel is Kernel {
   fn descriptor(self, pid: Pid, number: Int) -> Descriptor? {
     if @refused == (pid, "fd") { fail refusal() }
     @descriptors.get((pid, number))
+  }
+
+  fn stamp(self, path: [u8], id: FileId) -> Stamp? {
+    file = try @files.get(path.utf8_lossy())
+    if id == FileId { device: 1, inode: file.inode } { file.stamp() } else { none }
   }
 }
 

@@ -13,6 +13,7 @@
 #include <string.h>
 #include <sys/stat.h>
 #include <sys/vfs.h>
+#include <time.h>
 #include <unistd.h>
 
 static int64_t kernel_page_size(void) { return sysconf(_SC_PAGESIZE); }
@@ -77,4 +78,60 @@ static StetOutcome kernel_descriptor(int64_t pid, int64_t number,
     .inode = file.st_ino,
   };
   return ok((DescriptorOrNone){.is_some = true, .value = found});
+}
+
+// Whether the last call failed for want of something here, and so says nothing about the file.
+static bool is_own_failure(void) { return errno == EMFILE || errno == ENFILE || errno == ENOMEM; }
+
+// Returns the descriptor if it's of this file. Otherwise it closes it, and returns -1.
+static int only_if_of(int file, FileId id) {
+  struct stat found;
+  if (file < 0) return -1;
+  if (fstat(file, &found) == 0 && found.st_dev == id.device && found.st_ino == id.inode) return file;
+  close(file);
+  errno = ENOENT;
+  return -1;
+}
+
+static int pin(Bytes path, FileId id) {
+  char name[PATH_MAX];
+  snprintf(name, sizeof name, "%.*s", (int)path.size, path.data);
+  return only_if_of(open(name, O_PATH | O_CLOEXEC), id);
+}
+
+// Files get their times from the coarse clock, so all that are made in one tick of it are alike.
+static IntOrNone birth_of(int pinned) {
+  struct timespec now;
+  clock_gettime(CLOCK_REALTIME_COARSE, &now);
+  struct statx found = {0};
+  bool is_given = statx(pinned, "", AT_EMPTY_PATH, STATX_BTIME, &found) == 0 &&
+                  (found.stx_mask & STATX_BTIME) && found.stx_btime.tv_sec > 0;
+  struct statx_timestamp born = found.stx_btime;
+  bool is_past = born.tv_sec < now.tv_sec ||
+                 (born.tv_sec == now.tv_sec && born.tv_nsec > 0 && born.tv_nsec < now.tv_nsec);
+  if (!is_given || !is_past) return (IntOrNone){.is_some = false};
+  return (IntOrNone){.is_some = true, .value = born.tv_sec * 1000000000 + born.tv_nsec};
+}
+
+static StetOutcome kernel_stamp(Bytes path, FileId id, StetOutcome ok(StampOrNone result)) {
+  int pinned = pin(path, id);
+  if (pinned < 0 && is_own_failure()) return stet_fail("can't look at a file: %s", strerror(errno));
+  if (pinned < 0) return ok((StampOrNone){.is_some = false});
+
+  Stamp stamp = {.birth = birth_of(pinned)};
+  struct statfs system;
+  if (fstatfs(pinned, &system) == 0) stamp.file_system = system.f_type;
+
+  union {
+    struct file_handle handle;
+    char room[sizeof(struct file_handle) + MAX_HANDLE_SZ];
+  } given = {.handle.handle_bytes = MAX_HANDLE_SZ};
+  int mount;
+  if (name_to_handle_at(pinned, "", &given.handle, &mount, AT_EMPTY_PATH) == 0) {
+    stamp.handle.is_some = true;
+    stamp.handle.value = stet_bytes(given.handle.f_handle, given.handle.handle_bytes);
+  }
+
+  close(pinned);
+  return ok((StampOrNone){.is_some = true, .value = stamp});
 }

@@ -1,6 +1,7 @@
 // What Stet's file calls can't read from /proc. kernel.c answers the port.
 import glue
 import ./process { Pid }
+import ./snapshot { FileId }
 
 pub type PageSize = Int where 4096 <= it <= 1 << 30
 
@@ -11,6 +12,14 @@ pub data Descriptor {
   mode: u32,
   device: u64,
   inode: u64,
+}
+
+// What may tell a file from a later one that's given its inode. Renaming or writing changes
+// neither.
+pub data Stamp {
+  file_system: u32,   // its type, as statfs gives it
+  handle: List<u8>?,  // from name_to_handle_at
+  birth: Int?,        // in nanoseconds, or none if a file made now could have the same
 }
 
 pub port Kernel {
@@ -29,4 +38,7 @@ pub port Kernel {
   // Returns none if it has been closed, or is of a folder in /proc that has gone. What it leads to
   // isn't opened, since that could take data from a pipe or break a lease.
   descriptor(pid: Pid, number: Int) readonly -> Descriptor? fails glue.LibraryError
+
+  // Returns none unless the path can be followed to this device and inode. The file isn't opened.
+  stamp(path: [u8], id: FileId) readonly -> Stamp? fails glue.LibraryError
 }

@@ -134,6 +134,10 @@ fn add_mappings(edit snapshot: Snapshot, pid: Pid) {
       done.file is none or add_pages(pid: pid, mapping: done) returned _
     }
 
+    if (mapping.file else mapping.hidden_file) is some(id) {
+      snapshot.addresses[id] = (mapping.start, mapping.end)
+    }
+
     if mapping.file is some(id) {
       edit file = snapshot.files.get_or_insert(id, HeldFile { path: mapping.path })
       file.add_path(mapping.path)
@@ -182,6 +186,7 @@ fn add_descriptors(edit snapshot: Snapshot, pid: Pid) {
   for name in io.list_names("/proc/{pid}/fd") {
     number = name.to_int() else fail Unreadable.garbled("fd")
     descriptor = Kernel.descriptor(pid, number) else continue
+    if descriptors.readable_file(descriptor) is some(id) { snapshot.descriptors[id] = number }
 
     // Twins are expected to have standard streams of their own.
     is_standard_stream = number <= 2

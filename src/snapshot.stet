@@ -4,6 +4,9 @@ import ./pages { Cache, FilePages }
 // A file's identity. Hard links share one, and a copy or a replacement has its own.
 pub data FileId { device: u64, inode: u64 }
 
+// Returns what stat gives. A System V segment's device also has its IPC namespace, above 32 bits.
+pub fn FileId.without_namespace(self) -> FileId { FileId { ..self, device: @device & 0xffff_ffff } }
+
 // A file that a process has mapped, or has open for reading. It's never paired by its paths.
 pub data HeldFile {
   path: Text,  // the one that's reported
@@ -36,6 +39,9 @@ pub data Snapshot {
   optional_files: Map<FileId, OptionalFile> = Map(),
   memory: PrivateMemory = PrivateMemory {},
   resources: Map<Text, Size> = Map(),  // how many it has open of each other thing, such as "pipe"
+  // One descriptor of each file that's open for reading, and one mapping of each that's mapped.
+  descriptors: Map<FileId, Int> = Map(),
+  addresses: Map<FileId, (u64, u64)> = Map(),
   // For a standby that's held against a baseline, what the page cache has of the baseline's files.
   cache: Map<FileId, FilePages>? = none,
 }
