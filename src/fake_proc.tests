@@ -19,6 +19,7 @@ pub fn FakeFile.stamp(self) -> Stamp {
 
 pub shared type FakeKernel {
   pub files: Map<Text, FakeFile> = Map(),  // by each path that leads to one
+  pub since_boot: Duration = 24h,
   pub entries: Map<(Int, Int), u64> = Map(),
   pub descriptors: Map<(Int, Int), Descriptor> = Map(),
   pub hidden: Set<Int> = Set(),  // processes that are there, whatever /proc shows
@@ -30,6 +31,10 @@ fn refusal() -> glue.LibraryError { glue.LibraryError { message: "Permission den
 
 pub FakeKernel is Kernel {
   fn page_size(self) -> PageSize { 4096 }
+
+  fn uptime(self) -> Duration { @since_boot }
+
+  fn is_leased(self, _inode: u64) -> Bool { false }
 
   fn has_process(self, pid: Pid) -> Bool { @hidden.has(pid) }
 
@@ -80,6 +85,11 @@ pub fn set_status(pid: Int, pending: Int) {
 pub fn set_groups(pid: Int, groups: Str) {
   io.save("/proc/{pid}/task/{pid}/cgroup", groups)
   io.save("/proc/{pid}/cgroup", groups)
+}
+
+pub fn set_boot(id: Str) {
+  io.make_folders("/proc/sys/kernel/random")
+  io.save("/proc/sys/kernel/random/boot_id", id)
 }
 
 // Adds a sleeping process that holds nothing.

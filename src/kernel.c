@@ -18,6 +18,12 @@
 
 static int64_t kernel_page_size(void) { return sysconf(_SC_PAGESIZE); }
 
+static int64_t kernel_uptime(void) {
+  struct timespec now;
+  clock_gettime(CLOCK_BOOTTIME, &now);
+  return (int64_t)now.tv_sec * 1000000 + now.tv_nsec / 1000;
+}
+
 static bool kernel_has_process(int64_t pid) { return getpgid(pid) >= 0 || errno != ESRCH; }
 
 static StetOutcome kernel_ipc_namespace(int64_t pid, StetOutcome ok(uint32_t result)) {
@@ -134,4 +140,24 @@ static StetOutcome kernel_stamp(Bytes path, FileId id, StetOutcome ok(StampOrNon
 
   close(pinned);
   return ok((StampOrNone){.is_some = true, .value = stamp});
+}
+
+// A line is like "1: LEASE  ACTIVE    WRITE 41 fe:00:247278 0 EOF". Its device isn't compared, since
+// on some file systems it's not the one that stat gives.
+static bool kernel_is_leased(uint64_t inode) {
+  FILE *locks = fopen("/proc/locks", "re");
+  if (!locks) return errno != ENOENT;
+
+  char line[256], of_inode[32];
+  snprintf(of_inode, sizeof of_inode, ":%" PRIu64 " ", inode);
+  bool is_leased = false;
+  while (!is_leased && fgets(line, sizeof line, locks)) {
+    bool is_lease = strstr(line, " LEASE ") || strstr(line, " DELEG ");
+    bool allows_readers = strstr(line, " ACTIVE ") && strstr(line, " READ ");
+    is_leased = is_lease && !allows_readers && strstr(line, of_inode);
+  }
+
+  is_leased |= ferror(locks) != 0;
+  fclose(locks);
+  return is_leased;
 }

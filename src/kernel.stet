@@ -25,6 +25,9 @@ pub data Stamp {
 pub port Kernel {
   page_size() readonly -> PageSize
 
+  // The time since boot, including any that the machine spent asleep.
+  uptime() readonly -> Duration
+
   // Whether any process has this ID, even one that /proc hides. No signal is sent to find out.
   has_process(pid: Pid) readonly -> Bool
 
@@ -41,4 +44,8 @@ pub port Kernel {
 
   // Returns none unless the path can be followed to this device and inode. The file isn't opened.
   stamp(path: [u8], id: FileId) readonly -> Stamp? fails glue.LibraryError
+
+  // Whether opening a file with this inode to read it might break a lease, and so signal its
+  // holder.
+  is_leased(inode: u64) readonly -> Bool
 }

@@ -2,6 +2,8 @@
 // address is stored, so two processes pair up however each has laid the file out.
 part proofs/pages
 
+import bytes { Bytes }
+
 pub type PageState =
   | absent
   | shared  // in memory, as the page cache's own page
@@ -30,6 +32,8 @@ data Span { first: Size, end: Size }
 // Mappings are kept as spans and not as bits, since one may be terabytes long and nearly empty.
 pub type FilePages { spans: List<Span> = [], blocks: Map<Int, Block> = Map() }
   claim every index, _ in @blocks { 0 <= index <= 1 << 50 }
+
+pub FilePages is Bytes
 
 // Which of a file's pages are in the page cache now. Beside a live twin, that's assumed of those
 // that the twin shares with it.

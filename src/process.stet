@@ -1,4 +1,5 @@
 // Finds a process in /proc, and says whether it's running.
+import bytes { Bytes }
 import io
 import tasks
 import ./freezer
@@ -9,6 +10,13 @@ pub type Pid = Int where 1 <= it <= 0x7fff_ffff
 
 // The start time tells a process from a later one that's given the same ID.
 pub type Process { pub readonly pid: Pid, pub readonly name: Text, start_time: u64 }
+
+pub Process is Bytes
+
+// A process can change its name.
+pub fn Process.is_same(self, other: Process) -> Bool {
+  @pid == other.pid and @start_time == other.start_time
+}
 
 pub type Unreadable =
   | garbled(file: Text)
