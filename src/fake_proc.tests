@@ -1,7 +1,7 @@
 // Puts processes in the /proc of a fake disk, and in a fake Kernel.
 import glue
 import io
-import ./kernel { Descriptor, Kernel, PageSize, Stamp }
+import ./kernel { Descriptor, Kernel, PageRun, PageSize, Stamp }
 import ./process { Pid }
 import ./snapshot { FileId }
 
@@ -11,7 +11,11 @@ pub const copied_entry: u64 = 0x8000_0000_0000_0000
 pub const swapped_entry: u64 = 0x4000_0000_0000_0000
 
 // A file on ext4. One that's given another's inode has another generation.
-pub data FakeFile { inode: u64 = 10, generation: u8? = 1 }
+pub data FakeFile {
+  inode: u64 = 10,
+  generation: u8? = 1,
+  cached: Size = 0,  // how many of its first pages are in the page cache
+}
 
 pub fn FakeFile.stamp(self) -> Stamp {
   Stamp { file_system: 0xef53, handle: @generation.map(each => List.filled(1, each)), birth: none }
@@ -53,6 +57,10 @@ pub FakeKernel is Kernel {
   fn stamp(self, path: [u8], id: FileId) -> Stamp? {
     file = try @files.get(path.utf8_lossy())
     if id == FileId { device: 1, inode: file.inode } { file.stamp() } else { none }
+  }
+
+  fn cached_runs(self, path: [u8], _id: FileId) -> List<PageRun> {
+    [PageRun { first: 0, end: @files.get(path.utf8_lossy())?.cached else 0 }]
   }
 }
 

@@ -8,10 +8,14 @@
 #include <fcntl.h>
 #include <inttypes.h>
 #include <limits.h>
+#include <linux/fs.h>
 #include <linux/magic.h>
 #include <stdio.h>
 #include <string.h>
+#include <sys/ioctl.h>
+#include <sys/mman.h>
 #include <sys/stat.h>
+#include <sys/syscall.h>
 #include <sys/vfs.h>
 #include <time.h>
 #include <unistd.h>
@@ -160,4 +164,97 @@ static bool kernel_is_leased(uint64_t inode) {
   is_leased |= ferror(locks) != 0;
   fclose(locks);
   return is_leased;
+}
+
+// Opening or mapping anything else could set off a driver, or reserve huge pages.
+static bool has_page_cache(int pinned) {
+  struct stat file;
+  struct statfs system;
+  if (fstat(pinned, &file) != 0 || fstatfs(pinned, &system) != 0) return false;
+  uint32_t type = system.f_type;
+  return S_ISBLK(file.st_mode) || (S_ISREG(file.st_mode) && file.st_size > 0 &&
+         type != PROC_SUPER_MAGIC && type != SYSFS_MAGIC && type != HUGETLBFS_MAGIC);
+}
+
+// Copies the descriptor that /proc/PID/fd/NUMBER stands for. Unlike opening the file again, that
+// breaks no lease and wakes no watcher. The copy shares its position, so it's never read or moved.
+static int borrow(Bytes path, FileId id) {
+  char name[64];
+  snprintf(name, sizeof name, "%.*s", (int)path.size, path.data);
+  int pid, number;
+  if (sscanf(name, "/proc/%d/fd/%d", &pid, &number) != 2) return -1;
+
+  int process = syscall(SYS_pidfd_open, pid, 0);
+  if (process < 0) return -1;
+  int file = syscall(SYS_pidfd_getfd, process, number, 0);
+  close(process);
+  return only_if_of(file, id);
+}
+
+static int open_unless_leased(int pinned, FileId id) {
+  if (kernel_is_leased(id.inode)) {
+    errno = EWOULDBLOCK;
+    return -1;
+  }
+
+  char path[64];
+  snprintf(path, sizeof path, "/proc/self/fd/%d", pinned);
+  int flags = O_RDONLY | O_NONBLOCK | O_CLOEXEC;
+  int file = open(path, flags | O_NOATIME);
+  return file < 0 && errno == EPERM ? open(path, flags) : file;
+}
+
+// Sets the low bit of a byte for each page that's cached. Nothing can be loaded through the mapping.
+static bool look_in_cache(int file, int64_t first, int64_t count, unsigned char *cached) {
+  size_t size = count * kernel_page_size();
+  void *mapping = mmap(NULL, size, PROT_NONE, MAP_PRIVATE, file, first * kernel_page_size());
+  if (mapping == MAP_FAILED) return false;
+  bool has_looked = mincore(mapping, size, cached) == 0;
+  munmap(mapping, size);
+  return has_looked;
+}
+
+// Returns false, with errno set, if it couldn't look at the whole file.
+static bool add_cached_runs(int file, PageRunList *runs) {
+  unsigned char cached[32768];
+  int64_t page_size = kernel_page_size(), chunk = sizeof cached;
+
+  // To a user who neither owns a file nor may write it, mincore says that every page is cached.
+  // That shows in a page far past the end.
+  if (!look_in_cache(file, (INT64_C(1) << 62) / page_size, 1, cached)) return false;
+  if (cached[0] & 1) return true;
+
+  struct stat found;
+  if (fstat(file, &found) != 0) return false;
+  uint64_t size = found.st_size;
+  if (S_ISBLK(found.st_mode) && ioctl(file, BLKGETSIZE64, &size) != 0) return false;
+
+  int64_t end = (size + page_size - 1) / page_size;
+  for (int64_t first = 0; first < end; first += chunk) {
+    int64_t count = end - first < chunk ? end - first : chunk;
+    if (!look_in_cache(file, first, count, cached)) return false;
+    for (int64_t at = 0; at < count; at++) {
+      int64_t start = at;
+      while (at < count && (cached[at] & 1)) at++;
+      if (at > start) stet_push(runs, ((PageRun){.first = first + start, .end = first + at}));
+    }
+  }
+
+  return true;
+}
+
+static StetOutcome kernel_cached_runs(Bytes path, FileId id, StetOutcome ok(PageRunList result)) {
+  PageRunList runs = {0};
+  int pinned = pin(path, id), file = -1;
+  bool is_done = pinned >= 0;
+  if (is_done && has_page_cache(pinned)) {
+    file = borrow(path, id);
+    if (file < 0) file = open_unless_leased(pinned, id);
+    is_done = file >= 0 && add_cached_runs(file, &runs);
+  }
+
+  int error = !is_done && is_own_failure() ? errno : 0;
+  if (file >= 0) close(file);
+  if (pinned >= 0) close(pinned);
+  return error ? stet_fail("can't look at a file's cache: %s", strerror(error)) : ok(runs);
 }

@@ -1,4 +1,4 @@
-// What Stet's file calls can't read from /proc. kernel.c answers the port.
+// What Stet's file calls can't read of a process or its files. kernel.c answers the port.
 import glue
 import ./process { Pid }
 import ./snapshot { FileId }
@@ -21,6 +21,8 @@ pub data Stamp {
   handle: List<u8>?,  // from name_to_handle_at
   birth: Int?,        // in nanoseconds, or none if a file made now could have the same
 }
+
+pub data PageRun { first: Size, end: Size }
 
 pub port Kernel {
   page_size() readonly -> PageSize
@@ -48,4 +50,8 @@ pub port Kernel {
   // Whether opening a file with this inode to read it might break a lease, and so signal its
   // holder.
   is_leased(inode: u64) readonly -> Bool
+
+  // Returns the pages of the file at this path that are in the page cache, and loads none. It finds
+  // none if that's another file, if Linux won't show them, or if looking would break a lease.
+  cached_runs(path: [u8], id: FileId) readonly -> List<PageRun> fails glue.LibraryError
 }
