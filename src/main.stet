@@ -3,6 +3,7 @@ import file_details
 import glue
 import io
 import system
+import ./baseline { Refusal }
 import ./cures
 import ./freezer { HiddenGroup }
 import ./kernel { Kernel }
@@ -12,13 +13,17 @@ import ./readiness { Assessment, Policy, TimeSpan, assess, micros_to_load }
 import ./report { Report }
 import ./selection { FullPath, Selection }
 import ./snapshot { FileId, Snapshot }
+import ./survey
 import ./warmup
 
 // Says whether a standby process could take over quickly from its active twin. Exits with 0 if it's
 // ready, 1 if it isn't, and 2 if that couldn't be checked.
+//
+// To record the active process as a baseline: standby-warm --save FILE ACTIVE_PID
 data Options {
-  active: Pid,
+  active: Pid?,
   standby: Pid,
+  save: cli.File?,  // where to record the active process. It takes no other option
   required: List<cli.File>,  // a file that the standby has to hold, even if its twin doesn't
   ignored: List<FullPath>,  // a file or a folder to leave out of the comparison
   warmup: Text?,  // a shell line to run between two measurements, with $STANDBY_PID set
@@ -26,11 +31,16 @@ data Options {
   max_load: TimeSpan = 1s,  // the longest loading time that counts as ready
   fault_time: TimeSpan = 1us,  // what it takes to map one cold page
   read_time: TimeSpan = 100us,  // what it takes to read one page from disk or swap
-} where active != standby, "a process can't be its own standby"
+}
+  where active != standby, "a process can't be its own standby",
+    active is none or save is none, "--save takes only ACTIVE_PID",
+    active is not none or save is not none,
+    "too few arguments for ACTIVE_PID STANDBY_PID: expected 2"
 
 Options is cli.Cli {
   active as "ACTIVE_PID",
   standby as "STANDBY_PID",
+  save as "--save FILE",
   required as "--require FILE",
   ignored as "--ignore PATH",
   warmup as "--warmup COMMAND",
@@ -38,6 +48,19 @@ Options is cli.Cli {
   max_load as "--max-load TIME",
   fault_time as "--fault-time TIME",
   read_time as "--read-time TIME"
+}
+
+// A lone operand is read as the standby's ID, though with --save it's the active process's.
+fn Options.active_pid(self) -> Pid { @active else @standby }
+
+fn Options.wording(self) -> Report {
+  policy = Policy { fault_time: @fault_time, read_time: @read_time, max_load: @max_load }
+  Report { policy, page_size: Kernel.page_size() }
+}
+
+// Options can't show that one was given its default value, so this looks at the arguments.
+fn has_option_besides_save() -> Bool {
+  Env.args().any(word => word.starts_with("--") and word != "--" and not word.starts_with("--save"))
 }
 
 const ready_code: u8 = 0
@@ -111,7 +134,7 @@ fn measure(twins: Twins, options: Options, wording: Report) -> Measurement {
   paired = selection.paired(active, standby)
   target = selection.target(active.pairing(paired))
   assessment = assess(target, standby.pairing(paired), wording.policy)
-  text = wording.heading("Active", options.active, active)
+  text = wording.heading("Active", options.active_pid(), active)
     + wording.heading("Standby", options.standby, standby)
     + wording.findings(assessment)
   Measurement { paired, target, standby, assessment, text }
@@ -119,14 +142,12 @@ fn measure(twins: Twins, options: Options, wording: Report) -> Measurement {
 
 // Prints the report but for its verdict, and returns the assessment that the verdict rests on.
 fn examine(options: Options) -> Assessment {
-  policy = Policy {
-    fault_time: options.fault_time,
-    read_time: options.read_time,
-    max_load: options.max_load,
+  wording = options.wording()
+  twins = Twins {
+    active: process.find(options.active_pid()),
+    standby: process.find(options.standby),
   }
 
-  wording = Report { policy, page_size: Kernel.page_size() }
-  twins = Twins { active: process.find(options.active), standby: process.find(options.standby) }
   before = measure(twins, options, wording)
   io.write_stdout(before.text)
 
@@ -144,7 +165,7 @@ fn examine(options: Options) -> Assessment {
     before.target,
     before.standby.pairing(before.paired),
     after.standby.pairing(before.paired),
-    policy,
+    wording.policy,
   )
   io.write_stdout("\n{wording.warmup(status, effects)}\n{after.text}")
   after.assessment
@@ -154,7 +175,7 @@ fn examine(options: Options) -> Assessment {
 // the active one, with the operator's changes, gave the target.
 spec fn has_read_twins(options: Options) -> Bool {
   last observe_active(of_active) returned active
-    and of_active?.pid == options.active
+    and of_active?.pid == options.active_pid()
     and last observe_standby(of_standby) returned standby
     and (of_standby?.pid == options.standby
       or (of_standby is none and process.find(options.standby) returned none))
@@ -242,31 +263,61 @@ fn check(options: Options) -> u8 {
   if found.is_ready { ready_code } else { not_ready_code }
 }
 
+fn save(file: cli.File, options: Options) {
+  // Nothing can fail once the file has been replaced.
+  claim succeeds == baseline.save returned _
+
+  active = process.find(options.active_pid()) else fail ActiveGone {}
+  saved = survey.record(active) else fail ActiveGone {}
+  baseline.save(file.path(), saved)
+  heading = options.wording().heading("Active", active.pid, saved.snapshot)
+  io.write_stdout(heading + "SAVED\n") catch e {
+    io.print_error("standby-warm: it was saved, but that couldn't be printed: {e.unquoted()}")
+  }
+}
+
+fn save_or_check(options: Options) -> u8 {
+  file = options.save else return check(options)
+  save(file, options)
+  0
+}
+
 fn main() -> u8 {
-  // Apart from the operator's warmup, nothing is signaled, started or written.
+  // Apart from the operator's warmup and baseline, nothing is signaled, started or written.
   claim never uses programs except [warmup.run, Kernel]
-  claim never uses files except [files.read, warmup.run, Kernel]
+  claim never uses files except [files.read, baseline.save, warmup.run, Kernel]
   claim never uses ProcessControl
   claim never uses warmup.run except [check]
+  claim never uses baseline.save except [save]
 
-  // There's no other way to a verdict. Only --help, inside cli.read, also exits with 0.
+  // There's no other way to a verdict. Only a save, and --help inside cli.read, also exit with 0.
   claim result == 2 or any cli.read<Options>(_, _, _, _, _) returned options {
-    last check(given) returned code and identical(given, options) and code == result
+    if options.save is none {
+      last check(given) returned code and identical(given, options) and code == result
+    } else {
+      result == 0 and baseline.save returned _
+    }
   }
 
-  claim check.calls.size <= 1
+  claim check.calls.size + save.calls.size <= 1
   claim result == 2 or (process.find never failed and observe.snapshot_of never failed)
   claim never uses Exit except [cli.read]
-  claim never uses Stdout except [check, cli.read, cli.report]
+  claim never uses Stdout except [check, save, cli.read, cli.report]
 
   options = cli.read<Options>("standby-warm") catch e {
     _ = cli.report(e)
     return unchecked_code
   }
 
-  check(options) catch e {
+  if options.save is not none and has_option_besides_save() {
+    _ = cli.report(cli.invalid("standby-warm", "--save takes no other option"))
+    return unchecked_code
+  }
+
+  save_or_check(options) catch e {
     why: Text = match e {
-      ActiveGone(_) => "the active process, {options.active}, is gone"
+      ActiveGone(_) => "the active process, {options.active_pid()}, is gone"
+      Refusal(refusal) => "{options.save?.text() else "the file"} {refusal.text}"
       Unreadable(:garbled(file)) => "a process's {file} file couldn't be understood"
       Unreadable(:kernel_thread) => "a kernel thread can't be compared"
       Unreadable(:thread_of(pid)) => "that's the ID of a thread, whose process is {pid}"

@@ -117,6 +117,7 @@ test "there's no verdict when the twins can't be compared" {
   Fs.denied = ["/proc/2/smaps"]
   (arguments, message) = each(
     ("1 1", "its own standby"),
+    ("1", "too few arguments for ACTIVE_PID STANDBY_PID"),
     ("0 1", "ACTIVE_PID"),
     ("1 2 --max-load=-1s", "--max-load"),
     ("1 2 --ignore data", "has to start with /"),
@@ -352,4 +353,31 @@ test "shared memory that's ignored doesn't make up for a small heap" {
   start(2, [index])
   expect run("1 2 --ignore /memfd:index") == 0
   expect Stdout.out.contains("\n  cold private memory: 2.0 MiB absent")
+}
+
+test "a save prints the Active line, and one that fails leaves the earlier baseline" {
+  fake_proc.set_boot("first")
+  start(1, [streets(shared_entry)])
+  expect run("--save busy.baseline 1") == 0
+  expect Stdout.out == "Active 1 (look) up): running, 1 file, 1.0 MiB in memory\nSAVED\n"
+
+  Stdout.out = ""
+  earlier = io.read("busy.baseline")
+  (arguments, message) = each(
+    ("2147483647", "the active process, 2147483647, is gone"),
+    ("1 2", "--save takes only ACTIVE_PID"),
+    ("1 --max-load 1s", "--save takes no other option"),
+    ("1 --warmup=true", "--save takes no other option"),
+    ("1", "busy.baseline: "),
+  )
+
+  if arguments == "1" { Fs.free_bytes = 0 }
+  expect run("--save busy.baseline {arguments}") == 2 and Stdout.out == ""
+  expect Log.lines.any(line => line.contains(message))
+  expect io.read("busy.baseline") == earlier
+}
+
+test "a save of a process that's gone makes no file" {
+  expect run("--save busy.baseline 2147483647") == 2 and Stdout.out == ""
+  expect Log.lines.any(line => line.contains("gone")) and not io.exists("busy.baseline")
 }

@@ -7,7 +7,7 @@ import subprocess
 import sys
 import time
 
-from twins import MIB, Twin, check, make_file, read, wait_until
+from twins import MIB, Twin, check, make_file, read, run, save, wait_until
 
 os.mkdir("held")
 streets, locked, leased = (
@@ -87,6 +87,12 @@ def a_check_that_names_its_files(active, standby):
         check(active, standby, "--require", path, code=1)
 
 
+def a_save(active, standby):
+    save(active)
+    for path in (leased, "held/fifo"):
+        run("--save", path, active.pid, code=2)
+
+
 def a_warmup_that_ends(active, standby):
     assert "warmup finished" in check(active, standby, "--warmup", "true", code=1)
     assert "exit code 3" in check(active, standby, "--warmup", "exit 3", code=1)
@@ -154,6 +160,7 @@ def a_timeout_spares_an_active_process_that_is_the_checkers_own_child():
 it_is_the_same_after_each(
     a_plain_check,
     a_check_that_names_its_files,
+    a_save,
     a_warmup_that_ends,
     a_warmup_that_signals_its_whole_group,
     a_warmup_that_times_out,

@@ -1,6 +1,7 @@
 """Real processes for the scripts to compare. A Twin runs each line of Python that it's sent."""
 import atexit
 import os
+import re
 import subprocess
 import sys
 import time
@@ -62,10 +63,19 @@ def make_file(name, size):
     return os.path.realpath(name)
 
 
-def check(active, standby, *options, code):
+def run(*arguments, code, **settings):
     """Runs the checker, expects an exit code, and returns what it printed."""
-    command = [os.environ["PROGRAM"], str(active.pid), str(standby.pid), *options]
-    ran = subprocess.run(command, capture_output=True, text=True, timeout=120)
+    command = [os.environ["PROGRAM"], *map(str, arguments)]
+    ran = subprocess.run(command, capture_output=True, text=True, timeout=120, **settings)
     print(command, ran.stdout, ran.stderr, sep="\n")
     assert ran.returncode == code, ran.returncode
-    return ran.stdout
+    return ran
+
+
+def check(active, standby, *options, code):
+    return run(active.pid, standby.pid, *options, code=code).stdout
+
+
+def save(active, **settings):
+    report = run("--save", "busy.baseline", active.pid, code=0, **settings).stdout
+    assert re.fullmatch(rf"Active {active.pid} \(.*\): running, .* in memory\nSAVED\n", report)
