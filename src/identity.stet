@@ -58,9 +58,10 @@ fn paths_through(pid: Pid, held: Snapshot, id: FileId) -> List<List<u8>> {
 pub data Sighting { id: FileId, path: List<u8>, stamp: Stamp }
 
 // Looks for whichever file has this device and inode now: through the process, and then by name.
-pub fn locate(id: FileId, pid: Pid, held: Snapshot, names: [Text]) -> Sighting? {
+pub fn locate(id: FileId, holder: Pid?, held: Snapshot, names: [Text]) -> Sighting? {
   shown = id.without_namespace()
-  for path in paths_through(pid, held, shown) + names.map(name => copy name.bytes) {
+  through: List<List<u8>> = if holder is some(pid) { paths_through(pid, held, shown) } else { [] }
+  for path in through + names.map(name => copy name.bytes) {
     stamp = Kernel.stamp(path, shown) else continue
     return Sighting { id: shown, path, stamp }
   }

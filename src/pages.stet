@@ -93,6 +93,8 @@ pub fn FilePages.mark(edit self, page: Size, state: PageState) {
 
 fn Block.resident(self) -> u64 { @shared | @copied }
 
+pub fn FilePages.has_marks(self) -> Bool { not @blocks.is_empty() }
+
 pub fn FilePages.resident_count(self) -> Int {
   var count = 0
   for _, block in @blocks { count += block.resident().count_ones() }

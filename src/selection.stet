@@ -32,6 +32,12 @@ fn Selection.ignores(self, path: Str) -> Bool {
   @ignored.any(place => is_at_or_below(path, place) or is_at_or_below(bare_path(path), place))
 }
 
+pub fn Selection.needs(self, id: FileId, file: HeldFile) -> Bool {
+  claim result == @keeps(id, file)
+
+  @required.has(id) or file.paths().any(path => not @ignores(path))
+}
+
 // Returns the optional files that are to be compared as any other file is.
 pub fn Selection.paired(self, active: Snapshot, standby: Snapshot) -> Set<FileId> {
   claim every id: FileId {

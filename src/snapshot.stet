@@ -2,10 +2,24 @@
 import ./pages { Cache, FilePages }
 
 // A file's identity. Hard links share one, and a copy or a replacement has its own.
-pub data FileId { device: u64, inode: u64 }
+pub data FileId {
+  device: u64,
+  inode: u64,
+  is_successor: Bool = false,  // it has been given the inode of a file in the baseline
+}
 
 // Returns what stat gives. A System V segment's device also has its IPC namespace, above 32 bits.
 pub fn FileId.without_namespace(self) -> FileId { FileId { ..self, device: @device & 0xffff_ffff } }
+
+// Returns the files, with an identity of their own for those whose inodes have been reused.
+pub fn set_apart<T: Copy + Owned>(files: Map<FileId, T>, reused: Set<FileId>) -> Map<FileId, T> {
+  var apart = Map<FileId, T>()
+  for id, file in files {
+    apart[if reused.has(id) { FileId { ..id, is_successor: true } } else { id }] = file
+  }
+
+  apart
+}
 
 // A file that a process has mapped, or has open for reading. It's never paired by its paths.
 pub data HeldFile {

@@ -1,11 +1,12 @@
 // Looks at the files themselves, as only a baseline needs: which they are, and what's cached.
 import ./baseline { Baseline }
-import ./identity { Sighting, locate }
+import ./identity { Sighting, likeness, locate }
 import ./kernel { Kernel, Stamp }
 import ./observe
 import ./pages { FilePages }
 import ./process { Process }
-import ./snapshot { FileId, Snapshot }
+import ./selection { Selection }
+import ./snapshot { FileId, Snapshot, set_apart }
 
 fn add_cached(edit pages: FilePages, found: Sighting) {
   for run in Kernel.cached_runs(found.path, found.id) {
@@ -40,4 +41,72 @@ pub fn record(active: Process) -> Baseline? {
   stamps = record_files(edit held, active)
   if held.state == :exited or active.state() == :exited { return none }
   Baseline { process: active, boot: baseline.this_boot(), saved_at, uptime, snapshot: held, stamps }
+}
+
+// What a check has seen of the present.
+pub data View { selection: Selection, standby: Snapshot }
+
+// The standby holds a required file's inode, and there's no telling whether it's still that file.
+pub data Unidentified { path: Text }
+
+// What has become of a baseline's files. One that wasn't found, or can't be told, is in neither.
+data Fates {
+  same: Map<FileId, FilePages> = Map(),  // with the pages that are cached now
+  reused: Set<FileId> = Set(),
+}
+
+fn find_fates(saved: Baseline, standby: Process?, seen: View) -> Fates {
+  var fates = Fates {}
+  files = saved.snapshot.pairing(Set.of(saved.snapshot.optional_files.keys())).files
+  for id, file in files {
+    if not seen.selection.needs(id, file) { continue }
+
+    var names = file.paths()
+    if seen.selection.required.get(id) is some(name) { names.push(name) }
+    found = locate(id, standby?.pid, seen.standby, names) else continue
+    match likeness(saved.stamps.get(id), found.stamp) {
+      :same => {
+        var cached = FilePages.new()
+        if file.pages.has_marks() { add_cached(edit cached, found) }
+        fates.same[id] = cached
+      }
+      :other => fates.reused.add(id)
+      :unknown => {}
+    }
+  }
+
+  fates
+}
+
+// Looking at the files takes time, in which the standby may have stopped.
+fn with_latest_state(standby: Process?, held: Snapshot) -> Snapshot {
+  if held.state != :running { return held }
+  state = (standby else return held).state()
+  if state == :exited { Snapshot { name: held.name, state } } else { Snapshot { ..held, state } }
+}
+
+// Makes a view fit to compare with a baseline. The page cache is measured, and a file only keeps a
+// saved file's identity if it may be that file.
+pub fn reconcile(saved: Baseline, standby: Process?, seen: View) -> View {
+  fates = find_fates(saved, standby, seen)
+  latest = with_latest_state(standby, seen.standby)
+  selection = Selection {
+    ..seen.selection,
+    required: set_apart(seen.selection.required, fates.reused),
+  }
+
+  held = Snapshot {
+    ..latest,
+    files: set_apart(latest.files, fates.reused),
+    optional_files: set_apart(latest.optional_files, fates.reused),
+    cache: fates.same,
+  }
+
+  for id, file in saved.snapshot.files {
+    if held.holds(id) and not fates.same.has(id) and selection.needs(id, file) {
+      fail Unidentified { path: file.path }
+    }
+  }
+
+  View { selection, standby: held }
 }

@@ -1,8 +1,9 @@
 import system { FakeDisk }
 import ./fake_proc { FakeFile, FakeKernel, Region }
-import ./pages { cold_pages }
+import ./pages { Cold, cold_pages }
 import ./process { Pid }
-import ./samples { postcodes, streets }
+import ./readiness { Shortfall, assess }
+import ./samples { postcodes, streets, usual_policy }
 
 with Fs, Disk, FileInfo, FileControl = FakeDisk.new(), Kernel = FakeKernel {}
 
@@ -43,4 +44,55 @@ test "a process that has exited isn't recorded" {
   active = reading(1, "/data/streets", FakeFile {})
   fake_proc.set_stat(1, fake_proc.stat_line("Z"))
   expect record(active) is none
+}
+
+const no_changes = Selection { required: Map(), ignored: [] }
+
+fn shortfalls(saved: Baseline, standby: Process, selection: Selection) -> List<Shortfall> {
+  view = reconcile(saved, standby, View { selection, standby: observe.snapshot_of(standby) })
+  assess(view.selection.target(saved.snapshot), view.standby, usual_policy()).shortfalls
+}
+
+fn evicted(count: Size) -> Shortfall {
+  :cold_file(streets, "/data/streets", Cold { evicted: count, from_disk: count })
+}
+
+test "a renamed file is the same file, and its cache is measured" {
+  saved = recorded(reading(1, "/data/streets", FakeFile { cached: 100 }))
+  standby = reading(2, "/data/renamed", FakeFile { cached: 70 })
+  expect shortfalls(saved, standby, no_changes) == [evicted(30)]
+}
+
+test "a file that's given a saved file's inode stands in for neither it nor its cache" {
+  saved = recorded(reading(1, "/data/streets", FakeFile { cached: 100 }))
+  standby = reading(2, "/data/streets", FakeFile { generation: 2, cached: 100 })
+  required = each(Map<FileId, Text>(), Map.of_pairs([(streets, copy "streets")]))
+  expect shortfalls(saved, standby, Selection { required, ignored: [] })
+    == [:missing_file(streets, "/data/streets", true), evicted(100)]
+  expect shortfalls(saved, standby, Selection { required, ignored: ["/data"] }) == []
+}
+
+test "the cache of a file that the standby lacks is found by its name" {
+  saved = recorded(reading(1, "/data/streets", FakeFile { cached: 100 }))
+  Kernel.files["/data/streets"] = FakeFile { cached: 99 }
+  expect shortfalls(saved, reading(2, "/data/postcodes", FakeFile { inode: 11 }), no_changes)
+    == [:missing_file(streets, "/data/streets", false), evicted(1)]
+}
+
+test "a file that can't be told only stops a check if it's required, and its inode is held" {
+  saved = recorded(reading(1, "/data/streets", FakeFile { generation: each(none, some(u8(1))) }))
+  standby = reading(2, "/data/streets", FakeFile { generation: none })
+  expect shortfalls(saved, standby, no_changes) fails Unidentified { path: "/data/streets" }
+  expect shortfalls(saved, standby, Selection { ..no_changes, ignored: ["/data"] }) == []
+  expect shortfalls(saved, reading(2, "/data/postcodes", FakeFile { inode: 11 }), no_changes)
+    == [:missing_file(streets, "/data/streets", false)]
+}
+
+test "a standby that stops or exits while its files are looked at isn't running" {
+  saved = recorded(reading(1, "/data/streets", FakeFile {}))
+  standby = reading(2, "/data/streets", FakeFile {})
+  seen = View { selection: no_changes, standby: observe.snapshot_of(standby) }
+  (letter, state) = each(("T", "stopped"), ("Z", "exited"))
+  fake_proc.set_stat(2, fake_proc.stat_line(letter))
+  expect reconcile(saved, standby, seen).standby.state.name == state
 }
