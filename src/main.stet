@@ -3,7 +3,7 @@ import file_details
 import glue
 import io
 import system
-import ./baseline { Refusal }
+import ./baseline { Baseline, Refusal }
 import ./cures
 import ./freezer { HiddenGroup }
 import ./kernel { Kernel }
@@ -13,7 +13,7 @@ import ./readiness { Assessment, Policy, TimeSpan, assess, micros_to_load }
 import ./report { Report }
 import ./selection { FullPath, Selection }
 import ./snapshot { FileId, Snapshot }
-import ./survey
+import ./survey { Unidentified, View }
 import ./warmup
 
 // Says whether a standby process could take over quickly from its active twin. Exits with 0 if it's
@@ -24,6 +24,8 @@ data Options {
   active: Pid?,
   standby: Pid,
   save: cli.File?,  // where to record the active process. It takes no other option
+  baseline: cli.File?,  // a saved record to check against, in place of ACTIVE_PID
+  max_age: TimeSpan?,  // how old the baseline may be
   required: List<cli.File>,  // a file that the standby has to hold, even if its twin doesn't
   ignored: List<FullPath>,  // a file or a folder to leave out of the comparison
   warmup: Text?,  // a shell line to run between two measurements, with $STANDBY_PID set
@@ -34,13 +36,17 @@ data Options {
 }
   where active != standby, "a process can't be its own standby",
     active is none or save is none, "--save takes only ACTIVE_PID",
-    active is not none or save is not none,
+    active is none or baseline is none, "--baseline takes only STANDBY_PID",
+    max_age is none or baseline is not none, "--max-age needs --baseline",
+    active is not none or save is not none or baseline is not none,
     "too few arguments for ACTIVE_PID STANDBY_PID: expected 2"
 
 Options is cli.Cli {
   active as "ACTIVE_PID",
   standby as "STANDBY_PID",
   save as "--save FILE",
+  baseline as "--baseline FILE",
+  max_age as "--max-age TIME",
   required as "--require FILE",
   ignored as "--ignore PATH",
   warmup as "--warmup COMMAND",
@@ -116,8 +122,31 @@ fn read_selection(options: Options) -> Selection {
   Selection { required, ignored: options.ignored }
 }
 
+// What the standby is held against.
+type Reference = live(Process?) | saved(Baseline)
+
 // Each twin is found once, so that a later process with the same ID isn't taken for it.
-data Twins { active: Process?, standby: Process? }
+data Twins { active: Reference, standby: Process? }
+
+fn find_twins(options: Options) -> Twins {
+  if options.baseline is some(file) {
+    standby = process.find(options.standby)
+    return Twins { active: :saved(baseline.load(file.path(), standby, options.max_age)), standby }
+  }
+
+  Twins {
+    active: :live(process.find(options.active_pid())),
+    standby: process.find(options.standby),
+  }
+}
+
+fn observe_present(twins: Twins, options: Options) -> View {
+  seen = View { selection: read_selection(options), standby: observe_standby(twins.standby) }
+  match twins.active {
+    :live(_) => seen
+    :saved(saved) => survey.reconcile(saved, twins.standby, seen)
+  }
+}
 
 data Measurement {
   paired: Set<FileId>,
@@ -128,25 +157,29 @@ data Measurement {
 }
 
 fn measure(twins: Twins, options: Options, wording: Report) -> Measurement {
-  active = observe_active(twins.active)
-  selection = read_selection(options)
-  standby = observe_standby(twins.standby)
+  active = match twins.active {
+    :live(process) => observe_active(process)
+    :saved(saved) => saved.snapshot
+  }
+
+  heading = match twins.active {
+    :live(_) => wording.heading("Active", options.active_pid(), active)
+    :saved(saved) => wording.baseline_heading(saved)
+  }
+
+  View { selection, standby } = observe_present(twins, options)
   paired = selection.paired(active, standby)
   target = selection.target(active.pairing(paired))
   assessment = assess(target, standby.pairing(paired), wording.policy)
-  text = wording.heading("Active", options.active_pid(), active)
-    + wording.heading("Standby", options.standby, standby)
-    + wording.findings(assessment)
+  text =
+    heading + wording.heading("Standby", options.standby, standby) + wording.findings(assessment)
   Measurement { paired, target, standby, assessment, text }
 }
 
 // Prints the report but for its verdict, and returns the assessment that the verdict rests on.
 fn examine(options: Options) -> Assessment {
   wording = options.wording()
-  twins = Twins {
-    active: process.find(options.active_pid()),
-    standby: process.find(options.standby),
-  }
+  twins = find_twins(options)
 
   before = measure(twins, options, wording)
   io.write_stdout(before.text)
@@ -171,20 +204,42 @@ fn examine(options: Options) -> Assessment {
   after.assessment
 }
 
+// Whether `active` is the latest snapshot of the active process, or is from the baseline that was
+// given, and `view` is what was seen of the standby, reconciled with any such baseline.
+spec fn is_reference(
+  options: Options,
+  active: Snapshot,
+  standby: Process?,
+  seen: View,
+  view: View,
+) -> Bool {
+  if options.baseline is some(file) {
+    last baseline.load(path, against, max_age) returned saved
+      and path == file.path()
+      and identical((against, max_age, active), (standby, options.max_age, saved.snapshot))
+      and last survey.reconcile(to, of, given) returned reconciled
+      and identical((to, of, given, reconciled), (saved, standby, seen, view))
+  } else {
+    last observe_active(of) returned live
+      and of?.pid == (options.active else options.standby)
+      and identical((active, view), (live, seen))
+  }
+}
+
 // Whether the latest snapshots are of the twins that the options name, each in its own role, and
 // the active one, with the operator's changes, gave the target.
 spec fn has_read_twins(options: Options) -> Bool {
-  last observe_active(of_active) returned active
-    and of_active?.pid == options.active_pid()
-    and last observe_standby(of_standby) returned standby
+  last observe_standby(of_standby) returned standby
     and (of_standby?.pid == options.standby
       or (of_standby is none and process.find(options.standby) returned none))
     and last read_selection(given) returned selection
     and identical(given, options)
-    and last Selection.paired(chooser, first, second) returned paired
-    and identical((chooser, first, second), (selection, active, standby))
+    and last observe_present returned view
+    and last Selection.paired(chooser, active, second) returned paired
+    and is_reference(options, active, of_standby, View { selection, standby }, view)
+    and identical((chooser, second), (view.selection, view.standby))
     and last Selection.target(applied, to) returned _
-    and identical(applied, selection)
+    and identical(applied, view.selection)
     and identical(to, active.pairing(paired))
 }
 
@@ -197,7 +252,7 @@ spec fn has_seen_ready(options: Options) -> Bool {
   }
 
   last Selection.target returned target
-    and last observe_standby returned standby
+    and last observe_present returned View { standby, .. }
     and last Selection.paired returned paired
     and standby.state == :running
     and (every id, _ in target.files { standby.pairing(paired).files.has(id) })
@@ -221,13 +276,22 @@ fn check(options: Options) -> u8 {
   // Nothing that was read before a warmup counts as the latest.
   claim if succeeds {
     after warmup.run returned _ {
-      observe_active returned _ and observe_standby returned _ and read_selection returned _
+      observe_standby returned _
+        and read_selection returned _
+        and if options.baseline is none {
+          observe_active returned _
+        } else {
+          survey.reconcile returned _
+        }
     }
   }
 
   // The cures that are reported compare the standby before the warmup with the standby after it.
   claim before warmup.run(_, _, _) {
-    observe_standby.calls.size == 1 and Selection.target.calls.size == 1
+    observe_standby.calls.size == 1
+      and observe_present.calls.size == 1
+      and Selection.target.calls.size == 1
+      and has_read_twins(options)
   }
 
   claim before cures.effects(target, earlier, later, _) {
@@ -237,20 +301,28 @@ fn check(options: Options) -> u8 {
       and identical(Selection.target.calls[0].result, some(target))
       and Selection.paired.calls.size >= 1
       and Selection.paired.calls[0].result is some(paired)
-      and observe_standby.calls[0].result is some(first)
-      and observe_standby.calls[1].result is some(second)
-      and identical(first.pairing(paired), earlier)
-      and identical(second.pairing(paired), later)
+      and observe_present.calls.size == 2
+      and observe_present.calls[0].result is some(first)
+      and observe_present.calls[1].result is some(second)
+      and identical(first.standby.pairing(paired), earlier)
+      and identical(second.standby.pairing(paired), later)
+      and has_read_twins(options)
   }
 
   claim before Report.warmup(_, _, shown) {
     last cures.effects returned effects and shown == effects
   }
 
+  // A baseline is read once, and one that's refused stops the check before it has done anything.
+  claim baseline.load.calls.size <= 1
+  claim if baseline.load failed {
+    fails and warmup.run never called and io.write_stdout never called
+  }
+
   claim warmup.run.calls.size <= 1
   claim if options.warmup is none { warmup.run never called }
   claim if succeeds and options.warmup is not none {
-    warmup.run called or (last observe_standby returned standby and standby.state == :exited)
+    warmup.run called or (last observe_present returned view and view.standby.state == :exited)
   }
 
   claim before warmup.run(_, _, timeout) { timeout == (options.warmup_timeout else forever) }
@@ -317,7 +389,8 @@ fn main() -> u8 {
   save_or_check(options) catch e {
     why: Text = match e {
       ActiveGone(_) => "the active process, {options.active_pid()}, is gone"
-      Refusal(refusal) => "{options.save?.text() else "the file"} {refusal.text}"
+      Refusal(refusal) => "{(options.save else options.baseline)?.text() else "it"} {refusal.text}"
+      Unidentified(file) => "can't tell whether {file.path} is still the file that was saved"
       Unreadable(:garbled(file)) => "a process's {file} file couldn't be understood"
       Unreadable(:kernel_thread) => "a kernel thread can't be compared"
       Unreadable(:thread_of(pid)) => "that's the ID of a thread, whose process is {pid}"

@@ -1,7 +1,9 @@
 import exec { FakeExec, FakeStreams, Script, Scripts }
 import system { FakeDisk, FakeEnv, FakeLog, FakeStdout }
 import tasks
-import ./fake_proc { FakeKernel, Region, copied_entry, shared_entry, stat_line, swapped_entry }
+import ./fake_proc {
+  FakeFile, FakeKernel, Region, copied_entry, shared_entry, stat_line, swapped_entry,
+}
 
 with Env = FakeEnv.new(),
   Fs, Disk, FileInfo, FileControl = FakeDisk.new(),
@@ -380,4 +382,90 @@ test "a save prints the Active line, and one that fails leaves the earlier basel
 test "a save of a process that's gone makes no file" {
   expect run("--save busy.baseline 2147483647") == 2 and Stdout.out == ""
   expect Log.lines.any(line => line.contains("gone")) and not io.exists("busy.baseline")
+}
+
+// Saves process 1, which has touched the streets, and starts process 2, which hasn't.
+fn save_busy_twin() {
+  fake_proc.set_boot("first")
+  start(1, [streets(shared_entry)])
+  start(2, [streets(0)])
+  Kernel.files["/data/streets"] = FakeFile { cached: 256 }
+  expect run("--save busy.baseline 1") == 0
+  Stdout.out = ""
+}
+
+test "a baseline stands in for an active process that has gone" {
+  _ = tasks.sleep(1500ms)
+  when = "{Clock.now()}".cut('.').0
+  save_busy_twin()
+  io.remove_tree("/proc/1")
+  _ = tasks.sleep(1h)
+  Kernel.files["/data/streets"] = FakeFile { cached: 156 }
+  expect run("--baseline busy.baseline 2") == 0
+  expect Stdout.out == """
+    Baseline of 1 (look) up), saved {when}Z: 1 file, 1.0 MiB in memory
+    Standby 2 (look) up): running, 1 file, 0 B in memory
+      cold file /data/streets: 1.0 MiB absent (10.256ms to load)
+    Estimated loading time: 10.256ms (the limit is 1s)
+    READY
+
+    """
+}
+
+test "a refusal comes before any warmup or output" {
+  save_busy_twin()
+  Kernel.since_boot += 2s
+  Kernel.files["/data/streets"] = FakeFile { generation: none }
+  io.save("streets.txt", "12 High Street\n")
+  io.save("short", io.read("busy.baseline")[..99])
+  (arguments, message) = each(
+    ("--baseline quiet.baseline 2147483646", "quiet.baseline: no such file"),
+    ("--baseline streets.txt 2147483646", "streets.txt isn't a baseline"),
+    ("--baseline short 2", "short is cut short or damaged"),
+    ("--baseline busy.baseline 2 --max-age 1s", "busy.baseline is older than --max-age"),
+    ("--baseline busy.baseline 1", "busy.baseline is of the standby itself"),
+    ("--baseline busy.baseline 2", "can't tell whether /data/streets is"),
+    ("--baseline busy.baseline 1 2", "--baseline takes only STANDBY_PID"),
+    ("--baseline busy.baseline --save other 1", "--save takes no other option"),
+    ("2147483647 2147483646 --max-age 1h", "--max-age needs --baseline"),
+  )
+
+  expect run("{arguments} --warmup true") == 2 and Stdout.out == "" and Exec.calls.is_empty()
+  expect Log.lines.any(line => line.contains(message))
+}
+
+test "the files are looked at again after a warmup, and the baseline isn't read again" {
+  (file, code, line) = each(
+    (FakeFile { cached: 256 }, 0, "reduced:   cold file /data/streets: 1.0 MiB absent (0.256ms"),
+    (FakeFile {}, 1, "not cured: cold file /data/streets: 1.0 MiB absent (25.856ms"),
+    (FakeFile { generation: 2, cached: 256 }, 1, "missing file /data/streets: it holds another"),
+  )
+
+  save_busy_twin()
+  Kernel.files["/data/streets"] = FakeFile {}
+  Exec.register("/bin/sh", Script { steps: [:sleep(1m)] })
+  (exit_code, _) = tasks.all(
+    () => run("--baseline busy.baseline 2 --max-load 10ms --max-age 1s --warmup warm"),
+    () => {
+      _ = tasks.sleep(30s)
+      Kernel.since_boot += 30s
+      Kernel.files["/data/streets"] = file
+      io.remove("busy.baseline")
+    },
+  )
+
+  expect exit_code == code and Stdout.out.contains("\n  {line}")
+}
+
+test "with nothing evicted, a baseline finds what a live check does" (active: Twin, standby: Twin) {
+  save_busy_twin()
+  become(1, active)
+  become(2, standby)
+  expect run("--save busy.baseline 1") == 0
+  [live, saved] = ["1", "--baseline busy.baseline"].map(reference => {
+    Stdout.out = ""
+    (run("{reference} 2 --max-load 10ms"), copy Stdout.out[Stdout.out.find_or_end('\n')..])
+  }) else panic("there are two")
+
+  expect live == saved
 }

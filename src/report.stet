@@ -1,6 +1,8 @@
 // Words what was found.
 import exec
 import printf
+import time
+import ./baseline { Baseline }
 import ./cures { Effect }
 import ./kernel { PageSize }
 import ./pages { Cold }
@@ -22,13 +24,21 @@ table state_text(state: State) -> Str {
 
 fn Report.size(self, pages: Int) -> Text { printf.format_size(pages * @page_size, :binary) }
 
-pub fn Report.heading(self, role: Str, pid: Pid, found: Snapshot) -> Text {
-  if found.state == :exited { return "{role} {pid}: gone\n" }
-
+fn Report.holdings(self, found: Snapshot) -> Text {
   var resident = Int(found.memory.resident)
   for _, file in found.files { resident += file.pages.resident_count() }
-  "{role} {pid} ({safe(found.name)}): {state_text(found.state)}, "
-    + "{found.files.size.with_noun("file", "files")}, {@size(resident)} in memory\n"
+  "{found.files.size.with_noun("file", "files")}, {@size(resident)} in memory"
+}
+
+pub fn Report.heading(self, role: Str, pid: Pid, found: Snapshot) -> Text {
+  if found.state == :exited { return "{role} {pid}: gone\n" }
+  "{role} {pid} ({safe(found.name)}): {state_text(found.state)}, {@holdings(found)}\n"
+}
+
+pub fn Report.baseline_heading(self, saved: Baseline) -> Text {
+  when = time.Timestamp.of(saved.saved_at.round_down(1s))
+  "Baseline of {saved.process.pid} ({safe(saved.snapshot.name)}), saved {when}: "
+    + "{@holdings(saved.snapshot)}\n"
 }
 
 fn Report.cold_text(self, cold: Cold) -> Text {
