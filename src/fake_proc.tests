@@ -23,6 +23,7 @@ pub fn FakeFile.stamp(self) -> Stamp {
 
 pub shared type FakeKernel {
   pub files: Map<Text, FakeFile> = Map(),  // by each path that leads to one
+  pub links: Map<Text, List<u8>> = Map(),
   pub since_boot: Duration = 24h,
   pub entries: Map<(Int, Int), u64> = Map(),
   pub descriptors: Map<(Int, Int), Descriptor> = Map(),
@@ -53,6 +54,8 @@ pub FakeKernel is Kernel {
     if @refused == (pid, "fd") { fail refusal() }
     @descriptors.get((pid, number))
   }
+
+  fn link_target(self, path: [u8]) -> List<u8>? { @links.get(path.utf8_lossy()) }
 
   fn stamp(self, path: [u8], id: FileId) -> Stamp? {
     file = try @files.get(path.utf8_lossy())

@@ -1,6 +1,5 @@
 // Finds a file that a process holds, and tells it from a later one that's given its inode. Live
 // twins need none of this, since an inode isn't reused while it's held.
-import file_details
 import ./kernel { Kernel, Stamp }
 import ./process { Pid }
 import ./snapshot { FileId, Snapshot }
@@ -46,11 +45,11 @@ fn paths_through(pid: Pid, held: Snapshot, id: FileId) -> List<List<u8>> {
   var paths = List<List<u8>>()
   if held.descriptors.get(id) is some(number) { paths.push(concat(["/proc/{pid}/fd/{number}"])) }
   (start, end) = held.addresses.get(id) else return paths
-  range = "{start.hex(1)}-{end.hex(1)}"
-  paths.push(concat(["/proc/{pid}/map_files/{range}"]))
+  link = concat(["/proc/{pid}/map_files/{start.hex(1)}-{end.hex(1)}"])
+  paths.push(link)
 
   // Only root may follow that link, but others may read it. Unlike smaps, it has the exact name.
-  name = file_details.link_target("/proc/{pid}/map_files/{range}") catch _ { return paths }
+  name = Kernel.link_target(link) else return paths
   paths + [concat(["/proc/{pid}/root", name]), name]
 }
 

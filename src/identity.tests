@@ -1,9 +1,7 @@
-import io
-import system { FakeDisk }
 import ./fake_proc { FakeFile, FakeKernel }
 import ./samples { streets }
 
-with Fs, Disk, FileInfo, FileControl = FakeDisk.new(), Kernel = FakeKernel {}
+with Kernel = FakeKernel {}
 
 const ext4: u32 = 0xef53
 const fuse: u32 = 0x6573_5546
@@ -33,8 +31,7 @@ test "a file is found by any one path that leads to its inode" {
   paths: List<Text> = [
     "/proc/1/fd/3", "/proc/1/map_files/a000-b000", "/proc/1/root/data/new", "/data/new", "/old",
   ]
-  io.make_folders("/proc/1/map_files")
-  file_details.make_symlink("/data/new", "/proc/1/map_files/a000-b000")
+  Kernel.links["/proc/1/map_files/a000-b000"] = copy "/data/new".bytes
   var held = Snapshot {}
   held.descriptors[streets] = 3
   held.addresses[streets] = (0xa000, 0xb000)

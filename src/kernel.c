@@ -90,6 +90,14 @@ static StetOutcome kernel_descriptor(int64_t pid, int64_t number,
   return ok((DescriptorOrNone){.is_some = true, .value = found});
 }
 
+static BytesOrNone kernel_link_target(Bytes path) {
+  char name[PATH_MAX], target[PATH_MAX];
+  snprintf(name, sizeof name, "%.*s", (int)path.size, path.data);
+  ssize_t size = readlink(name, target, sizeof target);
+  if (size < 0) return (BytesOrNone){.is_some = false};
+  return (BytesOrNone){.is_some = true, .value = stet_bytes(target, size)};
+}
+
 // Whether the last call failed for want of something here, and so says nothing about the file.
 static bool is_own_failure(void) { return errno == EMFILE || errno == ENFILE || errno == ENOMEM; }
 

@@ -44,6 +44,9 @@ pub port Kernel {
   // isn't opened, since that could take data from a pipe or break a lease.
   descriptor(pid: Pid, number: Int) readonly -> Descriptor? fails glue.LibraryError
 
+  // Returns the text of a link in /proc, or none if it can't be read.
+  link_target(path: [u8]) readonly -> List<u8>?
+
   // Returns none unless the path can be followed to this device and inode. The file isn't opened.
   stamp(path: [u8], id: FileId) readonly -> Stamp? fails glue.LibraryError
 

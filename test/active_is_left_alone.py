@@ -7,7 +7,7 @@ import subprocess
 import sys
 import time
 
-from twins import MIB, Twin, check, make_file, read, run, save, wait_until
+from twins import MIB, Twin, check, check_saved, make_file, read, run, save, wait_until
 
 os.mkdir("held")
 streets, locked, leased = (
@@ -93,6 +93,11 @@ def a_save(active, standby):
         run("--save", path, active.pid, code=2)
 
 
+def a_check_against_its_baseline(active, standby):
+    assert f"missing file {leased}" in check_saved(standby, code=1)
+    run("--baseline", leased, standby.pid, code=2)
+
+
 def a_warmup_that_ends(active, standby):
     assert "warmup finished" in check(active, standby, "--warmup", "true", code=1)
     assert "exit code 3" in check(active, standby, "--warmup", "exit 3", code=1)
@@ -161,6 +166,7 @@ it_is_the_same_after_each(
     a_plain_check,
     a_check_that_names_its_files,
     a_save,
+    a_check_against_its_baseline,
     a_warmup_that_ends,
     a_warmup_that_signals_its_whole_group,
     a_warmup_that_times_out,

@@ -4,7 +4,7 @@ import os
 import time
 from concurrent.futures import ThreadPoolExecutor
 
-from twins import MIB, Twin, check, make_file
+from twins import MIB, Twin, check, check_saved, make_file, save
 
 
 def make_sparse_file(name, size):
@@ -20,6 +20,8 @@ def a_gibibyte_of_a_terabyte_mapping():
     report = check(active, standby, code=0)
     mebibytes = float(report.split(f"cold file {path}: ")[1].split(" MiB absent")[0])
     assert 508 <= mebibytes <= 516  # Linux maps some neighbors along with each page.
+    save(active)
+    assert f"cold file {path}: {mebibytes} MiB absent" in check_saved(standby, code=0)
     os.truncate("huge", 0)
 
 
@@ -34,6 +36,8 @@ def nearly_as_many_mappings_as_linux_allows():
     assert path not in check(active, Twin(map_pages.format(0)), code=0)
     size = 60_000 * os.sysconf("SC_PAGESIZE") / MIB
     assert f"{path}: {size:.1f} MiB not mapped" in check(active, Twin(map_pages.format(1)), code=0)
+    save(active)
+    assert f"{path}: {size:.1f} MiB not mapped" in check_saved(Twin(map_pages.format(1)), code=0)
 
 
 def several_checkers_read_twins_that_keep_changing():
@@ -48,6 +52,7 @@ def several_checkers_read_twins_that_keep_changing():
     active, standby = Twin(*start), Twin(*start)
     with ThreadPoolExecutor(3) as pool:
         list(pool.map(lambda _: check(active, standby, code=0), range(200)))
+        list(pool.map(lambda _: (save(active), check_saved(standby, code=0)), range(50)))
 
 
 for case in (a_gibibyte_of_a_terabyte_mapping, nearly_as_many_mappings_as_linux_allows,

@@ -2,9 +2,11 @@
 """Saves baselines of real processes to a real disk."""
 import os
 import subprocess
+import time
+from concurrent.futures import ThreadPoolExecutor
 from pathlib import Path
 
-from twins import Twin, read, run, save
+from twins import Twin, check_saved, read, run, save
 
 baseline = Path("busy.baseline")
 
@@ -18,8 +20,7 @@ def an_earlier_baseline_is_replaced_unless_the_process_is_gone():
     second = baseline.read_bytes()
     assert second != first and baseline.stat().st_mode & 0o777 == 0o600
 
-    active.process.kill()
-    active.process.wait()
+    active.end()
     assert run("--save", baseline, active.pid, code=2).stdout == ""
     assert baseline.read_bytes() == second
 
@@ -51,7 +52,23 @@ def a_save_that_cannot_be_printed_has_not_failed():
     assert os.path.exists("unprinted")
 
 
+def checks_find_a_whole_baseline_while_saves_run_and_are_killed():
+    active, standby = Twin(), Twin()
+    save(active)
+
+    def act(turn):
+        with subprocess.Popen([os.environ["PROGRAM"], "--save", baseline, str(active.pid)]) as saver:
+            time.sleep(turn / 5000)
+            saver.kill()
+        check_saved(standby, code=0)
+        save(active)
+
+    with ThreadPoolExecutor(3) as pool:
+        list(pool.map(act, range(60)))
+
+
 an_earlier_baseline_is_replaced_unless_the_process_is_gone()
 no_contents_are_saved()
 any_other_file_is_refused()
 a_save_that_cannot_be_printed_has_not_failed()
+checks_find_a_whole_baseline_while_saves_run_and_are_killed()

@@ -1,5 +1,6 @@
 """Real processes for the scripts to compare. A Twin runs each line of Python that it's sent."""
 import atexit
+import ctypes
 import os
 import re
 import subprocess
@@ -28,9 +29,10 @@ for line in sys.stdin:
 
 
 class Twin:
-    def __init__(self, *lines):
+    def __init__(self, *lines, **settings):
         self.process = subprocess.Popen(
-            [sys.executable, "-c", SERVE], stdin=subprocess.PIPE, stdout=subprocess.PIPE, text=True)
+            [sys.executable, "-c", SERVE], stdin=subprocess.PIPE, stdout=subprocess.PIPE, text=True,
+            **settings)
         self.pid = self.process.pid
         atexit.register(self.process.kill)
         for line in ("pass", *lines):
@@ -42,6 +44,16 @@ class Twin:
     def do(self, line):
         self.begin(line)
         assert self.process.stdout.readline() == "done\n", line
+
+    def end(self):
+        self.process.kill()
+        self.process.wait()
+
+
+def without_privileges():
+    """As a child's preexec_fn, this leaves it no more rights than an ordinary user has."""
+    for capability in range(64):
+        ctypes.CDLL(None).prctl(24, capability, 0, 0, 0)  # PR_CAPBSET_DROP
 
 
 def read(path):
@@ -79,3 +91,7 @@ def check(active, standby, *options, code):
 def save(active, **settings):
     report = run("--save", "busy.baseline", active.pid, code=0, **settings).stdout
     assert re.fullmatch(rf"Active {active.pid} \(.*\): running, .* in memory\nSAVED\n", report)
+
+
+def check_saved(standby, *options, code, **settings):
+    return run("--baseline", "busy.baseline", standby.pid, *options, code=code, **settings).stdout
