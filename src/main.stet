@@ -354,6 +354,11 @@ fn save_or_check(options: Options) -> u8 {
   0
 }
 
+fn misuse(message: LogLine) -> u8 {
+  _ = cli.report(cli.invalid("standby-warm", message))
+  unchecked_code
+}
+
 fn main() -> u8 {
   // Apart from the operator's warmup and baseline, nothing is signaled, started or written.
   claim never uses programs except [warmup.run, Kernel]
@@ -377,13 +382,14 @@ fn main() -> u8 {
   claim never uses Stdout except [check, save, cli.read, cli.report]
 
   options = cli.read<Options>("standby-warm") catch e {
+    is_save = Env.args().any(word => word.starts_with("--save"))
+    if is_save and "{e}".contains("STANDBY_PID") { return misuse("--save takes one ACTIVE_PID") }
     _ = cli.report(e)
     return unchecked_code
   }
 
   if options.save is not none and has_option_besides_save() {
-    _ = cli.report(cli.invalid("standby-warm", "--save takes no other option"))
-    return unchecked_code
+    return misuse("--save takes no other option")
   }
 
   save_or_check(options) catch e {

@@ -367,6 +367,7 @@ test "a save prints the Active line, and one that fails leaves the earlier basel
   earlier = io.read("busy.baseline")
   (arguments, message) = each(
     ("2147483647", "the active process, 2147483647, is gone"),
+    ("0", "--save takes one ACTIVE_PID"),
     ("1 2", "--save takes only ACTIVE_PID"),
     ("1 --max-load 1s", "--save takes no other option"),
     ("1 --warmup=true", "--save takes no other option"),
