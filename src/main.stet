@@ -178,9 +178,11 @@ fn measure(twins: Twins, options: Options, wording: Report) -> Measurement {
 
 // Prints the report but for its verdict, and returns the assessment that the verdict rests on.
 fn examine(options: Options) -> Assessment {
+  claim if succeeds { has_read_twins(options) }
+  claim if succeeds { result.is_ready == has_seen_ready(options) }
+
   wording = options.wording()
   twins = find_twins(options)
-
   before = measure(twins, options, wording)
   io.write_stdout(before.text)
 

@@ -49,7 +49,8 @@ pub fn Shortfall.cold(self) -> Cold {
 
 pub fn Policy.load_time(self, cold: Cold) -> Duration {
   claim result
-    == @fault_time * (cold.swapped + cold.absent + cold.unmapped) + @read_time * cold.from_disk
+    == @fault_time * (cold.swapped + cold.absent + cold.unmapped + cold.evicted)
+      + @read_time * cold.from_disk
 
   @fault_time * cold.total() + @read_time * cold.from_disk
 }

@@ -80,6 +80,7 @@ pub fn Snapshot.holds(self, id: FileId) -> Bool { @files.has(id) or @optional_fi
 // Returns the snapshot with these of its optional files moved in among the others.
 pub fn Snapshot.pairing(self, ids: Set<FileId>) -> Snapshot {
   claim result.state == @state and result.resources == @resources
+  claim identical(result.cache, @cache)
   claim every id: FileId {
     result.files.has(id) == (@files.has(id) or (ids.has(id) and @optional_files.has(id)))
   }
