@@ -83,6 +83,21 @@ pub fn this_boot() -> Text { io.read_text("/proc/sys/kernel/random/boot_id") }
 
 // Reads a baseline, and refuses it unless this standby can be checked against it.
 pub fn load(path: Path, standby: Process?, max_age: Duration?) -> Baseline {
+  claim if succeeds {
+    last io.Reader.read_all returned contents
+      and is_whole(contents)
+      and last decode(given) returned some(saved)
+      and given == contents
+      and identical(result, saved)
+  }
+
+  claim if succeeds { last this_boot returned boot and result.boot == boot }
+  claim if succeeds and max_age is some(limit) {
+    last Kernel.uptime returned now and now - result.uptime <= limit
+  }
+
+  claim if succeeds and standby is some(found) { not found.is_same(result.process) }
+
   saved = decode(open(path).read_all()) else fail Refusal.damaged
   if saved.boot != this_boot() { fail Refusal.other_boot }
   if max_age is some(limit) and Kernel.uptime() - saved.uptime > limit { fail Refusal.too_old }

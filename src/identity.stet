@@ -58,6 +58,14 @@ pub data Sighting { id: FileId, path: List<u8>, stamp: Stamp }
 
 // Looks for whichever file has this device and inode now: through the process, and then by name.
 pub fn locate(id: FileId, holder: Pid?, held: Snapshot, names: [Text]) -> Sighting? {
+  claim if succeeds and result is some(found) {
+    found.id == id.without_namespace()
+      and last Kernel.stamp(path, of) returned some(stamp)
+      and path == found.path
+      and of == found.id
+      and stamp == found.stamp
+  }
+
   shown = id.without_namespace()
   through: List<List<u8>> = if holder is some(pid) { paths_through(pid, held, shown) } else { [] }
   for path in through + names.map(name => copy name.bytes) {

@@ -157,6 +157,15 @@ data Measurement {
 }
 
 fn measure(twins: Twins, options: Options, wording: Report) -> Measurement {
+  // Rule 8 of NOTES.md.
+  claim if succeeds and result.assessment.is_ready and twins.active is :saved(saved) {
+    last observe_present returned view and every id, file in saved.snapshot.files {
+      if view.selection.keeps(id, file) {
+        view.standby.holds(id) and survey.was_recognized(saved, id)
+      }
+    }
+  }
+
   active = match twins.active {
     :live(process) => observe_active(process)
     :saved(saved) => saved.snapshot
@@ -170,6 +179,10 @@ fn measure(twins: Twins, options: Options, wording: Report) -> Measurement {
   View { selection, standby } = observe_present(twins, options)
   paired = selection.paired(active, standby)
   target = selection.target(active.pairing(paired))
+  prove every id, file in active.files {
+    identical(active.pairing(paired).files.get(id), some(file))
+  }
+
   assessment = assess(target, standby.pairing(paired), wording.policy)
   text =
     heading + wording.heading("Standby", options.standby, standby) + wording.findings(assessment)

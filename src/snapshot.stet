@@ -13,6 +13,17 @@ pub fn FileId.without_namespace(self) -> FileId { FileId { ..self, device: @devi
 
 // Returns the files, with an identity of their own for those whose inodes have been reused.
 pub fn set_apart<T: Copy + Owned>(files: Map<FileId, T>, reused: Set<FileId>) -> Map<FileId, T> {
+  // Nothing keeps a reused identity, and nothing else is lost, added or changed.
+  claim every id: FileId {
+    if not id.is_successor {
+      identical(result.get(id), if reused.has(id) { none } else { files.get(id) })
+    }
+  }
+
+  claim every id, _ in files {
+    result.has(id) or result.has(FileId { ..id, is_successor: true })
+  }
+
   var apart = Map<FileId, T>()
   for id, file in files {
     apart[if reused.has(id) { FileId { ..id, is_successor: true } } else { id }] = file

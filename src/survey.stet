@@ -8,7 +8,27 @@ import ./process { Process }
 import ./selection { Selection }
 import ./snapshot { FileId, Snapshot, set_apart }
 
+// Whether the kernel has said that a page of a file is in the page cache.
+spec fn was_seen_cached(id: FileId, page: Int) -> Bool {
+  any Kernel.cached_runs(_, of) returned runs {
+    of == id and any run in runs { run.first <= page < run.end }
+  }
+}
+
+// Whether the file that has this inode has been shown to be the one that was saved.
+pub spec fn was_recognized(saved: Baseline, id: FileId) -> Bool {
+  any Kernel.stamp(_, of) returned some(stamp) {
+    of == id.without_namespace() and likeness(saved.stamps.get(id), stamp) == :same
+  }
+}
+
 fn add_cached(edit pages: FilePages, found: Sighting) {
+  claim every page: Int {
+    if pages.has(page, :cached) {
+      (old pages).has(page, :cached) or was_seen_cached(found.id, page)
+    }
+  }
+
   for run in Kernel.cached_runs(found.path, found.id) {
     for page in run.first..run.end { pages.mark(page, :cached) }
   }
@@ -55,10 +75,26 @@ data Fates {
   reused: Set<FileId> = Set(),
 }
 
+spec fn has_only_seen_pages(fates: Fates) -> Bool {
+  every id, cached in fates.same {
+    every page: Int {
+      if cached.has(page, :cached) { was_seen_cached(id.without_namespace(), page) }
+    }
+  }
+}
+
 fn find_fates(saved: Baseline, standby: Process?, seen: View) -> Fates {
+  claim if succeeds {
+    every id, _ in result.same { was_recognized(saved, id) }
+  }
+
+  claim if succeeds { has_only_seen_pages(result) }
+
   var fates = Fates {}
   files = saved.snapshot.pairing(Set.of(saved.snapshot.optional_files.keys())).files
   for id, file in files {
+    invariant has_only_seen_pages(fates)
+
     if not seen.selection.needs(id, file) { continue }
 
     var names = file.paths()
@@ -88,6 +124,46 @@ fn with_latest_state(standby: Process?, held: Snapshot) -> Snapshot {
 // Makes a view fit to compare with a baseline. The page cache is measured, and a file only keeps a
 // saved file's identity if it may be that file.
 pub fn reconcile(saved: Baseline, standby: Process?, seen: View) -> View {
+  // Rule 8: the standby doesn't hold a required file just by holding its inode.
+  claim if succeeds {
+    every id, file in saved.snapshot.files {
+      if result.selection.keeps(id, file) and result.standby.holds(id) { was_recognized(saved, id) }
+    }
+  }
+
+  // Rule 9: nothing is assumed to be cached, and a successor's pages don't count.
+  claim if succeeds {
+    every id: FileId, page: Int {
+      result.standby.cache_of(id).lacks(page)
+        or (was_recognized(saved, id) and was_seen_cached(id.without_namespace(), page))
+    }
+  }
+
+  // The standby is made to look no better than it was seen to be.
+  claim if succeeds {
+    (result.standby.state != :running or seen.standby.state == :running)
+      and (result.standby.state == :exited
+        or (result.standby.memory == seen.standby.memory
+          and result.standby.resources == seen.standby.resources))
+  }
+
+  claim if succeeds {
+    every id: FileId {
+      if result.standby.holds(id) and not id.is_successor {
+        identical(result.standby.files.get(id), seen.standby.files.get(id))
+          and identical(result.standby.optional_files.get(id), seen.standby.optional_files.get(id))
+      }
+    }
+  }
+
+  // The operator's choices stand.
+  claim if succeeds {
+    result.selection.ignored == seen.selection.ignored and every id, _ in seen.selection.required {
+      result.selection.required.has(id)
+        or result.selection.required.has(FileId { ..id, is_successor: true })
+    }
+  }
+
   fates = find_fates(saved, standby, seen)
   latest = with_latest_state(standby, seen.standby)
   selection = Selection {
