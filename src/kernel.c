@@ -105,7 +105,8 @@ static bool is_own_failure(void) { return errno == EMFILE || errno == ENFILE || 
 static int only_if_of(int file, FileId id) {
   struct stat found;
   if (file < 0) return -1;
-  if (fstat(file, &found) == 0 && found.st_dev == id.device && found.st_ino == id.inode) return file;
+  bool is_it = fstat(file, &found) == 0 && found.st_dev == id.device && found.st_ino == id.inode;
+  if (is_it) return file;
   close(file);
   errno = ENOENT;
   return -1;
@@ -154,8 +155,8 @@ static StetOutcome kernel_stamp(Bytes path, FileId id, StetOutcome ok(StampOrNon
   return ok((StampOrNone){.is_some = true, .value = stamp});
 }
 
-// A line is like "1: LEASE  ACTIVE    WRITE 41 fe:00:247278 0 EOF". Its device isn't compared, since
-// on some file systems it's not the one that stat gives.
+// A line is like "1: LEASE  ACTIVE    WRITE 41 fe:00:247278 0 EOF". Its device isn't compared,
+// since on some file systems it's not the one that stat gives.
 static bool kernel_is_leased(uint64_t inode) {
   FILE *locks = fopen("/proc/locks", "re");
   if (!locks) return errno != ENOENT;
@@ -212,7 +213,7 @@ static int open_unless_leased(int pinned, FileId id) {
   return file < 0 && errno == EPERM ? open(path, flags) : file;
 }
 
-// Sets the low bit of a byte for each page that's cached. Nothing can be loaded through the mapping.
+// Sets the low bit of a byte for each page that's cached. The mapping can't load any.
 static bool look_in_cache(int file, int64_t first, int64_t count, unsigned char *cached) {
   size_t size = count * kernel_page_size();
   void *mapping = mmap(NULL, size, PROT_NONE, MAP_PRIVATE, file, first * kernel_page_size());

@@ -31,14 +31,16 @@ def a_cold_page_costs_a_read_once_it_leaves_the_cache():
     save(active)
     active.end()
     report = check_saved(standby, code=0)
-    assert re.match(rf"Baseline of {active.pid} \(.*\), saved [-\d]{{10}}T[:\d]{{8}}Z: \d+ files", report)
+    heading = rf"Baseline of {active.pid} \(.*\), saved [-\d]{{10}}T[:\d]{{8}}Z: \d+ files"
+    assert re.match(heading, report)
     assert f"  cold file {PATH}: 64.0 MiB absent (16.384ms to load)\n" in report
 
     drop_from_cache()
     for _ in range(2):
         report = check_saved(standby, code=1)
         assert f"  cold file {PATH}: 64.0 MiB absent (1.654784s to load)\n" in report
-        assert "evicted" not in report and report.endswith("NOT READY: loading would take too long\n")
+        assert "evicted" not in report
+        assert report.endswith("NOT READY: loading would take too long\n")
 
     report = check_saved(standby, *WARMUP, code=0)
     assert f"  reduced:   cold file {PATH}: 64.0 MiB absent (16.384ms to load)\n" in report
@@ -53,7 +55,8 @@ def an_open_file_is_cold_once_it_is_evicted():
     assert f"{PATH}: 64.0 MiB evicted (1.654784s to load)\n" in check_saved(standby, code=1)
     check(active, standby, code=0)
     check_saved(standby, "--ignore", PATH, code=0)
-    assert f"  cured:     cold file {PATH}: 64.0 MiB evicted" in check_saved(standby, *WARMUP, code=0)
+    report = check_saved(standby, *WARMUP, code=0)
+    assert f"  cured:     cold file {PATH}: 64.0 MiB evicted" in report
 
 
 def only_what_was_cached_can_be_evicted_and_it_comes_last():

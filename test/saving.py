@@ -57,7 +57,8 @@ def checks_find_a_whole_baseline_while_saves_run_and_are_killed():
     save(active)
 
     def act(turn):
-        with subprocess.Popen([os.environ["PROGRAM"], "--save", baseline, str(active.pid)]) as saver:
+        command = [os.environ["PROGRAM"], "--save", baseline, str(active.pid)]
+        with subprocess.Popen(command) as saver:
             time.sleep(turn / 5000)
             saver.kill()
         check_saved(standby, code=0)
