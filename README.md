@@ -1,11 +1,13 @@
 # Is the Standby Warm
 Compares an idle standby process with its active twin on Linux, and says whether it could take over
 quickly. It lists the files that the standby lacks and the memory that's cold, estimates the loading
-time, and can run a warmup command and report what that cured.
+time, and can run a warmup command and report what that cured. It can also record the active process
+at its busy hour, and check against that baseline later.
 
 ## Running it
 `stet build` writes tmp/main, and the folder tmp/main.foreign that has to stay beside it. It needs a
-C compiler. Run it as root, or as the user that both twins run as.
+C compiler, and the headers of Linux 5.6 or later. Run it as root, or as the user that both twins
+run as.
 
     sleep 60 & active=$!
     sleep 60 & standby=$!
@@ -18,6 +20,9 @@ It exits with 0 if the standby is ready, 1 if it isn't, and 2 if that couldn't b
 
 | Option | |
 |-|-|
+| `--save FILE` | Records the active process, whose ID is the only operand. It takes no other option |
+| `--baseline FILE` | Checks against that record. The standby's ID is the only operand |
+| `--max-age TIME` | Refuses a baseline that's older. There's no limit by default |
 | `--warmup COMMAND` | A shell line to run between two measurements. It gets `$STANDBY_PID`, and its output goes to standard error |
 | `--warmup-timeout TIME` | Stops the warmup after that long. There's no limit by default |
 | `--require FILE` | A file that the standby has to have mapped or open for reading, even if its twin doesn't. May be repeated |
@@ -31,16 +36,33 @@ It exits with 0 if the standby is ready, 1 if it isn't, and 2 if that couldn't b
 |-|-|-|
 | `the standby is stopped`, `frozen` or `gone` | It isn't running | Not ready |
 | `missing file` | The active process has it mapped or open for reading, and the standby doesn't | Not ready |
-| `cold file` | The active process has these pages in memory. In the standby they're swapped out, absent from its page tables, or not mapped at all | Adds to the time |
+| `cold file` | The active process has these pages in memory. In the standby they're swapped out, absent from its page tables, or not mapped at all. Against a baseline, others may be `evicted` | Adds to the time |
 | `cold private memory` | The standby's heap and stacks are swapped out, or smaller than its twin's | Adds to the time |
 | `not open` | The standby has fewer of some connection, listener, pipe or other resource | Only reported |
 
-Files are paired by device and inode, and their pages by offset. So is a memfd or other shared memory
-that both twins hold. If only one does, it counts as private memory.
+Files are paired by device and inode, and their pages by offset. So is a memfd or other shared
+memory that both twins hold. If only one does, it counts as private memory.
 
-A page that the active process has from the page cache costs the standby only a fault, and any other
-cold page costs a read too. So a warmup has to make the standby itself touch its pages, and `cat` on
-the file won't cure them.
+In a live check, a page that the active process has from the page cache costs the standby only a
+fault, and any other cold page costs a read too. So a warmup has to make the standby itself touch
+its pages, and `cat` on the file won't cure them.
+
+## Baselines
+    tmp/main --save busy.baseline $active
+    kill $active
+    tmp/main --baseline busy.baseline $standby --max-age 24h
+
+A save records what a check reads of the process, and which pages of its files open for reading are
+in the page cache, but no contents. Only the file's owner may read it. An earlier baseline is
+replaced whole, and any other file is refused. It exits with 0, or with 2 if it fails.
+
+Against a baseline, a cold page costs a read too unless it's in the page cache now. Any other page
+that was cached then is `evicted` if it's now in neither the cache nor the standby's memory, and
+costs a fault and a read. So here `cat` on the file does help. Measuring loads none of these pages.
+
+A renamed file is the same file, and a new one that's given its inode is another. A baseline is
+refused, with exit code 2, if it's damaged, too old, from another boot or machine, or of the standby
+itself.
 
 ## Known limits
 The estimate is only as good as the two costs, so set them for your machine. The twins aren't paused
@@ -55,6 +77,29 @@ does one that never attached a memfd or System V segment of its twin's.
 If the active process lets go of a deleted file during a warmup, and the standby opens a new one
 that's given the same inode, a live check lists the old one as cured. The verdict isn't affected.
 
+**A baseline's files** are told from later ones by their file handles, on ext4, XFS, tmpfs and a few
+others, and by their birth times. That can't be done:
+- on a file system that gives neither, such as squashfs, hugetlbfs and most of FUSE;
+- without root, for a deleted file that's mapped but not open.
+
+If the standby holds such a required file's inode, the check names the file and exits with 2.
+`--ignore` gets past it. A disk image that's mounted in place of its own clone can't be told from
+it.
+
+**The page cache** is only shown by Linux to root, a file's owner and those who may write it. For
+anyone else none of that file counts as cached: a save records none, so none is found evicted, and a
+check charges a read for each cold page. So it is for a file that the standby lacks and that has
+since been renamed or deleted.
+
+To look at the cache, the checker borrows a twin's descriptor, which takes the right to debug it and
+may update the file's access time. Failing that, it opens the file for a moment, which a watcher can
+notice and which gets in the way of a write lease that's taken just then. It doesn't open a file
+that /proc/locks shows under such a lease, and counts none of that as cached.
+
+Save and check from the same PID and time namespaces, since the saved process is known by its ID and
+start time. If the disk fails as a save syncs the folder, it exits with 2 though the new baseline is
+in place. A save that's killed may leave a hidden file beside it.
+
 ## What's proved, and what's tested
 The proofs are about the snapshots that were taken of the twins, and about runs that don't panic.
 That a snapshot is true to the process is mostly only tested. The numbers are NOTES.md's rules.
@@ -62,9 +107,9 @@ That a snapshot is true to the process is mostly only tested. The numbers are NO
 **The verdict (1, 2, 5).** Proved of the whole program:
 - When a check reaches its verdict, it exits with 0 and ends with `READY` just when the standby is
   running, holds every required file, and has an estimated loading time within the limit. Otherwise
-  it exits with 1. The only other way to exit with 0 is to ask for `--help`.
+  it exits with 1. The only other ways to exit with 0 are to save and to ask for `--help`.
 - The verdict rests on the latest snapshots, of the two IDs that were given, each in its own role.
-  If a warmup ran, both were taken after it.
+  If a warmup ran, both were taken after it, apart from one that comes from a baseline.
 - The required files are those from `--require`, and each in the active process's snapshot unless an
   `--ignore` covers each name that it's held under. Ignoring a file takes away nothing else.
 - The loading time is the sum over every cold page of the required files, and of private memory, at
@@ -80,6 +125,7 @@ That a snapshot is true to the process is mostly only tested. The numbers are NO
 address, unless smaps says that the mapping is empty. Across the whole file, a page is counted as
 cold just when the active process has it in memory, and at the same offset of the same file the
 standby doesn't, or has a copy in swap. Each is counted once, as swapped, absent or not mapped.
+Against a baseline, the evicted pages are counted too, just as described above, and none twice.
 Shared memory that's in both snapshots is compared as a file is. Finding that memory, and keeping a
 mapping's pages with the right file until the snapshot is finished, are only tested.
 
@@ -90,20 +136,36 @@ A warmup that's given is run, with the time limit that was given, unless the sta
 Telling `reduced` from `not cured`, and printing the outcomes, are only tested.
 
 **Leaving the active process alone (3).** Proved or checked by the compiler: the Stet code signals
-no process, starts none and writes no file, except to run the warmup and to stop it. That's run at
-most once, only if one was given, and in a session of its own, and the function that runs it is
-given the standby's ID. This doesn't cover what your warmup does, or src/kernel.c, which has no
-sandbox and reads pagemaps and descriptors. A script checks that a real active process gets no
-signal, is never woken, and keeps its file positions, unread data, locks and leases, also when the
-warmup fails or times out, or the checker is killed during it.
+no process, starts none and writes no file, except to save a baseline, and to run the warmup and
+stop it. That's run at most once, only if one was given, and in a session of its own, and the
+function that runs it is given the standby's ID. This doesn't cover what your warmup does, or
+src/kernel.c, which has no sandbox and reads pagemaps, descriptors, file handles and the page cache.
+A script checks that a real active process gets no signal, is never woken, and keeps its file
+positions, unread data, locks and leases, also when the warmup fails or times out, or the checker is
+killed during it, and in a save or a check against one.
 
 **No guessing (7).** Proved: if finding a twin or taking its snapshot fails, the exit code is 2.
 A twin that isn't found in /proc at the start is only called gone if the kernel has no such process.
 That a denied or garbled file makes those fail is only tested.
+
+**Baselines (8, 9, 10).** Proved:
+- A standby is only ready if it holds the inode of each required file of the baseline, and the file
+  with that inode was seen to have the saved handle or birth time. That an unchanged or renamed file
+  is recognized is only tested.
+- A cold page is only spared a read if the kernel listed it as cached during that measurement, for a
+  file that was so recognized. That every cached page is found, in saving or checking, is only
+  tested, as are noticing a hidden cache and loading nothing.
+- A baseline is read at most once, and only used if its checksum matches, it's from this boot, and
+  it's within `--max-age`. One that's refused ends the check before any warmup or output. That
+  damage changes the checksum is tested at every byte of a sample. Knowing the saved process again,
+  and reading back just what was saved, are only tested.
+- A save changes its file only by one call of the library's atomic, private save. That this leaves a
+  whole baseline is tested with simulated crashes and disk faults, and real kills. Telling a
+  baseline from another file is only tested.
 
 **Also only tested:** parsing /proc, decoding a pagemap's entries, telling which file a mapping or a
 descriptor is of, adding up private memory, describing sockets and other resources, parsing the
 options, and the report's other lines. The scripts in test/ use real processes, with up to a
 terabyte mapped or 60,000 mappings. Swap, frozen control groups, namespaces, core dumps, and hidden
 processes or denied reads are tested only against a fake /proc. Nothing is tested on btrfs or
-overlayfs.
+overlayfs, and baselines of real files are tested only on ext4, with no block device.
