@@ -267,7 +267,18 @@ test "both twins may change during a warmup" (active: (Twin, Twin), standby: (Tw
   expect Stdout.out.contains("Shortfalls cured: {cured.size} of {before.size}\n")
   expect Stdout.out.lines().count(line => line.starts_with("  cured: ")) == cured.size
   for line in before {
-    label = if cured.has(line) { "cured:    " } else { "not cured:" }
+    // Streets that leave swap are as many cold pages as before, but need no reads.
+    has_fewer_reads = line == "cold file /data/streets"
+      and standby.0.streets == :swapped
+      and standby.1.streets != :swapped
+    label = if cured.has(line) {
+      "cured:    "
+    } else if has_fewer_reads {
+      "reduced:  "
+    } else {
+      "not cured:"
+    }
+
     expect Stdout.out.contains("\n  {label} {line}")
   }
 }
