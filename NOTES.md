@@ -1,10 +1,11 @@
 # Notes
 
 ## Open questions about the spec
-- **May a save replace a damaged baseline?** Here it may, if the first line is whole, so that a
-  nightly save mends it. With less than that, it counts as any other file, and is refused.
-- **What of a file under a write lease?** Opening it would signal its holder, against rule 3. So
-  unless Linux lends the checker a twin's own descriptor, none of it counts as cached.
+- **Should `--resume` wake an active process that's stopped in the standby's group?** Here rule 3
+  wins, so it gets no signal, and a `Not resumed` line. So does the process that a baseline is of.
+- **And a child of the active process?** Linux sends a parent SIGCHLD when its child is resumed. So
+  by rule 3 the child is `Not resumed` if the active process catches or blocks SIGCHLD, or is in
+  sigwait. Otherwise Linux discards that signal, and the child is resumed.
 
 ## Rules that must always hold
 1. A standby that is stopped is never called ready.
@@ -19,6 +20,10 @@
 9. Against a baseline, a cold page is only spared the cost of a read if it's measured as cached now.
 10. A baseline that's cut short or damaged never gives a verdict, and a save that fails or is killed
     never spoils an earlier one.
+11. A process is only reported as `Resumed` if it was seen stopped, and then seen running.
+12. Nothing outside the standby's process group is resumed.
+13. Without `--resume`, nothing is resumed but by the operator's own warmup.
+14. Nothing is thawed, or taken from a debugger.
 
 ## Other rules that a user would notice
 - Each twin's own temporary file is required like any other, so it needs an `--ignore`.
@@ -48,3 +53,13 @@
   doesn't change it.
 - If a baseline was saved but that couldn't be printed, the exit code is still 0.
 - A save follows a symbolic link to an earlier baseline, and refuses one that leads nowhere.
+- A save replaces a damaged baseline if its first line is whole. With less than that, it counts as
+  any other file, and is refused.
+- With `--resume`, a stopped process that's under a debugger gets a `Not resumed` line and no signal.
+  One that's only frozen gets neither. One that's both stopped and frozen gets both.
+- A stopped process that something else wakes before its turn gets no signal, and is `Resumed`.
+- If it can't be told whether a member of the group is stopped, it gets no signal and no line, and
+  is named on standard error. If the group itself can't be told, only the standby is resumed, and
+  standard error says so. Neither changes the exit code.
+- A `--require` that's missing or a folder is a refused argument, so nothing is resumed. What only
+  measuring finds, such as a file whose identity can't be told, ends the check after the resuming.
