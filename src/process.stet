@@ -38,13 +38,20 @@ const stopping_signals = signal_mask([19, 20, 21, 22])
 // SIGKILL, and those that dump core. Linux turns the other fatal ones into SIGKILL as they're sent.
 const fatal_signals = signal_mask([9, 3, 4, 5, 6, 7, 8, 11, 24, 25, 31])
 
+// SIGCHLD, SIGCONT, SIGURG and SIGWINCH, the only ones that neither stop nor kill by default.
+const harmless_signals = signal_mask([17, 18, 23, 28])
+const child_signal = signal_mask([17])
+
 data Stat {
   name: Text,
   state: State,
+  parent: Int,
+  is_debugged: Bool,
   is_kernel_thread: Bool,
   start_time: u64,
   pending: u64,  // the signals that were sent to this thread, and that it has yet to take
   handled: u64,  // those that it blocks, ignores or catches
+  heard: u64,    // those that it blocks or catches
 }
 
 // A thread takes no signal while it waits for a disk, but it will before it runs any more code.
@@ -83,10 +90,13 @@ fn parse_stat(text: [u8]) -> Stat? {
   Stat {
     name: (try name).utf8_lossy(),
     state,
+    parent: try fields[1].to_int(),
+    is_debugged: letter == 't',
     is_kernel_thread: (flags & kernel_thread_flag) != 0,
     start_time: try (try fields.get(19)).to_u64(),
     pending,
     handled: blocked | ignored | caught,
+    heard: blocked | caught,
   }
 }
 
@@ -121,7 +131,8 @@ fn confirm_gone(pid: Pid) {
   if Kernel.has_process(pid) { fail Unreadable.hidden(pid) }
 }
 
-fn find_in_proc(pid: Pid) -> Process? {
+// Returns none if /proc doesn't show it.
+pub fn find_in_proc(pid: Pid) -> Process? {
   stat = try read_stat("/proc/{pid}/stat")
   if stat.is_kernel_thread { fail Unreadable.kernel_thread }
 
@@ -156,14 +167,18 @@ fn Process.threads(self) -> List<Text> {
   }
 }
 
-fn Process.thread_states(self, pending: u64) -> List<State> {
-  var states = List<State>()
+fn Process.thread_stats(self) -> List<Stat> {
+  var stats = List<Stat>()
   for thread in @threads() {
     stat = read_stat("/proc/{@pid}/task/{thread}/stat") else continue
-    states.push(stat.state_after(pending))
+    stats.push(stat)
   }
 
-  states
+  stats
+}
+
+fn Process.thread_states(self, pending: u64) -> List<State> {
+  @thread_stats().map(stat => stat.state_after(pending))
 }
 
 // A debugger can stop one thread and leave the others running.
@@ -227,4 +242,47 @@ pub fn Process.state(self) -> State {
   } else {
     :running
   }
+}
+
+// What a process's threads are doing. One that's `ending` is awake only to take a fatal signal.
+pub type Motion = awake | stopped | debugged | ending | exited
+
+// Unlike `state`, this never waits, doesn't look at control groups, and needs no main thread.
+pub fn Process.motion(self) -> Motion {
+  status = read_unless_gone("/proc/{@pid}/status") else {
+    confirm_gone(@pid)
+    return :exited
+  }
+
+  pending = parse_pending(status) else fail Unreadable.garbled("status")
+  threads = @thread_stats().filter(stat => stat.state != :exited)
+
+  // This is read last, to show that all that was read before was of this process.
+  is_there = read_stat("/proc/{@pid}/stat")?.start_time == @start_time
+  if not is_there or threads.is_empty() { return :exited }
+
+  if threads.any(stat => stat.state_after(pending) == :stopped) {
+    // A debugger attaches by sending SIGSTOP, which SIGCONT would cancel until it's taken.
+    has_debugger = status_field(status, "TracerPid:") is some(tracer) and tracer.to_int() != 0
+    return if has_debugger or threads.any(stat => stat.is_debugged) { :debugged } else { :stopped }
+  }
+
+  // A signal such as SIGTERM isn't turned into SIGKILL if it's sent to a stopped process.
+  is_ending =
+    threads.any(stat => ((stat.pending | pending) & ~(stat.handled | harmless_signals)) != 0)
+  if is_ending { :ending } else { :awake }
+}
+
+// Linux sends SIGCHLD to the parent of a process that's resumed, unless it would be discarded.
+pub fn Process.would_hear_of(self, other: Process) -> Bool {
+  if read_stat("/proc/{other.pid}/stat")?.parent != @pid { return false }
+  if @thread_stats().any(stat => (stat.heard & child_signal) != 0) { return true }
+
+  // While a thread is in sigwait, the signals that it waits for don't show as blocked.
+  for thread in @threads() {
+    call = read_unless_gone("/proc/{@pid}/task/{thread}/wchan") else continue
+    if call.contains("sigtimedwait") { return true }
+  }
+
+  false
 }

@@ -1,3 +1,4 @@
+import sim
 import system { FakeDisk }
 import tasks
 import ./fake_proc { FakeKernel, add_process, set_stat, set_thread, stat_line }
@@ -213,4 +214,66 @@ test "a thread that's slow to follow the main one out doesn't keep a process ali
   )
 
   expect state == :exited
+}
+
+test "a process's motion is that of its live threads, and is read with no waiting" {
+  sim.set_max_delay(0ms)
+  (main, worker, motion) = each(
+    ("S", "R", Motion.awake),
+    ("Z", "D", Motion.awake),
+    ("T", "T", Motion.stopped),
+    ("S", "T", Motion.stopped),
+    ("Z", "T", Motion.stopped),
+    ("T", "t", Motion.debugged),
+    ("t", "S", Motion.debugged),
+    ("Z", "X", Motion.exited),
+  )
+
+  process = started()
+  set_stat(7, stat_line(main))
+  set_thread(7, 8, stat_line(worker))
+  start = Clock.monotonic()
+  expect process.motion() == motion and Clock.monotonic() == start
+
+  set_stat(7, stat_line(main, start_time: 778))
+  expect process.motion() == :exited
+  io.remove_tree("/proc/7")
+  expect process.motion() == :exited
+}
+
+test "a signal that has yet to be taken shows in a process's motion" {
+  (number, is_caught, tracer, motion) = each(
+    (15, false, 0, Motion.ending),
+    (15, true, 0, Motion.awake),
+    (18, false, 0, Motion.awake),
+    (18, false, 5, Motion.awake),
+    (19, false, 0, Motion.stopped),
+    (19, false, 5, Motion.debugged),
+  )
+
+  process = started()
+  bit = 1 << (number - 1)
+  io.save("/proc/7/status", "TracerPid:\t{tracer}\nShdPnd:\t{bit.hex(16)}\n")
+  set_stat(7, stat_line("R", signals: "0 0 0 {if is_caught { bit } else { 0 }}"))
+  expect process.motion() == motion
+}
+
+test "a parent hears of its own child if it blocks, catches or waits for SIGCHLD" {
+  (signals, call, hears) = each(
+    ("0 0 0 2", "do_wait", false),
+    ("0 0 65536 0", "0", false),
+    ("0 65536 0 0", "0", true),
+    ("0 0 0 65536", "0", true),
+    ("0 0 0 0", "do_sigtimedwait", true),
+  )
+
+  child = started()
+  add_process(1)
+  parent = find(1) else panic("it was just added")
+  for pid in [1, 7] {
+    set_thread(pid, pid + 1, stat_line("S", signals: signals))
+    io.save("/proc/{pid}/task/{pid + 1}/wchan", call)
+  }
+
+  expect parent.would_hear_of(child) == hears and not child.would_hear_of(parent)
 }
