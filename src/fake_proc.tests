@@ -28,6 +28,7 @@ pub shared type FakeKernel {
   pub entries: Map<(Int, Int), u64> = Map(),
   pub descriptors: Map<(Int, Int), Descriptor> = Map(),
   pub hidden: Set<Int> = Set(),  // processes that are there, whatever /proc shows
+  pub process_groups: Map<Int, Int> = Map(),
   pub ipc_namespaces: Map<Int, u32> = Map(),
   pub refused: (Int, Text)? = none,  // a process, and "pagemap" or "fd"
 }
@@ -42,6 +43,8 @@ pub FakeKernel is Kernel {
   fn is_leased(self, _inode: u64) -> Bool { false }
 
   fn has_process(self, pid: Pid) -> Bool { @hidden.has(pid) }
+
+  fn group_of(self, pid: Pid) -> Int? { @process_groups.get(pid) }
 
   fn ipc_namespace(self, pid: Pid) -> u32 { @ipc_namespaces.get(pid) else 4026531839 }
 

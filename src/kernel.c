@@ -30,6 +30,11 @@ static int64_t kernel_uptime(void) {
 
 static bool kernel_has_process(int64_t pid) { return getpgid(pid) >= 0 || errno != ESRCH; }
 
+static IntOrNone kernel_group_of(int64_t pid) {
+  pid_t group = getpgid(pid);
+  return (IntOrNone){.is_some = group > 0, .value = group};
+}
+
 static StetOutcome kernel_ipc_namespace(int64_t pid, StetOutcome ok(uint32_t result)) {
   char path[64];
   snprintf(path, sizeof path, "/proc/%" PRId64 "/ns/ipc", pid);

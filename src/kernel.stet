@@ -33,6 +33,10 @@ pub port Kernel {
   // Whether any process has this ID, even one that /proc hides. No signal is sent to find out.
   has_process(pid: Pid) readonly -> Bool
 
+  // Returns the ID of its process group, even if /proc won't let it be read. That's none if it has
+  // gone, or if the group has no ID in this PID namespace.
+  group_of(pid: Pid) readonly -> Int?
+
   // The inode of /proc/PID/ns/ipc, or 1 if the kernel has no such namespaces.
   ipc_namespace(pid: Pid) readonly -> u32 fails glue.LibraryError
 

@@ -13,6 +13,8 @@ pub type Process { pub readonly pid: Pid, pub readonly name: Text, start_time: u
 
 pub Process is Bytes
 
+pub fn Process.start_ticks(self) -> u64 { @start_time }
+
 // A process can change its name.
 pub fn Process.is_same(self, other: Process) -> Bool {
   @pid == other.pid and @start_time == other.start_time
@@ -185,7 +187,7 @@ fn Process.thread_states(self, pending: u64) -> List<State> {
 fn Process.has_stopped_thread(self, pending: u64) -> Bool { @thread_states(pending).has(:stopped) }
 
 // Each thread may be in groups of its own.
-fn Process.is_frozen(self) -> Bool {
+pub fn Process.is_frozen(self) -> Bool {
   for thread in @threads() {
     groups = read_unless_gone("/proc/{@pid}/task/{thread}/cgroup") else continue
     if freezer.is_frozen(groups.utf8_lossy()) { return true }

@@ -1,0 +1,118 @@
+// Resumes the stopped processes in the standby's process group.
+import io
+import tasks
+import ./kernel { Kernel }
+import ./process { Pid, Process }
+
+const max_wait = 1s
+const poll_interval = 10ms
+
+pub table Outcome | reason: Str {
+  resumed         | ""
+  active          | "it's the active process"
+  child_of_active | "that would signal its parent, the active process"
+  debugged        | "a debugger holds it"
+  left_group      | "it has left the standby's process group"
+  unsignaled      | "it can't be signaled"
+  exited          | "it has exited"
+  frozen          | "it's frozen"
+  unreadable      | "its state can't be read"
+  not_running     | "it isn't running a second later"
+}
+
+fn Outcome.is_worth_waiting(self) -> Bool { self is :not_running | :frozen | :unreadable }
+
+// What became of a process that was seen stopped.
+pub data Attempt { member: Process, outcome: Outcome }
+
+// `active` may be in the standby's group too, as when one script has started both.
+data Job { standby: Process, group: Int?, active: Process }
+
+fn Job.has(self, pid: Pid) -> Bool {
+  if @group is none { pid == @standby.pid } else { Kernel.group_of(pid) == @group }
+}
+
+fn find_if_stopped(pid: Pid) -> Process? {
+  member = try process.find_in_proc(pid)
+  if member.motion() is :stopped | :debugged { member } else { none }
+}
+
+fn Job.stopped_members(self) -> List<Process> {
+  var members = List<Process>()
+  for pid in io.list_names("/proc").filter_map(name => Pid.of(try name.to_int())).sorted() {
+    if not @has(pid) { continue }
+    found = find_if_stopped(pid) catch _ {
+      Log.line("standby-warm: can't tell whether {pid} is stopped, so it wasn't resumed")
+      continue
+    }
+
+    if found is some(member) { members.push(member) }
+  }
+
+  members
+}
+
+// Sends SIGCONT if it may. It's never sent to the whole group, which would reach running members.
+fn Job.wake(self, member: Process) -> Outcome {
+  if member.is_same(@active) { return :active }
+
+  // A member that was resumed ahead of this one may have woken it, or moved it to another group.
+  motion = member.motion()
+  if motion == :debugged { return :debugged }
+  if motion != :stopped { return :not_running }
+  if @active.would_hear_of(member) { return :child_of_active }
+  if not @has(member.pid) { return :left_group }
+
+  // The library doesn't signal process 1.
+  if member.pid == 1 { return :unsignaled }
+  match ProcessControl.signal_exact(member.pid, Int(member.start_ticks()), :cont) {
+    :done => :not_running
+    :failed(:missing) => :exited
+    :failed(_) => :unsignaled
+  }
+}
+
+fn look_at(member: Process) -> Outcome {
+  match member.motion() {
+    :awake => if member.is_frozen() { :frozen } else { :resumed }
+    :stopped | :debugged | :ending => :not_running
+    :exited => :exited
+  }
+}
+
+// They share one wait. Each is looked at once, even if there are so many that this outlasts it.
+fn watch(edit attempts: List<Attempt>) {
+  deadline = Clock.monotonic() + max_wait
+  var is_first_look = true
+  while attempts.any(attempt => attempt.outcome.is_worth_waiting()) {
+    _ = tasks.sleep(poll_interval)
+    for edit attempt in attempts {
+      if not attempt.outcome.is_worth_waiting() { continue }
+      attempt.outcome = look_at(attempt.member) catch _ { :unreadable }
+      if not is_first_look and Clock.monotonic() >= deadline { return }
+    }
+
+    if Clock.monotonic() + poll_interval >= deadline { return }
+    is_first_look = false
+  }
+}
+
+// Returns an attempt for each stopped member of the group, in order of ID.
+pub fn run(standby: Process, active: Process) -> List<Attempt> {
+  job = Job { standby, group: Kernel.group_of(standby.pid), active }
+
+  // This is read second, to show that the group isn't that of a later process with the same ID.
+  if standby.state() == :exited { return [] }
+  if job.group is none {
+    Log.line("standby-warm: can't tell the standby's process group, so no worker is resumed")
+  }
+
+  var attempts = List<Attempt>()
+  for member in job.stopped_members() {
+    outcome = job.wake(member) catch _ { :unreadable }
+    attempts.push(Attempt { member, outcome })
+  }
+
+  watch(edit attempts)
+  attempts
+}

@@ -1,0 +1,157 @@
+import sim
+import system { FakeDisk, FakeLog }
+import unix { FakeProcess }
+import ./fake_proc { FakeKernel, set_stat, stat_line }
+
+with Fs, Disk, FileInfo, FileControl = FakeDisk.new(),
+  Log = FakeLog.new(),
+  ProcessControl = FakeProcess.new(),
+  Kernel = FakeKernel {}
+
+fn start(pid: Pid, letter: Str, group: Int = 42) -> Process {
+  sim.set_max_delay(0ms)
+  fake_proc.add_process(pid)
+  set_stat(pid, stat_line(letter))
+  Kernel.process_groups[pid] = group
+  ProcessControl.live_pids.push(pid)
+  process.find(pid) else panic("it was just added")
+}
+
+fn freeze(pid: Pid) {
+  fake_proc.set_groups(pid, "0::/lookup\n")
+  Fs.write_file("/sys/fs/cgroup/lookup/cgroup.events", "frozen 1\n")
+}
+
+fn outcomes(standby: Process, active: Process) -> List<(Int, Outcome)> {
+  run(standby, active).map(attempt => (Int(attempt.member.pid), attempt.outcome))
+}
+
+fn signaled() -> List<Int> {
+  expect ProcessControl.sent_signals.all(sent => sent.what == :cont and not sent.group)
+  ProcessControl.sent_signals.map(sent => sent.pid)
+}
+
+// A process, what it becomes if it's signaled, and what the ticket then asks for.
+table Kind           | letter: Str | becomes: Str? | outcome: Outcome? {
+  running            | "S"         | none          | none
+  zombie             | "Z"         | none          | none
+  frozen             | "D"         | none          | none
+  debugged           | "t"         | none          | :debugged
+  stopped            | "T"         | "S"           | :resumed
+  stubborn           | "T"         | "T"           | :not_running
+  doomed             | "T"         | "Z"           | :exited
+  stopped_and_frozen | "T"         | "S"           | :frozen
+}
+
+data Other { kind: Kind, is_member: Bool }
+type Others = List<Other> where it.size <= 8
+
+test "just the stopped members are signaled and reported, in order of ID" (others: Others) {
+  standby = start(42, "S")
+  active = start(41, "S")
+  var to_signal = List<Int>(), to_report = List<(Int, Outcome)>()
+
+  // As text, these IDs would be in another order.
+  for at, other in others {
+    pid = 98 + at
+    _ = start(pid, other.kind.letter, group: if other.is_member { 42 } else { 7 })
+    if other.kind is :frozen | :stopped_and_frozen { freeze(pid) }
+    if other.is_member and other.kind.becomes is not none { to_signal.push(pid) }
+    if other.is_member and other.kind.outcome is some(outcome) { to_report.push((pid, outcome)) }
+  }
+
+  began = Clock.monotonic()
+  (reported, _) = tasks.all(
+    () => outcomes(standby, active),
+    () => {
+      _ = tasks.sleep(950ms)
+      for pid in signaled() {
+        if others[pid - 98].kind.becomes is some(letter) { set_stat(pid, stat_line(letter)) }
+      }
+    },
+  )
+
+  expect reported == to_report and signaled() == to_signal
+  expect Clock.monotonic() - began <= 1s
+}
+
+test "the active process isn't signaled, though it's stopped in the standby's group" {
+  expect outcomes(start(42, "T"), start(41, "T")) == [(41, :active), (42, :not_running)]
+  expect signaled() == [42]
+}
+
+test "a later process with the active one's ID is resumed like any other" {
+  active = start(41, "S")
+  set_stat(41, stat_line("T", start_time: 778))
+  _ = run(start(42, "S"), active)
+  expect signaled() == [41]
+}
+
+test "a child of the active process isn't resumed if that would signal its parent" {
+  (standby, active) = (start(42, "T"), start(1, "S"))
+  set_stat(1, stat_line("S", signals: "0 0 0 65536"))
+  expect outcomes(standby, active) == [(42, :child_of_active)] and signaled() == []
+
+  set_stat(1, stat_line("S"))
+  _ = run(standby, active)
+  expect signaled() == [42]
+}
+
+test "a member that can't be signaled doesn't hold up the rest" {
+  (standby, active) = (start(42, "T"), start(41, "S"))
+  for pid in [1, 43, 44] { _ = start(pid, "T") }
+  ProcessControl.signal_exact.answer_next(:failed(:denied))
+  ProcessControl.live_pids = [44]
+  expect outcomes(standby, active)
+    == [(1, :unsignaled), (42, :unsignaled), (43, :exited), (44, :not_running)]
+}
+
+test "a member that can't be read is named, and isn't signaled" {
+  (standby, active) = (start(42, "S"), start(41, "S"))
+  _ = start(43, "T")
+  _ = start(44, "T", group: 7)
+  Fs.denied = ["/proc/43/stat", "/proc/44/stat"]
+  expect outcomes(standby, active) == [] and signaled() == []
+  expect Log.lines.size == 1 and Log.lines[0].contains("can't tell whether 43 is stopped")
+}
+
+test "a member that may be frozen isn't called resumed" {
+  (standby, active) = (start(42, "S"), start(41, "S"))
+  _ = start(43, "T")
+  fake_proc.set_groups(43, "0::/hidden\n")
+  (reported, _) = tasks.all(
+    () => outcomes(standby, active),
+    () => {
+      _ = tasks.sleep(5ms)
+      set_stat(43, stat_line("S"))
+    },
+  )
+
+  expect reported == [(43, :unreadable)]
+}
+
+test "a member that has woken, gone or left the group by its turn gets no signal" {
+  job = Job { standby: start(42, "S"), group: 42, active: start(41, "S") }
+  member = start(43, "T")
+  match each("woken", "replaced", "moved") {
+    "woken" => set_stat(43, stat_line("S"))
+    "replaced" => set_stat(43, stat_line("T", start_time: 778))
+    else => Kernel.process_groups[43] = 7
+  }
+
+  expect job.wake(member) != :resumed and signaled() == []
+}
+
+test "processes whose groups have no ID aren't taken for one group" {
+  (standby, active) = (start(42, "T"), start(41, "S"))
+  _ = start(43, "T")
+  Kernel.process_groups = Map()
+  _ = run(standby, active)
+  expect signaled() == [42]
+  expect Log.lines.any(line => line.contains("can't tell the standby's process group"))
+}
+
+test "the workers of a standby that has exited stay stopped" {
+  _ = start(43, "T")
+  expect outcomes(start(42, "Z"), start(41, "S")) == [] and signaled() == []
+}
