@@ -5,7 +5,8 @@ limits src/main.stet
   may read /proc, /sys/fs/cgroup, each $--require, $--baseline
   may edit $--save
   may run /bin/sh -c *
-  only src/warmup may use programs, exec.any_program
+  only src/warmup, src/resume may use programs
+  only src/warmup may use Exec, exec.any_program
 
 // A sandboxed library may not look into other processes.
 foreign src/kernel trusted

@@ -11,6 +11,7 @@ import ./observe
 import ./process { Pid, Process, Unreadable }
 import ./readiness { Assessment, Policy, TimeSpan, assess, micros_to_load }
 import ./report { Report }
+import ./resume
 import ./selection { FullPath, Selection }
 import ./snapshot { FileId, Snapshot }
 import ./survey { Unidentified, View }
@@ -28,6 +29,7 @@ data Options {
   max_age: TimeSpan?,  // how old the baseline may be
   required: List<cli.File>,  // a file that the standby has to hold, even if its twin doesn't
   ignored: List<FullPath>,  // a file or a folder to leave out of the comparison
+  resume: Bool,  // first wake the stopped processes in the standby's process group
   warmup: Text?,  // a shell line to run between two measurements, with $STANDBY_PID set
   warmup_timeout: TimeSpan?,  // how long the warmup may take
   max_load: TimeSpan = 1s,  // the longest loading time that counts as ready
@@ -140,6 +142,19 @@ fn find_twins(options: Options) -> Twins {
   }
 }
 
+// If a twin is gone, this leaves it to the measurement to say so.
+fn resume_standby(twins: Twins, options: Options) {
+  standby = twins.standby else return
+  active = match twins.active {
+    :live(found) => found else return
+    :saved(saved) => saved.process
+  }
+
+  if twins.active is :live(_) and active.state() == :exited { return }
+  _ = read_selection(options)  // A --require that's refused has to fail before anything is resumed.
+  for attempt in resume.run(standby, active) { io.write_stdout(report.resumption(attempt)) }
+}
+
 fn observe_present(twins: Twins, options: Options) -> View {
   seen = View { selection: read_selection(options), standby: observe_standby(twins.standby) }
   match twins.active {
@@ -196,6 +211,7 @@ fn examine(options: Options) -> Assessment {
 
   wording = options.wording()
   twins = find_twins(options)
+  if options.resume { resume_standby(twins, options) }
   before = measure(twins, options, wording)
   io.write_stdout(before.text)
 
@@ -375,10 +391,11 @@ fn misuse(message: LogLine) -> u8 {
 }
 
 fn main() -> u8 {
-  // Apart from the operator's warmup and baseline, nothing is signaled, started or written.
-  claim never uses programs except [warmup.run, Kernel]
+  // Apart from the warmup, a save and --resume, nothing is signaled, started or written.
+  claim never uses programs except [warmup.run, ProcessControl.signal_exact, Kernel]
   claim never uses files except [files.read, baseline.save, warmup.run, Kernel]
-  claim never uses ProcessControl
+  claim never uses ProcessControl except [ProcessControl.signal_exact]
+  claim never uses ProcessControl except [check]
   claim never uses warmup.run except [check]
   claim never uses baseline.save except [save]
 

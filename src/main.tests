@@ -1,6 +1,7 @@
 import exec { FakeExec, FakeStreams, Script, Scripts }
 import system { FakeDisk, FakeEnv, FakeLog, FakeStdout }
 import tasks
+import unix { FakeProcess }
 import ./fake_proc {
   FakeFile, FakeKernel, Region, copied_entry, shared_entry, stat_line, swapped_entry,
 }
@@ -11,6 +12,7 @@ with Env = FakeEnv.new(),
   Stdout, Console = FakeStdout.new(),
   Exec, Scripts = FakeExec.new(),
   Net = FakeStreams.new(),
+  ProcessControl = FakeProcess.new(),
   Kernel = FakeKernel {}
 
 fn start(pid: Pid, regions: [Region]) {
@@ -382,6 +384,7 @@ test "a save prints the Active line, and one that fails leaves the earlier basel
     ("1 2", "--save takes only ACTIVE_PID"),
     ("1 --max-load 1s", "--save takes no other option"),
     ("1 --warmup=true", "--save takes no other option"),
+    ("2147483647 --resume", "--save takes no other option"),
     ("1", "busy.baseline: "),
   )
 
@@ -480,4 +483,102 @@ test "with nothing evicted, a baseline finds what a live check does" (active: Tw
   }) else panic("there are two")
 
   expect live == saved
+}
+
+// Makes a stopped job of these processes.
+fn stop_job(pids: [Pid]) {
+  for pid in pids {
+    start(pid, [streets(shared_entry)])
+    fake_proc.set_stat(pid, stat_line("T"))
+    Kernel.process_groups[pid] = 42
+    ProcessControl.live_pids.push(pid)
+  }
+}
+
+// Each process that's signaled is running a little later.
+fn run_and_obey(arguments: Str) -> u8 {
+  (code, _) = tasks.race(
+    () => run(arguments),
+    () => {
+      while tasks.sleep(200ms) == :woke {
+        for pid in ProcessControl.sent_signals.map(sent => sent.pid) {
+          Fs.write_file("/proc/{pid}/stat", stat_line("S"))
+          Fs.write_file("/proc/{pid}/task/{pid}/stat", stat_line("S"))
+        }
+      }
+    },
+  )
+
+  code
+}
+
+const all_resumed = "Resumed 42 (look) up)\nResumed 43 (look) up)\nResumed 44 (look) up)\n"
+
+test "a stopped job is resumed ahead of the usual report, and only once" {
+  save_busy_twin()
+  stop_job([42, 43, 44])
+  twins = each("1 42", "--baseline busy.baseline 42")
+  [first, second, usual] = ["--resume", "--resume", ""].map(option => {
+    Stdout.out = ""
+    expect run_and_obey("{option} {twins}") == 0
+    Stdout.out.utf8_lossy()
+  }) else panic("there are three")
+
+  expect first == all_resumed + usual and second == usual
+  expect ProcessControl.sent_signals.size == 3
+}
+
+test "a stop that --resume ended isn't among the warmup's cures" {
+  start(1, [])
+  stop_job([42, 43, 44])
+  io.save("extra.db", "")
+  Exec.register("/bin/sh", Script {})
+  expect run_and_obey("1 42 --resume --require extra.db --warmup true") == 1
+  expect Stdout.out.starts_with(all_resumed) and Stdout.out.utf8_lossy().count("Resumed") == 3
+  expect not Stdout.out.contains("the standby is stopped")
+  expect Stdout.out.contains("not cured: missing file extra.db")
+}
+
+test "a worker that isn't resumed doesn't change the verdict, and its name can't forge a line" {
+  start(1, [])
+  stop_job([42, 43])
+  fake_proc.set_stat(42, stat_line("S"))
+  fake_proc.set_stat(43, stat_line("T").replace("look) up", "\nREADY"))
+  expect run("1 42 --resume") == 0
+  expect Stdout.out.starts_with(
+    "Not resumed 43 (\u{fffd}READY): it isn't running a second later\nActive 1 "
+  )
+}
+
+test "nothing is resumed without --resume, or if a twin is gone or anything is refused" {
+  save_busy_twin()
+  Kernel.since_boot += 2s
+  io.save("streets.txt", "12 High Street\n")
+  stop_job([42, 43, 44, 45])
+  fake_proc.set_stat(45, stat_line("Z"))
+  (arguments, code, message) = each(
+    ("2147483647 2147483646", 2, "gone"),
+    ("9 42", 2, "the active process, 9, is gone"),
+    ("45 42 --require nothing", 2, "the active process, 45, is gone"),
+    ("1 9", 1, "the standby is gone"),
+    ("1 45", 1, "the standby is gone"),
+    ("--baseline busy.baseline 45", 1, "the standby is gone"),
+    ("1 42 --require nothing", 2, "nothing: no such file"),
+    ("1 42 --require /proc", 2, "/proc: "),
+    ("1 42 --resume=yes", 2, "--resume"),
+    ("--baseline quiet.baseline 2147483646", 2, "quiet.baseline"),
+    ("--baseline streets.txt 2147483646", 2, "streets.txt"),
+    ("--baseline busy.baseline 42 --max-age 1s", 2, "older than --max-age"),
+  )
+
+  [plain, resuming] = ["", "--resume"].map(option => {
+    Stdout.out = ""
+    Log.lines = []
+    expect run("{option} {arguments}") == code and (code == 1 or Stdout.out == "")
+    Stdout.out.utf8_lossy() + Log.lines.join("\n")
+  }) else panic("there are two")
+
+  expect resuming == plain and plain.contains(message)
+  expect run("1 42") == 1 and Stdout.out.ends_with("the standby is stopped\n")
+  expect ProcessControl.signal_exact never called
 }

@@ -8,6 +8,7 @@ import ./kernel { PageSize }
 import ./pages { Cold }
 import ./process { Pid }
 import ./readiness { Assessment, Policy, Shortfall }
+import ./resume { Attempt }
 import ./snapshot { Snapshot, State }
 
 pub data Report { policy: Policy, page_size: PageSize }
@@ -102,6 +103,12 @@ pub fn Report.warmup(self, status: exec.ExitStatus, effects: [Effect]) -> Text {
   }
 
   text
+}
+
+pub fn resumption(attempt: Attempt) -> Text {
+  who = "{attempt.member.pid} ({safe(attempt.member.name)})"
+  if attempt.outcome == :resumed { return "Resumed {who}\n" }
+  "Not resumed {who}: {attempt.outcome.reason}\n"
 }
 
 fn why_not_ready(found: Assessment) -> Text {
