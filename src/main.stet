@@ -350,6 +350,22 @@ fn check(options: Options) -> u8 {
     fails and warmup.run never called and io.write_stdout never called
   }
 
+  // Rule 13 of NOTES.md. Resuming comes after each refusal, and before any measurement.
+  claim resume.run.calls.size <= 1
+  claim before resume.run(standby, active) {
+    options.resume
+      and standby.pid == options.standby
+      and read_selection returned _
+      and observe_standby never called
+      and if options.baseline is none {
+        active.pid == (options.active else options.standby)
+          and last Process.state(active) returned state
+          and state != :exited
+      } else {
+        last baseline.load returned saved and active == saved.process
+      }
+  }
+
   claim warmup.run.calls.size <= 1
   claim if options.warmup is none { warmup.run never called }
   claim if succeeds and options.warmup is not none {
@@ -395,7 +411,8 @@ fn main() -> u8 {
   claim never uses programs except [warmup.run, ProcessControl.signal_exact, Kernel]
   claim never uses files except [files.read, baseline.save, warmup.run, Kernel]
   claim never uses ProcessControl except [ProcessControl.signal_exact]
-  claim never uses ProcessControl except [check]
+  claim never uses ProcessControl except [resume.run]
+  claim never uses resume.run except [check]
   claim never uses warmup.run except [check]
   claim never uses baseline.save except [save]
 

@@ -106,6 +106,9 @@ pub fn Report.warmup(self, status: exec.ExitStatus, effects: [Effect]) -> Text {
 }
 
 pub fn resumption(attempt: Attempt) -> Text {
+  claim result.starts_with("Resumed") == (attempt.outcome == :resumed)
+  claim result != "READY\n"
+
   who = "{attempt.member.pid} ({safe(attempt.member.name)})"
   if attempt.outcome == :resumed { return "Resumed {who}\n" }
   "Not resumed {who}: {attempt.outcome.reason}\n"

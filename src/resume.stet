@@ -32,12 +32,20 @@ fn Job.has(self, pid: Pid) -> Bool {
   if @group is none { pid == @standby.pid } else { Kernel.group_of(pid) == @group }
 }
 
+spec fn was_seen_stopped(member: Process) -> Bool {
+  Process.motion(member) returned :stopped or Process.motion(member) returned :debugged
+}
+
 fn find_if_stopped(pid: Pid) -> Process? {
   member = try process.find_in_proc(pid)
   if member.motion() is :stopped | :debugged { member } else { none }
 }
 
 fn Job.stopped_members(self) -> List<Process> {
+  claim if succeeds {
+    every member in result { was_seen_stopped(member) }
+  }
+
   var members = List<Process>()
   for pid in io.list_names("/proc").filter_map(name => Pid.of(try name.to_int())).sorted() {
     if not @has(pid) { continue }
@@ -73,6 +81,10 @@ fn Job.wake(self, member: Process) -> Outcome {
 }
 
 fn look_at(member: Process) -> Outcome {
+  claim if succeeds and result == :resumed {
+    Process.motion(member) returned :awake and Process.is_frozen(member) returned false
+  }
+
   match member.motion() {
     :awake => if member.is_frozen() { :frozen } else { :resumed }
     :stopped | :debugged | :ending => :not_running
@@ -99,6 +111,36 @@ fn watch(edit attempts: List<Attempt>) {
 
 // Returns an attempt for each stopped member of the group, in order of ID.
 pub fn run(standby: Process, active: Process) -> List<Attempt> {
+  // Rule 11 of NOTES.md: it's seen stopped before the look that finds it running.
+  claim before look_at(member) { was_seen_stopped(member) }
+  claim if succeeds {
+    every attempt in result {
+      if attempt.outcome == :resumed { look_at(attempt.member) returned :resumed }
+    }
+  }
+
+  // Rules 3 and 14: the only signal is SIGCONT, to a process that was just seen stopped, and not
+  // by a debugger. The active process neither gets it nor hears of it.
+  claim before ProcessControl.signal_exact(pid, start_time, signal) {
+    signal == :cont
+      and last Process.motion(member) returned :stopped
+      and pid == member.pid
+      and start_time == member.start_ticks()
+      and (pid != active.pid or start_time != active.start_ticks())
+      and last Process.would_hear_of(active, member) returned false
+  }
+
+  // Rule 12.
+  claim before ProcessControl.signal_exact(pid, _, _) {
+    pid == standby.pid
+      or (last Kernel.group_of(pid) returned some(group)
+        and Kernel.group_of(standby.pid) returned some(group))
+  }
+
+  claim before ProcessControl.signal_exact(_, _, _) {
+    last Process.state(standby) returned state and state != :exited
+  }
+
   job = Job { standby, group: Kernel.group_of(standby.pid), active }
 
   // This is read second, to show that the group isn't that of a later process with the same ID.
