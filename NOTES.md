@@ -55,8 +55,8 @@
 - A save follows a symbolic link to an earlier baseline, and refuses one that leads nowhere.
 - A save replaces a damaged baseline if its first line is whole. With less than that, it counts as
   any other file, and is refused.
-- With `--resume`, a stopped process that's under a debugger gets a `Not resumed` line and no signal.
-  One that's only frozen gets neither. One that's both stopped and frozen gets both.
+- With `--resume`, a stopped process that's under a debugger gets a `Not resumed` line and no
+  signal. One that's only frozen gets neither. One that's both stopped and frozen gets both.
 - A stopped process that something else wakes before its turn gets no signal, and is `Resumed`.
 - If it can't be told whether a member of the group is stopped, it gets no signal and no line, and
   is named on standard error. If the group itself can't be told, only the standby is resumed, and

@@ -2,7 +2,7 @@
 Compares an idle standby process with its active twin on Linux, and says whether it could take over
 quickly. It lists the files that the standby lacks and the memory that's cold, estimates the loading
 time, and can run a warmup command and report what that cured. It can also record the active process
-at its busy hour, and check against that baseline later.
+at its busy hour, and check against that baseline later, and can resume a stopped standby's job.
 
 ## Running it
 `stet build` writes tmp/main, and the folder tmp/main.foreign that has to stay beside it. It needs a
@@ -14,7 +14,7 @@ run as.
     sleep 1; tmp/main $active $standby
 
     kill -STOP $standby
-    tmp/main $active $standby --warmup 'kill -CONT $STANDBY_PID'
+    tmp/main $active $standby --resume
 
 It exits with 0 if the standby is ready, 1 if it isn't, and 2 if that couldn't be checked.
 
@@ -23,6 +23,7 @@ It exits with 0 if the standby is ready, 1 if it isn't, and 2 if that couldn't b
 | `--save FILE` | Records the active process, whose ID is the only operand. It takes no other option |
 | `--baseline FILE` | Checks against that record. The standby's ID is the only operand |
 | `--max-age TIME` | Refuses a baseline that's older. There's no limit by default |
+| `--resume` | Wakes each stopped process in the standby's process group, before measuring |
 | `--warmup COMMAND` | A shell line to run between two measurements. It gets `$STANDBY_PID`, and its output goes to standard error |
 | `--warmup-timeout TIME` | Stops the warmup after that long. There's no limit by default |
 | `--require FILE` | A file that the standby has to have mapped or open for reading, even if its twin doesn't. May be repeated |
@@ -64,6 +65,22 @@ A renamed file is the same file, and a new one that's given its inode is another
 refused, with exit code 2, if it's damaged, too old, from another boot or machine, or of the standby
 itself.
 
+## Resuming
+`--resume` works in a live check or against a baseline. It sends SIGCONT to each stopped process in
+the standby's process group, and waits up to one second in all to see them running. Each gets a line
+ahead of the report, in order of ID:
+
+    Resumed 42 (lookup)
+    Resumed 43 (worker)
+    Not resumed 44 (worker): a debugger holds it
+
+The verdict rests on what's measured of the standby afterward, so it can be `READY` with a worker
+that's `Not resumed`. Nothing is thawed, or taken from a debugger. Nothing is resumed if the standby
+or a live twin is gone, or if the arguments or the baseline are refused.
+
+The active process, or the one that the baseline is of, is left stopped even if it's in that group.
+So is a child of its own, if it catches, blocks or may be waiting for the SIGCHLD that it would get.
+
 ## Known limits
 The estimate is only as good as the two costs, so set them for your machine. The twins aren't paused
 to be read, so a busy one's figures are approximate. On btrfs, and overlayfs on older kernels, a
@@ -99,6 +116,11 @@ that /proc/locks shows under such a lease, and counts none of that as cached.
 Save and check from the same PID and time namespaces, since the saved process is known by its ID and
 start time. If the disk fails as a save syncs the folder, it exits with 2 though the new baseline is
 in place. A save that's killed may leave a hidden file beside it.
+
+**Resuming** can't signal process 1, and doesn't find a process that /proc leaves out of its list.
+If the standby's group has no ID in the checker's PID namespace, only the standby is resumed. So run
+it from outside a container whose first process is stopped. A process is looked at just before it's
+signaled, so a change of its group, its debugger or its parent's signals in that instant is missed.
 
 ## What's proved, and what's tested
 The proofs are about the snapshots that were taken of the twins, and about runs that don't panic.
@@ -136,9 +158,9 @@ A warmup that's given is run, with the time limit that was given, unless the sta
 Telling `reduced` from `not cured`, and printing the outcomes, are only tested.
 
 **Leaving the active process alone (3).** Proved or checked by the compiler: the Stet code signals
-no process, starts none and writes no file, except to save a baseline, and to run the warmup and
-stop it. That's run at most once, only if one was given, and in a session of its own, and the
-function that runs it is given the standby's ID. This doesn't cover what your warmup does, or
+no process, starts none and writes no file, except to save a baseline, to resume as below, and to
+run the warmup and stop it. That's run at most once, only if one was given, in a session of its own,
+and by a function that's given the standby's ID. This doesn't cover what your warmup does, or
 src/kernel.c, which has no sandbox and reads pagemaps, descriptors, file handles and the page cache.
 A script checks that a real active process gets no signal, is never woken, and keeps its file
 positions, unread data, locks and leases, also when the warmup fails or times out, or the checker is
@@ -162,6 +184,19 @@ That a denied or garbled file makes those fail is only tested.
 - A save changes its file only by one call of the library's atomic, private save. That this leaves a
   whole baseline is tested with simulated crashes and disk faults, and real kills. Telling a
   baseline from another file is only tested.
+
+**Resuming (3, 11 to 14).** Proved:
+- Apart from the warmup, nothing is signaled without `--resume`. With it, that comes before any
+  measurement, after the baseline and each `--require` were accepted, and after the standby and any
+  live twin were seen to be there.
+- The only signal is SIGCONT, and each goes to one process, by its ID and start time. That's the
+  standby, or one that was just found to be in the standby's group. It was last seen stopped, with
+  no debugger, and it's never the active process or the baseline's.
+- A process only counts as `Resumed` if it was seen stopped, and later awake and not frozen.
+
+That every stopped member is found and gets its line is only tested. So are the order, the one
+second, reading from /proc whether a process is stopped or debugged, and telling whether the active
+process would get SIGCHLD.
 
 **Also only tested:** parsing /proc, decoding a pagemap's entries, telling which file a mapping or a
 descriptor is of, adding up private memory, describing sockets and other resources, parsing the
