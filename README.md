@@ -123,8 +123,9 @@ it from outside a container whose first process is stopped. A process is looked 
 signaled, so a change of its group, its debugger or its parent's signals in that instant is missed.
 
 ## What's proved, and what's tested
-The proofs are about the snapshots that were taken of the twins, and about runs that don't panic.
-That a snapshot is true to the process is mostly only tested. The numbers are NOTES.md's rules.
+A snapshot is what the checker has read of one process. The proofs are about those snapshots, and
+about runs that don't panic. That a snapshot is true to the process is mostly only tested. The
+numbers are NOTES.md's rules. REVIEWS.md has the bugs that were found in what isn't proved.
 
 **The verdict (1, 2, 5).** Proved of the whole program:
 - When a check reaches its verdict, it exits with 0 and ends with `READY` just when the standby is
@@ -138,7 +139,8 @@ That a snapshot is true to the process is mostly only tested. The numbers are NO
   the costs that were given. It stops at 36,000 years. With `--max-load 0s` and a fault time above
   0, a ready standby has no cold page in any of those files.
 - A process only counts as running if, after its holdings were read, it was found to be still there,
-  with no stopped thread and no frozen group. Reading each of those from Linux is only tested.
+  with no stopped thread and no frozen group. Reading each of those from Linux is only tested, as is
+  noticing a signal that's about to stop or kill it.
 - Every descriptor that's listed is looked at. No file that's recognized among the mappings or
   descriptors is left out of a snapshot, and nor is any of its names. That a snapshot has no other
   files is only tested.
@@ -154,14 +156,20 @@ mapping's pages with the right file until the snapshot is finished, are only tes
 **Cures (6).** Proved, of a stop, a missing file, a file's cold pages, private memory and each other
 resource: it's listed just when the standby lacked it before the warmup, and judged cured just when
 the standby doesn't afterward. Both are measured against what the active process held before.
-A warmup that's given is run, with the time limit that was given, unless the standby is gone.
-Telling `reduced` from `not cured`, and printing the outcomes, are only tested.
+A warmup is only skipped if the standby is gone. That the shell gets your command, its time limit
+and the right `$STANDBY_PID` is only tested. So are telling `reduced` from `not cured`, and
+printing the outcomes.
 
 **Leaving the active process alone (3).** Proved or checked by the compiler: the Stet code signals
 no process, starts none and writes no file, except to save a baseline, to resume as below, and to
-run the warmup and stop it. That's run at most once, only if one was given, in a session of its own,
-and by a function that's given the standby's ID. This doesn't cover what your warmup does, or
-src/kernel.c, which has no sandbox and reads pagemaps, descriptors, file handles and the page cache.
+run the warmup and stop it. The warmup is run at most once, only if one was given, and in a session
+of its own. This doesn't cover:
+- what your warmup does;
+- what a resumed process does next, or the signals that Linux then sends, which can reach the active
+  process and even kill it;
+- src/kernel.c, which has no sandbox and reads pagemaps, descriptors, file handles and the page
+  cache.
+
 A script checks that a real active process gets no signal, is never woken, and keeps its file
 positions, unread data, locks and leases, also when the warmup fails or times out, or the checker is
 killed during it, and in a save or a check against one.
@@ -179,24 +187,28 @@ That a denied or garbled file makes those fail is only tested.
   tested, as are noticing a hidden cache and loading nothing.
 - A baseline is read at most once, and only used if its checksum matches, it's from this boot, and
   it's within `--max-age`. One that's refused ends the check before any warmup or output. That
-  damage changes the checksum is tested at every byte of a sample. Knowing the saved process again,
-  and reading back just what was saved, are only tested.
+  damage changes the checksum is tested at every byte of a sample.
 - A save changes its file only by one call of the library's atomic, private save. That this leaves a
   whole baseline is tested with simulated crashes and disk faults, and real kills. Telling a
   baseline from another file is only tested.
 
+These take the baseline's word for what was saved. That a save records all of the process's files
+and pages, with the right boot and time, is only tested. So are reading back just what was saved,
+and telling the saved process from a later one with its ID.
+
 **Resuming (3, 11 to 14).** Proved:
-- Apart from the warmup, nothing is signaled without `--resume`. With it, that comes before any
-  measurement, after the baseline and each `--require` were accepted, and after the standby and any
-  live twin were seen to be there.
+- Apart from the warmup, nothing is signaled without `--resume`. With it, signals are only sent once
+  the baseline and each `--require` were accepted, and the standby and any live twin were seen to be
+  there. They come before the standby is measured.
 - The only signal is SIGCONT, and each goes to one process, by its ID and start time. That's the
   standby, or one that was just found to be in the standby's group. It was last seen stopped, with
   no debugger, and it's never the active process or the baseline's.
 - A process only counts as `Resumed` if it was seen stopped, and later awake and not frozen.
 
-That every stopped member is found and gets its line is only tested. So are the order, the one
-second, reading from /proc whether a process is stopped or debugged, and telling whether the active
-process would get SIGCHLD.
+These say who may be signaled, and not that anyone is. That each stopped process in the group is
+found, is signaled and gets the right line is only tested. So are the order of the lines, the limit
+of one second, reading from /proc whether a process is stopped or debugged, and telling whether the
+active process would get SIGCHLD.
 
 **Also only tested:** parsing /proc, decoding a pagemap's entries, telling which file a mapping or a
 descriptor is of, adding up private memory, describing sockets and other resources, parsing the
