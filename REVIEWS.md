@@ -70,3 +70,103 @@ These were seen too. They follow the tickets, README.md or NOTES.md, but could h
 - Warmups that fail, time out or stop the standby again.
 
 Not tried: swap, frozen groups, namespaces, other users' processes, or any disk format but ext4.
+
+## 2027-01-07, a second review, at 485217c
+This one left `--resume` alone, and looked at busy twins, file locks, the options and the cures.
+Five more bugs, each seen with the built program on real processes, as root. They're numbered on
+from the three above, whose code hasn't changed.
+
+### Bugs, worst first
+**4. `--save` can break the active process's locking, and get it killed by a signal.** Here
+addresses.db is 512 MiB and cached, nothing else has it open, and the active process runs this:
+
+    for (;;) {
+      int f = open("addresses.db", O_RDONLY);
+      if (flock(f, LOCK_EX | LOCK_NB)) return 1;
+      usleep(1000); close(f);
+    }
+
+- Input: `tmp/main --save busy.baseline ACTIVE_PID`. Try it too with `fcntl(f, F_SETLEASE, F_WRLCK);`
+  in place of the line with `flock`.
+- Right answer: `SAVED`, and the process runs on. SPEC.md says that it's never signaled or changed.
+  README.md only warns about leases for a checker that can't borrow the descriptor, and never about
+  locks. Each loop ran for 20 seconds alone, and through 300 live checks, with no failure.
+- What it did: the process was refused its lock, and exited, in 14 saves of 30. With the lease, it
+  was killed by SIGIO in 13 of 30. Those saves exited with 2 and `the active process, 7325, is gone`.
+  With a file of 64 MiB it was about one save in 16 for the lock, and one in 9 for the lease. A check
+  against a baseline does both to a standby that runs the loop.
+
+**5. A file that a busy twin only writes is sometimes taken as open for reading.** That gives a wrong
+verdict in either direction. Two processes of one program keep a.db open. IDLE then waits, and BUSY
+runs this:
+
+    for (;;) {
+      int f = open("a.db", O_RDONLY); usleep(100); close(f);
+      f = open("log", O_WRONLY | O_APPEND); usleep(100); close(f);
+    }
+
+- Input: repeat `tmp/main BUSY IDLE`, and `tmp/main IDLE BUSY --require log`.
+- Right answer: the first is always `READY`, and the second never. By README.md a file only counts
+  if it's mapped or open for reading. It allows approximate figures for a busy twin, but there's no
+  moment at which either process can read the log.
+- What it did: the first exited with 1 for `missing file …/log` in 16 checks of 3,000. The second
+  exited with 0 in 21 of 3,000, though the standby lacks a required file. About one save of BUSY in
+  300 kept the mistake, and then each check of IDLE against that baseline was `NOT READY`.
+
+**6. A check against a baseline takes minutes if the machine has many file locks.**
+- Input: each twin maps and touches the same 10,000 small files, and closes their descriptors. Save
+  a baseline. An unrelated process takes `lockf` locks on 10,000 other files. Then run
+  `tmp/main --baseline FILE STANDBY_PID`.
+- Right answer: `READY` within seconds. It takes 0.4s without the locks, and a live check takes 0.2s
+  with them.
+- What it did: it took 316s. With 2,000 files that both twins also hold under a shared `flock`, and
+  no third process, it took 8.7s, and with 1,000 it took 1.1s.
+
+**7. `cured` and `not cured` are wrong for a `--require` file that the warmup replaces.** Neither twin
+holds extra.db, and the standby opens it on SIGHUP.
+- Input: `--require extra.db`, with each of these, and a new standby or extra.db for each:
+
+      --warmup 'cp extra.db new; mv new extra.db; kill -HUP $STANDBY_PID; sleep 1'
+      --warmup 'kill -HUP $STANDBY_PID; sleep .3; cp extra.db new; mv new extra.db'
+
+- Right answer: `cured` for the first, and `not cured` for the second. SPEC.md asks for what the
+  warmup "actually cured". NOTES.md judges a cure by what the active process held before, but it
+  never held this file.
+- What it did: the first printed `not cured: missing file extra.db`, then no missing file, and
+  `READY`. It does so against a baseline too, and if the warmup points a link at a new version. The
+  second printed `cured:     missing file extra.db`, then `missing file extra.db`, and `NOT READY`.
+  Both verdicts are right.
+
+**8. `--ignore` doesn't match a mapped file with a newline in its name.**
+- Input: only the active process maps `$'n\nl.db'`, and it closes the descriptor. Check with
+  `--ignore "$PWD/"$'n\nl.db'`.
+- Right answer: `READY`, as when the file is only open, or has a tab there. NOTES.md says that a
+  control character is reported as U+FFFD, and to give `--ignore` the character itself.
+- What it did: `NOT READY`, for `missing file …/n\012l.db`. Giving it that spelling works.
+
+### For the owner to decide
+- Pages of a file that the active process has privately changed are always charged a read. Against
+  a baseline, 64 MiB of them cost 1.65s, and `NOT READY`, with all of the file cached. The ticket
+  allows that, but README.md says that a cached page is spared the read.
+- A standby that has only read those same pages is charged nothing, though it has yet to make its
+  own copies. The same 64 MiB on the heap would be over the limit.
+- A memfd counts once for each mapping of it. A standby with one of 40 MiB that's mapped three times
+  is `READY` beside a twin with 120 MiB of heap, and is said to have as much in memory.
+- `--ignore` with the exact bytes of a name that isn't UTF-8 matches nothing, and doesn't say so.
+  The report's spelling works, and `--require` does take the exact bytes.
+- Times are in whole microseconds, so a `--fault-time` of `250ns` or `0.25us` is refused.
+- An open file whose path is over 4,096 bytes long ends any check or save with exit code 2.
+
+### Tried, and found right
+- 40 random layouts of overlapping mappings, against counts that were worked out separately.
+- Shared System V memory and a file on tmpfs, live and against a baseline. Memory that's only been
+  read as zeros, and a standby that holds a file only by O_PATH and for writing.
+- Odd times and IDs. `--require` and `--save` with odd names, and with `..` after a link.
+- 50 saves and 50 checks of one baseline at once, and a save over one that others could read.
+- Bug 4's loop with an `fcntl(F_SETLK)` read lock, which came through 30 saves.
+- The warmup's environment and descriptors. Warmups that ignore SIGTERM, stop themselves or start
+  sessions, a timeout when the twins are the checker's own children, and killing the checker.
+- 40,000 mapped files, 19,000 open ones, 10,000 sockets, and sparse files of up to 2 TiB: each check
+  or save took under 2s.
+
+Still not tried: swap, frozen groups, namespaces, other users' processes, or other disk formats.
