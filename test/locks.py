@@ -1,8 +1,9 @@
 #!/usr/bin/env python3
 """Checks that a real twin is never refused a lock or a lease, nor signaled for one."""
+import itertools
 import os
 
-from twins import MIB, Twin, check_saved, save
+from twins import MIB, Twin, check, check_saved, run, save
 
 # The longer a file's cache takes to look at, the likelier that is to get in a twin's way.
 with open("addresses.db", "w+b") as file:
@@ -11,48 +12,74 @@ with open("addresses.db", "w+b") as file:
         pass
 
 # A SIGIO stays pending, for a test to see.
-PREPARE = ("import fcntl, threading, time; refusals = []",
+PREPARE = ("import fcntl, struct, threading, time; refusals = []",
            "signal.pthread_sigmask(signal.SIG_BLOCK, [signal.SIGIO])")
 
+# Each kind of lock that Linux has: how to open the file, and a line that takes or drops it.
+RECORD = "struct.pack('hhqqi4x', {}, 0, 0, 0, 0)"
+KINDS = {
+    "flock": ("O_RDONLY", "fcntl.flock(file, {} | fcntl.LOCK_NB)", "LOCK_EX", "LOCK_UN"),
+    "record": ("O_RDWR", f"fcntl.fcntl(file, fcntl.F_SETLK, {RECORD})", "F_WRLCK", "F_UNLCK"),
+    "open file": ("O_RDWR", f"fcntl.fcntl(file, fcntl.F_OFD_SETLK, {RECORD})", "F_WRLCK",
+                  "F_UNLCK"),
+    "read lease": ("O_RDONLY", "fcntl.fcntl(file, fcntl.F_SETLEASE, {})", "F_RDLCK", "F_UNLCK"),
+    "write lease": ("O_RDONLY", "fcntl.fcntl(file, fcntl.F_SETLEASE, {})", "F_WRLCK", "F_UNLCK"),
+}
+
+# Each way to let go of it, which leaves the file open to be locked again.
+REOPEN = "file = os.open('addresses.db', mode)"
+ENDINGS = {
+    "closing": f"os.close(file); {REOPEN}",
+    "unlocking": "{drop}",
+    "unmapping": ("memory = mmap.mmap(file, 4096, prot=mmap.PROT_READ); os.close(file); "
+                  f"memory[0]; time.sleep(0.001); memory.close(); {REOPEN}"),
+}
+
 LOOP = """
-def loop():
+def loop(mode):
+    {reopen}
     while True:
-        file = os.open('addresses.db', os.O_RDONLY)
         try:
             {take}
+            time.sleep(0.001)
+            {end}
         except OSError as refusal:
-            refusals.append(refusal)
-        time.sleep(0.001)
-        os.close(file)
+            return refusals.append(refusal)
 
-threading.Thread(target=loop, daemon=True).start()
+threading.Thread(target=loop, args=[os.{mode}], daemon=True).start()
 """
 
-FLOCK = "fcntl.flock(file, fcntl.LOCK_EX | fcntl.LOCK_NB)"
-WRITE_LEASE = "fcntl.fcntl(file, fcntl.F_SETLEASE, fcntl.F_WRLCK)"
+
+def locking_twin(kind, ending):
+    mode, line, take, drop = KINDS[kind]
+    end = ENDINGS[ending].format(drop=line.format(f"fcntl.{drop}"))
+    loop = LOOP.format(reopen=REOPEN, take=line.format(f"fcntl.{take}"), end=end, mode=mode)
+    return Twin(*PREPARE, f"exec({loop!r})")
 
 
-def expect_no_harm(twin):
-    twin.do("assert not refusals and not signal.sigpending(), (refusals, signal.sigpending())")
-
-
-def a_twin_that_keeps_locking_a_file_is_never_refused(take):
-    twin = Twin(*PREPARE, f"exec({LOOP.format(take=take)!r})")
-    for _ in range(100):
-        save(twin)
-    expect_no_harm(twin)
-    twin.end()
-
-    active = Twin(*PREPARE, "index = open('addresses.db', 'rb')")
+def a_twin_that_keeps_locking_a_file_is_never_refused(kind, ending, times):
+    active, idle = Twin(*PREPARE, "index = open('addresses.db', 'rb')"), Twin(*PREPARE)
     save(active)
     active.end()
-    twin = Twin(*PREPARE, f"exec({LOOP.format(take=take)!r})")
-    for _ in range(100):
-        # It only has addresses.db open most of the time, so another file settles the verdict.
-        check_saved(twin, "--require", "busy.baseline", code=1)
-    expect_no_harm(twin)
+    twin = locking_twin(kind, ending)
+
+    # The twin only has addresses.db open most of the time, so another file settles the verdict.
+    lacking = ("--require", "busy.baseline")
+    for job, count in (
+        (lambda: run("--save", "locking.baseline", twin.pid, code=0), times),
+        (lambda: check_saved(twin, *lacking, code=1), times),
+        (lambda: check_saved(idle, code=1), 5),
+        (lambda: check(twin, idle, *lacking, "--warmup", "true", code=1), 2),
+        (lambda: check(idle, twin, *lacking, "--warmup", "true", code=1), 2),
+        (lambda: run("--save", "addresses.db", idle.pid, code=2), 2),
+        (lambda: run("--baseline", "addresses.db", idle.pid, code=2), 2),
+    ):
+        for _ in range(count):
+            job()
+        twin.do("assert not refusals and not signal.sigpending(), (refusals, signal.sigpending())")
     twin.end()
 
 
-a_twin_that_keeps_locking_a_file_is_never_refused(FLOCK)
-a_twin_that_keeps_locking_a_file_is_never_refused(WRITE_LEASE)
+for kind, ending in itertools.product(KINDS, ENDINGS):
+    is_tickets = kind in ("flock", "write lease") and ending == "closing"
+    a_twin_that_keeps_locking_a_file_is_never_refused(kind, ending, 100 if is_tickets else 10)
