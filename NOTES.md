@@ -1,6 +1,9 @@
 # Notes
 
 ## Open questions about the spec
+- **Are the instants that Linux leaves in rules 3 and 15 acceptable?** The ticket allows one for a
+  lease. There's another, of a microsecond, for a lock that's closed and taken again just as its
+  descriptor is looked at, even in a live check. README.md gives both.
 - **Should `--resume` wake an active process that's stopped in the standby's group?** Here rule 3
   wins, so it gets no signal, and a `Not resumed` line. So does the process that a baseline is of.
 - **And a child of the active process?** Linux sends a parent SIGCHLD when its child is resumed. So
@@ -24,6 +27,7 @@
 12. Nothing outside the standby's process group is resumed.
 13. Without `--resume`, nothing is resumed but by the operator's own warmup.
 14. Nothing is thawed, or taken from a debugger.
+15. Saving, checking and resuming never cost either twin a lock.
 
 ## Other rules that a user would notice
 - Each twin's own temporary file is required like any other, so it needs an `--ignore`.
@@ -49,6 +53,8 @@
 - A shortfall is `reduced` if it has fewer cold pages or fewer reads, and no more of the other.
 - A file whose identity can't be told doesn't stop a save. It stops a check if it's required and the
   standby holds its inode. If the standby doesn't, the file is plainly missing.
+- A file that's left closed for a write lease is named once for each save or measurement that wanted
+  its cache. If /proc/locks can't be read, every file counts as leased.
 - A baseline's age runs from the start of its save, by the time since boot, so setting the clock
   doesn't change it.
 - If a baseline was saved but that couldn't be printed, the exit code is still 0.

@@ -108,10 +108,21 @@ anyone else none of that file counts as cached: a save records none, so none is 
 check charges a read for each cold page. So it is for a file that the standby lacks and that has
 since been renamed or deleted.
 
-To look at the cache, the checker borrows a twin's descriptor, which takes the right to debug it and
-may update the file's access time. Failing that, it opens the file for a moment, which a watcher can
-notice and which gets in the way of a write lease that's taken just then. It doesn't open a file
-that /proc/locks shows under such a lease, and counts none of that as cached.
+**Locks and leases.** To look at the cache, the checker opens the file itself, which a watcher can
+notice, and which takes the right to read it. That's no hindrance to a lock or a read lease, but it
+would break a write lease. So it first watches /proc/locks for 10ms, and looks again before each
+file. If it ever sees a write lease on that inode number, it leaves the file closed, takes its cache
+as hidden, and names it on standard error. A baseline's own file is refused for the same reason.
+
+Linux has no way to make that safe for a lease that was never seen:
+- One that's taken between the last look and the opening is broken, and its holder gets SIGIO, which
+  kills by default. That's some tens of microseconds, and 3 more for each lock on the machine.
+- One that's asked for while the file is open is refused. That's a few milliseconds for each GiB.
+- In a PID namespace, /proc/locks leaves out a lease whose taker is outside it, or has exited.
+
+Also, whenever any program looks at a descriptor in /proc, even `ls`, Linux keeps it open for about
+a microsecond. If a twin closes it just then, and at once locks the file again without waiting, it's
+refused. A C loop that did so every millisecond was refused in about one check in 5,000.
 
 Save and check from the same PID and time namespaces, since the saved process is known by its ID and
 start time. If the disk fails as a save syncs the folder, it exits with 2 though the new baseline is
@@ -173,6 +184,10 @@ of its own. This doesn't cover:
 A script checks that a real active process gets no signal, is never woken, and keeps its file
 positions, unread data, locks and leases, also when the warmup fails or times out, or the checker is
 killed during it, and in a save or a check against one.
+
+**Locks (15).** Proved: a file's cache is only looked at, and a baseline only read, if the watch for
+leases has just allowed it. That the watch sees a lease is only tested. A script has real twins keep
+taking each kind of lock and lease, through saves and checks.
 
 **No guessing (7).** Proved: if finding a twin or taking its snapshot fails, the exit code is 2.
 A twin that isn't found in /proc at the start is only called gone if the kernel has no such process.

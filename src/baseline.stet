@@ -4,6 +4,7 @@ import file_details
 import io
 import sha256
 import ./kernel { Kernel, Stamp }
+import ./leases
 import ./process { Process }
 import ./snapshot { FileId, Snapshot }
 
@@ -52,8 +53,11 @@ fn decode(contents: [u8]) -> Baseline? {
 
 // The path may be a mistake for one of the active process's files, which may be huge or leased.
 fn open(path: Path) -> io.Reader {
+  claim before io.reader(_) { last leases.Leases.allow_opening returned true }
+
+  var seen = leases.watch()
   found = file_details.metadata(path, follow: true) else fail io.error(path, :missing)
-  if Kernel.is_leased(u64.wrap(found.inode)) { fail Refusal.leased }
+  if not seen.allow_opening(u64.wrap(found.inode)) { fail Refusal.leased }
 
   var reader = io.reader(path)
   _ = reader.fill(first_line.size)

@@ -10,6 +10,9 @@ pub const shared_entry: u64 = 0xa000_0000_0000_0000
 pub const copied_entry: u64 = 0x8000_0000_0000_0000
 pub const swapped_entry: u64 = 0x4000_0000_0000_0000
 
+// A line of /proc/locks, for the inode that files have by default.
+pub const write_lease = "1: LEASE  ACTIVE    WRITE 1 00:01:10 0 EOF\n"
+
 // A file on ext4. One that's given another's inode has another generation.
 pub data FakeFile {
   inode: u64 = 10,
@@ -40,8 +43,6 @@ pub FakeKernel is Kernel {
 
   fn uptime(self) -> Duration { @since_boot }
 
-  fn is_leased(self, _inode: u64) -> Bool { false }
-
   fn has_process(self, pid: Pid) -> Bool { @hidden.has(pid) }
 
   fn group_of(self, pid: Pid) -> Int? { @process_groups.get(pid) }
@@ -65,7 +66,7 @@ pub FakeKernel is Kernel {
     if id == FileId { device: 1, inode: file.inode } { file.stamp() } else { none }
   }
 
-  fn cached_runs(self, path: [u8], _id: FileId) -> List<PageRun> {
+  fn cached_runs(self, path: [u8], _id: FileId) -> List<PageRun>? {
     [PageRun { first: 0, end: @files.get(path.utf8_lossy())?.cached else 0 }]
   }
 }

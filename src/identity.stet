@@ -40,23 +40,20 @@ pub fn likeness(saved: Stamp?, found: Stamp) -> Likeness {
   if by_handle == :unknown { by_birth } else { by_handle }
 }
 
-// Returns the paths that may lead to a file by way of a process, even if it's renamed or deleted.
-fn paths_through(pid: Pid, held: Snapshot, id: FileId) -> List<List<u8>> {
-  var paths = List<List<u8>>()
-  if held.descriptors.get(id) is some(number) { paths.push(concat(["/proc/{pid}/fd/{number}"])) }
-  (start, end) = held.addresses.get(id) else return paths
+// Returns the paths that may lead to a file by way of a mapping, even if it's renamed or deleted.
+fn paths_through_mapping(pid: Pid, held: Snapshot, id: FileId) -> List<List<u8>> {
+  (start, end) = held.addresses.get(id) else return []
   link = concat(["/proc/{pid}/map_files/{start.hex(1)}-{end.hex(1)}"])
-  paths.push(link)
 
   // Only root may follow that link, but others may read it. Unlike smaps, it has the exact name.
-  name = Kernel.link_target(link) else return paths
-  paths + [concat(["/proc/{pid}/root", name]), name]
+  name = Kernel.link_target(link) else return [link]
+  [link, concat(["/proc/{pid}/root", name]), name]
 }
 
 // A path that led to a device and inode, and the stamp of the file that was there.
 pub data Sighting { id: FileId, path: List<u8>, stamp: Stamp }
 
-// Looks for whichever file has this device and inode now: through the process, and then by name.
+// Looks for whichever file has this device and inode now, by name or through the process.
 pub fn locate(id: FileId, holder: Pid?, held: Snapshot, names: [Text]) -> Sighting? {
   claim if succeeds and result is some(found) {
     found.id == id.without_namespace()
@@ -67,8 +64,17 @@ pub fn locate(id: FileId, holder: Pid?, held: Snapshot, names: [Text]) -> Sighti
   }
 
   shown = id.without_namespace()
-  through: List<List<u8>> = if holder is some(pid) { paths_through(pid, held, shown) } else { [] }
-  for path in through + names.map(name => copy name.bytes) {
+  var paths = names.map(name => copy name.bytes)
+  if holder is some(pid) {
+    paths = paths_through_mapping(pid, held, shown) + paths
+
+    // This comes last, since Linux keeps a descriptor's locks alive while it follows the link.
+    if held.descriptors.get(shown) is some(number) {
+      paths.push(concat(["/proc/{pid}/fd/{number}"]))
+    }
+  }
+
+  for path in paths {
     stamp = Kernel.stamp(path, shown) else continue
     return Sighting { id: shown, path, stamp }
   }

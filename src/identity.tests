@@ -42,3 +42,10 @@ test "a file is found by any one path that leads to its inode" {
   Kernel.files[path] = FakeFile {}
   expect locate(streets, 1, held, ["/old"])?.path == copy path.bytes
 }
+
+test "a descriptor isn't followed if the file's name will do" {
+  var held = Snapshot {}
+  held.descriptors[streets] = 3
+  Kernel.files["/data/streets"] = FakeFile {}
+  expect locate(streets, 1, held, ["/data/streets"]) is not none and Kernel.stamp.calls.size == 1
+}

@@ -15,7 +15,6 @@
 #include <sys/ioctl.h>
 #include <sys/mman.h>
 #include <sys/stat.h>
-#include <sys/syscall.h>
 #include <sys/vfs.h>
 #include <time.h>
 #include <unistd.h>
@@ -160,26 +159,6 @@ static StetOutcome kernel_stamp(Bytes path, FileId id, StetOutcome ok(StampOrNon
   return ok((StampOrNone){.is_some = true, .value = stamp});
 }
 
-// A line is like "1: LEASE  ACTIVE    WRITE 41 fe:00:247278 0 EOF". Its device isn't compared,
-// since on some file systems it's not the one that stat gives.
-static bool kernel_is_leased(uint64_t inode) {
-  FILE *locks = fopen("/proc/locks", "re");
-  if (!locks) return errno != ENOENT;
-
-  char line[256], of_inode[32];
-  snprintf(of_inode, sizeof of_inode, ":%" PRIu64 " ", inode);
-  bool is_leased = false;
-  while (!is_leased && fgets(line, sizeof line, locks)) {
-    bool is_lease = strstr(line, " LEASE ") || strstr(line, " DELEG ");
-    bool allows_readers = strstr(line, " ACTIVE ") && strstr(line, " READ ");
-    is_leased = is_lease && !allows_readers && strstr(line, of_inode);
-  }
-
-  is_leased |= ferror(locks) != 0;
-  fclose(locks);
-  return is_leased;
-}
-
 // Opening or mapping anything else could set off a driver, or reserve huge pages.
 static bool has_page_cache(int pinned) {
   struct stat file;
@@ -190,27 +169,9 @@ static bool has_page_cache(int pinned) {
          type != PROC_SUPER_MAGIC && type != SYSFS_MAGIC && type != HUGETLBFS_MAGIC);
 }
 
-// Copies the descriptor that /proc/PID/fd/NUMBER stands for. Unlike opening the file again, that
-// breaks no lease and wakes no watcher. The copy shares its position, so it's never read or moved.
-static int borrow(Bytes path, FileId id) {
-  char name[64];
-  snprintf(name, sizeof name, "%.*s", (int)path.size, path.data);
-  int pid, number;
-  if (sscanf(name, "/proc/%d/fd/%d", &pid, &number) != 2) return -1;
-
-  int process = syscall(SYS_pidfd_open, pid, 0);
-  if (process < 0) return -1;
-  int file = syscall(SYS_pidfd_getfd, process, number, 0);
-  close(process);
-  return only_if_of(file, id);
-}
-
-static int open_unless_leased(int pinned, FileId id) {
-  if (kernel_is_leased(id.inode)) {
-    errno = EWOULDBLOCK;
-    return -1;
-  }
-
+// A copy of a twin's own descriptor won't do, since it would keep the twin's locks and leases alive
+// after the twin had closed it.
+static int open_pinned(int pinned) {
   char path[64];
   snprintf(path, sizeof path, "/proc/self/fd/%d", pinned);
   int flags = O_RDONLY | O_NONBLOCK | O_CLOEXEC;
@@ -257,18 +218,20 @@ static bool add_cached_runs(int file, PageRunList *runs) {
   return true;
 }
 
-static StetOutcome kernel_cached_runs(Bytes path, FileId id, StetOutcome ok(PageRunList result)) {
+static StetOutcome kernel_cached_runs(Bytes path, FileId id,
+                                      StetOutcome ok(PageRunListOrNone result)) {
   PageRunList runs = {0};
   int pinned = pin(path, id), file = -1;
-  bool is_done = pinned >= 0;
+  bool is_done = pinned >= 0, is_leased = false;
   if (is_done && has_page_cache(pinned)) {
-    file = borrow(path, id);
-    if (file < 0) file = open_unless_leased(pinned, id);
+    file = open_pinned(pinned);
+    is_leased = file < 0 && errno == EWOULDBLOCK;
     is_done = file >= 0 && add_cached_runs(file, &runs);
   }
 
   int error = !is_done && is_own_failure() ? errno : 0;
   if (file >= 0) close(file);
   if (pinned >= 0) close(pinned);
-  return error ? stet_fail("can't look at a file's cache: %s", strerror(error)) : ok(runs);
+  if (error) return stet_fail("can't look at a file's cache: %s", strerror(error));
+  return ok((PageRunListOrNone){.is_some = !is_leased, .value = runs});
 }

@@ -54,11 +54,8 @@ pub port Kernel {
   // Returns none unless the path can be followed to this device and inode. The file isn't opened.
   stamp(path: [u8], id: FileId) readonly -> Stamp? fails glue.LibraryError
 
-  // Whether opening a file with this inode to read it might break a lease, and so signal its
-  // holder.
-  is_leased(inode: u64) readonly -> Bool
-
   // Returns the pages of the file at this path that are in the page cache, and loads none. It finds
-  // none if that's another file, if Linux won't show them, or if looking would break a lease.
-  cached_runs(path: [u8], id: FileId) readonly -> List<PageRun> fails glue.LibraryError
+  // no page if that's another file, or if Linux won't show them. It opens the file, which breaks
+  // any write lease on it, and then it returns none.
+  cached_runs(path: [u8], id: FileId) readonly -> List<PageRun>? fails glue.LibraryError
 }

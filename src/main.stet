@@ -416,6 +416,9 @@ fn main() -> u8 {
   claim never uses warmup.run except [check]
   claim never uses baseline.save except [save]
 
+  // A twin's file is only opened by the one function that looks out for leases.
+  claim never uses Kernel.cached_runs except [survey.add_cached]
+
   // There's no other way to a verdict. Only a save, and --help inside cli.read, also exit with 0.
   claim result == 2 or any cli.read<Options>(_, _, _, _, _) returned options {
     if options.save is none {

@@ -1,7 +1,9 @@
 // Looks at the files themselves, as only a baseline needs: which they are, and what's cached.
+import system
 import ./baseline { Baseline }
 import ./identity { Sighting, likeness, locate }
 import ./kernel { Kernel, Stamp }
+import ./leases { Leases }
 import ./observe
 import ./pages { FilePages }
 import ./process { Process }
@@ -10,7 +12,7 @@ import ./snapshot { FileId, Snapshot, set_apart }
 
 // Whether the kernel has said that a page of a file is in the page cache.
 spec fn was_seen_cached(id: FileId, page: Int) -> Bool {
-  any Kernel.cached_runs(_, of) returned runs {
+  any Kernel.cached_runs(_, of) returned some(runs) {
     of == id and any run in runs { run.first <= page < run.end }
   }
 }
@@ -22,20 +24,31 @@ pub spec fn was_recognized(saved: Baseline, id: FileId) -> Bool {
   }
 }
 
-fn add_cached(edit pages: FilePages, found: Sighting) {
+pub fn add_cached(edit pages: FilePages, found: Sighting, name: Str, edit watched: Leases) {
   claim every page: Int {
     if pages.has(page, :cached) {
       (old pages).has(page, :cached) or was_seen_cached(found.id, page)
     }
   }
 
-  for run in Kernel.cached_runs(found.path, found.id) {
+  // Rule 15: a file is only opened if no lease has been seen on it.
+  claim before Kernel.cached_runs(_, id) {
+    last Leases.allow_opening(_, inode) returned true and inode == id.inode
+  }
+
+  may_open = watched.allow_opening(found.id.inode)
+  runs = (if may_open { Kernel.cached_runs(found.path, found.id) } else { none }) else {
+    Log.line("standby-warm: {system.unquoted_line(name)} may be leased, so its cache is hidden")
+    return
+  }
+
+  for run in runs {
     for page in run.first..run.end { pages.mark(page, :cached) }
   }
 }
 
 // Stamps each file of a process's, and marks the cached pages of those that are open for reading.
-fn record_files(edit held: Snapshot, active: Process) -> Map<FileId, Stamp> {
+fn record_files(edit held: Snapshot, active: Process, edit watched: Leases) -> Map<FileId, Stamp> {
   var stamps = Map<FileId, Stamp>()
   for id in held.files.keys() + held.optional_files.keys() {
     found = locate(id, active.pid, held, held.files.get(id)?.paths() else []) else continue
@@ -43,10 +56,12 @@ fn record_files(edit held: Snapshot, active: Process) -> Map<FileId, Stamp> {
     if not held.descriptors.has(id) { continue }
 
     if edit held.files.get(id) is some(file) {
-      add_cached(edit file.pages, found)
+      add_cached(edit file.pages, found, file.path, edit watched)
     } else if edit held.optional_files.get(id) is some(optional) {
       // The others that can be open, such as pipes and devices, hold no data to load.
-      if optional.file.path.starts_with("/memfd:") { add_cached(edit optional.file.pages, found) }
+      if optional.file.path.starts_with("/memfd:") {
+        add_cached(edit optional.file.pages, found, optional.file.path, edit watched)
+      }
     }
   }
 
@@ -57,8 +72,9 @@ fn record_files(edit held: Snapshot, active: Process) -> Map<FileId, Stamp> {
 pub fn record(active: Process) -> Baseline? {
   saved_at = Clock.now()
   uptime = Kernel.uptime()
+  var watched = leases.watch()
   var held = observe.snapshot_of(active)
-  stamps = record_files(edit held, active)
+  stamps = record_files(edit held, active, edit watched)
   if held.state == :exited or active.state() == :exited { return none }
   Baseline { process: active, boot: baseline.this_boot(), saved_at, uptime, snapshot: held, stamps }
 }
@@ -90,7 +106,7 @@ fn find_fates(saved: Baseline, standby: Process?, seen: View) -> Fates {
 
   claim if succeeds { has_only_seen_pages(result) }
 
-  var fates = Fates {}
+  var fates = Fates {}, watched = leases.watch()
   files = saved.snapshot.pairing(Set.of(saved.snapshot.optional_files.keys())).files
   for id, file in files {
     invariant has_only_seen_pages(fates)
@@ -103,7 +119,7 @@ fn find_fates(saved: Baseline, standby: Process?, seen: View) -> Fates {
     match likeness(saved.stamps.get(id), found.stamp) {
       :same => {
         var cached = FilePages.new()
-        if file.pages.has_marks() { add_cached(edit cached, found) }
+        if file.pages.has_marks() { add_cached(edit cached, found, file.path, edit watched) }
         fates.same[id] = cached
       }
       :other => fates.reused.add(id)

@@ -1,11 +1,11 @@
-import system { FakeDisk }
+import system { FakeDisk, FakeLog }
 import ./fake_proc { FakeFile, FakeKernel, Region }
 import ./pages { Cold, cold_pages }
 import ./process { Pid }
 import ./readiness { Shortfall, assess }
 import ./samples { postcodes, streets, usual_policy }
 
-with Fs, Disk, FileInfo, FileControl = FakeDisk.new(), Kernel = FakeKernel {}
+with Fs, Disk, FileInfo, FileControl = FakeDisk.new(), Log = FakeLog.new(), Kernel = FakeKernel {}
 
 // Starts a process that has one file open for reading.
 fn reading(pid: Pid, path: Str, take file: FakeFile) -> Process {
@@ -61,6 +61,23 @@ test "a renamed file is the same file, and its cache is measured" {
   saved = recorded(reading(1, "/data/streets", FakeFile { cached: 100 }))
   standby = reading(2, "/data/renamed", FakeFile { cached: 70 })
   expect shortfalls(saved, standby, no_changes) == [evicted(30)]
+}
+
+test "a leased file isn't opened, so its cache is hidden, and it's named" {
+  active = reading(1, "/data/streets", FakeFile { cached: 100 })
+  saved = recorded(active)
+  Fs.write_file("/proc/locks", fake_proc.write_lease)
+  expect cached_count(recorded(active), streets) == 0
+  expect shortfalls(saved, reading(2, "/data/streets", FakeFile { cached: 100 }), no_changes)
+    == [evicted(100)]
+  expect Kernel.cached_runs.calls.size == 1
+  expect Log.lines.count(line => line.contains("/data/streets may be leased")) == 2
+}
+
+test "a file that's leased just as it's opened is named too" {
+  Kernel.cached_runs.answer_next(none)
+  expect cached_count(recorded(reading(1, "/data/streets", FakeFile { cached: 9 })), streets) == 0
+  expect Log.lines.any(line => line.contains("/data/streets may be leased"))
 }
 
 test "a file that's given a saved file's inode stands in for neither it nor its cache" {

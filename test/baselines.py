@@ -9,6 +9,7 @@ from twins import MIB, Twin, check, check_saved, make_file, run, save, without_p
 PATH = os.path.realpath("addresses.db")
 OPEN = "index = open('addresses.db', 'rb')"
 MAP = "data = map_file('addresses.db')"
+LEASE = "fcntl.fcntl(index, fcntl.F_SETLEASE, fcntl.{})"
 WARMUP = ("--warmup", "cat addresses.db >/dev/null")
 ORDINARY = {"preexec_fn": without_privileges}
 
@@ -131,6 +132,26 @@ def a_cache_that_linux_hides_counts_as_empty():
     assert f"{PATH}: 16.0 MiB absent (4.096ms to" in check_saved(standby, code=0)
 
 
+def only_a_write_lease_hides_a_cache():
+    for line in ("fcntl.flock(index, fcntl.LOCK_EX)", LEASE.format("F_RDLCK")):
+        make_file(PATH, 64 * MIB)
+        active, standby = Twin("import fcntl", OPEN, line), Twin("import fcntl", OPEN)
+        assert run("--save", "busy.baseline", active.pid, code=0).stderr == ""
+        drop_from_cache()
+        assert f"{PATH}: 64.0 MiB evicted (1.654784s to load)\n" in check_saved(standby, code=1)
+        active.end()
+        standby.end()
+
+    make_file(PATH, 64 * MIB)
+    active = Twin("import fcntl", OPEN, LEASE.format("F_WRLCK"))
+    ran = run("--baseline", "busy.baseline", Twin("import fcntl").pid, code=1)
+    assert PATH in ran.stderr and f"{PATH}: 64.0 MiB evicted" in ran.stdout
+    assert PATH in run("--save", "busy.baseline", active.pid, code=0).stderr
+    active.end()
+    drop_from_cache()
+    assert PATH not in check_saved(Twin("import fcntl", OPEN), code=0)
+
+
 def a_baseline_grows_too_old_and_is_never_its_own_standby():
     active, standby = Twin(), Twin()
     save(active)
@@ -142,6 +163,7 @@ def a_baseline_grows_too_old_and_is_never_its_own_standby():
 
 
 for case in (
+    only_a_write_lease_hides_a_cache,  # It's first, since a lease needs the file to itself.
     a_cold_page_costs_a_read_once_it_leaves_the_cache,
     an_open_file_is_cold_once_it_is_evicted,
     only_what_was_cached_can_be_evicted_and_it_comes_last,
