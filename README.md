@@ -122,7 +122,9 @@ Linux has no way to make that safe for a lease that was never seen:
 
 Also, whenever any program looks at a descriptor in /proc, even `ls`, Linux keeps it open for about
 a microsecond. If a twin closes it just then, and at once locks the file again without waiting, it's
-refused. A C loop that did so every millisecond was refused in about one check in 5,000.
+refused. So the checker waits up to 2ms for a twin to go to sleep, and looks at its descriptors
+then. A C loop that locks a file every millisecond came through 90,000 checks. That's less help to
+a twin with many descriptors or busy threads, or one that sleeps much more or less often.
 
 Save and check from the same PID and time namespaces, since the saved process is known by its ID and
 start time. If the disk fails as a save syncs the folder, it exits with 2 though the new baseline is

@@ -43,6 +43,8 @@ pub FakeKernel is Kernel {
 
   fn uptime(self) -> Duration { @since_boot }
 
+  fn await_pause(self, _pid: Pid, _limit: Duration) {}
+
   fn has_process(self, pid: Pid) -> Bool { @hidden.has(pid) }
 
   fn group_of(self, pid: Pid) -> Int? { @process_groups.get(pid) }

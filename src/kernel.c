@@ -27,6 +27,15 @@ static int64_t kernel_uptime(void) {
   return (int64_t)now.tv_sec * 1000000 + now.tv_nsec / 1000;
 }
 
+static void kernel_await_pause(int64_t pid, int64_t limit) {
+  clockid_t clock;
+  struct timespec first, now;
+  if (clock_getcpuclockid(pid, &clock) != 0 || clock_gettime(clock, &first) != 0) return;
+  for (int64_t end = kernel_uptime() + limit; kernel_uptime() < end;) {
+    if (clock_gettime(clock, &now) != 0 || now.tv_nsec != first.tv_nsec) return;
+  }
+}
+
 static bool kernel_has_process(int64_t pid) { return getpgid(pid) >= 0 || errno != ESRCH; }
 
 static IntOrNone kernel_group_of(int64_t pid) {

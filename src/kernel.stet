@@ -44,6 +44,10 @@ pub port Kernel {
   // This looks at page tables, and brings no page into memory.
   read_pagemap(pid: Pid, first_page: Size, edit entries: [u64]) readonly fails glue.LibraryError
 
+  // Returns as soon as the process is charged more CPU time, as it is when a thread of it goes to
+  // sleep, or else at the limit. The process can't tell.
+  await_pause(pid: Pid, limit: Duration) readonly
+
   // Returns none if it has been closed, or is of a folder in /proc that has gone. What it leads to
   // isn't opened, since that could take data from a pipe or break a lease.
   descriptor(pid: Pid, number: Int) readonly -> Descriptor? fails glue.LibraryError

@@ -9,6 +9,7 @@ import ./snapshot { FileId, HeldFile, OptionalFile, PrivateMemory, Snapshot }
 import ./tcp
 
 const pagemap_chunk_entries = 32_768
+const max_pause_wait = 2ms
 
 // The bits are listed in Linux's Documentation/admin-guide/mm/pagemap.rst.
 fn page_state(entry: u64) -> PageState {
@@ -181,6 +182,10 @@ fn add_descriptors(edit snapshot: Snapshot, pid: Pid) {
       and identical(kept.pages, file.pages)
       and every path in file.paths() { kept.paths().has(path) }
   }
+
+  // Linux keeps a descriptor's locks alive for the instant that it's looked at, even if the process
+  // closes it. That's least likely just after the process has gone to sleep.
+  Kernel.await_pause(pid, max_pause_wait)
 
   var sockets = Set<u64>()
   for name in io.list_names("/proc/{pid}/fd") {
