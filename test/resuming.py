@@ -1,14 +1,16 @@
 #!/usr/bin/env python3
 """Resumes real jobs."""
 import atexit
+import contextlib
 import ctypes
 import os
+import re
 import signal
 import subprocess
 import time
 from concurrent.futures import ThreadPoolExecutor
 
-from twins import MIB, Twin, check, check_saved, make_file, read, save
+from twins import MIB, Twin, check, check_saved, make_file, read, run, save, wait_until
 
 # A process that blocks SIGCONT is still woken by it, and it stays pending for a test to see.
 BLOCK = "signal.pthread_sigmask(signal.SIG_BLOCK, signal.valid_signals())"
@@ -31,6 +33,11 @@ def stop(*children):
 
 def status(pid, name):
     return read(f"/proc/{pid}/status").split(f"{name}:\t")[1].split()[0]
+
+
+def group_of(pid):
+    with contextlib.suppress(ProcessLookupError):
+        return os.getpgid(pid)
 
 
 def is_stopped(process):
@@ -96,6 +103,35 @@ def the_active_process_stays_stopped_in_the_standbys_group():
     stop(standby, worker)
     assert check_saved(standby, "--resume", code=0).startswith(expected)
     assert is_stopped(active) and not was_signaled(active)
+
+
+def a_script_that_started_both_twins_is_not_let_end():
+    """Linux hangs up a group with a stopped member once none has a parent outside it."""
+    script = subprocess.Popen(["sh", "-c", "sleep 60 & sleep 60 & sleep 2; :"], process_group=0)
+
+    def members():
+        pids = sorted(int(name) for name in os.listdir("/proc") if name.isdigit())
+        return [pid for pid in pids if group_of(pid) == script.pid]
+
+    def command(pid):
+        return read(f"/proc/{pid}/cmdline").replace("\0", " ")
+
+    try:
+        wait_until(lambda: sum(command(pid).startswith("sleep") for pid in members()) == 3)
+        os.killpg(script.pid, signal.SIGTSTP)  # This is what Ctrl-Z sends.
+        job = members()
+        wait_until(lambda: all(status(pid, "State") == "T" for pid in job))
+        active, standby = (pid for pid in job if command(pid) == "sleep 60 ")
+        run("--save", "script.baseline", active, code=0)
+        for reference in ([active], ["--baseline", "script.baseline"]):
+            report = run(*reference, standby, "--resume", code=1).stdout
+            assert re.findall(r"^(.*esumed) (\d+)", report, re.M) == [
+                ("Not resumed", str(pid)) for pid in job]
+            assert "the standby is stopped" in report
+            time.sleep(3)
+            assert [status(pid, "State") for pid in job] == ["T"] * 4
+    finally:
+        os.killpg(script.pid, signal.SIGKILL)
 
 
 def the_active_process_gets_no_sigchld():
@@ -168,6 +204,7 @@ only_stopped_members_are_signaled()
 a_stop_that_was_ended_is_no_cure()
 a_plain_check_or_a_refusal_resumes_nothing()
 the_active_process_stays_stopped_in_the_standbys_group()
+a_script_that_started_both_twins_is_not_let_end()
 the_active_process_gets_no_sigchld()
 a_worker_is_not_taken_from_a_debugger()
 a_standby_that_wakes_only_to_die_is_not_resumed()
