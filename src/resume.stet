@@ -130,6 +130,20 @@ pub fn run(standby: Process, active: Process) -> List<Attempt> {
       and last Process.would_hear_of(active, member) returned false
   }
 
+  // Rule 3: a process that's woken may exit, and Linux hangs up a group that's left with stopped
+  // members and no parent. So nobody is woken unless the active process is awake or elsewhere.
+  claim before ProcessControl.signal_exact(_, _, _) {
+    (any Process.motion(of) returned motion {
+      of == active and motion is :awake | :ending | :exited
+    })
+      or any Kernel.group_of(pid) returned its_group {
+        pid == active.pid
+          and any Kernel.group_of(other) returned group {
+            other == standby.pid and group != its_group
+          }
+      }
+  }
+
   // Rule 12.
   claim before ProcessControl.signal_exact(pid, _, _) {
     pid == standby.pid

@@ -75,6 +75,27 @@ test "just the stopped members are signaled and reported, in order of ID" (other
   expect Clock.monotonic() - began <= 1s
 }
 
+test "nobody is signaled just when the active process is stopped in the group" (
+  twin: Other,
+  others: Others,
+) {
+  standby = start(42, "T")
+  active = start(each(41, 200), twin.kind.letter, group: if twin.is_member { 42 } else { 7 })
+  if twin.kind is :frozen | :stopped_and_frozen { freeze(active.pid) }
+  var stopped: List<Int> = [42]
+  for at, other in others {
+    _ = start(98 + at, other.kind.letter, group: if other.is_member { 42 } else { 7 })
+    if other.is_member and other.kind.outcome is not none { stopped.push(98 + at) }
+  }
+
+  is_held = twin.is_member and twin.kind.letter is "T" | "t"
+  if is_held { stopped.push(active.pid) }
+  reported = outcomes(standby, active)
+  expect signaled().is_empty() == is_held
+  expect reported.map(line => line.0) == stopped.sorted()
+  expect reported.all(line => line.1 != :resumed)
+}
+
 test "the active process isn't signaled, though it's stopped in the standby's group" {
   expect outcomes(start(42, "T"), start(41, "T")) == [(41, :active), (42, :not_running)]
   expect signaled() == [42]
