@@ -4,11 +4,6 @@
 - **Are the instants that Linux leaves in rules 3 and 15 acceptable?** The ticket allows one for a
   lease. There's another, of a microsecond, for a lock that's closed and taken again just as its
   descriptor is looked at, even in a live check. README.md gives both.
-- **Should `--resume` wake an active process that's stopped in the standby's group?** Here rule 3
-  wins, so it gets no signal, and a `Not resumed` line. So does the process that a baseline is of.
-- **And a child of the active process?** Linux sends a parent SIGCHLD when its child is resumed. So
-  by rule 3 the child is `Not resumed` if the active process catches or blocks SIGCHLD, or is in
-  sigwait. Otherwise Linux discards that signal, and the child is resumed.
 
 ## Rules that must always hold
 1. A standby that is stopped is never called ready.
@@ -63,6 +58,8 @@
   any other file, and is refused.
 - With `--resume`, a stopped process that's under a debugger gets a `Not resumed` line and no
   signal. One that's only frozen gets neither. One that's both stopped and frozen gets both.
+- For `--resume`, the active process counts as stopped if a debugger holds it or it can't be read,
+  and not if it's only frozen. If neither twin's group has an ID, they count as one group.
 - A stopped process that something else wakes before its turn gets no signal, and is `Resumed`.
 - If it can't be told whether a member of the group is stopped, it gets no signal and no line, and
   is named on standard error. If the group itself can't be told, only the standby is resumed, and

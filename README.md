@@ -78,8 +78,13 @@ The verdict rests on what's measured of the standby afterward, so it can be `REA
 that's `Not resumed`. Nothing is thawed, or taken from a debugger. Nothing is resumed if the standby
 or a live twin is gone, or if the arguments or the baseline are refused.
 
-The active process, or the one that the baseline is of, is left stopped even if it's in that group.
-So is a child of its own, if it catches, blocks or may be waiting for the SIGCHLD that it would get.
+The active process, or the one that the baseline is of, is never resumed. If it's stopped and in the
+standby's group, nobody is signaled, and each stopped member gets a `Not resumed` line. Otherwise a
+script that started both twins could run to its end, and Linux would hang up the active process.
+Use the shell's `bg` or `fg` for such a job.
+
+Nor is a child of the active process resumed, if that process catches, blocks or may be waiting for
+the SIGCHLD that it would get.
 
 ## Known limits
 The estimate is only as good as the two costs, so set them for your machine. The twins aren't paused
@@ -134,6 +139,18 @@ in place. A save that's killed may leave a hidden file beside it.
 If the standby's group has no ID in the checker's PID namespace, only the standby is resumed. So run
 it from outside a container whose first process is stopped. A process is looked at just before it's
 signaled, so a change of its group, its debugger or its parent's signals in that instant is missed.
+
+A resumed process can still harm the active one by what it does next. Above all, it may exit. When
+no member of a group has a parent left in another group of its session, and any member is stopped,
+Linux sends the whole group SIGHUP. So the active process can still be killed if:
+- it's stopped after the checker's one look, which comes just before the first signal;
+- it's running in the standby's group, and some other member stays stopped, or stops again;
+- it's in a group of its own that has a stopped member, and its parent is resumed and exits;
+- a resumed process that exits leads its terminal's session, or is a parent whose death it has
+  asked to be signaled for.
+
+Against a baseline, only the saved process is protected, and not one that has replaced it. Starting
+each twin in a session of its own, as `setsid` does, avoids all of these hangups.
 
 ## What's proved, and what's tested
 A snapshot is what the checker has read of one process. The proofs are about those snapshots, and
@@ -220,6 +237,8 @@ and telling the saved process from a later one with its ID.
 - The only signal is SIGCONT, and each goes to one process, by its ID and start time. That's the
   standby, or one that was just found to be in the standby's group. It was last seen stopped, with
   no debugger, and it's never the active process or the baseline's.
+- No signal is sent unless the active process, or the baseline's, was seen to be in another group
+  or not to be stopped.
 - A process only counts as `Resumed` if it was seen stopped, and later awake and not frozen.
 
 These say who may be signaled, and not that anyone is. That each stopped process in the group is

@@ -10,6 +10,7 @@ const poll_interval = 10ms
 pub table Outcome | reason: Str {
   resumed         | ""
   active          | "it's the active process"
+  beside_active   | "the active process is stopped in its group, and could be hung up"
   child_of_active | "that would signal its parent, the active process"
   debugged        | "a debugger holds it"
   left_group      | "it has left the standby's process group"
@@ -60,14 +61,23 @@ fn Job.stopped_members(self) -> List<Process> {
   members
 }
 
+// If the rest of the group then ran to its end, Linux would send the active process SIGHUP. Two
+// groups that have no ID may be the same, and a process that can't be read may be stopped.
+fn Job.may_have_stopped_active(self) -> Bool {
+  if Kernel.group_of(@active.pid) != @group { return false }
+  motion = @active.motion() catch _ { return true }
+  motion is :stopped | :debugged
+}
+
 // Sends SIGCONT if it may. It's never sent to the whole group, which would reach running members.
-fn Job.wake(self, member: Process) -> Outcome {
+fn Job.wake(self, member: Process, is_beside_active: Bool) -> Outcome {
   if member.is_same(@active) { return :active }
 
   // A member that was resumed ahead of this one may have woken it, or moved it to another group.
   motion = member.motion()
   if motion == :debugged { return :debugged }
   if motion != :stopped { return :not_running }
+  if is_beside_active { return :beside_active }
   if @active.would_hear_of(member) { return :child_of_active }
   if not @has(member.pid) { return :left_group }
 
@@ -163,9 +173,11 @@ pub fn run(standby: Process, active: Process) -> List<Attempt> {
     Log.line("standby-warm: can't tell the standby's process group, so no worker is resumed")
   }
 
+  members = job.stopped_members()
+  is_beside_active = job.may_have_stopped_active()
   var attempts = List<Attempt>()
-  for member in job.stopped_members() {
-    outcome = job.wake(member) catch _ { :unreadable }
+  for member in members {
+    outcome = job.wake(member, is_beside_active) catch _ { :unreadable }
     attempts.push(Attempt { member, outcome })
   }
 

@@ -96,9 +96,15 @@ test "nobody is signaled just when the active process is stopped in the group" (
   expect reported.all(line => line.1 != :resumed)
 }
 
-test "the active process isn't signaled, though it's stopped in the standby's group" {
-  expect outcomes(start(42, "T"), start(41, "T")) == [(41, :active), (42, :not_running)]
-  expect signaled() == [42]
+test "each stopped member is told why, if the active process is stopped in the group" {
+  expect outcomes(start(42, "T"), start(41, "T")) == [(41, :active), (42, :beside_active)]
+  expect signaled() == []
+}
+
+test "nobody is signaled if the active process may be stopped in the group" {
+  (standby, active) = (start(42, "T"), start(41, "T"))
+  if each(true, false) { Kernel.process_groups = Map() } else { Fs.denied = ["/proc/41/status"] }
+  expect outcomes(standby, active) == [(42, :beside_active)] and signaled() == []
 }
 
 test "a later process with the active one's ID is resumed like any other" {
@@ -160,7 +166,7 @@ test "a member that has woken, gone or left the group by its turn gets no signal
     else => Kernel.process_groups[43] = 7
   }
 
-  expect job.wake(member) != :resumed and signaled() == []
+  expect job.wake(member, is_beside_active: false) != :resumed and signaled() == []
 }
 
 test "processes whose groups have no ID aren't taken for one group" {

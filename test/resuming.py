@@ -94,15 +94,22 @@ def a_plain_check_or_a_refusal_resumes_nothing():
     assert all(map(is_stopped, job))
 
 
-def the_active_process_stays_stopped_in_the_standbys_group():
-    active, standby, worker = start_job(BLOCK)
+def nobody_is_woken_while_the_active_process_is_stopped_in_the_group():
+    job = active, standby, worker = start_job(BLOCK)
     save(active)
-    expected = lines(standby, worker, others={active: "it's the active process"})
-    stop(active, standby, worker)
-    assert check(active, standby, "--resume", code=0).startswith(expected)
-    stop(standby, worker)
-    assert check_saved(standby, "--resume", code=0).startswith(expected)
-    assert is_stopped(active) and not was_signaled(active)
+    reason = "the active process is stopped in its group, and could be hung up"
+    expected = lines(others={active: "it's the active process", standby: reason, worker: reason})
+    stop(*job)
+    assert check(active, standby, "--resume", code=1).startswith(expected)
+    assert check_saved(standby, "--resume", code=1).startswith(expected)
+    assert all(map(is_stopped, job)) and not any(map(was_signaled, job))
+
+
+def the_standby_is_woken_beside_an_active_process_that_is_running():
+    active, standby, _ = start_job(BLOCK)
+    stop(standby)
+    assert check(active, standby, "--resume", code=0).startswith(lines(standby) + "Active")
+    assert not was_signaled(active)
 
 
 def a_script_that_started_both_twins_is_not_let_end():
@@ -203,7 +210,8 @@ a_whole_job_is_resumed_once()
 only_stopped_members_are_signaled()
 a_stop_that_was_ended_is_no_cure()
 a_plain_check_or_a_refusal_resumes_nothing()
-the_active_process_stays_stopped_in_the_standbys_group()
+nobody_is_woken_while_the_active_process_is_stopped_in_the_group()
+the_standby_is_woken_beside_an_active_process_that_is_running()
 a_script_that_started_both_twins_is_not_let_end()
 the_active_process_gets_no_sigchld()
 a_worker_is_not_taken_from_a_debugger()
