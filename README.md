@@ -93,6 +93,9 @@ mapped file may be reported with another device number than an open one. There `
 find files that the standby has open, and btrfs's snapshots of one mapped file can't be told apart,
 which can give a false `READY`. So support for btrfs and overlayfs isn't promised.
 
+Before Linux 5.14, a descriptor's mode can't be read along with its file. The checker then looks at
+the file before and after, and can be misled if a twin gives the number to another file and back.
+
 Private memory is compared by amount, so a standby with a large heap of something else passes. So
 does one that never attached a memfd or System V segment of its twin's.
 

@@ -10,8 +10,6 @@ pub type Purpose = file(FileId, path: Text) | socket(inode: u64) | resource(Text
 const kind_mask: u32 = 0o170000
 const regular_file: u32 = 0o100000
 const block_device: u32 = 0o060000
-const owner_may_read: u32 = 0o400
-const owner_may_write: u32 = 0o200
 
 // Drops what differs between twins from a name such as pipe:[123] or anon_inode:[eventfd].
 fn kind_name(target: Str) -> Text {
@@ -24,7 +22,7 @@ fn kind_name(target: Str) -> Text {
 
 // Returns what a descriptor leads to, of whatever kind, if it's open for reading.
 pub fn readable_file(descriptor: Descriptor) -> FileId? {
-  if (descriptor.link_mode & owner_may_read) == 0 { return none }
+  if not descriptor.can_read { return none }
   FileId { device: descriptor.device, inode: descriptor.inode }
 }
 
@@ -41,7 +39,7 @@ pub fn purpose(descriptor: Descriptor) -> Purpose {
   holds_data = (kind == regular_file or kind == block_device) and names_real_file(target)
   if holds_data and readable_file(descriptor) is some(id) {
     :file(id, target)
-  } else if holds_data and (descriptor.link_mode & owner_may_write) != 0 {
+  } else if holds_data and descriptor.can_write {
     :resource("output file {target}")
   } else {
     :resource(target)

@@ -151,8 +151,15 @@ pub fn add_to_smaps(pid: Int, region: Region) {
 pub fn descriptor_of(
   target: Str,
   mode: u32 = 0o100644,
-  link_mode: u32 = 0o120500,
+  access: Str = "r",
   inode: u64 = 10,
 ) -> Descriptor {
-  Descriptor { target: copy target.bytes, link_mode, mode, device: 1, inode }
+  Descriptor {
+    target: copy target.bytes,
+    can_read: access.has('r'),
+    can_write: access.has('w'),
+    mode,
+    device: 1,
+    inode,
+  }
 }

@@ -67,6 +67,47 @@ static StetOutcome kernel_read_pagemap(int64_t pid, int64_t first_page, U64List 
   return ok();
 }
 
+// Linux takes all of this from one open file. It gives no inode before 5.14.
+typedef struct {
+  unsigned flags;
+  int mount;
+  uint64_t inode;
+} Fdinfo;
+
+// Returns false, with errno set, if it couldn't be read.
+static bool read_fdinfo(const char *path, Fdinfo *info) {
+  int file = open(path, O_RDONLY | O_CLOEXEC);
+  if (file < 0) return false;
+  char text[256] = {0};
+  int error = read(file, text, sizeof text - 1) < 0 ? errno : EBADMSG;
+  close(file);
+  errno = error;
+  return sscanf(text, "pos: %*d flags: %o mnt_id: %d ino: %" SCNu64, &info->flags, &info->mount,
+                &info->inode) >= 2;
+}
+
+// Returns the flags that a process has opened the pinned file with, or -1 with errno set. That's
+// ENOENT if the descriptor has been closed, even if its number is now another file's.
+static int flags_of(int64_t pid, int64_t number, int pinned, struct stat file) {
+  char path[64];
+  Fdinfo ours = {0}, theirs = {0};
+  snprintf(path, sizeof path, "/proc/self/fdinfo/%d", pinned);
+  if (!read_fdinfo(path, &ours)) return -1;
+  snprintf(path, sizeof path, "/proc/%" PRId64 "/fdinfo/%" PRId64, pid, number);
+  if (!read_fdinfo(path, &theirs)) return -1;
+
+  bool is_same = theirs.mount == ours.mount && theirs.inode == ours.inode;
+  if (is_same && theirs.inode == 0) {
+    struct stat again;
+    snprintf(path, sizeof path, "/proc/%" PRId64 "/fd/%" PRId64, pid, number);
+    if (stat(path, &again) != 0) return -1;
+    is_same = again.st_dev == file.st_dev && again.st_ino == file.st_ino;
+  }
+
+  errno = ENOENT;
+  return is_same ? (int)theirs.flags : -1;
+}
+
 static StetOutcome kernel_descriptor(int64_t pid, int64_t number,
                                      StetOutcome ok(DescriptorOrNone result)) {
   char path[64];
@@ -74,8 +115,7 @@ static StetOutcome kernel_descriptor(int64_t pid, int64_t number,
 
   // O_PATH pins the file without opening it, so its name and its identity go together even if the
   // process reuses the number meanwhile.
-  struct stat link;
-  int pinned = lstat(path, &link) == 0 ? open(path, O_PATH | O_CLOEXEC) : -1;
+  int pinned = open(path, O_PATH | O_CLOEXEC);
   if (pinned < 0 && errno == ENOENT) return ok((DescriptorOrNone){.is_some = false});
   if (pinned < 0) return stet_fail("%s: %s", path, strerror(errno));
 
@@ -89,13 +129,24 @@ static StetOutcome kernel_descriptor(int64_t pid, int64_t number,
   struct statfs system;
   bool is_gone = size < 0 && error == ENOENT && fstatfs(pinned, &system) == 0 &&
                  system.f_type == PROC_SUPER_MAGIC;
+
+  // These are no files, and the fdinfo of one such as a large epoll would hold the process up.
+  bool is_anonymous = size >= 11 && memcmp(target, "anon_inode:", 11) == 0;
+  int flags = size < 0 ? -1 : is_anonymous ? O_RDWR : flags_of(pid, number, pinned, file);
+  if (size >= 0 && flags < 0) {
+    error = errno;
+    is_gone = error == ENOENT;
+  }
+
   close(pinned);
   if (is_gone) return ok((DescriptorOrNone){.is_some = false});
-  if (size < 0) return stet_fail("%s: %s", path, strerror(error));
+  if (flags < 0) return stet_fail("%s: %s", path, strerror(error));
 
+  int access = flags & O_PATH ? -1 : flags & O_ACCMODE;
   Descriptor found = {
     .target = stet_bytes(target, size),
-    .link_mode = link.st_mode,
+    .can_read = access == O_RDONLY || access == O_RDWR,
+    .can_write = access == O_WRONLY || access == O_RDWR,
     .mode = file.st_mode,
     .device = file.st_dev,
     .inode = file.st_ino,

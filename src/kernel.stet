@@ -5,10 +5,11 @@ import ./snapshot { FileId }
 
 pub type PageSize = Int where 4096 <= it <= 1 << 30
 
-// What /proc/PID/fd/NUMBER leads to.
+// What /proc/PID/fd/NUMBER leads to, and how the process had that same file open.
 pub data Descriptor {
   target: List<u8>,  // the link's text: a path, or a name such as pipe:[123]
-  link_mode: u32,    // the link's own mode, which shows how the descriptor was opened
+  can_read: Bool,
+  can_write: Bool,
   mode: u32,
   device: u64,
   inode: u64,
