@@ -40,6 +40,19 @@ test "a lease that's taken after the watch is seen too" {
   expect not leases.allow_opening(10)
 }
 
+test "a long list of locks isn't read again for each file, but doesn't go stale" {
+  others = "1: FLOCK  ADVISORY  WRITE 1 00:01:11 0 EOF\n".repeat(10_000)
+  Fs.write_file("/proc/locks", others)
+  var leases = watch()
+  looked = leases.next_look
+  for inode in u64(0)..10_000 { expect leases.allow_opening(inode) }
+  expect leases.next_look == looked
+
+  Fs.write_file("/proc/locks", others + write_lease)
+  _ = tasks.sleep(31ms)
+  expect not leases.allow_opening(10)
+}
+
 test "nothing may be opened if the locks can't be read, and anything if Linux has none" {
   var leases = watch()
   expect leases.allow_opening(10)

@@ -40,21 +40,6 @@ def nearly_as_many_mappings_as_linux_allows():
     assert f"{path}: {size:.1f} MiB not mapped" in check_saved(Twin(map_pages.format(1)), code=0)
 
 
-def thousands_of_open_files_that_are_all_locked():
-    os.mkdir("parts")
-    for number in range(10_000):
-        with open(f"parts/{number}", "w") as file:
-            file.write("x")
-    hold = ("import fcntl, resource as r; r.setrlimit(r.RLIMIT_NOFILE, (11_000, 11_000))",
-            "parts = [os.open(f'parts/{number}', os.O_RDONLY) for number in range(10_000)]",
-            "for part in parts: fcntl.flock(part, fcntl.LOCK_SH)")
-    active, standby = Twin(*hold), Twin(*hold)
-    save(active)  # It would time out if it read the list of locks for each file.
-    assert "/parts/" not in check_saved(standby, code=0)
-    active.end()
-    standby.end()
-
-
 def several_checkers_read_twins_that_keep_changing():
     make_file("streets", MIB)
     churn = (
@@ -71,7 +56,6 @@ def several_checkers_read_twins_that_keep_changing():
 
 
 for case in (a_gibibyte_of_a_terabyte_mapping, nearly_as_many_mappings_as_linux_allows,
-             thousands_of_open_files_that_are_all_locked,
              several_checkers_read_twins_that_keep_changing):
     started = time.monotonic()
     case()
