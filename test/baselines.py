@@ -71,6 +71,27 @@ def only_what_was_cached_can_be_evicted_and_it_comes_last():
     assert f"{PATH}: 16.0 MiB not mapped, 32.0 MiB evicted (" in check_saved(standby, code=1)
 
 
+def pages_past_the_end_of_a_file_that_has_shrunk_are_not_charged():
+    active, standby = Twin(OPEN), Twin(OPEN)
+    save(active)
+    os.truncate(PATH, 4 * MIB + 1)
+    assert PATH not in check_saved(standby, code=0)
+    drop_from_cache()
+    assert f"{PATH}: 4.0 MiB evicted (103.525ms to load)\n" in check_saved(standby, code=0)
+    os.truncate(PATH, 4 * MIB)
+    assert f"{PATH}: 4.0 MiB evicted (103.424ms to load)\n" in check_saved(standby, code=0)
+    os.truncate(PATH, 0)
+    assert PATH not in check_saved(standby, code=0)
+
+
+def nor_are_they_if_it_was_mapped():
+    active, standby = Twin(MAP, "touch(data)"), Twin(MAP)
+    save(active)
+    os.truncate(PATH, 4 * MIB)
+    standby.do("data[:4 << 20]")
+    assert PATH not in check_saved(standby, code=0)
+
+
 def a_renamed_file_is_the_same():
     active = Twin(OPEN)
     save(active)
@@ -167,6 +188,8 @@ for case in (
     a_cold_page_costs_a_read_once_it_leaves_the_cache,
     an_open_file_is_cold_once_it_is_evicted,
     only_what_was_cached_can_be_evicted_and_it_comes_last,
+    pages_past_the_end_of_a_file_that_has_shrunk_are_not_charged,
+    nor_are_they_if_it_was_mapped,
     a_renamed_file_is_the_same,
     a_new_file_with_the_same_inode_is_another,
     an_ordinary_user_can_tell_a_mapped_file_until_it_is_deleted,
