@@ -18,6 +18,7 @@ pub data FakeFile {
   inode: u64 = 10,
   generation: u8? = 1,
   cached: Size = 0,  // how many of its first pages are in the page cache
+  size: Size? = none,  // in bytes, if it can be told
 }
 
 pub fn FakeFile.stamp(self) -> Stamp {

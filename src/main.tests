@@ -427,6 +427,46 @@ test "a baseline stands in for an active process that has gone" {
     """
 }
 
+// How many of a file's first pages are in some state. They cross blocks of 64.
+type Count = Int where 0 <= it <= 200
+type FileSize = Int where 0 <= it <= 200 * 4096
+data Use { touched: Count, cached: Count }
+
+// Makes a process that has the streets open, and has touched their first pages.
+fn use_streets(pid: Pid, use: Use, size: Size?) {
+  start(
+    pid,
+    if use.touched > 0 { [Region { ..streets(shared_entry), size: use.touched }] } else { [] },
+  )
+  Fs.write_file("/proc/{pid}/fd/3", "")
+  Kernel.descriptors[(pid, 3)] = fake_proc.descriptor_of("/data/streets")
+  Kernel.files["/data/streets"] = FakeFile { cached: use.cached, size }
+}
+
+test "a baseline's page is charged just when it's cold and the file still has a byte of it" (
+  saved: Use,
+  now: Use,
+  size: FileSize?,
+) {
+  fake_proc.set_boot("first")
+  use_streets(1, saved, none)
+  expect run("--save busy.baseline 1") == 0
+  use_streets(2, now, size)
+
+  var micros = 0
+  for page in now.touched..200 {
+    if size is some(bytes) and page * 4096 >= bytes { continue }
+    is_cached = page < now.cached
+    if page < saved.touched or (page < saved.cached and not is_cached) {
+      micros += if is_cached { 1 } else { 101 }
+    }
+  }
+
+  expect run("--baseline busy.baseline 2 --max-load 0s") == if micros == 0 { 0 } else { 1 }
+  expect Stdout.out.contains("Estimated loading time: {1us * micros} ")
+  expect Stdout.out.contains("cold file") == (micros > 0)
+}
+
 test "a refusal comes before any warmup or output" {
   save_busy_twin()
   Kernel.since_boot += 2s
