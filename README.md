@@ -60,6 +60,7 @@ replaced whole, and any other file is refused. It exits with 0, or with 2 if it 
 Against a baseline, a cold page costs a read too unless it's in the page cache now. Any other page
 that was cached then is `evicted` if it's now in neither the cache nor the standby's memory, and
 costs a fault and a read. So here `cat` on the file does help. Measuring loads none of these pages.
+Pages that are wholly past a file's present end are neither listed nor charged.
 
 A renamed file is the same file, and a new one that's given its inode is another. A baseline is
 refused, with exit code 2, if it's damaged, too old, from another boot or machine, or of the standby
@@ -115,6 +116,9 @@ it.
 anyone else none of that file counts as cached: a save records none, so none is found evicted, and a
 check charges a read for each cold page. So it is for a file that the standby lacks and that has
 since been renamed or deleted.
+
+**A file's size** can't be told for a block device, or for a file that can't be found or told from a
+later one. All of its saved pages then count, even if it has shrunk.
 
 **Locks and leases.** To look at the cache, the checker opens the file itself, which a watcher can
 notice, and which takes the right to read it. That's no hindrance to a lock or a read lease, but it
@@ -182,6 +186,7 @@ numbers are NOTES.md's rules. REVIEWS.md has the bugs that were found in what is
 address, unless smaps says that the mapping is empty. Across the whole file, a page is counted as
 cold just when the active process has it in memory, and at the same offset of the same file the
 standby doesn't, or has a copy in swap. Each is counted once, as swapped, absent or not mapped.
+No page is counted past a file's measured end.
 Against a baseline, the evicted pages are counted too, just as described above, and none twice.
 Shared memory that's in both snapshots is compared as a file is. Finding that memory, and keeping a
 mapping's pages with the right file until the snapshot is finished, are only tested.
@@ -222,6 +227,8 @@ That a denied or garbled file makes those fail is only tested.
 - A cold page is only spared a read if the kernel listed it as cached during that measurement, for a
   file that was so recognized. That every cached page is found, in saving or checking, is only
   tested, as are noticing a hidden cache and loading nothing.
+- A page is only let off as past the end if the kernel gave a size that ends before it, for a file
+  that was so recognized. That every such page is let off is only tested.
 - A baseline is read at most once, and only used if its checksum matches, it's from this boot, and
   it's within `--max-age`. One that's refused ends the check before any warmup or output. That
   damage changes the checksum is tested at every byte of a sample.

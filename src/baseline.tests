@@ -1,3 +1,4 @@
+import codec
 import sim
 import system { FakeDisk }
 import ./fake_proc { FakeFile, FakeKernel }
@@ -24,6 +25,18 @@ test "a baseline replaces an earlier one, and only its owner may read it" {
   save("busy", sample(2))
   expect encode(load("busy", none, none)) == encode(sample(2))
   expect file_details.metadata("busy", follow: false)?.mode == 0o600
+}
+
+test "a baseline from before sizes were measured still loads" {
+  encoded =
+    "c3RhbmRieS13YXJtIGJhc2VsaW5lAAqGHAAxFHImQXEuoZPRHABg1x0UHgD2unt3ZAZigwUHqmuDpgoAAYN0DcYq"
+      + "rOXgGVPvQQFFZmlyc3SJ3zClSsdKbXFHdXd+uIl4xSfPRmxvb2t1cGDAMqNggv9g4NEAAGKDBQeqa4OmCgABgy8+"
+      + "2aexyYJWgc63oQIkH8CQAwBiAIT/YNFqaK4s4AAAAAdgTS9kYXRhL3N0cmVldHPgYGCD3zBilMreSGxvb2spIHVw"
+      + "ARkJA5J+AssXSlVro1DQExV3Nck7K+7h0neU5qOas15KVpp8"
+  Fs.files["busy"] = codec.from_base64(encoded) else panic("it's base64")
+  snapshot = samples.holding(streets, samples.mapped("/data/streets", 3, :shared))
+  expected = encode(Baseline { ..sample(1), snapshot })
+  expect encode(load("busy", none, none)) == expected
 }
 
 test "a baseline that's cut short, added to or changed at any byte is refused" {

@@ -17,8 +17,8 @@ pub const write_lease = "1: LEASE  ACTIVE    WRITE 1 00:01:10 0 EOF\n"
 pub data FakeFile {
   inode: u64 = 10,
   generation: u8? = 1,
-  cached: Size = 0,  // how many of its first pages are in the page cache
-  size: Size? = none,  // in bytes, if it can be told
+  cached: Size = 0,   // how many of its first pages are in the page cache
+  size: Int? = none,  // in bytes, if it can be told
 }
 
 pub fn FakeFile.stamp(self) -> Stamp {
@@ -68,6 +68,8 @@ pub FakeKernel is Kernel {
     file = try @files.get(path.utf8_lossy())
     if id == FileId { device: 1, inode: file.inode } { file.stamp() } else { none }
   }
+
+  fn file_size(self, path: [u8], _id: FileId) -> Int? { (try @files.get(path.utf8_lossy())).size }
 
   fn cached_runs(self, path: [u8], _id: FileId) -> List<PageRun>? {
     [PageRun { first: 0, end: @files.get(path.utf8_lossy())?.cached else 0 }]

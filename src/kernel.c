@@ -219,6 +219,17 @@ static StetOutcome kernel_stamp(Bytes path, FileId id, StetOutcome ok(StampOrNon
   return ok((StampOrNone){.is_some = true, .value = stamp});
 }
 
+static StetOutcome kernel_file_size(Bytes path, FileId id, StetOutcome ok(IntOrNone result)) {
+  int pinned = pin(path, id);
+  if (pinned < 0 && is_own_failure()) return stet_fail("can't look at a file: %s", strerror(errno));
+  if (pinned < 0) return ok((IntOrNone){.is_some = false});
+
+  struct stat file = {0};
+  bool is_regular = fstat(pinned, &file) == 0 && S_ISREG(file.st_mode);
+  close(pinned);
+  return ok((IntOrNone){.is_some = is_regular, .value = file.st_size});
+}
+
 // Opening or mapping anything else could set off a driver, or reserve huge pages.
 static bool has_page_cache(int pinned) {
   struct stat file;

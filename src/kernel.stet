@@ -59,6 +59,10 @@ pub port Kernel {
   // Returns none unless the path can be followed to this device and inode. The file isn't opened.
   stamp(path: [u8], id: FileId) readonly -> Stamp? fails glue.LibraryError
 
+  // Returns the size in bytes of the file at this path, or none unless it's a regular file with
+  // this device and inode. The file isn't opened.
+  file_size(path: [u8], id: FileId) readonly -> Int? fails glue.LibraryError
+
   // Returns the pages of the file at this path that are in the page cache, and loads none. It finds
   // no page if that's another file, or if Linux won't show them. It opens the file, which breaks
   // any write lease on it, and then it returns none.

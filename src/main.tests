@@ -433,7 +433,7 @@ type FileSize = Int where 0 <= it <= 200 * 4096
 data Use { touched: Count, cached: Count }
 
 // Makes a process that has the streets open, and has touched their first pages.
-fn use_streets(pid: Pid, use: Use, size: Size?) {
+fn use_streets(pid: Pid, use: Use, size: Int?) {
   start(
     pid,
     if use.touched > 0 { [Region { ..streets(shared_entry), size: use.touched }] } else { [] },

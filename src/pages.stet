@@ -184,6 +184,25 @@ fn cold_bits(active: Block, standby: Block, mapped: u64, uncached: u64) -> ColdB
   }
 }
 
+fn ColdBits.only(self, kept: u64) -> ColdBits {
+  ColdBits {
+    swapped: @swapped & kept,
+    absent: @absent & kept,
+    unmapped: @unmapped & kept,
+    evicted: @evicted & kept,
+    from_disk: @from_disk & kept,
+  }
+}
+
+// Returns the pages of a block that aren't known to be past the file's end.
+fn bits_in_file(index: Size, length: Size?) -> u64 {
+  claim every bit in 0..64 {
+    has_bit(result, bit) == not is_past_end(index * 64 + bit, length)
+  }
+
+  if length is some(end) { low_bits(end - index * block_pages) } else { u64.max_value() }
+}
+
 pub spec fn FilePages.has_in_memory(self, page: Int) -> Bool {
   @has(page, :shared) or @has(page, :copied)
 }
@@ -205,15 +224,19 @@ spec fn is_evicted(active: FilePages, standby: FilePages, cache: Cache, page: In
   active.has(page, :cached) and cache.lacks(page) and not standby.has_in_memory(page)
 }
 
-// Whether a page belongs in a count. That depends only on what each twin and the cache have at that
-// same offset.
+spec fn is_past_end(page: Int, length: Size?) -> Bool { length is some(end) and page >= end }
+
+// Whether a page belongs in a count. That depends only on whether the file still has it, and on
+// what each twin and the cache have at that same offset.
 pub spec fn counts_as(
   active: FilePages,
   standby: FilePages,
   cache: Cache,
+  length: Size?,
   page: Int,
   count: Count,
 ) -> Bool {
+  if is_past_end(page, length) { return false }
   if not active.has_in_memory(page) {
     return count is :evicted | :from_disk and is_evicted(active, standby, cache, page)
   }
@@ -233,42 +256,55 @@ spec fn count_between(
   active: FilePages,
   standby: FilePages,
   cache: Cache,
+  length: Size?,
   count: Count,
   first: Int,
   end: Int,
 ) -> Int {
-  range_list(first, end).count(page => counts_as(active, standby, cache, page, count))
+  range_list(first, end).count(page => counts_as(active, standby, cache, length, page, count))
 }
 
 // Looks at every page that a file could have, one by one.
-pub spec fn count_all(active: FilePages, standby: FilePages, cache: Cache, count: Count) -> Int {
-  count_between(active, standby, cache, count, 0, 1 << 57)
+pub spec fn count_all(
+  active: FilePages,
+  standby: FilePages,
+  cache: Cache,
+  length: Size?,
+  count: Count,
+) -> Int {
+  count_between(active, standby, cache, length, count, 0, 1 << 57)
 }
 
 // Whether the standby could use each page that its twin has in memory, without loading it, and
 // each that its twin had in the page cache, without reading it.
-pub spec fn is_warm(active: FilePages, standby: FilePages, cache: Cache) -> Bool {
+pub spec fn is_warm(active: FilePages, standby: FilePages, cache: Cache, length: Size?) -> Bool {
   opaque
   every page: Int {
-    if active.has_in_memory(page) {
-      standby.has_in_memory(page) and not standby.has(page, :swapped)
-    } else {
-      not is_evicted(active, standby, cache, page)
-    }
+    is_past_end(page, length)
+      or if active.has_in_memory(page) {
+        standby.has_in_memory(page) and not standby.has(page, :swapped)
+      } else {
+        not is_evicted(active, standby, cache, page)
+      }
   }
 }
 
 // Counts the pages of a file that the active process has in memory and the standby doesn't, and
-// those that have been evicted.
-pub fn cold_pages(active: FilePages, standby: FilePages, cache: Cache) -> Cold {
+// those that have been evicted. Only the first `length` are still in the file, if that's known.
+pub fn cold_pages(
+  active: FilePages,
+  standby: FilePages,
+  cache: Cache,
+  length: Size? = none,
+) -> Cold {
   claim every count: Count {
-    result.get(count) == count_all(active, standby, cache, count)
+    result.get(count) == count_all(active, standby, cache, length, count)
   }
 
-  claim (result.total() == 0) == is_warm(active, standby, cache)
+  claim (result.total() == 0) == is_warm(active, standby, cache, length)
   claim if result.total() == 0 { result == Cold {} }
 
-  proof no_cold_page_is_missed(active, standby, cache)
+  proof no_cold_page_is_missed(active, standby, cache, length)
   indexes = active.blocks.keys().sorted()
   mapped = standby.mapped_bits(indexes)
   var cold = Cold {}
@@ -276,7 +312,7 @@ pub fn cold_pages(active: FilePages, standby: FilePages, cache: Cache) -> Cold {
   for at, index in indexes {
     invariant next == if at == 0 { 0 } else { indexes[at - 1] + 1 }
     invariant every count: Count {
-      cold.get(count) == count_between(active, standby, cache, count, 0, next * 64)
+      cold.get(count) == count_between(active, standby, cache, length, count, 0, next * 64)
     }
 
     wanted = active.blocks.get(index) else panic("each index is one of the map's keys")
@@ -285,8 +321,8 @@ pub fn cold_pages(active: FilePages, standby: FilePages, cache: Cache) -> Cold {
       standby.blocks.get(index) else Block {},
       mapped[at],
       cache.lacking_bits(index),
-    )
-    proof block_is_added(active, standby, cache, next, index, bits)
+    ).only(bits_in_file(index, length))
+    proof block_is_added(active, standby, cache, length, next, index, bits)
     spec next = index + 1
     cold.swapped += bits.swapped.count_ones()
     cold.absent += bits.absent.count_ones()
@@ -295,15 +331,21 @@ pub fn cold_pages(active: FilePages, standby: FilePages, cache: Cache) -> Cold {
     cold.from_disk += bits.from_disk.count_ones()
   }
 
-  proof skip_gap(active, standby, cache, next, 1 << 51)
+  proof skip_gap(active, standby, cache, length, next, 1 << 51)
   cold
 }
 
 // Rule 9 of NOTES.md: no page that would have to be read is passed off as only a fault.
-pub proof fn only_a_cached_page_is_spared(active: FilePages, standby: FilePages, found: FilePages) {
+pub proof fn only_a_cached_page_is_spared(
+  active: FilePages,
+  standby: FilePages,
+  found: FilePages,
+  length: Size?,
+) {
   claim every page: Int, count: Count {
-    if counts_as(active, standby, :measured(found), page, count) {
-      found.has(page, :cached) or counts_as(active, standby, :measured(found), page, :from_disk)
+    if counts_as(active, standby, :measured(found), length, page, count) {
+      found.has(page, :cached)
+        or counts_as(active, standby, :measured(found), length, page, :from_disk)
     }
   }
 }

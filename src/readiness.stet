@@ -119,9 +119,9 @@ fn cold_areas(active: Snapshot, standby: Snapshot) -> List<Shortfall> {
     }
 
     cold = if standby.files.get(id) is some(twin) {
-      cold_pages(file.pages, twin.pages, standby.cache_of(id))
+      cold_pages(file.pages, twin.pages, standby.cache_of(id), standby.lengths.get(id))
     } else {
-      cold_pages(file.pages, FilePages.new(), standby.cache_of(id))
+      cold_pages(file.pages, FilePages.new(), standby.cache_of(id), standby.lengths.get(id))
     }
 
     prove (cold.total() > 0) == falls_short(active, standby, :pages(id))

@@ -14,19 +14,26 @@ spec fn file_costs(id: FileId, file: HeldFile, standby: Snapshot, cost: Cost) ->
 
   claim result >= 0
   claim if cost == :fault {
-    (result == 0) == is_warm(file.pages, pages_of(standby, id), standby.cache_of(id))
+    (result == 0)
+      == is_warm(file.pages, pages_of(standby, id), standby.cache_of(id), standby.lengths.get(id))
   } by {
-    pages.no_cold_page_is_missed(file.pages, pages_of(standby, id), standby.cache_of(id))
+    pages.no_cold_page_is_missed(
+      file.pages,
+      pages_of(standby, id),
+      standby.cache_of(id),
+      standby.lengths.get(id),
+    )
   }
 
   held = pages_of(standby, id)
   cache = standby.cache_of(id)
+  length = standby.lengths.get(id)
   match cost {
-    :fault => count_all(file.pages, held, cache, :swapped)
-      + count_all(file.pages, held, cache, :absent)
-      + count_all(file.pages, held, cache, :unmapped)
-      + count_all(file.pages, held, cache, :evicted)
-    :read => count_all(file.pages, held, cache, :from_disk)
+    :fault => count_all(file.pages, held, cache, length, :swapped)
+      + count_all(file.pages, held, cache, length, :absent)
+      + count_all(file.pages, held, cache, length, :unmapped)
+      + count_all(file.pages, held, cache, length, :evicted)
+    :read => count_all(file.pages, held, cache, length, :from_disk)
   }
 }
 
@@ -55,7 +62,12 @@ pub spec fn falls_short(active: Snapshot, standby: Snapshot, subject: Subject) -
     :process => standby.state != :running
     :file(id) => active.files.has(id) and not standby.files.has(id)
     :pages(id) => active.files.get(id) is some(file)
-      and not is_warm(file.pages, pages_of(standby, id), standby.cache_of(id))
+      and not is_warm(
+        file.pages,
+        pages_of(standby, id),
+        standby.cache_of(id),
+        standby.lengths.get(id),
+      )
     :memory => standby.memory.resident < active.memory.resident
       or (standby.memory.swapped > 0 and active.memory.resident > 0)
     :resource(name) => (standby.resources.get(name) else 0) < (active.resources.get(name) else 0)
@@ -84,7 +96,8 @@ pub proof fn no_time_allows_no_cold_page(active: Snapshot, standby: Snapshot, po
   require policy.max_load == 0s and policy.fault_time > 0s
   claim if assess(active, standby, policy).is_ready {
     every id, file in active.files {
-      standby.files.get(id) is some(twin) and is_warm(file.pages, twin.pages, standby.cache_of(id))
+      standby.files.get(id) is some(twin)
+        and is_warm(file.pages, twin.pages, standby.cache_of(id), standby.lengths.get(id))
     }
   }
 }

@@ -69,6 +69,8 @@ pub data Snapshot {
   addresses: Map<FileId, (u64, u64)> = Map(),
   // For a standby that's held against a baseline, what the page cache has of the baseline's files.
   cache: Map<FileId, FilePages>? = none,
+  // And how many pages each of those files has now, where that can be told.
+  lengths: Map<FileId, Size> = Map(),
 }
 
 pub fn Snapshot.cache_of(self, id: FileId) -> Cache {
@@ -91,7 +93,7 @@ pub fn Snapshot.holds(self, id: FileId) -> Bool { @files.has(id) or @optional_fi
 // Returns the snapshot with these of its optional files moved in among the others.
 pub fn Snapshot.pairing(self, ids: Set<FileId>) -> Snapshot {
   claim result.state == @state and result.resources == @resources
-  claim identical(result.cache, @cache)
+  claim identical((result.cache, result.lengths), (@cache, @lengths))
   claim every id: FileId {
     result.files.has(id) == (@files.has(id) or (ids.has(id) and @optional_files.has(id)))
   }

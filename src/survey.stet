@@ -47,6 +47,21 @@ pub fn add_cached(edit pages: FilePages, found: Sighting, name: Str, edit watche
   }
 }
 
+// Whether the kernel has given a file a size that has no byte past this many pages.
+spec fn was_seen_within(id: FileId, length: Size) -> Bool {
+  any Kernel.file_size(_, of) returned some(bytes) {
+    of == id and any Kernel.page_size returned page_size { bytes <= length * page_size }
+  }
+}
+
+// Returns how many pages a file has now. A partial last page counts whole.
+fn length_of(found: Sighting) -> Size? {
+  claim if succeeds and result is some(length) { was_seen_within(found.id, length) }
+
+  bytes = try Kernel.file_size(found.path, found.id)
+  Size.of(bytes.ceil_div(Kernel.page_size()))
+}
+
 // Stamps each file of a process's, and marks the cached pages of those that are open for reading.
 fn record_files(edit held: Snapshot, active: Process, edit watched: Leases) -> Map<FileId, Stamp> {
   var stamps = Map<FileId, Stamp>()
@@ -88,6 +103,7 @@ pub data Unidentified { path: Text }
 // What has become of a baseline's files. One that wasn't found, or can't be told, is in neither.
 data Fates {
   same: Map<FileId, FilePages> = Map(),  // with the pages that are cached now
+  lengths: Map<FileId, Size> = Map(),    // of those same files
   reused: Set<FileId> = Set(),
 }
 
@@ -99,17 +115,26 @@ spec fn has_only_seen_pages(fates: Fates) -> Bool {
   }
 }
 
+spec fn has_only_seen_lengths(saved: Baseline, lengths: Map<FileId, Size>) -> Bool {
+  every id, length in lengths {
+    was_recognized(saved, id) and was_seen_within(id.without_namespace(), length)
+  }
+}
+
 fn find_fates(saved: Baseline, standby: Process?, seen: View) -> Fates {
   claim if succeeds {
     every id, _ in result.same { was_recognized(saved, id) }
   }
 
-  claim if succeeds { has_only_seen_pages(result) }
+  claim if succeeds {
+    has_only_seen_pages(result) and has_only_seen_lengths(saved, result.lengths)
+  }
 
   var fates = Fates {}, watched = leases.watch()
   files = saved.snapshot.pairing(Set.of(saved.snapshot.optional_files.keys())).files
   for id, file in files {
     invariant has_only_seen_pages(fates)
+    invariant has_only_seen_lengths(saved, fates.lengths)
 
     if not seen.selection.needs(id, file) { continue }
 
@@ -121,6 +146,7 @@ fn find_fates(saved: Baseline, standby: Process?, seen: View) -> Fates {
         var cached = FilePages.new()
         if file.pages.has_marks() { add_cached(edit cached, found, file.path, edit watched) }
         fates.same[id] = cached
+        if length_of(found) is some(length) { fates.lengths[id] = length }
       }
       :other => fates.reused.add(id)
       :unknown => {}
@@ -137,8 +163,8 @@ fn with_latest_state(standby: Process?, held: Snapshot) -> Snapshot {
   if state == :exited { Snapshot { name: held.name, state } } else { Snapshot { ..held, state } }
 }
 
-// Makes a view fit to compare with a baseline. The page cache is measured, and a file only keeps a
-// saved file's identity if it may be that file.
+// Makes a view fit to compare with a baseline. The cache and sizes are measured, and a file only
+// keeps a saved file's identity if it may be that file.
 pub fn reconcile(saved: Baseline, standby: Process?, seen: View) -> View {
   // Rule 8: the standby doesn't hold a required file just by holding its inode.
   claim if succeeds {
@@ -154,6 +180,9 @@ pub fn reconcile(saved: Baseline, standby: Process?, seen: View) -> View {
         or (was_recognized(saved, id) and was_seen_cached(id.without_namespace(), page))
     }
   }
+
+  // A page is only let off for being past the end if that very file was seen to end before it.
+  claim if succeeds { has_only_seen_lengths(saved, result.standby.lengths) }
 
   // The standby is made to look no better than it was seen to be.
   claim if succeeds {
@@ -192,6 +221,7 @@ pub fn reconcile(saved: Baseline, standby: Process?, seen: View) -> View {
     files: set_apart(latest.files, fates.reused),
     optional_files: set_apart(latest.optional_files, fates.reused),
     cache: fates.same,
+    lengths: fates.lengths,
   }
 
   for id, file in saved.snapshot.files {

@@ -89,6 +89,15 @@ test "a file that's given a saved file's inode stands in for neither it nor its 
   expect shortfalls(saved, standby, Selection { required, ignored: ["/data"] }) == []
 }
 
+test "a file's size is told even if it's leased, but a successor's says nothing" {
+  saved = recorded(reading(1, "/data/streets", FakeFile { cached: 100 }))
+  Fs.write_file("/proc/locks", fake_proc.write_lease)
+  expect shortfalls(saved, reading(2, "/data/streets", FakeFile { size: 4097 }), no_changes)
+    == [evicted(2)]
+  successor = reading(2, "/data/streets", FakeFile { generation: 2, size: 0 })
+  expect shortfalls(saved, successor, no_changes).has(evicted(100))
+}
+
 test "the cache of a file that the standby lacks is found by its name" {
   saved = recorded(reading(1, "/data/streets", FakeFile { cached: 100 }))
   Kernel.files["/data/streets"] = FakeFile { cached: 99 }

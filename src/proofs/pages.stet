@@ -19,16 +19,23 @@ spec fn ColdBits.get(self, count: Count) -> u64 {
 }
 
 // The blocks that the active process has nothing in add nothing to any count.
-proof fn skip_gap(active: FilePages, standby: FilePages, cache: Cache, first: Int, end: Int) {
+proof fn skip_gap(
+  active: FilePages,
+  standby: FilePages,
+  cache: Cache,
+  length: Size?,
+  first: Int,
+  end: Int,
+) {
   require 0 <= first <= end
   require every index, _ in active.blocks { index < first or index >= end }
   claim every count: Count {
-    count_between(active, standby, cache, count, 0, end * 64)
-      == count_between(active, standby, cache, count, 0, first * 64)
+    count_between(active, standby, cache, length, count, 0, end * 64)
+      == count_between(active, standby, cache, length, count, 0, first * 64)
   }
 
   prove every count: Count {
-    count_between(active, standby, cache, count, first * 64, end * 64) == 0
+    count_between(active, standby, cache, length, count, first * 64, end * 64) == 0
   }
 }
 
@@ -40,20 +47,21 @@ proof fn block_is_counted(
   active: FilePages,
   standby: FilePages,
   cache: Cache,
+  length: Size?,
   count: Count,
   index: Int,
   word: u64,
 ) {
   require index >= 0
   require every bit in 0..64 {
-    has_bit(word, bit) == counts_as(active, standby, cache, index * 64 + bit, count)
+    has_bit(word, bit) == counts_as(active, standby, cache, length, index * 64 + bit, count)
   }
 
-  claim count_between(active, standby, cache, count, 0, index * 64 + 64)
-    == count_between(active, standby, cache, count, 0, index * 64) + word.count_ones()
+  claim count_between(active, standby, cache, length, count, 0, index * 64 + 64)
+    == count_between(active, standby, cache, length, count, 0, index * 64) + word.count_ones()
 
   ones_are_counted(word)
-  prove count_between(active, standby, cache, count, index * 64, index * 64 + 64)
+  prove count_between(active, standby, cache, length, count, index * 64, index * 64 + 64)
     == word.count_ones()
 }
 
@@ -62,6 +70,7 @@ proof fn block_is_added(
   active: FilePages,
   standby: FilePages,
   cache: Cache,
+  length: Size?,
   next: Int,
   index: Int,
   bits: ColdBits,
@@ -70,30 +79,39 @@ proof fn block_is_added(
   require every other, _ in active.blocks { other < next or other >= index }
   require every count: Count {
     every bit in 0..64 {
-      has_bit(bits.get(count), bit) == counts_as(active, standby, cache, index * 64 + bit, count)
+      has_bit(bits.get(count), bit)
+        == counts_as(active, standby, cache, length, index * 64 + bit, count)
     }
   }
 
   claim every count: Count {
-    count_between(active, standby, cache, count, 0, index * 64 + 64)
-      == count_between(active, standby, cache, count, 0, next * 64) + bits.get(count).count_ones()
+    count_between(active, standby, cache, length, count, 0, index * 64 + 64)
+      == count_between(active, standby, cache, length, count, 0, next * 64)
+        + bits.get(count).count_ones()
   } by {
-    skip_gap(active, standby, cache, next, index)
-    block_is_counted(active, standby, cache, count, index, bits.get(count))
+    skip_gap(active, standby, cache, length, next, index)
+    block_is_counted(active, standby, cache, length, count, index, bits.get(count))
   }
 }
 
-pub proof fn no_cold_page_is_missed(active: FilePages, standby: FilePages, cache: Cache) {
-  claim (count_all(active, standby, cache, :swapped)
-        + count_all(active, standby, cache, :absent)
-        + count_all(active, standby, cache, :unmapped)
-        + count_all(active, standby, cache, :evicted)
+pub proof fn no_cold_page_is_missed(
+  active: FilePages,
+  standby: FilePages,
+  cache: Cache,
+  length: Size?,
+) {
+  claim (count_all(active, standby, cache, length, :swapped)
+        + count_all(active, standby, cache, length, :absent)
+        + count_all(active, standby, cache, length, :unmapped)
+        + count_all(active, standby, cache, length, :evicted)
       == 0)
-    == is_warm(active, standby, cache)
-  claim if is_warm(active, standby, cache) { count_all(active, standby, cache, :from_disk) == 0 }
+    == is_warm(active, standby, cache, length)
+  claim if is_warm(active, standby, cache, length) {
+    count_all(active, standby, cache, length, :from_disk) == 0
+  }
 
   prove every count: Count {
-    (count_all(active, standby, cache, count) == 0)
-      == every page: Int { not counts_as(active, standby, cache, page, count) }
+    (count_all(active, standby, cache, length, count) == 0)
+      == every page: Int { not counts_as(active, standby, cache, length, page, count) }
   }
 }
