@@ -3,7 +3,7 @@
 import os
 import signal
 
-from twins import MIB, Twin, check, make_file
+from twins import MIB, Twin, check, check_saved, make_file, save
 
 streets, postcodes, towns = (
     make_file(name, 16 * MIB) for name in ("streets", "postcodes", "towns"))
@@ -51,6 +51,49 @@ def a_change_in_the_active_process_is_no_cure():
     assert f"  missing file {towns}\n" in report
 
 
+def a_required_file_is_cured_by_holding_what_its_path_then_names():
+    replace = "cp extra.db new; mv new extra.db"
+    have_it_opened = "rm -f opened; " + signal_and_wait("$STANDBY_PID", "opened")
+    make_file("extra.db", MIB)
+    active = Twin()
+    save(active)
+    for warmup, outcome, code in ((f"{replace}; {have_it_opened}", "cured:    ", 0),
+                                  (f"{have_it_opened}; {replace}", "not cured:", 1)):
+        for checked in (lambda *rest, code: check(active, *rest, code=code), check_saved):
+            standby = Twin(on_signal("os.open('extra.db', os.O_RDONLY)", "opened"))
+            report = checked(standby, "--require", "extra.db", "--warmup", warmup, code=code)
+            assert f"  {outcome} missing file extra.db\n" in report
+
+
+# Lets go of old.db, and makes files until one has its inode. That's then named new.db.
+REUSE = """
+def reuse():
+    inode = os.fstat(old).st_ino
+    os.close(old)
+    for number in range(1000):
+        os.mknod(name := f'filler {os.getpid()} {number}')
+        if os.stat(name).st_ino == inode:
+            break
+    os.rename(name, 'new.db')
+"""
+
+
+def a_new_file_with_a_deleted_ones_inode_is_no_cure():
+    for attempt in range(5):
+        old = make_file("old.db", MIB)
+        inode = os.stat(old).st_ino
+        active = Twin("old = os.open('old.db', os.O_RDONLY); os.remove('old.db')",
+                      f"exec({REUSE!r})", on_signal("reuse()", f"reused{attempt}"))
+        standby = Twin(on_signal("os.open('new.db', os.O_RDONLY)", f"opened{attempt}"))
+        warmup = (signal_and_wait(active.pid, f"reused{attempt}") + "; "
+                  + signal_and_wait(standby.pid, f"opened{attempt}"))
+        report = check(active, standby, "--warmup", warmup, code=0)
+        assert f"  not cured: missing file {old} (deleted)\n" in report
+        if os.stat("new.db").st_ino == inode:
+            return
+    print("No inode was reused here, so this only tries a new file with another.")
+
+
 def a_warmup_that_hangs_is_stopped_with_its_children():
     warmup = "sleep 60 & echo $! >child; wait"
     report = check(Twin(), Twin(), "--warmup", warmup, "--warmup-timeout", "2s", code=0)
@@ -68,5 +111,7 @@ def a_helper_that_is_left_running_stays():
 each_shortfall_gets_its_own_outcome()
 the_verdict_comes_after_the_warmup()
 a_change_in_the_active_process_is_no_cure()
+a_required_file_is_cured_by_holding_what_its_path_then_names()
+a_new_file_with_a_deleted_ones_inode_is_no_cure()
 a_warmup_that_hangs_is_stopped_with_its_children()
 a_helper_that_is_left_running_stays()
