@@ -512,6 +512,68 @@ test "the files are looked at again after a warmup, and the baseline isn't read 
   expect exit_code == code and Stdout.out.contains("\n  {line}")
 }
 
+// Who has an inode open before a warmup and after it, and whether it's another file's by then.
+data Inode { active: Bool, standby: (Bool, Bool), is_reused: Bool }
+type Which = Int where 0 <= it < 3
+
+// Makes a process that has just these of the three files open.
+fn hold_files(pid: Pid, is_held: [Bool], generations: [u8]) {
+  start(pid, [])
+  for at, generation in generations {
+    if not io.exists("./{at}") { io.save("./{at}", "") }
+    found = file_details.metadata("./{at}", follow: true) else panic("it was just made")
+    inode = u64(found.inode)
+    Kernel.files["/data/{at}"] = FakeFile { inode, generation }
+    Kernel.descriptors[(pid, at)] = fake_proc.descriptor_of("/data/{at}", inode: inode)
+    if is_held[at] { io.save("/proc/{pid}/fd/{at}", "") } else { io.remove("/proc/{pid}/fd/{at}") }
+  }
+}
+
+fn give_name(name: Path, file: Which) {
+  io.remove(name)
+  file_details.make_hard_link("./{file}", name)
+}
+
+test "a missing file is cured just when the standby then holds what it lacked" (
+  inodes: [Inode; 3],
+  extra: (Which, Which),
+  is_live: Bool,
+) {
+  fake_proc.set_boot("first")
+  hold_files(1, inodes.map(inode => inode.active), [1, 1, 1])
+  hold_files(2, inodes.map(inode => inode.standby.0), [1, 1, 1])
+  give_name("extra.db", extra.0)
+  expect run("--save busy.baseline 1") == 0
+  Exec.register("/bin/sh", Script { steps: [:sleep(1m)] })
+  reference = if is_live { "1" } else { "--baseline busy.baseline" }
+  _ = tasks.all(
+    () => run("{reference} 2 --require extra.db --warmup warm"),
+    () => {
+      _ = tasks.sleep(30s)
+      generations = inodes.map(inode => u8(if inode.is_reused { 2 } else { 1 }))
+      hold_files(1, inodes.map(inode => inode.active and not inode.is_reused), generations)
+      hold_files(2, inodes.map(inode => inode.standby.1), generations)
+      give_name("extra.db", extra.1)
+    },
+  )
+
+  var expected = List<(Bool, Text)>()
+  for at, inode in inodes {
+    if inode.standby.0 { continue }
+    if inode.active {
+      expected.push((inode.standby.1 and not inode.is_reused, "/data/{at}"))
+    } else if at == extra.0 {
+      expected.push((inodes[extra.1].standby.1, "extra.db"))
+    }
+  }
+
+  expect Stdout.out.contains("cured: {expected.count(each => each.0)} of {expected.size}\n")
+  for (is_cured, path) in expected {
+    label = if is_cured { "cured:    " } else { "not cured:" }
+    expect Stdout.out.contains("\n  {label} missing file {path}")
+  }
+}
+
 test "with nothing evicted, a baseline finds what a live check does" (active: Twin, standby: Twin) {
   save_busy_twin()
   become(1, active)
