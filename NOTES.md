@@ -40,6 +40,9 @@
   reported, and doesn't change the verdict, which rests on the second measurement alone.
 - A cure is judged against what the active process held before the warmup, and the verdict against
   what it holds after.
+- A `--require` file that the active process did hold is cured by holding that same file, whatever
+  its path names by then. One that several `--require` paths named has one line, and is only cured
+  once the standby holds what each of them names.
 - A control character in a path is reported as U+FFFD, which `--ignore` doesn't match. Give it the
   character itself, or the folder.
 - An open file whose path begins with /proc/ or /sys/ is only required if `--require` names it.

@@ -48,6 +48,9 @@ In a live check, a page that the active process has from the page cache costs th
 fault, and any other cold page costs a read too. So a warmup has to make the standby itself touch
 its pages, and `cat` on the file won't cure them.
 
+A `--require` file that the active process didn't hold is cured just when the standby afterward holds
+the file that the path then names. Any other file is only cured by that same file.
+
 ## Baselines
     tmp/main --save busy.baseline $active
     kill $active
@@ -100,17 +103,18 @@ the file before and after, and can be misled if a twin gives the number to anoth
 Private memory is compared by amount, so a standby with a large heap of something else passes. So
 does one that never attached a memfd or System V segment of its twin's.
 
-If the active process lets go of a deleted file during a warmup, and the standby opens a new one
-that's given the same inode, a live check lists the old one as cured. The verdict isn't affected.
-
-**A baseline's files** are told from later ones by their file handles, on ext4, XFS, tmpfs and a few
-others, and by their birth times. That can't be done:
+**Files are told from later ones** with the same inode, against a baseline and across a warmup, by
+their file handles, on ext4, XFS, tmpfs and a few others, and by their birth times. That can't be
+done:
 - on a file system that gives neither, such as squashfs, hugetlbfs and most of FUSE;
 - without root, for a deleted file that's mapped but not open.
 
-If the standby holds such a required file's inode, the check names the file and exits with 2.
-`--ignore` gets past it. A disk image that's mounted in place of its own clone can't be told from
-it.
+If the standby holds the inode of such a required file of a baseline's, the check names the file and
+exits with 2. `--ignore` gets past it. A disk image that's mounted in place of its own clone can't
+be told from it.
+
+If the active process lets go of such a deleted file during a warmup, and the standby opens a new one
+that's given the same inode, a live check lists the old one as cured. The verdict isn't affected.
 
 **The page cache** is only shown by Linux to root, a file's owner and those who may write it. For
 anyone else none of that file counts as cached: a save records none, so none is found evicted, and a

@@ -1,11 +1,15 @@
 // Works out which shortfalls a warmup cured.
 import ./readiness { Policy, Shortfall, Subject, assess, falls_short }
-import ./snapshot { Snapshot }
+import ./snapshot { FileId, Snapshot, bare_path }
 
 // The last two hold what's left of the shortfall.
 pub type Outcome = cured | reduced(Shortfall) | not_cured(Shortfall)
 
 pub data Effect { before: Shortfall, outcome: Outcome }
+
+// A `--require` path whose file the active process didn't hold, and the files that it named before
+// the warmup and after. It's the path that's required, and not the file that it once named.
+pub data Named { path: Text, before: FileId, after: FileId }
 
 // Fewer cold pages or fewer reads are a gain, unless there are more of the other.
 fn is_reduced(before: Shortfall, after: Shortfall) -> Bool {
@@ -32,15 +36,35 @@ fn effect_on(before: Shortfall, left: Map<Subject, Shortfall>) -> Effect {
   }
 }
 
-fn compare(before: [Shortfall], after: [Shortfall]) -> List<Effect> {
-  claim result.size == before.size
-  claim every at, effect in result { effect.before == before[at] }
-  claim every effect in result {
-    (effect.outcome is :cured) == after.all(left => left.subject() != effect.before.subject())
+// Whether the standby still lacks something that it lacked before the warmup.
+spec fn is_left(subject: Subject, target: Snapshot, after: Snapshot, named: [Named]) -> Bool {
+  if subject is :file(id) and named.any(each => each.before == id) {
+    named.any(each => each.before == id and not after.files.has(each.after))
+  } else {
+    falls_short(target, after, subject)
+  }
+}
+
+// Returns what the standby lacks afterward, by the subject that each had before.
+fn what_is_left(
+  target: Snapshot,
+  after: Snapshot,
+  named: [Named],
+  policy: Policy,
+) -> Map<Subject, Shortfall> {
+  claim every subject: Subject {
+    result.has(subject) == is_left(subject, target, after, named)
   }
 
-  left = by_subject(after)
-  before.map(shortfall => effect_on(shortfall, left))
+  var left = by_subject(assess(target, after, policy).shortfalls)
+  for each in named { _ = left.swap_remove(:file(each.before)) }
+  for each in named {
+    if after.files.has(each.after) { continue }
+    has_namesake = after.files.any((_, file) => bare_path(file.path) == bare_path(each.path))
+    left[:file(each.before)] = :missing_file(each.after, each.path, has_namesake)
+  }
+
+  left
 }
 
 // Both snapshots of the standby are held against the one target. Otherwise a shortfall would look
@@ -49,6 +73,7 @@ pub fn effects(
   target: Snapshot,
   before: Snapshot,
   after: Snapshot,
+  named: [Named],
   policy: Policy,
 ) -> List<Effect> {
   // There's an effect for each thing that the standby lacked before, and for nothing else.
@@ -58,7 +83,7 @@ pub fn effects(
 
   // It's cured just when the standby no longer lacks that.
   claim every effect in result {
-    (effect.outcome is :cured) == not falls_short(target, after, effect.before.subject())
+    (effect.outcome is :cured) == not is_left(effect.before.subject(), target, after, named)
   }
 
   // Nobody is told that the standby is running again, or has a file now, unless it's so.
@@ -67,8 +92,12 @@ pub fn effects(
   }
 
   claim every effect in result {
-    if effect.outcome is :cured and effect.before is :missing_file(id, _, _) { after.files.has(id) }
+    if effect.outcome is :cured and effect.before is :missing_file(id, _, _) {
+      (after.files.has(id) or named.any(each => each.before == id))
+        and named.all(each => each.before != id or after.files.has(each.after))
+    }
   }
 
-  compare(assess(target, before, policy).shortfalls, assess(target, after, policy).shortfalls)
+  left = what_is_left(target, after, named, policy)
+  assess(target, before, policy).shortfalls.map(shortfall => effect_on(shortfall, left))
 }

@@ -1,9 +1,9 @@
 import ./pages { Cold }
-import ./samples { holding, mapped, streets, usual_policy, with_streets }
+import ./samples { holding, mapped, postcodes, streets, usual_policy, with_streets }
 import ./snapshot { PrivateMemory }
 
 fn outcomes(target: Snapshot, before: Snapshot, after: Snapshot) -> List<Outcome> {
-  effects(target, before, after, usual_policy()).map(effect => effect.outcome)
+  effects(target, before, after, [], usual_policy()).map(effect => effect.outcome)
 }
 
 fn cold_streets(cold: Cold) -> Shortfall { :cold_file(streets, "/data/streets", cold) }
@@ -43,6 +43,19 @@ test is_less_than_9_pages_and_5_reads {
 test "mapping a missing file cures that, but not its cold pages" {
   expect outcomes(with_streets(:shared), Snapshot {}, with_streets(:absent))
     == [:cured, :not_cured(cold_streets(Cold { absent: 1000 }))]
+}
+
+test "a file that two paths required is only cured once the standby holds what both name" {
+  named = [
+    Named { path: "/data/link", before: streets, after: postcodes },
+    Named { path: "/data/streets", before: streets, after: streets },
+  ]
+  target = holding(streets, mapped("/data/streets", 0, :absent))
+  var after = copy target
+  expect effects(target, Snapshot {}, after, named, usual_policy()).map(effect => effect.outcome)
+    == [:not_cured(:missing_file(postcodes, "/data/link", false))]
+  after.files[postcodes] = mapped("/data/link", 0, :absent)
+  expect effects(target, Snapshot {}, after, named, usual_policy())[0].outcome == :cured
 }
 
 test "opening some of the resources is a reduction" {

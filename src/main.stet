@@ -4,9 +4,9 @@ import glue
 import io
 import system
 import ./baseline { Baseline, Refusal }
-import ./cures
+import ./cures { Effect, Named }
 import ./freezer { HiddenGroup }
-import ./kernel { Kernel }
+import ./kernel { Kernel, Stamp }
 import ./observe
 import ./process { Pid, Process, Unreadable }
 import ./readiness { Assessment, Policy, TimeSpan, assess, micros_to_load }
@@ -111,17 +111,19 @@ fn read_selection(options: Options) -> Selection {
     }
   }
 
-  var required = Map<FileId, Text>()
+  var required = Map<FileId, Text>(), named = List<FileId>()
   for file in options.required {
     found =
       file_details.metadata(file.path(), follow: true) else fail io.error(file.path(), :missing)
     if found.kind == :folder { fail io.error(file.path(), :is_folder) }
 
     // Metadata holds these unsigned numbers in Ints.
-    required[FileId { device: u64.wrap(found.device), inode: u64.wrap(found.inode) }] = file.text()
+    id = FileId { device: u64.wrap(found.device), inode: u64.wrap(found.inode) }
+    required[id] = file.text()
+    named.push(id)
   }
 
-  Selection { required, ignored: options.ignored }
+  Selection { required, ignored: options.ignored, named }
 }
 
 // What the standby is held against.
@@ -165,8 +167,9 @@ fn observe_present(twins: Twins, options: Options) -> View {
 
 data Measurement {
   paired: Set<FileId>,
+  active: Snapshot,
   target: Snapshot,
-  standby: Snapshot,
+  view: View,
   assessment: Assessment,
   text: Text,
 }
@@ -191,7 +194,8 @@ fn measure(twins: Twins, options: Options, wording: Report) -> Measurement {
     :saved(saved) => wording.baseline_heading(saved)
   }
 
-  View { selection, standby } = observe_present(twins, options)
+  view = observe_present(twins, options)
+  View { selection, standby } = view
   paired = selection.paired(active, standby)
   target = selection.target(active.pairing(paired))
   prove every id, file in active.files {
@@ -201,7 +205,44 @@ fn measure(twins: Twins, options: Options, wording: Report) -> Measurement {
   assessment = assess(target, standby.pairing(paired), wording.policy)
   text =
     heading + wording.heading("Standby", options.standby, standby) + wording.findings(assessment)
-  Measurement { paired, target, standby, assessment, text }
+  Measurement { paired, active, target, view, assessment, text }
+}
+
+// Returns what will tell the files that the standby falls short in from later ones.
+fn stamp_shortfalls(twins: Twins, before: Measurement) -> Map<FileId, Stamp> {
+  ids = before.assessment.shortfalls.filter_map(shortfall => shortfall.file())
+  match twins.active {
+    :live(active) => survey.stamp_files(ids, active, before.active)
+    :saved(saved) => Map.of_pairs(ids.filter_map(id => (id, try saved.stamps.get(id))))
+  }
+}
+
+fn only_required(options: Options, before: Measurement, after: Selection) -> List<Named> {
+  var named = List<Named>()
+  for at, file in options.required {
+    id = before.view.selection.named[at]
+    if before.active.holds(id) { continue }
+    named.push(Named { path: file.text(), before: id, after: after.named[at] })
+  }
+
+  named
+}
+
+fn find_effects(
+  options: Options,
+  before: Measurement,
+  later: View,
+  policy: Policy,
+) -> List<Effect> {
+  named = only_required(options, before, later.selection)
+  paired = before.paired.union(Set.of(named.map(each => each.after)))
+  cures.effects(
+    before.target,
+    before.view.standby.pairing(before.paired),
+    later.standby.pairing(paired),
+    named,
+    policy,
+  )
 }
 
 // Prints the report but for its verdict, and returns the assessment that the verdict rests on.
@@ -213,10 +254,18 @@ fn examine(options: Options) -> Assessment {
   twins = find_twins(options)
   if options.resume { resume_standby(twins, options) }
   before = measure(twins, options, wording)
+
+  // This comes ahead of any printing, which may wait while the active process moves on.
+  stamps = if options.warmup is none {
+    Map<FileId, Stamp>()
+  } else {
+    stamp_shortfalls(twins, before)
+  }
+
   io.write_stdout(before.text)
 
   shell_line = options.warmup else return before.assessment
-  if before.standby.state == :exited {
+  if before.view.standby.state == :exited {
     io.write_stdout("The warmup wasn't run.\n")
     return before.assessment
   }
@@ -225,12 +274,8 @@ fn examine(options: Options) -> Assessment {
 
   // The active process is read again too, since it may have moved on to other files.
   after = measure(twins, options, wording)
-  effects = cures.effects(
-    before.target,
-    before.standby.pairing(before.paired),
-    after.standby.pairing(before.paired),
-    wording.policy,
-  )
+  later = survey.revisit(before.active, stamps, twins.standby, after.view)
+  effects = find_effects(options, before, later, wording.policy)
   io.write_stdout("\n{wording.warmup(status, effects)}\n{after.text}")
   after.assessment
 }
@@ -325,7 +370,7 @@ fn check(options: Options) -> u8 {
       and has_read_twins(options)
   }
 
-  claim before cures.effects(target, earlier, later, _) {
+  claim before cures.effects(target, earlier, later, _, _) {
     warmup.run returned _
       and observe_standby.calls.size == 2
       and Selection.target.calls.size >= 1

@@ -32,6 +32,13 @@ pub fn Shortfall.subject(self) -> Subject {
   }
 }
 
+pub fn Shortfall.file(self) -> FileId? {
+  match self {
+    :missing_file(id, _, _) | :cold_file(id, _, _) => id
+    :not_running(_) | :cold_memory(_) | :unopened(_, _) => none
+  }
+}
+
 // Whether this keeps a standby from being ready, however quick it would be to load.
 pub fn Shortfall.is_fatal(self) -> Bool {
   match self {

@@ -4,7 +4,11 @@ import ./snapshot { FileId, HeldFile, Snapshot, bare_path }
 
 pub type FullPath = Text where it.starts_with("/"), "has to start with /"
 
-pub data Selection { required: Map<FileId, Text>, ignored: List<FullPath> }
+pub data Selection {
+  required: Map<FileId, Text>,
+  ignored: List<FullPath>,
+  named: List<FileId> = [],  // the file that each --require names, in their order
+}
 
 // What `--ignore PLACE` means: the file of that path, even once it's deleted, or all that's in that
 // folder. This is for the claims, and shares no code with `ignores`.

@@ -5,11 +5,16 @@ import ./pages { Cache, FilePages }
 pub data FileId {
   device: u64,
   inode: u64,
-  is_successor: Bool = false,  // it has been given the inode of a file in the baseline
+  is_successor: Bool = false,  // it has been given the inode of a file that was seen earlier
 }
 
 // Returns what stat gives. A System V segment's device also has its IPC namespace, above 32 bits.
 pub fn FileId.without_namespace(self) -> FileId { FileId { ..self, device: @device & 0xffff_ffff } }
+
+// Returns the identity of the file that has this inode now.
+pub fn FileId.apart_from(self, reused: Set<FileId>) -> FileId {
+  if reused.has(self) { FileId { ..self, is_successor: true } } else { self }
+}
 
 // Returns the files, with an identity of their own for those whose inodes have been reused.
 pub fn set_apart<T: Copy + Owned>(files: Map<FileId, T>, reused: Set<FileId>) -> Map<FileId, T> {
@@ -25,9 +30,7 @@ pub fn set_apart<T: Copy + Owned>(files: Map<FileId, T>, reused: Set<FileId>) ->
   }
 
   var apart = Map<FileId, T>()
-  for id, file in files {
-    apart[if reused.has(id) { FileId { ..id, is_successor: true } } else { id }] = file
-  }
+  for id, file in files { apart[id.apart_from(reused)] = file }
 
   apart
 }

@@ -1,4 +1,5 @@
-// Looks at the files themselves, as only a baseline needs: which they are, and what's cached.
+// Looks at the files themselves, as a baseline or a warmup needs: which they are, and what's
+// cached.
 import system
 import ./baseline { Baseline }
 import ./identity { Sighting, likeness, locate }
@@ -96,6 +97,23 @@ pub fn record(active: Process) -> Baseline? {
 
 // What a check has seen of the present.
 pub data View { selection: Selection, standby: Snapshot }
+
+// Returns the view, with an identity of their own for the files that have been given these inodes.
+fn View.apart_from(self, reused: Set<FileId>) -> View {
+  selection = Selection {
+    ..@selection,
+    required: set_apart(@selection.required, reused),
+    named: @selection.named.map(id => id.apart_from(reused)),
+  }
+
+  standby = Snapshot {
+    ..@standby,
+    files: set_apart(@standby.files, reused),
+    optional_files: set_apart(@standby.optional_files, reused),
+  }
+
+  View { selection, standby }
+}
 
 // The standby holds a required file's inode, and there's no telling whether it's still that file.
 pub data Unidentified { path: Text }
@@ -211,24 +229,44 @@ pub fn reconcile(saved: Baseline, standby: Process?, seen: View) -> View {
 
   fates = find_fates(saved, standby, seen)
   latest = with_latest_state(standby, seen.standby)
-  selection = Selection {
-    ..seen.selection,
-    required: set_apart(seen.selection.required, fates.reused),
-  }
-
-  held = Snapshot {
-    ..latest,
-    files: set_apart(latest.files, fates.reused),
-    optional_files: set_apart(latest.optional_files, fates.reused),
-    cache: fates.same,
-    lengths: fates.lengths,
-  }
-
+  measured = Snapshot { ..latest, cache: fates.same, lengths: fates.lengths }
+  view = View { ..seen, standby: measured }.apart_from(fates.reused)
   for id, file in saved.snapshot.files {
-    if held.holds(id) and not fates.same.has(id) and selection.needs(id, file) {
+    if view.standby.holds(id) and not fates.same.has(id) and view.selection.needs(id, file) {
       fail Unidentified { path: file.path }
     }
   }
 
-  View { selection, standby: held }
+  view
+}
+
+// Stamps those of these files that a live active process holds. Once it has let go of one, as it
+// may during a warmup, another file may be given the inode.
+pub fn stamp_files(ids: [FileId], active: Process?, held: Snapshot) -> Map<FileId, Stamp> {
+  var stamps = Map<FileId, Stamp>()
+  for id in ids {
+    if not held.holds(id) { continue }
+    found = locate(id, active?.pid, held, held.files.get(id)?.paths() else []) else continue
+    stamps[id] = found.stamp
+  }
+
+  stamps
+}
+
+// Makes a view from after a warmup fit to compare with the files from before it. A file that can't
+// be told from the one that was stamped is taken for it.
+pub fn revisit(
+  earlier: Snapshot,
+  stamps: Map<FileId, Stamp>,
+  standby: Process?,
+  seen: View,
+) -> View {
+  var reused = Set<FileId>()
+  for id, stamp in stamps {
+    found =
+      locate(id, standby?.pid, seen.standby, earlier.files.get(id)?.paths() else []) else continue
+    if likeness(stamp, found.stamp) == :other { reused.add(id) }
+  }
+
+  seen.apart_from(reused)
 }
