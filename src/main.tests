@@ -467,6 +467,38 @@ test "a baseline's page is charged just when it's cold and the file still has a 
   expect Stdout.out.contains("cold file") == (micros > 0)
 }
 
+test "a cure leaves out just the pages that the file has lost by the end of the warmup" (
+  touched: Count,
+  sizes: (FileSize, FileSize?),
+  is_live: Bool,
+) {
+  fake_proc.set_boot("first")
+  use_streets(1, Use { touched: 200, cached: 200 }, 200 * 4096)
+  expect run("--save busy.baseline 1") == 0
+
+  // A live twin can't keep pages that its file has lost, so only a baseline's file can grow back.
+  use_streets(
+    2,
+    Use { touched: 0, cached: 200 },
+    if is_live { 200 * 4096 } else { max(sizes.0, 1) },
+  )
+  Exec.register("/bin/sh", Script { steps: [:sleep(1m)] })
+  reference = if is_live { "1" } else { "--baseline busy.baseline" }
+  _ = tasks.all(
+    () => run("{reference} 2 --warmup warm"),
+    () => {
+      _ = tasks.sleep(30s)
+      use_streets(2, Use { touched, cached: 200 }, sizes.1)
+    },
+  )
+
+  left = (sizes.1?.ceil_div(4096) else 200) - touched
+  report = Stdout.out.utf8_lossy()
+  line = (report.cut_text("The warmup").1 else panic("it was run")).lines()[1]
+  expect line.starts_with("  cured: ") == (left <= 0)
+  expect left <= 0 or line.ends_with(" ({1us * left} to load)")
+}
+
 test "a refusal comes before any warmup or output" {
   save_busy_twin()
   Kernel.since_boot += 2s
