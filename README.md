@@ -63,7 +63,8 @@ replaced whole, and any other file is refused. It exits with 0, or with 2 if it 
 Against a baseline, a cold page costs a read too unless it's in the page cache now. Any other page
 that was cached then is `evicted` if it's now in neither the cache nor the standby's memory, and
 costs a fault and a read. So here `cat` on the file does help. Measuring loads none of these pages.
-Pages that are wholly past a file's present end are neither listed nor charged.
+Pages that are wholly past a file's present end are neither listed nor charged, here or in the cures
+of a live check.
 
 A renamed file is the same file, and a new one that's given its inode is another. A baseline is
 refused, with exit code 2, if it's damaged, too old, from another boot or machine, or of the standby

@@ -72,7 +72,7 @@ pub data Snapshot {
   addresses: Map<FileId, (u64, u64)> = Map(),
   // For a standby that's held against a baseline, what the page cache has of the baseline's files.
   cache: Map<FileId, FilePages>? = none,
-  // And how many pages each of those files has now, where that can be told.
+  // How many pages each file has now, for those that may have shrunk since their pages were seen.
   lengths: Map<FileId, Size> = Map(),
 }
 

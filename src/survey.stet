@@ -261,12 +261,51 @@ pub fn revisit(
   standby: Process?,
   seen: View,
 ) -> View {
-  var reused = Set<FileId>()
-  for id, stamp in stamps {
-    found =
-      locate(id, standby?.pid, seen.standby, earlier.files.get(id)?.paths() else []) else continue
-    if likeness(stamp, found.stamp) == :other { reused.add(id) }
+  // Rule 6: the standby doesn't hold a file just by holding its inode.
+  claim if succeeds {
+    every id, stamp in stamps {
+      id.is_successor or not result.standby.holds(id) or any locate(of, _, _, _) returned found {
+        of == id
+          and (found is none or (found is some(now) and likeness(stamp, now.stamp) != :other))
+      }
+    }
   }
 
-  seen.apart_from(reused)
+  // The standby is made to look no better than it was seen to be, but for pages that are gone.
+  claim if succeeds {
+    every id: FileId {
+      if result.standby.holds(id) and not id.is_successor {
+        identical(result.standby.files.get(id), seen.standby.files.get(id))
+          and identical(result.standby.optional_files.get(id), seen.standby.optional_files.get(id))
+      }
+    }
+  }
+
+  claim if succeeds {
+    identical(result.standby, Snapshot {
+      ..seen.standby,
+      files: result.standby.files,
+      optional_files: result.standby.optional_files,
+      lengths: result.standby.lengths,
+    })
+  }
+
+  claim if succeeds {
+    every id, length in result.standby.lengths {
+      seen.standby.lengths.get(id) == length or was_seen_within(id.without_namespace(), length)
+    }
+  }
+
+  var reused = Set<FileId>(), lengths = seen.standby.lengths
+  for id, stamp in stamps {
+    names = earlier.files.get(id)?.paths() else []
+    found = locate(id, standby?.pid, seen.standby, names) else continue
+    match likeness(stamp, found.stamp) {
+      :same => if length_of(found) is some(length) { lengths[id] = length }
+      :other => reused.add(id)
+      :unknown => {}
+    }
+  }
+
+  View { ..seen, standby: Snapshot { ..seen.standby, lengths } }.apart_from(reused)
 }
