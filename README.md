@@ -198,7 +198,11 @@ mapping's pages with the right file until the snapshot is finished, are only tes
 
 **Cures (6).** Proved, of a stop, a missing file, a file's cold pages, private memory and each other
 resource: it's listed just when the standby lacked it before the warmup, and judged cured just when
-the standby doesn't afterward. Both are measured against what the active process held before.
+the standby doesn't afterward. Both are measured against what the active process held before, but
+a `--require` file that it didn't hold is judged by the files that its paths were taken to name
+afterward. A file doesn't count as held if the one that's found with its inode has another handle or
+birth time than was noted before. Noting those, following each path to its file, and measuring the
+right file's size after the warmup are only tested.
 A warmup is only skipped if the standby is gone. That the shell gets your command, its time limit
 and the right `$STANDBY_PID` is only tested. So are telling `reduced` from `not cured`, and
 printing the outcomes.

@@ -1,4 +1,6 @@
 # Reviews
+Bugs 2, 3 and 8 are still open. Bugs 1, 4, 5, 6 and 7 have been fixed, as has the file that's cut
+short after a save. README.md gives the limits that remain.
 
 ## 2027-01-07, at b70cd6d
 Three bugs, each seen with the built program on real processes.

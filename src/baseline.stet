@@ -53,7 +53,12 @@ fn decode(contents: [u8]) -> Baseline? {
 
 // The path may be a mistake for one of the active process's files, which may be huge or leased.
 fn open(path: Path) -> io.Reader {
-  claim before io.reader(_) { last leases.Leases.allow_opening returned true }
+  claim before io.reader(_) {
+    last file_details.metadata(of, true) returned some(file)
+      and of == path
+      and last leases.Leases.allow_opening(_, inode) returned true
+      and inode == u64.wrap(file.inode)
+  }
 
   var seen = leases.watch()
   found = file_details.metadata(path, follow: true) else fail io.error(path, :missing)

@@ -57,8 +57,26 @@ fn what_is_left(
   }
 
   var left = by_subject(assess(target, after, policy).shortfalls)
-  for each in named { _ = left.swap_remove(:file(each.before)) }
-  for each in named {
+  for at, each in named {
+    invariant every subject: Subject {
+      left.has(subject)
+        == (falls_short(target, after, subject)
+          and not named[..at].any(done => subject == :file(done.before)))
+    }
+
+    _ = left.swap_remove(:file(each.before))
+  }
+
+  spec others = left
+  for at, each in named {
+    invariant every subject: Subject {
+      left.has(subject)
+        == (others.has(subject)
+          or named[..at].any(
+            done => subject == :file(done.before) and not after.files.has(done.after)
+          ))
+    }
+
     if after.files.has(each.after) { continue }
     has_namesake = after.files.any((_, file) => bare_path(file.path) == bare_path(each.path))
     left[:file(each.before)] = :missing_file(each.after, each.path, has_namesake)

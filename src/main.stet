@@ -174,7 +174,20 @@ data Measurement {
   text: Text,
 }
 
-fn measure(twins: Twins, options: Options, wording: Report) -> Measurement {
+fn measure(twins: Twins, options: Options) -> Measurement {
+  claim if succeeds { result.assessment.is_ready == has_seen_ready(options) }
+  claim if succeeds {
+    Selection.target.calls.size == 1
+      and Selection.paired.calls.size == 1
+      and observe_present.calls.size == 1
+      and observe_standby.calls.size == 1
+      and identical(Selection.target.calls[0].result, some(result.target))
+      and identical(Selection.paired.calls[0].result, some(result.paired))
+      and identical(observe_present.calls[0].result, some(result.view))
+      and last observe_present returned view
+      and identical(view, result.view)
+  }
+
   // Rule 8 of NOTES.md.
   claim if succeeds and result.assessment.is_ready and twins.active is :saved(saved) {
     last observe_present returned view and every id, file in saved.snapshot.files {
@@ -189,6 +202,7 @@ fn measure(twins: Twins, options: Options, wording: Report) -> Measurement {
     :saved(saved) => saved.snapshot
   }
 
+  wording = options.wording()
   heading = match twins.active {
     :live(_) => wording.heading("Active", options.active_pid(), active)
     :saved(saved) => wording.baseline_heading(saved)
@@ -217,7 +231,17 @@ fn stamp_shortfalls(twins: Twins, before: Measurement) -> Map<FileId, Stamp> {
   }
 }
 
+// Returns each --require whose file the active process didn't hold before the warmup.
 fn only_required(options: Options, before: Measurement, after: Selection) -> List<Named> {
+  claim every each in result { not before.active.holds(each.before) }
+  claim every each in result {
+    any at, file in options.required {
+      each.path == file.text()
+        and before.view.selection.named.get(at) == each.before
+        and after.named.get(at) == each.after
+    }
+  }
+
   var named = List<Named>()
   for at, file in options.required {
     id = before.view.selection.named[at]
@@ -228,18 +252,36 @@ fn only_required(options: Options, before: Measurement, after: Selection) -> Lis
   named
 }
 
+// A required file is compared as one, even if it's a device or a memfd.
+fn with_named(paired: Set<FileId>, named: [Named]) -> Set<FileId> {
+  claim every id: FileId {
+    result.has(id) == (paired.has(id) or named.any(each => each.after == id))
+  }
+
+  paired.union(Set.of(named.map(each => each.after)))
+}
+
 fn find_effects(
   options: Options,
-  before: Measurement,
+  earlier: Measurement,
   later: View,
   policy: Policy,
 ) -> List<Effect> {
-  named = only_required(options, before, later.selection)
-  paired = before.paired.union(Set.of(named.map(each => each.after)))
+  claim before cures.effects(target, first, second, named, _) {
+    last only_required(given, from, to) returned listed
+      and identical((given, from, to, listed), (options, earlier, later.selection, named))
+      and identical(target, earlier.target)
+      and identical(first, earlier.view.standby.pairing(earlier.paired))
+      and last with_named(paired, added) returned all_paired
+      and identical((paired, added), (earlier.paired, named))
+      and identical(second, later.standby.pairing(all_paired))
+  }
+
+  named = only_required(options, earlier, later.selection)
   cures.effects(
-    before.target,
-    before.view.standby.pairing(before.paired),
-    later.standby.pairing(paired),
+    earlier.target,
+    earlier.view.standby.pairing(earlier.paired),
+    later.standby.pairing(with_named(earlier.paired, named)),
     named,
     policy,
   )
@@ -253,7 +295,7 @@ fn examine(options: Options) -> Assessment {
   wording = options.wording()
   twins = find_twins(options)
   if options.resume { resume_standby(twins, options) }
-  before = measure(twins, options, wording)
+  before = measure(twins, options)
 
   // This comes ahead of any printing, which may wait while the active process moves on.
   stamps = if options.warmup is none {
@@ -273,7 +315,7 @@ fn examine(options: Options) -> Assessment {
   status = warmup.run(shell_line, options.standby, options.warmup_timeout else forever)
 
   // The active process is read again too, since it may have moved on to other files.
-  after = measure(twins, options, wording)
+  after = measure(twins, options)
   later = survey.revisit(before.active, stamps, twins.standby, after.view)
   effects = find_effects(options, before, later, wording.policy)
   io.write_stdout("\n{wording.warmup(status, effects)}\n{after.text}")
@@ -370,21 +412,30 @@ fn check(options: Options) -> u8 {
       and has_read_twins(options)
   }
 
-  claim before cures.effects(target, earlier, later, _, _) {
+  claim never uses cures.effects except [find_effects]
+  claim before find_effects(given, _, _, _) {
     warmup.run returned _
+      and identical(given, options)
       and observe_standby.calls.size == 2
-      and Selection.target.calls.size >= 1
-      and identical(Selection.target.calls[0].result, some(target))
-      and Selection.paired.calls.size >= 1
-      and Selection.paired.calls[0].result is some(paired)
-      and observe_present.calls.size == 2
-      and observe_present.calls[0].result is some(first)
-      and observe_present.calls[1].result is some(second)
-      and identical(first.standby.pairing(paired), earlier)
-      and identical(second.standby.pairing(paired), later)
       and has_read_twins(options)
   }
 
+  claim before find_effects(_, first, _, _) {
+    Selection.target.calls.size >= 1
+      and identical(Selection.target.calls[0].result, some(first.target))
+      and Selection.paired.calls.size >= 1
+      and identical(Selection.paired.calls[0].result, some(first.paired))
+      and observe_present.calls.size == 2
+      and identical(observe_present.calls[0].result, some(first.view))
+  }
+
+  claim before find_effects(_, _, later, _) {
+    last observe_present returned second
+      and last survey.revisit(_, _, _, given) returned revisited
+      and identical((given, revisited), (second, later))
+  }
+
+  claim before survey.stamp_files(_, _, _) { warmup.run never called }
   claim before Report.warmup(_, _, shown) {
     last cures.effects returned effects and shown == effects
   }

@@ -253,6 +253,13 @@ pub fn stamp_files(ids: [FileId], active: Process?, held: Snapshot) -> Map<FileI
   stamps
 }
 
+// Whether the file that has this inode has been looked for, and wasn't found to be another.
+spec fn may_be_unchanged(id: FileId, stamp: Stamp) -> Bool {
+  any locate(of, _, _, _) returned found {
+    of == id and not (found is some(now) and likeness(stamp, now.stamp) == :other)
+  }
+}
+
 // Makes a view from after a warmup fit to compare with the files from before it. A file that can't
 // be told from the one that was stamped is taken for it.
 pub fn revisit(
@@ -264,10 +271,7 @@ pub fn revisit(
   // Rule 6: the standby doesn't hold a file just by holding its inode.
   claim if succeeds {
     every id, stamp in stamps {
-      id.is_successor or not result.standby.holds(id) or any locate(of, _, _, _) returned found {
-        of == id
-          and (found is none or (found is some(now) and likeness(stamp, now.stamp) != :other))
-      }
+      if result.standby.holds(id) and not id.is_successor { may_be_unchanged(id, stamp) }
     }
   }
 
@@ -298,6 +302,10 @@ pub fn revisit(
 
   var reused = Set<FileId>(), lengths = seen.standby.lengths
   for id, stamp in stamps {
+    invariant every done, earlier_stamp in stamps {
+      _rest.has(done) or reused.has(done) or may_be_unchanged(done, earlier_stamp)
+    }
+
     names = earlier.files.get(id)?.paths() else []
     found = locate(id, standby?.pid, seen.standby, names) else continue
     match likeness(stamp, found.stamp) {
