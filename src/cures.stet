@@ -99,6 +99,8 @@ pub fn effects(
     result.any(effect => effect.before.subject() == subject) == falls_short(target, before, subject)
   }
 
+  claim result.map(effect => effect.before) == assess(target, before, policy).shortfalls
+
   // It's cured just when the standby no longer lacks that.
   claim every effect in result {
     (effect.outcome is :cured) == not is_left(effect.before.subject(), target, after, named)

@@ -217,6 +217,14 @@ fn measure(twins: Twins, options: Options) -> Measurement {
   }
 
   assessment = assess(target, standby.pairing(paired), wording.policy)
+
+  // Without this step, the search for the first claim's proof takes half a minute.
+  prove assessment.load_time.micros() == micros_to_load(target, standby.pairing(paired), Policy {
+    fault_time: options.fault_time,
+    read_time: options.read_time,
+    max_load: options.max_load,
+  })
+
   text =
     heading + wording.heading("Standby", options.standby, standby) + wording.findings(assessment)
   Measurement { paired, active, target, view, assessment, text }
