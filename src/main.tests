@@ -716,3 +716,18 @@ test "nothing is resumed without --resume, or if a twin is gone or anything is r
   expect run("1 42") == 1 and Stdout.out.ends_with("the standby is stopped\n")
   expect ProcessControl.signal_exact never called
 }
+
+test "a check that's refused runs no warmup and resumes nothing, whatever else is asked for" {
+  io.save("extra.db", "12 High Street\n")
+  io.save("empty.baseline", "")
+  (arguments, message) = each(
+    ("2147483647 2147483646 --require extra.db --warmup replace", "gone"),
+    ("--save busy.baseline 2147483647 --require extra.db", "no other option"),
+    ("--baseline empty.baseline 2147483646 --resume --require extra.db", "empty.baseline"),
+    ("2147483647 2147483647 --resume", "own standby"),
+  )
+
+  expect run(arguments) == 2 and Stdout.out == "" and Exec.calls.is_empty()
+  expect Log.lines.any(line => line.contains(message))
+  expect ProcessControl.signal_exact never called
+}
