@@ -48,8 +48,8 @@ In a live check, a page that the active process has from the page cache costs th
 fault, and any other cold page costs a read too. So a warmup has to make the standby itself touch
 its pages, and `cat` on the file won't cure them.
 
-A `--require` file that the active process didn't hold is cured just when the standby afterward holds
-the file that the path then names. Any other file is only cured by that same file.
+A `--require` file that the active process didn't hold is cured just when the standby afterward
+holds the file that the path then names. Any other file is only cured by that same file.
 
 ## Baselines
     tmp/main --save busy.baseline $active
@@ -114,8 +114,9 @@ If the standby holds the inode of such a required file of a baseline's, the chec
 exits with 2. `--ignore` gets past it. A disk image that's mounted in place of its own clone can't
 be told from it.
 
-If the active process lets go of such a deleted file during a warmup, and the standby opens a new one
-that's given the same inode, a live check lists the old one as cured. The verdict isn't affected.
+If the active process lets go of such a deleted file during a warmup, and the standby opens a new
+one that's given the same inode, a live check lists the old one as cured. The verdict isn't
+affected.
 
 **The page cache** is only shown by Linux to root, a file's owner and those who may write it. For
 anyone else none of that file counts as cached: a save records none, so none is found evicted, and a
@@ -268,6 +269,7 @@ active process would get SIGCHLD.
 **Also only tested:** parsing /proc, decoding a pagemap's entries, telling which file a mapping or a
 descriptor is of, adding up private memory, describing sockets and other resources, parsing the
 options, and the report's other lines. The scripts in test/ use real processes, with up to a
-terabyte mapped or 60,000 mappings. Swap, frozen control groups, namespaces, core dumps, and hidden
-processes or denied reads are tested only against a fake /proc. Nothing is tested on btrfs or
-overlayfs, and baselines of real files are tested only on ext4, with no block device.
+terabyte mapped or 60,000 mappings. One in slow/, which is run by hand, has 10,000 locked files.
+Swap, frozen control groups, namespaces, core dumps, and hidden processes or denied reads are tested
+only against a fake /proc. Nothing is tested on btrfs or overlayfs, and baselines of real files are
+tested only on ext4, with no block device.
