@@ -128,7 +128,7 @@ later one. All of its saved pages then count, even if it has shrunk.
 
 **Locks and leases.** To look at the cache, the checker opens the file itself, which a watcher can
 notice, and which takes the right to read it. That's no hindrance to a lock or a read lease, but it
-would break a write lease. So it first watches /proc/locks for 10ms, and looks again before each
+would break a write lease. So it first watches /proc/locks for 20ms, and looks again before each
 file. If it ever sees a write lease on that inode number, it leaves the file closed, takes its cache
 as hidden, and names it on standard error. A baseline's own file is refused for the same reason.
 

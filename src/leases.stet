@@ -2,8 +2,9 @@
 import io
 import tasks
 
-// A process that keeps dropping a lease and taking it again may have none at any one look.
-const watch_time = 10ms
+// A process that keeps dropping a lease and taking it again may have none at any one look, or on
+// a loaded machine for over 10ms.
+const watch_time = 20ms
 const min_looks = 3
 const look_interval = 1ms
 

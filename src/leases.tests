@@ -17,7 +17,7 @@ test leased_inode {
 
 test "a lease that's held for any 2ms of the watch keeps its file closed, and no other" {
   sim.set_max_delay(0ms)
-  start = 1ms * each(0..=8)
+  start = 1ms * each(0..=18)
   var (leases, _) = tasks.all(
     () => watch(),
     () => {
