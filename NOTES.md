@@ -2,8 +2,8 @@
 
 ## Open questions about the spec
 - **Are the instants that Linux leaves in rules 3 and 15 acceptable?** The ticket allows one for a
-  lease. There's another, of a microsecond, for a lock that's closed and taken again just as its
-  descriptor is looked at, even in a live check. README.md gives both.
+  lease. There's another, of a microsecond, for a lock or a lease that's closed and taken again just
+  as its descriptor is looked at, even in a live check. README.md gives both.
 
 ## Rules that must always hold
 1. A standby that is stopped is never called ready.

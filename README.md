@@ -139,10 +139,12 @@ Linux has no way to make that safe for a lease that was never seen:
 - In a PID namespace, /proc/locks leaves out a lease whose taker is outside it, or has exited.
 
 Also, whenever any program looks at a descriptor in /proc, even `ls`, Linux keeps it open for about
-a microsecond. If a twin closes it just then, and at once locks the file again without waiting, it's
-refused. So the checker waits up to 2ms for a twin to go to sleep, and looks at its descriptors
-then. A C loop that locks a file every millisecond came through 90,000 checks. That's less help to
-a twin with many descriptors or busy threads, or one that sleeps much more or less often.
+a microsecond. If a twin closes it just then, its locks last that much longer. Should it open the
+file again at once, it's refused a lock that it won't wait for, or breaks its own write lease and
+gets SIGIO. This goes for live checks too. So the checker waits up to 2ms for a twin to go to sleep,
+and looks at its descriptors then. A loop that reopens a file every millisecond came through 90,000
+checks, but with every core overloaded it was hit in about one of 7,000. The wait is also less help
+to a twin with many descriptors or busy threads. A twin that keeps its file open is never hit.
 
 Save and check from the same PID and time namespaces, since the saved process is known by its ID and
 start time. If the disk fails as a save syncs the folder, it exits with 2 though the new baseline is
@@ -269,7 +271,7 @@ active process would get SIGCHLD.
 **Also only tested:** parsing /proc, decoding a pagemap's entries, telling which file a mapping or a
 descriptor is of, adding up private memory, describing sockets and other resources, parsing the
 options, and the report's other lines. The scripts in test/ use real processes, with up to a
-terabyte mapped or 60,000 mappings. One in slow/, which is run by hand, has 10,000 locked files.
-Swap, frozen control groups, namespaces, core dumps, and hidden processes or denied reads are tested
-only against a fake /proc. Nothing is tested on btrfs or overlayfs, and baselines of real files are
-tested only on ext4, with no block device.
+terabyte mapped or 60,000 mappings. Those in slow/, which are run by hand, have 10,000 locked files,
+and a twin that reopens its file with no pause. Swap, frozen control groups, namespaces, core dumps,
+and hidden processes or denied reads are tested only against a fake /proc. Nothing is tested on
+btrfs or overlayfs, and baselines of real files are tested only on ext4, with no block device.

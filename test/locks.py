@@ -27,7 +27,7 @@ KINDS = {
 }
 
 # Each way to let go of it, which leaves the file open to be locked again.
-REOPEN = "file = os.open('addresses.db', mode)"
+REOPEN = "pause(); file = os.open('addresses.db', mode)"
 ENDINGS = {
     "closing": f"os.close(file); {REOPEN}",
     "unlocking": "{drop}",
@@ -36,6 +36,11 @@ ENDINGS = {
 }
 
 LOOP = """
+def pause():
+    end = time.monotonic() + {pause}
+    while time.monotonic() < end:
+        pass
+
 def loop(mode):
     {reopen}
     while True:
@@ -50,18 +55,19 @@ threading.Thread(target=loop, args=[os.{mode}], daemon=True).start()
 """
 
 
-def locking_twin(kind, ending):
+def locking_twin(kind, ending, pause):
     mode, line, take, drop = KINDS[kind]
     end = ENDINGS[ending].format(drop=line.format(f"fcntl.{drop}"))
-    loop = LOOP.format(reopen=REOPEN, take=line.format(f"fcntl.{take}"), end=end, mode=mode)
+    loop = LOOP.format(reopen=REOPEN, take=line.format(f"fcntl.{take}"), end=end, mode=mode,
+                       pause=pause)
     return Twin(*PREPARE, f"exec({loop!r})")
 
 
-def a_twin_that_keeps_locking_a_file_is_never_refused(kind, ending, times):
+def a_twin_that_keeps_locking_a_file_is_never_refused(kind, ending, times, pause):
     active, idle = Twin(*PREPARE, "index = open('addresses.db', 'rb')"), Twin(*PREPARE)
     save(active)
     active.end()
-    twin = locking_twin(kind, ending)
+    twin = locking_twin(kind, ending, pause)
 
     # The twin only has addresses.db open most of the time, so another file settles the verdict.
     lacking = ("--require", "busy.baseline")
@@ -80,6 +86,9 @@ def a_twin_that_keeps_locking_a_file_is_never_refused(kind, ending, times):
     twin.end()
 
 
-for kind, ending in itertools.product(KINDS, ENDINGS):
-    is_tickets = kind in ("flock", "write lease") and ending == "closing"
-    a_twin_that_keeps_locking_a_file_is_never_refused(kind, ending, 100 if is_tickets else 10)
+if __name__ == "__main__":
+    for kind, ending in itertools.product(KINDS, ENDINGS):
+        # The pause outlasts the microsecond that README.md says Linux leaves, which a loaded
+        # machine would sometimes hit. slow/reopening.py has none.
+        times = 100 if kind in ("flock", "write lease") and ending == "closing" else 10
+        a_twin_that_keeps_locking_a_file_is_never_refused(kind, ending, times, pause=50e-6)
