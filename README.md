@@ -224,7 +224,7 @@ A script checks that a real active process gets no signal, is never woken, and k
 positions, unread data, locks and leases, also when the warmup fails or times out, or the checker is
 killed during it, and in a save or a check against one.
 
-**Locks (15).** Proved: a file's cache is only looked at, and a baseline only read, if the watch for
+**Locks (3).** Proved: a file's cache is only looked at, and a baseline only read, if the watch for
 leases has just allowed it. That the watch sees a lease is only tested. A script has real twins keep
 taking each kind of lock and lease, through saves and checks.
 
@@ -232,7 +232,7 @@ taking each kind of lock and lease, through saves and checks.
 A twin that isn't found in /proc at the start is only called gone if the kernel has no such process.
 That a denied or garbled file makes those fail is only tested.
 
-**Baselines (8, 9, 10).** Proved:
+**Baselines (2, 8, 9).** Proved:
 - A standby is only ready if it holds the inode of each required file of the baseline, and the file
   with that inode was seen to have the saved handle or birth time. That an unchanged or renamed file
   is recognized is only tested.
@@ -252,7 +252,7 @@ These take the baseline's word for what was saved. That a save records all of th
 and pages, with the right boot and time, is only tested. So are reading back just what was saved,
 and telling the saved process from a later one with its ID.
 
-**Resuming (3, 11 to 14).** Proved:
+**Resuming (3, 10, 11).** Proved:
 - Apart from the warmup, nothing is signaled without `--resume`. With it, signals are only sent once
   the baseline and each `--require` were accepted, and the standby and any live twin were seen to be
   there. They come before the standby is measured.

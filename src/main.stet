@@ -188,7 +188,7 @@ fn measure(twins: Twins, options: Options) -> Measurement {
       and identical(view, result.view)
   }
 
-  // Rule 8 of NOTES.md.
+  // Rule 2 of NOTES.md.
   claim if succeeds and result.assessment.is_ready and twins.active is :saved(saved) {
     last observe_present returned view and every id, file in saved.snapshot.files {
       if view.selection.keeps(id, file) {
@@ -454,7 +454,7 @@ fn check(options: Options) -> u8 {
     fails and warmup.run never called and io.write_stdout never called
   }
 
-  // Rule 13 of NOTES.md. Resuming comes after each refusal, and before any measurement.
+  // Rule 11 of NOTES.md. Resuming comes after each refusal, and before any measurement.
   claim resume.run.calls.size <= 1
   claim before resume.run(standby, active) {
     options.resume

@@ -335,7 +335,7 @@ pub fn cold_pages(
   cold
 }
 
-// Rule 9 of NOTES.md: no page that would have to be read is passed off as only a fault.
+// Rule 8 of NOTES.md: no page that would have to be read is passed off as only a fault.
 pub proof fn only_a_cached_page_is_spared(
   active: FilePages,
   standby: FilePages,

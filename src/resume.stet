@@ -121,7 +121,7 @@ fn watch(edit attempts: List<Attempt>) {
 
 // Returns an attempt for each stopped member of the group, in order of ID.
 pub fn run(standby: Process, active: Process) -> List<Attempt> {
-  // Rule 11 of NOTES.md: it's seen stopped before the look that finds it running.
+  // Rule 10 of NOTES.md: it's seen stopped before the look that finds it running.
   claim before look_at(member) { was_seen_stopped(member) }
   claim if succeeds {
     every attempt in result {
@@ -129,7 +129,7 @@ pub fn run(standby: Process, active: Process) -> List<Attempt> {
     }
   }
 
-  // Rules 3 and 14: the only signal is SIGCONT, to a process that was just seen stopped, and not
+  // Rules 3 and 11: the only signal is SIGCONT, to a process that was just seen stopped, and not
   // by a debugger. The active process neither gets it nor hears of it.
   claim before ProcessControl.signal_exact(pid, start_time, signal) {
     signal == :cont
@@ -154,7 +154,7 @@ pub fn run(standby: Process, active: Process) -> List<Attempt> {
       }
   }
 
-  // Rule 12.
+  // Rule 11: it's in the standby's process group.
   claim before ProcessControl.signal_exact(pid, _, _) {
     pid == standby.pid
       or (last Kernel.group_of(pid) returned some(group)

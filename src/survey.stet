@@ -32,7 +32,7 @@ pub fn add_cached(edit pages: FilePages, found: Sighting, name: Str, edit watche
     }
   }
 
-  // Rule 15: a file is only opened if no lease has been seen on it.
+  // Rule 3: a file is only opened if no lease has been seen on it.
   claim before Kernel.cached_runs(_, id) {
     last Leases.allow_opening(_, inode) returned true and inode == id.inode
   }
@@ -184,14 +184,14 @@ fn with_latest_state(standby: Process?, held: Snapshot) -> Snapshot {
 // Makes a view fit to compare with a baseline. The cache and sizes are measured, and a file only
 // keeps a saved file's identity if it may be that file.
 pub fn reconcile(saved: Baseline, standby: Process?, seen: View) -> View {
-  // Rule 8: the standby doesn't hold a required file just by holding its inode.
+  // Rule 2: the standby doesn't hold a required file just by holding its inode.
   claim if succeeds {
     every id, file in saved.snapshot.files {
       if result.selection.keeps(id, file) and result.standby.holds(id) { was_recognized(saved, id) }
     }
   }
 
-  // Rule 9: nothing is assumed to be cached, and a successor's pages don't count.
+  // Rule 8: nothing is assumed to be cached, and a successor's pages don't count.
   claim if succeeds {
     every id: FileId, page: Int {
       result.standby.cache_of(id).lacks(page)
