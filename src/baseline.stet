@@ -28,6 +28,9 @@ pub table Refusal | text: Str {
   of_standby      | "is of the standby itself"
 }
 
+// A refusal, with the file's name as the operator gave it.
+pub data Refused { name: Text, reason: Refusal }
+
 // The file has this line, then the encoded Baseline, and then the SHA-256 of both.
 const first_line = "standby-warm baseline\0\n"
 const digest_size = 32

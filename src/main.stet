@@ -3,72 +3,23 @@ import file_details
 import glue
 import io
 import system
-import ./baseline { Baseline, Refusal }
+import ./baseline { Baseline, Refusal, Refused }
 import ./cures { Effect, Named }
 import ./freezer { HiddenGroup }
 import ./kernel { Kernel, Stamp }
 import ./observe
+import ./options as command_line { Arguments, Command, Options }
 import ./process { Pid, Process, Unreadable }
-import ./readiness { Assessment, Policy, TimeSpan, assess, micros_to_load }
+import ./readiness { Assessment, Policy, assess, micros_to_load }
 import ./report { Report }
 import ./resume
-import ./selection { FullPath, Selection }
+import ./selection { Selection }
 import ./snapshot { FileId, Snapshot }
 import ./survey { Unidentified, View }
 import ./warmup
 
-// Says whether a standby process could take over quickly from its active twin. Exits with 0 if it's
-// ready, 1 if it isn't, and 2 if that couldn't be checked.
-//
-// To record the active process as a baseline: standby-warm --save FILE ACTIVE_PID
-data Options {
-  active: Pid?,
-  standby: Pid,
-  save: cli.File?,  // where to record the active process. It takes no other option
-  baseline: cli.File?,  // a saved record to check against, in place of ACTIVE_PID
-  max_age: TimeSpan?,  // how old the baseline may be
-  required: List<cli.File>,  // a file that the standby has to hold, even if its twin doesn't
-  ignored: List<FullPath>,  // a file or a folder to leave out of the comparison
-  resume: Bool,  // first wake the stopped processes in the standby's process group
-  warmup: Text?,  // a shell line to run between two measurements, with $STANDBY_PID set
-  warmup_timeout: TimeSpan?,  // how long the warmup may take
-  max_load: TimeSpan = 1s,  // the longest loading time that counts as ready
-  fault_time: TimeSpan = 1us,  // what it takes to map one cold page
-  read_time: TimeSpan = 100us,  // what it takes to read one page from disk or swap
-}
-  where active != standby, "a process can't be its own standby",
-    active is none or save is none, "--save takes only ACTIVE_PID",
-    active is none or baseline is none, "--baseline takes only STANDBY_PID",
-    max_age is none or baseline is not none, "--max-age needs --baseline",
-    active is not none or save is not none or baseline is not none,
-    "too few arguments for ACTIVE_PID STANDBY_PID: expected 2"
-
-Options is cli.Cli {
-  active as "ACTIVE_PID",
-  standby as "STANDBY_PID",
-  save as "--save FILE",
-  baseline as "--baseline FILE",
-  max_age as "--max-age TIME",
-  required as "--require FILE",
-  ignored as "--ignore PATH",
-  warmup as "--warmup COMMAND",
-  warmup_timeout as "--warmup-timeout TIME",
-  max_load as "--max-load TIME",
-  fault_time as "--fault-time TIME",
-  read_time as "--read-time TIME"
-}
-
-// A lone operand is read as the standby's ID, though with --save it's the active process's.
-fn Options.active_pid(self) -> Pid { @active else @standby }
-
-fn Options.wording(self) -> Report {
-  policy = Policy { fault_time: @fault_time, read_time: @read_time, max_load: @max_load }
-  Report { policy, page_size: Kernel.page_size() }
-}
-
-// Options can't show that one was given its default value, so this looks at the arguments.
-fn has_option_besides_save() -> Bool {
-  Env.args().any(word => word.starts_with("--") and word != "--" and not word.starts_with("--save"))
+fn wording_for(options: Options) -> Report {
+  Report { policy: options.policy, page_size: Kernel.page_size() }
 }
 
 const ready_code: u8 = 0
@@ -76,16 +27,16 @@ const not_ready_code: u8 = 1
 const unchecked_code: u8 = 2
 
 // With no active process, there's nothing to compare a standby with.
-type ActiveGone {}
+type ActiveGone { pid: Pid }
 
-fn observe_active(active: Process?) -> Snapshot {
+fn observe_active(active: Process) -> Snapshot {
   claim if succeeds { result.state != :exited }
   claim if succeeds {
     last observe.snapshot_of(of) returned seen and active == of and identical(result, seen)
   }
 
-  found = observe.snapshot_of(active else fail ActiveGone {})
-  if found.state == :exited { fail ActiveGone {} }
+  found = observe.snapshot_of(active)
+  if found.state == :exited { fail ActiveGone { pid: active.pid } }
   found
 }
 
@@ -127,20 +78,25 @@ fn read_selection(options: Options) -> Selection {
 }
 
 // What the standby is held against.
-type Reference = live(Process?) | saved(Baseline)
+type Reference = live(Process) | saved(Baseline)
 
 // Each twin is found once, so that a later process with the same ID isn't taken for it.
 data Twins { active: Reference, standby: Process? }
 
 fn find_twins(options: Options) -> Twins {
-  if options.baseline is some(file) {
-    standby = process.find(options.standby)
-    return Twins { active: :saved(baseline.load(file.path(), standby, options.max_age)), standby }
-  }
+  match options.active {
+    :live(pid) => {
+      (active, standby) = (process.find(pid), process.find(options.standby))
+      Twins { active: :live(active else fail ActiveGone { pid }), standby }
+    }
+    :saved(file, max_age) => {
+      standby = process.find(options.standby)
+      saved = baseline.load(file.path(), standby, max_age) catch Refusal(reason) {
+        fail Refused { name: file.text(), reason }
+      }
 
-  Twins {
-    active: :live(process.find(options.active_pid())),
-    standby: process.find(options.standby),
+      Twins { active: :saved(saved), standby }
+    }
   }
 }
 
@@ -148,7 +104,7 @@ fn find_twins(options: Options) -> Twins {
 fn resume_standby(twins: Twins, options: Options) {
   standby = twins.standby else return
   active = match twins.active {
-    :live(found) => found else return
+    :live(found) => found
     :saved(saved) => saved.process
   }
 
@@ -202,10 +158,10 @@ fn measure(twins: Twins, options: Options) -> Measurement {
     :saved(saved) => saved.snapshot
   }
 
-  wording = options.wording()
+  wording = wording_for(options)
   heading = match twins.active {
-    :live(_) => wording.heading("Active", options.active_pid(), active)
-    :saved(saved) => wording.baseline_heading(saved)
+    :live(process) => report.heading("Active", process.pid, active, wording.page_size)
+    :saved(saved) => report.baseline_heading(saved, wording.page_size)
   }
 
   view = observe_present(twins, options)
@@ -219,14 +175,12 @@ fn measure(twins: Twins, options: Options) -> Measurement {
   assessment = assess(target, standby.pairing(paired), wording.policy)
 
   // Without this step, the search for the first claim's proof takes half a minute.
-  prove assessment.load_time.micros() == micros_to_load(target, standby.pairing(paired), Policy {
-    fault_time: options.fault_time,
-    read_time: options.read_time,
-    max_load: options.max_load,
-  })
+  prove assessment.load_time.micros()
+    == micros_to_load(target, standby.pairing(paired), options.policy)
 
-  text =
-    heading + wording.heading("Standby", options.standby, standby) + wording.findings(assessment)
+  text = heading
+    + report.heading("Standby", options.standby, standby, wording.page_size)
+    + wording.findings(assessment)
   Measurement { paired, active, target, view, assessment, text }
 }
 
@@ -300,7 +254,7 @@ fn examine(options: Options) -> Assessment {
   claim if succeeds { has_read_twins(options) }
   claim if succeeds { result.is_ready == has_seen_ready(options) }
 
-  wording = options.wording()
+  wording = wording_for(options)
   twins = find_twins(options)
   if options.resume { resume_standby(twins, options) }
   before = measure(twins, options)
@@ -320,7 +274,7 @@ fn examine(options: Options) -> Assessment {
     return before.assessment
   }
 
-  status = warmup.run(shell_line, options.standby, options.warmup_timeout else forever)
+  status = warmup.run(shell_line, options.standby, options.warmup_timeout)
 
   // The active process is read again too, since it may have moved on to other files.
   after = measure(twins, options)
@@ -339,15 +293,16 @@ spec fn is_reference(
   seen: View,
   view: View,
 ) -> Bool {
-  if options.baseline is some(file) {
+  if options.active is :saved(file, limit) {
     last baseline.load(path, against, max_age) returned saved
       and path == file.path()
-      and identical((against, max_age, active), (standby, options.max_age, saved.snapshot))
+      and identical((against, max_age, active), (standby, limit, saved.snapshot))
       and last survey.reconcile(to, of, given) returned reconciled
       and identical((to, of, given, reconciled), (saved, standby, seen, view))
   } else {
     last observe_active(of) returned live
-      and of?.pid == (options.active else options.standby)
+      and options.active is :live(pid)
+      and of.pid == pid
       and identical((active, view), (live, seen))
   }
 }
@@ -371,18 +326,13 @@ spec fn has_read_twins(options: Options) -> Bool {
 
 // Rules 1, 2 and 5 of NOTES.md, as they stand by the latest snapshots.
 spec fn has_seen_ready(options: Options) -> Bool {
-  policy = Policy {
-    fault_time: options.fault_time,
-    read_time: options.read_time,
-    max_load: options.max_load,
-  }
-
+  policy = options.policy
   last Selection.target returned target
     and last observe_present returned View { standby, .. }
     and last Selection.paired returned paired
     and standby.state == :running
     and (every id, _ in target.files { standby.pairing(paired).files.has(id) })
-    and micros_to_load(target, standby.pairing(paired), policy) <= options.max_load.micros()
+    and micros_to_load(target, standby.pairing(paired), policy) <= policy.max_load.micros()
 }
 
 fn check(options: Options) -> u8 {
@@ -404,7 +354,7 @@ fn check(options: Options) -> u8 {
     after warmup.run returned _ {
       observe_standby returned _
         and read_selection returned _
-        and if options.baseline is none {
+        and if options.active is :live(_) {
           observe_active returned _
         } else {
           survey.reconcile returned _
@@ -461,10 +411,8 @@ fn check(options: Options) -> u8 {
       and standby.pid == options.standby
       and read_selection returned _
       and observe_standby never called
-      and if options.baseline is none {
-        active.pid == (options.active else options.standby)
-          and last Process.state(active) returned state
-          and state != :exited
+      and if options.active is :live(pid) {
+        active.pid == pid and last Process.state(active) returned state and state != :exited
       } else {
         last baseline.load returned saved and active == saved.process
       }
@@ -476,7 +424,7 @@ fn check(options: Options) -> u8 {
     warmup.run called or (last observe_present returned view and view.standby.state == :exited)
   }
 
-  claim before warmup.run(_, _, timeout) { timeout == (options.warmup_timeout else forever) }
+  claim before warmup.run(_, _, timeout) { timeout == options.warmup_timeout }
 
   // A warmup that was given the other ID would do to the active process what's meant for its twin.
   claim before warmup.run(line, pid, _) { options.warmup == line and pid == options.standby }
@@ -486,28 +434,30 @@ fn check(options: Options) -> u8 {
   if found.is_ready { ready_code } else { not_ready_code }
 }
 
-fn save(file: cli.File, options: Options) {
+fn save(file: cli.File, pid: Pid) {
   // Nothing can fail once the file has been replaced.
   claim succeeds == baseline.save returned _
 
-  active = process.find(options.active_pid()) else fail ActiveGone {}
-  saved = survey.record(active) else fail ActiveGone {}
-  baseline.save(file.path(), saved)
-  heading = options.wording().heading("Active", active.pid, saved.snapshot)
+  active = process.find(pid) else fail ActiveGone { pid }
+  saved = survey.record(active) else fail ActiveGone { pid }
+  baseline.save(file.path(), saved) catch Refusal(reason) {
+    fail Refused { name: file.text(), reason }
+  }
+
+  heading = report.heading("Active", pid, saved.snapshot, Kernel.page_size())
   io.write_stdout(heading + "SAVED\n") catch e {
     io.print_error("standby-warm: it was saved, but that couldn't be printed: {e.unquoted()}")
   }
 }
 
-fn save_or_check(options: Options) -> u8 {
-  file = options.save else return check(options)
-  save(file, options)
-  0
-}
-
-fn misuse(message: LogLine) -> u8 {
-  _ = cli.report(cli.invalid("standby-warm", message))
-  unchecked_code
+fn save_or_check(command: Command) -> u8 {
+  match command {
+    :check(options) => check(options)
+    :save(file, active) => {
+      save(file, active)
+      0
+    }
+  }
 }
 
 fn main() -> u8 {
@@ -524,9 +474,9 @@ fn main() -> u8 {
   claim never uses Kernel.cached_runs except [survey.add_cached]
 
   // There's no other way to a verdict. Only a save, and --help inside cli.read, also exit with 0.
-  claim result == 2 or any cli.read<Options>(_, _, _, _, _) returned options {
-    if options.save is none {
-      last check(given) returned code and identical(given, options) and code == result
+  claim result == 2 or any cli.read<Arguments>(_, _, _, _, _) returned arguments {
+    if arguments.save is none {
+      last check(given) returned code and arguments.ask_for(given) and code == result
     } else {
       result == 0 and baseline.save returned _
     }
@@ -537,21 +487,15 @@ fn main() -> u8 {
   claim never uses Exit except [cli.read]
   claim never uses Stdout except [check, save, cli.read, cli.report]
 
-  options = cli.read<Options>("standby-warm") catch e {
-    is_save = Env.args().any(word => word.starts_with("--save"))
-    if is_save and "{e}".contains("STANDBY_PID") { return misuse("--save takes one ACTIVE_PID") }
+  command = command_line.read() catch e {
     _ = cli.report(e)
     return unchecked_code
   }
 
-  if options.save is not none and has_option_besides_save() {
-    return misuse("--save takes no other option")
-  }
-
-  save_or_check(options) catch e {
+  save_or_check(command) catch e {
     why: Text = match e {
-      ActiveGone(_) => "the active process, {options.active_pid()}, is gone"
-      Refusal(refusal) => "{(options.save else options.baseline)?.text() else "it"} {refusal.text}"
+      ActiveGone(gone) => "the active process, {gone.pid}, is gone"
+      Refused(refused) => "{refused.name} {refused.reason.text}"
       Unidentified(file) => "can't tell whether {file.path} is still the file that was saved"
       Unreadable(:garbled(file)) => "a process's {file} file couldn't be understood"
       Unreadable(:kernel_thread) => "a kernel thread can't be compared"

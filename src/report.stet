@@ -23,23 +23,27 @@ table state_text(state: State) -> Str {
   :exited  => "gone"
 }
 
-fn Report.size(self, pages: Int) -> Text { printf.format_size(pages * @page_size, :binary) }
+fn size_text(pages: Int, page_size: PageSize) -> Text {
+  printf.format_size(pages * page_size, :binary)
+}
 
-fn Report.holdings(self, found: Snapshot) -> Text {
+fn Report.size(self, pages: Int) -> Text { size_text(pages, @page_size) }
+
+fn holdings(found: Snapshot, page_size: PageSize) -> Text {
   var resident = Int(found.memory.resident)
   for _, file in found.files { resident += file.pages.resident_count() }
-  "{found.files.size.with_noun("file", "files")}, {@size(resident)} in memory"
+  "{found.files.size.with_noun("file", "files")}, {size_text(resident, page_size)} in memory"
 }
 
-pub fn Report.heading(self, role: Str, pid: Pid, found: Snapshot) -> Text {
+pub fn heading(role: Str, pid: Pid, found: Snapshot, page_size: PageSize) -> Text {
   if found.state == :exited { return "{role} {pid}: gone\n" }
-  "{role} {pid} ({safe(found.name)}): {state_text(found.state)}, {@holdings(found)}\n"
+  "{role} {pid} ({safe(found.name)}): {state_text(found.state)}, {holdings(found, page_size)}\n"
 }
 
-pub fn Report.baseline_heading(self, saved: Baseline) -> Text {
+pub fn baseline_heading(saved: Baseline, page_size: PageSize) -> Text {
   when = time.Timestamp.of(saved.saved_at.round_down(1s))
   "Baseline of {saved.process.pid} ({safe(saved.snapshot.name)}), saved {when}: "
-    + "{@holdings(saved.snapshot)}\n"
+    + "{holdings(saved.snapshot, page_size)}\n"
 }
 
 fn Report.cold_text(self, cold: Cold) -> Text {
