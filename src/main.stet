@@ -16,6 +16,7 @@ import ./resume
 import ./selection { Selection }
 import ./snapshot { FileId, Snapshot }
 import ./survey { Unidentified, View }
+import ./twins { ActiveGone, Observation, Reference, Twins }
 import ./warmup
 
 fn wording_for(options: Options) -> Report {
@@ -26,99 +27,14 @@ const ready_code: u8 = 0
 const not_ready_code: u8 = 1
 const unchecked_code: u8 = 2
 
-// With no active process, there's nothing to compare a standby with.
-type ActiveGone { pid: Pid }
-
-fn observe_active(active: Process) -> Snapshot {
-  claim if succeeds { result.state != :exited }
-  claim if succeeds {
-    last observe.snapshot_of(of) returned seen and active == of and identical(result, seen)
-  }
-
-  found = observe.snapshot_of(active)
-  if found.state == :exited { fail ActiveGone { pid: active.pid } }
-  found
-}
-
-fn observe_standby(standby: Process?) -> Snapshot {
-  claim if succeeds and standby is none { result.state == :exited }
-  claim if succeeds and standby is some(process) {
-    last observe.snapshot_of(of) returned seen and process == of and identical(result, seen)
-  }
-
-  observe.snapshot_of(standby else return Snapshot { state: :exited })
-}
-
-fn read_selection(options: Options) -> Selection {
-  claim if succeeds { result.ignored == options.ignored }
-  claim if succeeds {
-    every file in options.required {
-      any file_details.metadata(path, follows) returned some(found) {
-        path == file.path() and follows and result.required.has(FileId {
-          device: u64.wrap(found.device),
-          inode: u64.wrap(found.inode),
-        })
-      }
-    }
-  }
-
-  var required = Map<FileId, Text>(), named = List<FileId>()
-  for file in options.required {
-    found =
-      file_details.metadata(file.path(), follow: true) else fail io.error(file.path(), :missing)
-    if found.kind == :folder { fail io.error(file.path(), :is_folder) }
-
-    // Metadata holds these unsigned numbers in Ints.
-    id = FileId { device: u64.wrap(found.device), inode: u64.wrap(found.inode) }
-    required[id] = file.text()
-    named.push(id)
-  }
-
-  Selection { required, ignored: options.ignored, named }
-}
-
-// What the standby is held against.
-type Reference = live(Process) | saved(Baseline)
-
-// Each twin is found once, so that a later process with the same ID isn't taken for it.
-data Twins { active: Reference, standby: Process? }
-
-fn find_twins(options: Options) -> Twins {
-  match options.active {
-    :live(pid) => {
-      (active, standby) = (process.find(pid), process.find(options.standby))
-      Twins { active: :live(active else fail ActiveGone { pid }), standby }
-    }
-    :saved(file, max_age) => {
-      standby = process.find(options.standby)
-      saved = baseline.load(file.path(), standby, max_age) catch Refusal(reason) {
-        fail Refused { name: file.text(), reason }
-      }
-
-      Twins { active: :saved(saved), standby }
-    }
-  }
-}
-
 // If a twin is gone, this leaves it to the measurement to say so.
-fn resume_standby(twins: Twins, options: Options) {
-  standby = twins.standby else return
-  active = match twins.active {
-    :live(found) => found
-    :saved(saved) => saved.process
-  }
+fn resume_standby(pair: Twins, options: Options) {
+  standby = pair.standby else return
+  active = pair.active.process_to_spare() else return
 
-  if twins.active is :live(_) and active.state() == :exited { return }
-  _ = read_selection(options)  // A --require that's refused has to fail before anything is resumed.
+  // A --require that's refused has to fail before anything is resumed.
+  _ = selection.read(options.required, options.ignored)
   for attempt in resume.run(standby, active) { io.write_stdout(report.resumption(attempt)) }
-}
-
-fn observe_present(twins: Twins, options: Options) -> View {
-  seen = View { selection: read_selection(options), standby: observe_standby(twins.standby) }
-  match twins.active {
-    :live(_) => seen
-    :saved(saved) => survey.reconcile(saved, twins.standby, seen)
-  }
 }
 
 data Measurement {
@@ -130,44 +46,35 @@ data Measurement {
   text: Text,
 }
 
-fn measure(twins: Twins, options: Options) -> Measurement {
+fn measure(pair: Twins, options: Options) -> Measurement {
   claim if succeeds { result.assessment.is_ready == has_seen_ready(options) }
   claim if succeeds {
     Selection.target.calls.size == 1
       and Selection.paired.calls.size == 1
-      and observe_present.calls.size == 1
-      and observe_standby.calls.size == 1
+      and Reference.observe.calls.size == 1
+      and twins.observe_standby.calls.size == 1
       and identical(Selection.target.calls[0].result, some(result.target))
       and identical(Selection.paired.calls[0].result, some(result.paired))
-      and identical(observe_present.calls[0].result, some(result.view))
-      and last observe_present returned view
+      and identical(Reference.observe.calls[0].result?.view, some(result.view))
+      and last Reference.observe returned Observation { view, .. }
       and identical(view, result.view)
   }
 
   // Rule 2 of NOTES.md.
-  claim if succeeds and result.assessment.is_ready and twins.active is :saved(saved) {
-    last observe_present returned view and every id, file in saved.snapshot.files {
-      if view.selection.keeps(id, file) {
-        view.standby.holds(id) and survey.was_recognized(saved, id)
+  claim if succeeds and result.assessment.is_ready and pair.active is :saved(saved) {
+    last Reference.observe returned Observation { view, .. }
+      and every id, file in saved.snapshot.files {
+        if view.selection.keeps(id, file) {
+          view.standby.holds(id) and survey.was_recognized(saved, id)
+        }
       }
-    }
-  }
-
-  active = match twins.active {
-    :live(process) => observe_active(process)
-    :saved(saved) => saved.snapshot
   }
 
   wording = wording_for(options)
-  heading = match twins.active {
-    :live(process) => report.heading("Active", process.pid, active, wording.page_size)
-    :saved(saved) => report.baseline_heading(saved, wording.page_size)
-  }
-
-  view = observe_present(twins, options)
-  View { selection, standby } = view
-  paired = selection.paired(active, standby)
-  target = selection.target(active.pairing(paired))
+  Observation { active, heading, view } = pair.active.observe(pair.standby, options)
+  standby = view.standby
+  paired = view.selection.paired(active, standby)
+  target = view.selection.target(active.pairing(paired))
   prove every id, file in active.files {
     identical(active.pairing(paired).files.get(id), some(file))
   }
@@ -185,12 +92,9 @@ fn measure(twins: Twins, options: Options) -> Measurement {
 }
 
 // Returns what will tell the files that the standby falls short in from later ones.
-fn stamp_shortfalls(twins: Twins, before: Measurement) -> Map<FileId, Stamp> {
+fn stamp_shortfalls(pair: Twins, before: Measurement) -> Map<FileId, Stamp> {
   ids = before.assessment.shortfalls.filter_map(shortfall => shortfall.file())
-  match twins.active {
-    :live(active) => survey.stamp_files(ids, active, before.active)
-    :saved(saved) => Map.of_pairs(ids.filter_map(id => (id, try saved.stamps.get(id))))
-  }
+  pair.active.stamps(ids, before.active)
 }
 
 // Returns each --require whose file the active process didn't hold before the warmup.
@@ -255,15 +159,15 @@ fn examine(options: Options) -> Assessment {
   claim if succeeds { result.is_ready == has_seen_ready(options) }
 
   wording = wording_for(options)
-  twins = find_twins(options)
-  if options.resume { resume_standby(twins, options) }
-  before = measure(twins, options)
+  pair = twins.find(options)
+  if options.resume { resume_standby(pair, options) }
+  before = measure(pair, options)
 
   // This comes ahead of any printing, which may wait while the active process moves on.
   stamps = if options.warmup is none {
     Map<FileId, Stamp>()
   } else {
-    stamp_shortfalls(twins, before)
+    stamp_shortfalls(pair, before)
   }
 
   io.write_stdout(before.text)
@@ -277,8 +181,8 @@ fn examine(options: Options) -> Assessment {
   status = warmup.run(shell_line, options.standby, options.warmup_timeout)
 
   // The active process is read again too, since it may have moved on to other files.
-  after = measure(twins, options)
-  later = survey.revisit(before.active, stamps, twins.standby, after.view)
+  after = measure(pair, options)
+  later = survey.revisit(before.active, stamps, pair.standby, after.view)
   effects = find_effects(options, before, later, wording.policy)
   io.write_stdout("\n{wording.warmup(status, effects)}\n{after.text}")
   after.assessment
@@ -300,7 +204,7 @@ spec fn is_reference(
       and last survey.reconcile(to, of, given) returned reconciled
       and identical((to, of, given, reconciled), (saved, standby, seen, view))
   } else {
-    last observe_active(of) returned live
+    last twins.observe_active(of) returned live
       and options.active is :live(pid)
       and of.pid == pid
       and identical((active, view), (live, seen))
@@ -310,14 +214,14 @@ spec fn is_reference(
 // Whether the latest snapshots are of the twins that the options name, each in its own role, and
 // the active one, with the operator's changes, gave the target.
 spec fn has_read_twins(options: Options) -> Bool {
-  last observe_standby(of_standby) returned standby
+  last twins.observe_standby(of_standby) returned standby
     and (of_standby?.pid == options.standby
       or (of_standby is none and process.find(options.standby) returned none))
-    and last read_selection(given) returned selection
-    and identical(given, options)
-    and last observe_present returned view
+    and last selection.read(required, ignored) returned chosen
+    and identical((required, ignored), (options.required[..], options.ignored[..]))
+    and last Reference.observe returned Observation { view, .. }
     and last Selection.paired(chooser, active, second) returned paired
-    and is_reference(options, active, of_standby, View { selection, standby }, view)
+    and is_reference(options, active, of_standby, View { selection: chosen, standby }, view)
     and identical((chooser, second), (view.selection, view.standby))
     and last Selection.target(applied, to) returned _
     and identical(applied, view.selection)
@@ -328,7 +232,7 @@ spec fn has_read_twins(options: Options) -> Bool {
 spec fn has_seen_ready(options: Options) -> Bool {
   policy = options.policy
   last Selection.target returned target
-    and last observe_present returned View { standby, .. }
+    and last Reference.observe returned Observation { view: View { standby, .. }, .. }
     and last Selection.paired returned paired
     and standby.state == :running
     and (every id, _ in target.files { standby.pairing(paired).files.has(id) })
@@ -352,10 +256,10 @@ fn check(options: Options) -> u8 {
   // Nothing that was read before a warmup counts as the latest.
   claim if succeeds {
     after warmup.run returned _ {
-      observe_standby returned _
-        and read_selection returned _
+      twins.observe_standby returned _
+        and selection.read returned _
         and if options.active is :live(_) {
-          observe_active returned _
+          twins.observe_active returned _
         } else {
           survey.reconcile returned _
         }
@@ -364,8 +268,8 @@ fn check(options: Options) -> u8 {
 
   // The cures that are reported compare the standby before the warmup with the standby after it.
   claim before warmup.run(_, _, _) {
-    observe_standby.calls.size == 1
-      and observe_present.calls.size == 1
+    twins.observe_standby.calls.size == 1
+      and Reference.observe.calls.size == 1
       and Selection.target.calls.size == 1
       and has_read_twins(options)
   }
@@ -374,7 +278,7 @@ fn check(options: Options) -> u8 {
   claim before find_effects(given, _, _, _) {
     warmup.run returned _
       and identical(given, options)
-      and observe_standby.calls.size == 2
+      and twins.observe_standby.calls.size == 2
       and has_read_twins(options)
   }
 
@@ -383,12 +287,12 @@ fn check(options: Options) -> u8 {
       and identical(Selection.target.calls[0].result, some(first.target))
       and Selection.paired.calls.size >= 1
       and identical(Selection.paired.calls[0].result, some(first.paired))
-      and observe_present.calls.size == 2
-      and identical(observe_present.calls[0].result, some(first.view))
+      and Reference.observe.calls.size == 2
+      and identical(Reference.observe.calls[0].result?.view, some(first.view))
   }
 
   claim before find_effects(_, _, later, _) {
-    last observe_present returned second
+    last Reference.observe returned Observation { view: second, .. }
       and last survey.revisit(_, _, _, given) returned revisited
       and identical((given, revisited), (second, later))
   }
@@ -409,8 +313,8 @@ fn check(options: Options) -> u8 {
   claim before resume.run(standby, active) {
     options.resume
       and standby.pid == options.standby
-      and read_selection returned _
-      and observe_standby never called
+      and selection.read returned _
+      and twins.observe_standby never called
       and if options.active is :live(pid) {
         active.pid == pid and last Process.state(active) returned state and state != :exited
       } else {
@@ -421,7 +325,9 @@ fn check(options: Options) -> u8 {
   claim warmup.run.calls.size <= 1
   claim if options.warmup is none { warmup.run never called }
   claim if succeeds and options.warmup is not none {
-    warmup.run called or (last observe_present returned view and view.standby.state == :exited)
+    warmup.run called
+      or (last Reference.observe returned Observation { view, .. }
+        and view.standby.state == :exited)
   }
 
   claim before warmup.run(_, _, timeout) { timeout == options.warmup_timeout }

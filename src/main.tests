@@ -1,4 +1,5 @@
 import exec { FakeExec, FakeStreams, Script, Scripts }
+import file_details
 import system { FakeDisk, FakeEnv, FakeLog, FakeStdout }
 import tasks
 import unix { FakeProcess }

@@ -1,4 +1,7 @@
 // Lets the operator change which files a standby needs.
+import cli
+import file_details
+import io
 import ./pages { FilePages }
 import ./snapshot { FileId, HeldFile, Snapshot, bare_path }
 
@@ -8,6 +11,35 @@ pub data Selection {
   required: Map<FileId, Text>,
   ignored: List<FullPath>,
   named: List<FileId> = [],  // the file that each --require names, in their order
+}
+
+// Follows each --require to the file that it names now.
+pub fn read(files: [cli.File], ignored: [FullPath]) -> Selection {
+  claim if succeeds { result.ignored == ignored }
+  claim if succeeds {
+    every file in files {
+      any file_details.metadata(path, follows) returned some(found) {
+        path == file.path() and follows and result.required.has(FileId {
+          device: u64.wrap(found.device),
+          inode: u64.wrap(found.inode),
+        })
+      }
+    }
+  }
+
+  var required = Map<FileId, Text>(), named = List<FileId>()
+  for file in files {
+    found =
+      file_details.metadata(file.path(), follow: true) else fail io.error(file.path(), :missing)
+    if found.kind == :folder { fail io.error(file.path(), :is_folder) }
+
+    // Metadata holds these unsigned numbers in Ints.
+    id = FileId { device: u64.wrap(found.device), inode: u64.wrap(found.inode) }
+    required[id] = file.text()
+    named.push(id)
+  }
+
+  Selection { required, ignored, named }
 }
 
 // What `--ignore PLACE` means: the file of that path, even once it's deleted, or all that's in that

@@ -242,11 +242,11 @@ pub fn reconcile(saved: Baseline, standby: Process?, seen: View) -> View {
 
 // Stamps those of these files that a live active process holds. Once it has let go of one, as it
 // may during a warmup, another file may be given the inode.
-pub fn stamp_files(ids: [FileId], active: Process?, held: Snapshot) -> Map<FileId, Stamp> {
+pub fn stamp_files(ids: [FileId], active: Process, held: Snapshot) -> Map<FileId, Stamp> {
   var stamps = Map<FileId, Stamp>()
   for id in ids {
     if not held.holds(id) { continue }
-    found = locate(id, active?.pid, held, held.files.get(id)?.paths() else []) else continue
+    found = locate(id, active.pid, held, held.files.get(id)?.paths() else []) else continue
     stamps[id] = found.stamp
   }
 
