@@ -1,6 +1,9 @@
 // Works out which shortfalls a warmup cured.
+import ./comparison { Comparison }
 import ./readiness { Policy, Shortfall, Subject, assess, falls_short }
 import ./snapshot { FileId, Snapshot, bare_path }
+import ./selection { Selection }
+import ./survey { View }
 
 // The last two hold what's left of the shortfall.
 pub type Outcome = cured | reduced(Shortfall) | not_cured(Shortfall)
@@ -9,7 +12,7 @@ pub data Effect { before: Shortfall, outcome: Outcome }
 
 // A `--require` path whose file the active process didn't hold, and the files that it named before
 // the warmup and after. It's the path that's required, and not the file that it once named.
-pub data Named { path: Text, before: FileId, after: FileId }
+data Named { path: Text, before: FileId, after: FileId }
 
 // Fewer cold pages or fewer reads are a gain, unless there are more of the other.
 fn is_reduced(before: Shortfall, after: Shortfall) -> Bool {
@@ -87,7 +90,7 @@ fn what_is_left(
 
 // Both snapshots of the standby are held against the one target. Otherwise a shortfall would look
 // cured when the active process had merely let go of something.
-pub fn effects(
+fn effects(
   target: Snapshot,
   before: Snapshot,
   after: Snapshot,
@@ -120,4 +123,52 @@ pub fn effects(
 
   left = what_is_left(target, after, named, policy)
   assess(target, before, policy).shortfalls.map(shortfall => effect_on(shortfall, left))
+}
+
+// Returns each --require whose file the active process didn't hold before the warmup.
+fn only_required(before: Comparison, after: Selection) -> List<Named> {
+  claim every each in result { not before.active.holds(each.before) }
+  claim every each in result {
+    any at, (path, id) in before.view.selection.named {
+      each.path == path and each.before == id and after.named.get(at)?.1 == each.after
+    }
+  }
+
+  var named = List<Named>()
+  for at, (path, id) in before.view.selection.named {
+    if before.active.holds(id) { continue }
+    named.push(Named { path, before: id, after: after.named[at].1 })
+  }
+
+  named
+}
+
+// A required file is compared as one, even if it's a device or a memfd.
+fn with_named(paired: Set<FileId>, named: [Named]) -> Set<FileId> {
+  claim every id: FileId {
+    result.has(id) == (paired.has(id) or named.any(each => each.after == id))
+  }
+
+  paired.union(Set.of(named.map(each => each.after)))
+}
+
+pub fn after_warmup(earlier: Comparison, later: View) -> List<Effect> {
+  claim before effects(target, first, second, named, _) {
+    last only_required(from, to) returned listed
+      and identical((from, to, listed), (earlier, later.selection, named))
+      and identical(target, earlier.target)
+      and identical(first, earlier.view.standby.pairing(earlier.paired))
+      and last with_named(paired, added) returned all_paired
+      and identical((paired, added), (earlier.paired, named))
+      and identical(second, later.standby.pairing(all_paired))
+  }
+
+  named = only_required(earlier, later.selection)
+  effects(
+    earlier.target,
+    earlier.view.standby.pairing(earlier.paired),
+    later.standby.pairing(with_named(earlier.paired, named)),
+    named,
+    earlier.policy,
+  )
 }

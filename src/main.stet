@@ -4,7 +4,8 @@ import glue
 import io
 import system
 import ./baseline { Baseline, Refusal, Refused }
-import ./cures { Effect, Named }
+import ./comparison { Comparison, compare, shows_ready }
+import ./cures
 import ./freezer { HiddenGroup }
 import ./kernel { Kernel, Stamp }
 import ./observe
@@ -37,120 +38,43 @@ fn resume_standby(pair: Twins, options: Options) {
   for attempt in resume.run(standby, active) { io.write_stdout(report.resumption(attempt)) }
 }
 
-data Measurement {
-  paired: Set<FileId>,
-  active: Snapshot,
-  target: Snapshot,
-  view: View,
-  assessment: Assessment,
-  text: Text,
-}
+// A comparison of the twins as they are now, and the report's lines on it.
+data Measurement { comparison: Comparison, text: Text }
 
 fn measure(pair: Twins, options: Options) -> Measurement {
-  claim if succeeds { result.assessment.is_ready == has_seen_ready(options) }
   claim if succeeds {
-    Selection.target.calls.size == 1
-      and Selection.paired.calls.size == 1
-      and Reference.observe.calls.size == 1
+    result.comparison.assessment.is_ready == has_seen_ready(options)
+  }
+
+  claim if succeeds {
+    compare.calls.size == 1
       and twins.observe_standby.calls.size == 1
-      and identical(Selection.target.calls[0].result, some(result.target))
-      and identical(Selection.paired.calls[0].result, some(result.paired))
-      and identical(Reference.observe.calls[0].result?.view, some(result.view))
-      and last Reference.observe returned Observation { view, .. }
-      and identical(view, result.view)
+      and identical(compare.calls[0].result, some(result.comparison))
   }
 
   // Rule 2 of NOTES.md.
-  claim if succeeds and result.assessment.is_ready and pair.active is :saved(saved) {
-    last Reference.observe returned Observation { view, .. }
-      and every id, file in saved.snapshot.files {
-        if view.selection.keeps(id, file) {
-          view.standby.holds(id) and survey.was_recognized(saved, id)
-        }
+  claim if succeeds and result.comparison.assessment.is_ready and pair.active is :saved(saved) {
+    view = result.comparison.view
+    every id, file in saved.snapshot.files {
+      if view.selection.keeps(id, file) {
+        view.standby.holds(id) and survey.was_recognized(saved, id)
       }
-  }
-
-  wording = wording_for(options)
-  Observation { active, heading, view } = pair.active.observe(pair.standby, options)
-  standby = view.standby
-  paired = view.selection.paired(active, standby)
-  target = view.selection.target(active.pairing(paired))
-  prove every id, file in active.files {
-    identical(active.pairing(paired).files.get(id), some(file))
-  }
-
-  assessment = assess(target, standby.pairing(paired), wording.policy)
-
-  // Without this step, the search for the first claim's proof takes half a minute.
-  prove assessment.load_time.micros()
-    == micros_to_load(target, standby.pairing(paired), options.policy)
-
-  text = heading
-    + report.heading("Standby", options.standby, standby, wording.page_size)
-    + wording.findings(assessment)
-  Measurement { paired, active, target, view, assessment, text }
-}
-
-// Returns what will tell the files that the standby falls short in from later ones.
-fn stamp_shortfalls(pair: Twins, before: Measurement) -> Map<FileId, Stamp> {
-  ids = before.assessment.shortfalls.filter_map(shortfall => shortfall.file())
-  pair.active.stamps(ids, before.active)
-}
-
-// Returns each --require whose file the active process didn't hold before the warmup.
-fn only_required(options: Options, before: Measurement, after: Selection) -> List<Named> {
-  claim every each in result { not before.active.holds(each.before) }
-  claim every each in result {
-    any at, file in options.required {
-      each.path == file.text()
-        and before.view.selection.named.get(at) == each.before
-        and after.named.get(at) == each.after
     }
   }
 
-  var named = List<Named>()
-  for at, file in options.required {
-    id = before.view.selection.named[at]
-    if before.active.holds(id) { continue }
-    named.push(Named { path: file.text(), before: id, after: after.named[at] })
-  }
-
-  named
+  wording = wording_for(options)
+  Observation { active, heading, view } = take pair.active.observe(pair.standby, options)
+  comparison = compare(active, view, options.policy)
+  text = heading
+    + report.heading("Standby", options.standby, comparison.view.standby, wording.page_size)
+    + wording.findings(comparison.assessment)
+  Measurement { comparison, text }
 }
 
-// A required file is compared as one, even if it's a device or a memfd.
-fn with_named(paired: Set<FileId>, named: [Named]) -> Set<FileId> {
-  claim every id: FileId {
-    result.has(id) == (paired.has(id) or named.any(each => each.after == id))
-  }
-
-  paired.union(Set.of(named.map(each => each.after)))
-}
-
-fn find_effects(
-  options: Options,
-  earlier: Measurement,
-  later: View,
-  policy: Policy,
-) -> List<Effect> {
-  claim before cures.effects(target, first, second, named, _) {
-    last only_required(given, from, to) returned listed
-      and identical((given, from, to, listed), (options, earlier, later.selection, named))
-      and identical(target, earlier.target)
-      and identical(first, earlier.view.standby.pairing(earlier.paired))
-      and last with_named(paired, added) returned all_paired
-      and identical((paired, added), (earlier.paired, named))
-      and identical(second, later.standby.pairing(all_paired))
-  }
-
-  named = only_required(options, earlier, later.selection)
-  cures.effects(
-    earlier.target,
-    earlier.view.standby.pairing(earlier.paired),
-    later.standby.pairing(with_named(earlier.paired, named)),
-    named,
-    policy,
-  )
+// Returns what will tell the files that the standby falls short in from later ones.
+fn stamp_shortfalls(pair: Twins, before: Comparison) -> Map<FileId, Stamp> {
+  ids = before.assessment.shortfalls.filter_map(shortfall => shortfall.file())
+  pair.active.stamps(ids, before.active)
 }
 
 // Prints the report but for its verdict, and returns the assessment that the verdict rests on.
@@ -161,7 +85,7 @@ fn examine(options: Options) -> Assessment {
   wording = wording_for(options)
   pair = twins.find(options)
   if options.resume { resume_standby(pair, options) }
-  before = measure(pair, options)
+  Measurement { comparison: before, text } = measure(pair, options)
 
   // This comes ahead of any printing, which may wait while the active process moves on.
   stamps = if options.warmup is none {
@@ -170,7 +94,7 @@ fn examine(options: Options) -> Assessment {
     stamp_shortfalls(pair, before)
   }
 
-  io.write_stdout(before.text)
+  io.write_stdout(text)
 
   shell_line = options.warmup else return before.assessment
   if before.view.standby.state == :exited {
@@ -182,10 +106,10 @@ fn examine(options: Options) -> Assessment {
 
   // The active process is read again too, since it may have moved on to other files.
   after = measure(pair, options)
-  later = survey.revisit(before.active, stamps, pair.standby, after.view)
-  effects = find_effects(options, before, later, wording.policy)
+  later = survey.revisit(before.active, stamps, pair.standby, after.comparison.view)
+  effects = cures.after_warmup(before, later)
   io.write_stdout("\n{wording.warmup(status, effects)}\n{after.text}")
-  after.assessment
+  after.comparison.assessment
 }
 
 // Whether `active` is the latest snapshot of the active process, or is from the baseline that was
@@ -212,31 +136,21 @@ spec fn is_reference(
 }
 
 // Whether the latest snapshots are of the twins that the options name, each in its own role, and
-// the active one, with the operator's changes, gave the target.
+// they were compared, with the operator's changes and at the costs that were given.
 spec fn has_read_twins(options: Options) -> Bool {
   last twins.observe_standby(of_standby) returned standby
     and (of_standby?.pid == options.standby
       or (of_standby is none and process.find(options.standby) returned none))
     and last selection.read(required, ignored) returned chosen
     and identical((required, ignored), (options.required[..], options.ignored[..]))
-    and last Reference.observe returned Observation { view, .. }
-    and last Selection.paired(chooser, active, second) returned paired
+    and last compare(active, view, policy) returned _
+    and policy == options.policy
     and is_reference(options, active, of_standby, View { selection: chosen, standby }, view)
-    and identical((chooser, second), (view.selection, view.standby))
-    and last Selection.target(applied, to) returned _
-    and identical(applied, view.selection)
-    and identical(to, active.pairing(paired))
 }
 
-// Rules 1, 2 and 5 of NOTES.md, as they stand by the latest snapshots.
+// Whether the standby is ready by the latest snapshots.
 spec fn has_seen_ready(options: Options) -> Bool {
-  policy = options.policy
-  last Selection.target returned target
-    and last Reference.observe returned Observation { view: View { standby, .. }, .. }
-    and last Selection.paired returned paired
-    and standby.state == :running
-    and (every id, _ in target.files { standby.pairing(paired).files.has(id) })
-    and micros_to_load(target, standby.pairing(paired), policy) <= policy.max_load.micros()
+  last compare(active, view, _) returned _ and shows_ready(active, view, options.policy)
 }
 
 fn check(options: Options) -> u8 {
@@ -268,35 +182,21 @@ fn check(options: Options) -> u8 {
 
   // The cures that are reported compare the standby before the warmup with the standby after it.
   claim before warmup.run(_, _, _) {
-    twins.observe_standby.calls.size == 1
-      and Reference.observe.calls.size == 1
-      and Selection.target.calls.size == 1
-      and has_read_twins(options)
+    twins.observe_standby.calls.size == 1 and compare.calls.size == 1 and has_read_twins(options)
   }
 
-  claim never uses cures.effects except [find_effects]
-  claim before find_effects(given, _, _, _) {
+  claim before cures.after_warmup(first, later) {
     warmup.run returned _
-      and identical(given, options)
       and twins.observe_standby.calls.size == 2
+      and compare.calls.size == 2
       and has_read_twins(options)
-  }
-
-  claim before find_effects(_, first, _, _) {
-    Selection.target.calls.size >= 1
-      and identical(Selection.target.calls[0].result, some(first.target))
-      and Selection.paired.calls.size >= 1
-      and identical(Selection.paired.calls[0].result, some(first.paired))
-      and Reference.observe.calls.size == 2
-      and identical(Reference.observe.calls[0].result?.view, some(first.view))
-  }
-
-  claim before find_effects(_, _, later, _) {
-    last Reference.observe returned Observation { view: second, .. }
+      and identical(compare.calls[0].result, some(first))
+      and last compare returned second
       and last survey.revisit(_, _, _, given) returned revisited
-      and identical((given, revisited), (second, later))
+      and identical((given, revisited), (second.view, later))
   }
 
+  claim never uses cures.effects except [cures.after_warmup]
   claim before survey.stamp_files(_, _, _) { warmup.run never called }
   claim before Report.warmup(_, _, shown) {
     last cures.effects returned effects and shown == effects
@@ -325,9 +225,7 @@ fn check(options: Options) -> u8 {
   claim warmup.run.calls.size <= 1
   claim if options.warmup is none { warmup.run never called }
   claim if succeeds and options.warmup is not none {
-    warmup.run called
-      or (last Reference.observe returned Observation { view, .. }
-        and view.standby.state == :exited)
+    warmup.run called or (last compare(_, view, _) returned _ and view.standby.state == :exited)
   }
 
   claim before warmup.run(_, _, timeout) { timeout == options.warmup_timeout }

@@ -10,7 +10,7 @@ pub type FullPath = Text where it.starts_with("/"), "has to start with /"
 pub data Selection {
   required: Map<FileId, Text>,
   ignored: List<FullPath>,
-  named: List<FileId> = [],  // the file that each --require names, in their order
+  named: List<(Text, FileId)> = [],  // each --require and its file, in their order
 }
 
 // Follows each --require to the file that it names now.
@@ -27,7 +27,7 @@ pub fn read(files: [cli.File], ignored: [FullPath]) -> Selection {
     }
   }
 
-  var required = Map<FileId, Text>(), named = List<FileId>()
+  var required = Map<FileId, Text>(), named = List<(Text, FileId)>()
   for file in files {
     found =
       file_details.metadata(file.path(), follow: true) else fail io.error(file.path(), :missing)
@@ -36,7 +36,7 @@ pub fn read(files: [cli.File], ignored: [FullPath]) -> Selection {
     // Metadata holds these unsigned numbers in Ints.
     id = FileId { device: u64.wrap(found.device), inode: u64.wrap(found.inode) }
     required[id] = file.text()
-    named.push(id)
+    named.push((file.text(), id))
   }
 
   Selection { required, ignored, named }

@@ -103,7 +103,7 @@ fn View.apart_from(self, reused: Set<FileId>) -> View {
   selection = Selection {
     ..@selection,
     required: set_apart(@selection.required, reused),
-    named: @selection.named.map(id => id.apart_from(reused)),
+    named: @selection.named.map(((path, id)) => (path, id.apart_from(reused))),
   }
 
   standby = Snapshot {
