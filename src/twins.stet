@@ -19,7 +19,7 @@ pub type Reference = live(Process) | saved(Baseline)
 // Each twin is found once, so that a later process with the same ID isn't taken for it.
 pub data Twins { active: Reference, standby: Process? }
 
-pub fn find(options: Options) -> Twins {
+pub fn find_twins(options: Options) -> Twins {
   match options.active {
     :live(pid) => {
       (active, standby) = (process.find(pid), process.find(options.standby))
