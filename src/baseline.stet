@@ -31,6 +31,10 @@ pub table Refusal | text: Str {
 // A refusal, with the file's name as the operator gave it.
 pub data Refused { name: Text, reason: Refusal }
 
+pub Refused is Shown {
+  fn text(self) -> Text { "{@name} {@reason.text}" }
+}
+
 // The file has this line, then the encoded Baseline, and then the SHA-256 of both.
 const first_line = "standby-warm baseline\0\n"
 const digest_size = 32

@@ -161,6 +161,7 @@ pub fn run(options: Options) -> Bool {
     first.comparison.assessment
   }
 
+  prove has_read_twins(options) and latest.is_ready == has_seen_ready(options)
   io.write_stdout(report.verdict(latest))
   latest.is_ready
 }

@@ -5,6 +5,10 @@ import io
 // The group's files aren't where they're usually mounted, so it may be frozen or not.
 pub data HiddenGroup { name: Text }
 
+pub HiddenGroup is Shown {
+  fn text(self) -> Text { "can't see whether the control group {@name} is frozen" }
+}
+
 fn read_if_present(path: Path) -> Text? {
   io.read(path).utf8_lossy() catch io.Error { reason: :missing, .. } { return none }
 }

@@ -2,45 +2,28 @@ import cli
 import glue
 import io
 import system
-import ./baseline { Refusal, Refused }
+import ./baseline
 import ./check
-import ./freezer { HiddenGroup }
 import ./kernel { Kernel }
 import ./observe
 import ./options { Arguments, Command }
-import ./process { Pid, Unreadable }
-import ./report
+import ./process
 import ./resume
-import ./survey { Unidentified }
-import ./twins { ActiveGone }
+import ./save
+import ./survey
 import ./warmup
 
 const ready_code: u8 = 0
+const saved_code: u8 = 0
 const not_ready_code: u8 = 1
 const unchecked_code: u8 = 2
-
-fn save(file: cli.File, pid: Pid) {
-  // Nothing can fail once the file has been replaced.
-  claim succeeds == baseline.save returned _
-
-  active = process.find(pid) else fail ActiveGone { pid }
-  saved = survey.record(active) else fail ActiveGone { pid }
-  baseline.save(file.path(), saved) catch Refusal(reason) {
-    fail Refused { name: file.text(), reason }
-  }
-
-  heading = report.heading("Active", pid, saved.snapshot, Kernel.page_size())
-  io.write_stdout(heading + "SAVED\n") catch e {
-    io.print_error("standby-warm: it was saved, but that couldn't be printed: {e.unquoted()}")
-  }
-}
 
 fn save_or_check(command: Command) -> u8 {
   match command {
     :check(options) => if check.run(options) { ready_code } else { not_ready_code }
     :save(file, active) => {
-      save(file, active)
-      0
+      save.run(file, active)
+      saved_code
     }
   }
 }
@@ -53,7 +36,7 @@ fn main() -> u8 {
   claim never uses ProcessControl except [resume.run]
   claim never uses resume.run except [check.run]
   claim never uses warmup.run except [check.run]
-  claim never uses baseline.save except [save]
+  claim never uses baseline.save except [save.run]
 
   // A twin's file is only opened by the one function that looks out for leases.
   claim never uses Kernel.cached_runs except [survey.add_cached]
@@ -69,10 +52,10 @@ fn main() -> u8 {
     }
   }
 
-  claim check.run.calls.size + save.calls.size <= 1
+  claim check.run.calls.size + save.run.calls.size <= 1
   claim result == 2 or (process.find never failed and observe.snapshot_of never failed)
   claim never uses Exit except [cli.read]
-  claim never uses Stdout except [check.run, save, cli.read, cli.report]
+  claim never uses Stdout except [check.run, save.run, cli.read, cli.report]
 
   command = options.read() catch e {
     _ = cli.report(e)
@@ -80,18 +63,11 @@ fn main() -> u8 {
   }
 
   save_or_check(command) catch e {
+    // The program's own failures are each worded where they're declared.
     why: Text = match e {
-      ActiveGone(gone) => "the active process, {gone.pid}, is gone"
-      Refused(refused) => "{refused.name} {refused.reason.text}"
-      Unidentified(file) => "can't tell whether {file.path} is still the file that was saved"
-      Unreadable(:garbled(file)) => "a process's {file} file couldn't be understood"
-      Unreadable(:kernel_thread) => "a kernel thread can't be compared"
-      Unreadable(:thread_of(pid)) => "that's the ID of a thread, whose process is {pid}"
-      Unreadable(:hidden(pid)) => "process {pid} is hidden in /proc"
-      Unreadable(:no_main_thread(pid)) => "process {pid} can't be read, as its main thread is gone"
-      HiddenGroup(group) => "can't see whether the control group {group.name} is frozen"
       io.Error(error) => error.unquoted()
       glue.LibraryError(error) => error.message
+      else => "{e}"
     }
 
     io.report(unchecked_code, "standby-warm: {system.unquoted_line(why)}")

@@ -6,6 +6,7 @@ import unix { FakeProcess }
 import ./fake_proc {
   FakeFile, FakeKernel, Region, copied_entry, shared_entry, stat_line, swapped_entry,
 }
+import ./process { Pid }
 
 with Env = FakeEnv.new(),
   Fs, Disk, FileInfo, FileControl = FakeDisk.new(),

@@ -27,6 +27,18 @@ pub type Unreadable =
   | hidden(Pid)
   | no_main_thread(Pid)
 
+pub Unreadable is Shown {
+  fn text(self) -> Text {
+    match self {
+      :garbled(file) => "a process's {file} file couldn't be understood"
+      :kernel_thread => "a kernel thread can't be compared"
+      :thread_of(pid) => "that's the ID of a thread, whose process is {pid}"
+      :hidden(pid) => "process {pid} is hidden in /proc"
+      :no_main_thread(pid) => "process {pid} can't be read, as its main thread is gone"
+    }
+  }
+}
+
 // Bits of the flags in a stat file.
 const exiting_flag: u64 = 0x4
 const signaled_flag: u64 = 0x400  // It has taken a fatal signal, and may be dumping core.

@@ -118,6 +118,12 @@ fn View.apart_from(self, reused: Set<FileId>) -> View {
 // The standby holds a required file's inode, and there's no telling whether it's still that file.
 pub data Unidentified { path: Text }
 
+pub Unidentified is Shown {
+  fn text(self) -> Text {
+    "can't tell whether {@path} is still the file that was saved"
+  }
+}
+
 // What has become of a baseline's files. One that wasn't found, or can't be told, is in neither.
 data Fates {
   same: Map<FileId, FilePages> = Map(),  // with the pages that are cached now

@@ -13,6 +13,10 @@ import ./survey { View }
 // With no active process, there's nothing to compare a standby with.
 pub data ActiveGone { pid: Pid }
 
+pub ActiveGone is Shown {
+  fn text(self) -> Text { "the active process, {@pid}, is gone" }
+}
+
 // What the standby is held against.
 pub type Reference = live(Process) | saved(Baseline)
 
