@@ -77,10 +77,10 @@ fn warm_up(shell_line: Str, first: Measurement, twins: Twins, options: Options) 
   claim before measure(_, _) { warmup.run returned _ }
   claim before cures.after_warmup(earlier, later) {
     identical(earlier, first.comparison)
-      and last survey.revisit(_, _, _, given) returned revisited
+      and last survey.across_warmup(_, _, _, given) returned fitted
       and last compare returned second
       and has_measured_once(second)
-      and identical((given, revisited), (second.view, later))
+      and identical((given, fitted), (second.view, later))
   }
 
   claim before Report.warmup(_, _, shown) {
@@ -101,7 +101,7 @@ fn warm_up(shell_line: Str, first: Measurement, twins: Twins, options: Options) 
 
   // The active process is read again too, since it may have moved on to other files.
   second = measure(twins, options)
-  later = survey.revisit(before.active, stamps, twins.standby, second.comparison.view)
+  later = survey.across_warmup(before.active, stamps, twins.standby, second.comparison.view)
   effects = cures.after_warmup(before, later)
   io.write_stdout("\n{wording_for(options).warmup(status, effects)}\n{second.text}")
   second.comparison.assessment

@@ -2,7 +2,7 @@
 part of check
 
 // Whether `active` is the latest snapshot of the active process, or is from the baseline that was
-// given, and `view` is what was seen of the standby, reconciled with any such baseline.
+// given, and `view` is what was seen of the standby, made fit for any such baseline.
 spec fn is_reference(
   options: Options,
   active: Snapshot,
@@ -14,8 +14,8 @@ spec fn is_reference(
     last baseline.load(path, against, max_age) returned saved
       and path == file.path()
       and identical((against, max_age, active), (standby, limit, saved.snapshot))
-      and last survey.reconcile(to, of, given) returned reconciled
-      and identical((to, of, given, reconciled), (saved, standby, seen, view))
+      and last survey.against_baseline(to, of, given) returned fitted
+      and identical((to, of, given, fitted), (saved, standby, seen, view))
   } else {
     last twins.observe_active(of) returned live
       and options.active is :live(pid)
@@ -53,7 +53,7 @@ spec fn has_measured_once(comparison: Comparison) -> Bool {
 spec fn has_looked_again(options: Options) -> Bool {
   twins.observe_standby returned _ and selection.read returned _ and match options.active {
     :live(_) => twins.observe_active returned _
-    :saved(_, _) => survey.reconcile returned _
+    :saved(_, _) => survey.against_baseline returned _
   }
 }
 

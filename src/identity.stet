@@ -1,5 +1,6 @@
-// Finds a file that a process holds, and tells it from a later one that's given its inode. Live
-// twins need none of this, since an inode isn't reused while it's held.
+// Finds a file that a process holds, and tells it from a later one that's given its inode. An
+// inode isn't reused while it's held, so this only matters once the active process may have let go
+// of a file: against a baseline, and across a warmup.
 import ./kernel { Kernel, Stamp }
 import ./process { Pid }
 import ./snapshot { FileId, Snapshot }

@@ -93,6 +93,9 @@ pub fn Snapshot.count_resource(edit self, description: Str) {
 
 pub fn Snapshot.holds(self, id: FileId) -> Bool { @files.has(id) or @optional_files.has(id) }
 
+// An optional file has no path that leads to it.
+pub fn Snapshot.paths_of(self, id: FileId) -> List<Text> { @files.get(id)?.paths() else [] }
+
 // Returns the snapshot with these of its optional files moved in among the others.
 pub fn Snapshot.pairing(self, ids: Set<FileId>) -> Snapshot {
   claim result.state == @state and result.resources == @resources

@@ -63,12 +63,34 @@ fn length_of(found: Sighting) -> Size? {
   Size.of(bytes.ceil_div(Kernel.page_size()))
 }
 
+// Finds a file that the active process holds, and keeps its stamp.
+fn add_stamp(
+  edit stamps: Map<FileId, Stamp>,
+  id: FileId,
+  active: Process,
+  held: Snapshot,
+) -> Sighting? {
+  found = try locate(id, active.pid, held, held.paths_of(id))
+  stamps[id] = found.stamp
+  found
+}
+
+// Stamps those of these files that a live active process holds. Once it has let go of one, as it
+// may during a warmup, another file may be given the inode.
+pub fn stamp_files(ids: [FileId], active: Process, held: Snapshot) -> Map<FileId, Stamp> {
+  var stamps = Map<FileId, Stamp>()
+  for id in ids {
+    if held.holds(id) { _ = add_stamp(edit stamps, id, active, held) }
+  }
+
+  stamps
+}
+
 // Stamps each file of a process's, and marks the cached pages of those that are open for reading.
 fn record_files(edit held: Snapshot, active: Process, edit watched: Leases) -> Map<FileId, Stamp> {
   var stamps = Map<FileId, Stamp>()
   for id in held.files.keys() + held.optional_files.keys() {
-    found = locate(id, active.pid, held, held.files.get(id)?.paths() else []) else continue
-    stamps[id] = found.stamp
+    found = add_stamp(edit stamps, id, active, held) else continue
     if not held.descriptors.has(id) { continue }
 
     if edit held.files.get(id) is some(file) {
@@ -124,15 +146,39 @@ pub Unidentified is Shown {
   }
 }
 
-// What has become of a baseline's files. One that wasn't found, or can't be told, is in neither.
-data Fates {
-  same: Map<FileId, FilePages> = Map(),  // with the pages that are cached now
-  lengths: Map<FileId, Size> = Map(),    // of those same files
-  reused: Set<FileId> = Set(),
+// What a second look at some stamped files has found, be it against a baseline or across a warmup.
+// It says nothing of one that wasn't found, or can't be told from a later one.
+data Findings {
+  cached: Map<FileId, FilePages> = Map(),  // for each file of a baseline's that's the same
+  lengths: Map<FileId, Size> = Map(),
+  reused: Set<FileId> = Set(),  // the inodes that are another file's now
 }
 
-spec fn has_only_seen_pages(fates: Fates) -> Bool {
-  every id, cached in fates.same {
+// Looks for a stamped file by these names and through the standby, and notes its length or that its
+// inode has been reused. Returns where it is, if it's still the same file.
+fn Findings.look_for(
+  edit self,
+  id: FileId,
+  stamp: Stamp?,
+  names: [Text],
+  standby: Process?,
+  held: Snapshot,
+) -> Sighting? {
+  found = try locate(id, standby?.pid, held, names)
+  match likeness(stamp, found.stamp) {
+    :same => {
+      if length_of(found) is some(length) { @lengths[id] = length }
+      return found
+    }
+    :other => @reused.add(id)
+    :unknown => {}
+  }
+
+  none
+}
+
+spec fn has_only_seen_pages(findings: Findings) -> Bool {
+  every id, cached in findings.cached {
     every page: Int {
       if cached.has(page, :cached) { was_seen_cached(id.without_namespace(), page) }
     }
@@ -145,39 +191,34 @@ spec fn has_only_seen_lengths(saved: Baseline, lengths: Map<FileId, Size>) -> Bo
   }
 }
 
-fn find_fates(saved: Baseline, standby: Process?, seen: View) -> Fates {
+// Looks for each file of a baseline's that the standby needs, and at its cache if it's the same.
+fn find_saved_files(saved: Baseline, standby: Process?, seen: View) -> Findings {
   claim if succeeds {
-    every id, _ in result.same { was_recognized(saved, id) }
+    every id, _ in result.cached { was_recognized(saved, id) }
   }
 
   claim if succeeds {
     has_only_seen_pages(result) and has_only_seen_lengths(saved, result.lengths)
   }
 
-  var fates = Fates {}, watched = leases.watch()
+  var findings = Findings {}, watched = leases.watch()
   files = saved.snapshot.pairing(Set.of(saved.snapshot.optional_files.keys())).files
   for id, file in files {
-    invariant has_only_seen_pages(fates)
-    invariant has_only_seen_lengths(saved, fates.lengths)
+    invariant has_only_seen_pages(findings)
+    invariant has_only_seen_lengths(saved, findings.lengths)
 
     if not seen.selection.needs(id, file) { continue }
 
     var names = file.paths()
     if seen.selection.required.get(id) is some(name) { names.push(name) }
-    found = locate(id, standby?.pid, seen.standby, names) else continue
-    match likeness(saved.stamps.get(id), found.stamp) {
-      :same => {
-        var cached = FilePages.new()
-        if file.pages.has_marks() { add_cached(edit cached, found, file.path, edit watched) }
-        fates.same[id] = cached
-        if length_of(found) is some(length) { fates.lengths[id] = length }
-      }
-      :other => fates.reused.add(id)
-      :unknown => {}
-    }
+    stamp = saved.stamps.get(id)
+    found = findings.look_for(id, stamp, names, standby, seen.standby) else continue
+    var cached = FilePages.new()
+    if file.pages.has_marks() { add_cached(edit cached, found, file.path, edit watched) }
+    findings.cached[id] = cached
   }
 
-  fates
+  findings
 }
 
 // Looking at the files takes time, in which the standby may have stopped.
@@ -189,7 +230,7 @@ fn with_latest_state(standby: Process?, held: Snapshot) -> Snapshot {
 
 // Makes a view fit to compare with a baseline. The cache and sizes are measured, and a file only
 // keeps a saved file's identity if it may be that file.
-pub fn reconcile(saved: Baseline, standby: Process?, seen: View) -> View {
+pub fn against_baseline(saved: Baseline, standby: Process?, seen: View) -> View {
   // Rule 2: the standby doesn't hold a required file just by holding its inode.
   claim if succeeds {
     every id, file in saved.snapshot.files {
@@ -233,30 +274,17 @@ pub fn reconcile(saved: Baseline, standby: Process?, seen: View) -> View {
     }
   }
 
-  fates = find_fates(saved, standby, seen)
+  findings = find_saved_files(saved, standby, seen)
   latest = with_latest_state(standby, seen.standby)
-  measured = Snapshot { ..latest, cache: fates.same, lengths: fates.lengths }
-  view = View { ..seen, standby: measured }.apart_from(fates.reused)
+  measured = Snapshot { ..latest, cache: findings.cached, lengths: findings.lengths }
+  view = View { ..seen, standby: measured }.apart_from(findings.reused)
   for id, file in saved.snapshot.files {
-    if view.standby.holds(id) and not fates.same.has(id) and view.selection.needs(id, file) {
+    if view.standby.holds(id) and not findings.cached.has(id) and view.selection.needs(id, file) {
       fail Unidentified { path: file.path }
     }
   }
 
   view
-}
-
-// Stamps those of these files that a live active process holds. Once it has let go of one, as it
-// may during a warmup, another file may be given the inode.
-pub fn stamp_files(ids: [FileId], active: Process, held: Snapshot) -> Map<FileId, Stamp> {
-  var stamps = Map<FileId, Stamp>()
-  for id in ids {
-    if not held.holds(id) { continue }
-    found = locate(id, active.pid, held, held.files.get(id)?.paths() else []) else continue
-    stamps[id] = found.stamp
-  }
-
-  stamps
 }
 
 // Whether the file that has this inode has been looked for, and wasn't found to be another.
@@ -268,7 +296,7 @@ spec fn may_be_unchanged(id: FileId, stamp: Stamp) -> Bool {
 
 // Makes a view from after a warmup fit to compare with the files from before it. A file that can't
 // be told from the one that was stamped is taken for it.
-pub fn revisit(
+pub fn across_warmup(
   earlier: Snapshot,
   stamps: Map<FileId, Stamp>,
   standby: Process?,
@@ -306,20 +334,15 @@ pub fn revisit(
     }
   }
 
-  var reused = Set<FileId>(), lengths = seen.standby.lengths
+  var findings = Findings { lengths: seen.standby.lengths }
   for id, stamp in stamps {
     invariant every done, earlier_stamp in stamps {
-      _rest.has(done) or reused.has(done) or may_be_unchanged(done, earlier_stamp)
+      _rest.has(done) or findings.reused.has(done) or may_be_unchanged(done, earlier_stamp)
     }
 
-    names = earlier.files.get(id)?.paths() else []
-    found = locate(id, standby?.pid, seen.standby, names) else continue
-    match likeness(stamp, found.stamp) {
-      :same => if length_of(found) is some(length) { lengths[id] = length }
-      :other => reused.add(id)
-      :unknown => {}
-    }
+    _ = findings.look_for(id, stamp, earlier.paths_of(id), standby, seen.standby)
   }
 
-  View { ..seen, standby: Snapshot { ..seen.standby, lengths } }.apart_from(reused)
+  measured = Snapshot { ..seen.standby, lengths: findings.lengths }
+  View { ..seen, standby: measured }.apart_from(findings.reused)
 }

@@ -49,7 +49,7 @@ test "a process that has exited isn't recorded" {
 const no_changes = Selection { required: Map(), ignored: [] }
 
 fn shortfalls(saved: Baseline, standby: Process, selection: Selection) -> List<Shortfall> {
-  view = reconcile(saved, standby, View { selection, standby: observe.snapshot_of(standby) })
+  view = against_baseline(saved, standby, View { selection, standby: observe.snapshot_of(standby) })
   assess(view.selection.target(saved.snapshot), view.standby, usual_policy()).shortfalls
 }
 
@@ -120,5 +120,5 @@ test "a standby that stops or exits while its files are looked at isn't running"
   seen = View { selection: no_changes, standby: observe.snapshot_of(standby) }
   (letter, state) = each(("T", "stopped"), ("Z", "exited"))
   fake_proc.set_stat(2, fake_proc.stat_line(letter))
-  expect reconcile(saved, standby, seen).standby.state.name == state
+  expect against_baseline(saved, standby, seen).standby.state.name == state
 }

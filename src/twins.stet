@@ -80,7 +80,7 @@ pub fn Reference.observe(self, standby: Process?, options: Options) -> Observati
     :saved(saved) => Observation {
       active: saved.snapshot,
       heading: report.baseline_heading(saved, Kernel.page_size()),
-      view: survey.reconcile(saved, standby, observe_view(standby, options)),
+      view: survey.against_baseline(saved, standby, observe_view(standby, options)),
     }
   }
 }
