@@ -75,7 +75,7 @@ fn warm_up(shell_line: Str, first: Measurement, twins: Twins, options: Options) 
   // The cures that are reported compare the standby before the warmup with the standby after it.
   claim before survey.stamp_files(_, _, _) { warmup.run never called }
   claim before measure(_, _) { warmup.run returned _ }
-  claim before cures.after_warmup(earlier, later) {
+  claim before cures.effects(earlier, later) {
     identical(earlier, first.comparison)
       and last survey.across_warmup(_, _, _, given) returned fitted
       and last compare returned second
@@ -84,7 +84,7 @@ fn warm_up(shell_line: Str, first: Measurement, twins: Twins, options: Options) 
   }
 
   claim before Report.warmup(_, _, shown) {
-    last cures.after_warmup returned effects and shown == effects
+    last cures.effects returned effects and shown == effects
   }
 
   // Stamping comes ahead of any printing, which may wait while the active process moves on.
@@ -102,7 +102,7 @@ fn warm_up(shell_line: Str, first: Measurement, twins: Twins, options: Options) 
   // The active process is read again too, since it may have moved on to other files.
   second = measure(twins, options)
   later = survey.across_warmup(before.active, stamps, twins.standby, second.comparison.view)
-  effects = cures.after_warmup(before, later)
+  effects = cures.effects(before, later)
   io.write_stdout("\n{wording_for(options).warmup(status, effects)}\n{second.text}")
   second.comparison.assessment
 }
@@ -134,7 +134,7 @@ pub fn run(options: Options) -> Bool {
 
   // The warmup is tried just when one was given, between two measurements of the twins.
   claim never uses warmup.run except [warm_up]
-  claim never uses cures.after_warmup except [warm_up]
+  claim never uses cures.effects except [warm_up]
   claim warm_up.calls.size <= 1
   claim if succeeds and options.warmup is not none { warm_up returned _ }
   claim before warm_up(line, first, _, given) {
@@ -144,7 +144,7 @@ pub fn run(options: Options) -> Bool {
       and has_read_twins(options)
   }
 
-  claim before cures.after_warmup(_, _) { has_read_twins(options) }
+  claim before cures.effects(_, _) { has_read_twins(options) }
 
   // Nothing that was read before a warmup counts as the latest.
   claim if succeeds {

@@ -1,5 +1,5 @@
 // Compares what was seen of the standby with the active process, as the operator asked.
-import ./readiness { Assessment, Policy, assess, micros_to_load }
+import ./readiness { Assessment, Policy, Subject, assess, falls_short, micros_to_load }
 import ./snapshot { FileId, Snapshot }
 import ./survey { View }
 
@@ -15,6 +15,10 @@ pub type Comparison {
   claim identical(@paired, @view.selection.paired(@active, @view.standby))
   claim identical(@target, @view.selection.target(@active.pairing(@paired)))
   claim identical(@assessment, assess(@target, @view.standby.pairing(@paired), @policy))
+  claim every subject: Subject {
+    @assessment.shortfalls.any(shortfall => shortfall.subject() == subject)
+      == falls_short(@target, @view.standby.pairing(@paired), subject)
+  }
 
 // Rules 1, 2 and 5 of NOTES.md.
 pub spec fn shows_ready(active: Snapshot, view: View, policy: Policy) -> Bool {

@@ -1,9 +1,18 @@
+import ./comparison { compare }
 import ./pages { Cold }
-import ./samples { holding, mapped, postcodes, streets, usual_policy, with_streets }
+import ./samples { holding, mapped, postcodes, required, streets, usual_policy, with_streets }
 import ./snapshot { PrivateMemory }
 
+fn outcomes_of(active: Snapshot, before: View, after: View) -> List<Outcome> {
+  effects(compare(active, before, usual_policy()), after).map(effect => effect.outcome)
+}
+
+fn requiring(files: [(FileId, List<Text>)], standby: Snapshot) -> View {
+  View { selection: Selection { required: required(files), ignored: [] }, standby }
+}
+
 fn outcomes(target: Snapshot, before: Snapshot, after: Snapshot) -> List<Outcome> {
-  effects(target, before, after, [], usual_policy()).map(effect => effect.outcome)
+  outcomes_of(target, requiring([], before), requiring([], after))
 }
 
 fn cold_streets(cold: Cold) -> Shortfall { :cold_file(streets, "/data/streets", cold) }
@@ -46,16 +55,23 @@ test "mapping a missing file cures that, but not its cold pages" {
 }
 
 test "a file that two paths required is only cured once the standby holds what both name" {
-  named = [
-    Named { path: "/data/link", before: streets, after: postcodes },
-    Named { path: "/data/streets", before: streets, after: streets },
-  ]
-  target = holding(streets, mapped("/data/streets", 0, :absent))
-  var after = copy target
-  expect effects(target, Snapshot {}, after, named, usual_policy()).map(effect => effect.outcome)
+  before = requiring([(streets, ["/data/link", "/data/streets"])], Snapshot {})
+  var after = requiring(
+    [(postcodes, ["/data/link"]), (streets, ["/data/streets"])],
+    holding(streets, mapped("/data/streets", 0, :absent)),
+  )
+
+  expect outcomes_of(Snapshot {}, before, after)
     == [:not_cured(:missing_file(postcodes, "/data/link", false))]
-  after.files[postcodes] = mapped("/data/link", 0, :absent)
-  expect effects(target, Snapshot {}, after, named, usual_policy())[0].outcome == :cured
+  after.standby.files[postcodes] = mapped("/data/link", 0, :absent)
+  expect outcomes_of(Snapshot {}, before, after) == [:cured]
+}
+
+test "a required file that's still missing is named by its last path, with any namesake" {
+  files: List<(FileId, List<Text>)> = [(streets, ["/data/link", "/data/streets"])]
+  replaced = holding(postcodes, mapped("/data/streets (deleted)", 0, :absent))
+  expect outcomes_of(Snapshot {}, requiring(files, Snapshot {}), requiring(files, replaced))
+    == [:not_cured(:missing_file(streets, "/data/streets", true))]
 }
 
 test "opening some of the resources is a reduction" {

@@ -79,6 +79,17 @@ fn cold_memory(active: PrivateMemory, standby: PrivateMemory) -> Cold {
   Cold { swapped, absent, from_disk: swapped + absent }
 }
 
+// The paths that a standby holds its files by, for telling when it has a missing file's namesake.
+pub type HeldPaths { paths: Set<Text> }
+
+pub fn held_paths(standby: Snapshot) -> HeldPaths {
+  HeldPaths { paths: Set.of(standby.files.map((_, file) => copy bare_path(file.path))) }
+}
+
+pub fn missing_file(id: FileId, path: Str, held: HeldPaths) -> Shortfall {
+  :missing_file(id, path, held.paths.has(bare_path(path)))
+}
+
 fn missing_files(active: Snapshot, standby: Snapshot) -> List<Shortfall> {
   claim result.is_empty() == every id, _ in active.files { standby.files.has(id) }
   claim every shortfall in result {
@@ -89,11 +100,11 @@ fn missing_files(active: Snapshot, standby: Snapshot) -> List<Shortfall> {
     standby.files.has(id) or result.any(shortfall => shortfall.subject() == :file(id))
   }
 
-  standby_paths = Set.of(standby.files.map((_, file) => copy bare_path(file.path)))
+  held = held_paths(standby)
   var found = List<Shortfall>()
   for id, file in active.files {
     if standby.files.has(id) { continue }
-    found.push(:missing_file(id, file.path, standby_paths.has(bare_path(file.path))))
+    found.push(missing_file(id, file.path, held))
   }
 
   found

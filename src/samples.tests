@@ -1,6 +1,7 @@
 // Snapshots for the tests of several modules.
 import ./pages { FilePages, PageState }
 import ./readiness { Policy }
+import ./selection { RequiredFile }
 import ./snapshot { FileId, HeldFile, Snapshot }
 
 pub const streets = FileId { device: 1, inode: 10 }
@@ -18,6 +19,11 @@ pub fn mapped(path: Str, count: Size, state: PageState) -> HeldFile {
 
 pub fn holding(id: FileId, take file: HeldFile) -> Snapshot {
   Snapshot { name: "lookup", files: Map.of_pairs([(id, file)]) }
+}
+
+// Takes each file that --require names, with its paths.
+pub fn required(files: [(FileId, List<Text>)]) -> Map<FileId, RequiredFile> {
+  Map.of(files, ((id, paths)) => (id, RequiredFile { paths }))
 }
 
 // A process that has mapped 1,000 pages of the street index.

@@ -7,11 +7,13 @@ import ./snapshot { FileId, HeldFile, Snapshot, bare_path }
 
 pub type FullPath = Text where it.starts_with("/"), "has to start with /"
 
-pub data Selection {
-  required: Map<FileId, Text>,
-  ignored: List<FullPath>,
-  named: List<(Text, FileId)> = [],  // each --require and its file, in their order
-}
+// A file that the operator requires, with each `--require` path that names it, in their order.
+pub data RequiredFile { paths: List<Text> } where not paths.is_empty()
+
+// Returns the path that it's reported by.
+pub fn RequiredFile.name(self) -> Str { @paths[@paths.size - 1] }
+
+pub data Selection { required: Map<FileId, RequiredFile>, ignored: List<FullPath> }
 
 // Follows each --require to the file that it names now.
 pub fn read(files: [cli.File], ignored: [FullPath]) -> Selection {
@@ -19,15 +21,16 @@ pub fn read(files: [cli.File], ignored: [FullPath]) -> Selection {
   claim if succeeds {
     every file in files {
       any file_details.metadata(path, follows) returned some(found) {
-        path == file.path() and follows and result.required.has(FileId {
-          device: u64.wrap(found.device),
-          inode: u64.wrap(found.inode),
-        })
+        id = FileId { device: u64.wrap(found.device), inode: u64.wrap(found.inode) }
+        path == file.path()
+          and follows
+          and result.required.get(id) is some(named)
+          and named.paths.has(file.text())
       }
     }
   }
 
-  var required = Map<FileId, Text>(), named = List<(Text, FileId)>()
+  var required = Map<FileId, RequiredFile>()
   for file in files {
     found =
       file_details.metadata(file.path(), follow: true) else fail io.error(file.path(), :missing)
@@ -35,11 +38,14 @@ pub fn read(files: [cli.File], ignored: [FullPath]) -> Selection {
 
     // Metadata holds these unsigned numbers in Ints.
     id = FileId { device: u64.wrap(found.device), inode: u64.wrap(found.inode) }
-    required[id] = file.text()
-    named.push((file.text(), id))
+    if edit required.get(id) is some(named) {
+      named.paths.push(file.text())
+    } else {
+      required[id] = RequiredFile { paths: [file.text()] }
+    }
   }
 
-  Selection { required, ignored, named }
+  Selection { required, ignored }
 }
 
 // What `--ignore PLACE` means: the file of that path, even once it's deleted, or all that's in that
@@ -116,8 +122,8 @@ pub fn Selection.target(self, active: Snapshot) -> Snapshot {
     }
   }
 
-  for id, path in @required {
-    if not files.has(id) { files[id] = HeldFile { path } }
+  for id, file in @required {
+    if not files.has(id) { files[id] = HeldFile { path: file.name() } }
   }
 
   Snapshot { ..active, files }

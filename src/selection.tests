@@ -23,7 +23,7 @@ test "a deleted file can be ignored by the path that the report gives, and its s
 }
 
 test "a required file is added, and keeps its pages even if it's ignored too" {
-  required = Map.of_pairs([(streets, copy "streets"), (postcodes, copy "postcodes")])
+  required = samples.required([(streets, ["streets"]), (postcodes, ["postcodes"])])
   target = Selection { required, ignored: ["/data"] }.target(with_streets(:shared))
   expect target.files.map((_, file) => (file.path, file.pages.resident_count()))
     == [("/data/streets", 1000), ("postcodes", 0)]

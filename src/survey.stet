@@ -122,12 +122,7 @@ pub data View { selection: Selection, standby: Snapshot }
 
 // Returns the view, with an identity of their own for the files that have been given these inodes.
 fn View.apart_from(self, reused: Set<FileId>) -> View {
-  selection = Selection {
-    ..@selection,
-    required: set_apart(@selection.required, reused),
-    named: @selection.named.map(((path, id)) => (path, id.apart_from(reused))),
-  }
-
+  selection = Selection { ..@selection, required: set_apart(@selection.required, reused) }
   standby = Snapshot {
     ..@standby,
     files: set_apart(@standby.files, reused),
@@ -210,7 +205,7 @@ fn find_saved_files(saved: Baseline, standby: Process?, seen: View) -> Findings 
     if not seen.selection.needs(id, file) { continue }
 
     var names = file.paths()
-    if seen.selection.required.get(id) is some(name) { names.push(name) }
+    if seen.selection.required.get(id) is some(required) { names.push(required.name()) }
     stamp = saved.stamps.get(id)
     found = findings.look_for(id, stamp, names, standby, seen.standby) else continue
     var cached = FilePages.new()

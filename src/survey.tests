@@ -83,7 +83,7 @@ test "a file that's leased just as it's opened is named too" {
 test "a file that's given a saved file's inode stands in for neither it nor its cache" {
   saved = recorded(reading(1, "/data/streets", FakeFile { cached: 100 }))
   standby = reading(2, "/data/streets", FakeFile { generation: 2, cached: 100 })
-  required = each(Map<FileId, Text>(), Map.of_pairs([(streets, copy "streets")]))
+  required = each(samples.required([]), samples.required([(streets, ["streets"])]))
   expect shortfalls(saved, standby, Selection { required, ignored: [] })
     == [:missing_file(streets, "/data/streets", true), evicted(100)]
   expect shortfalls(saved, standby, Selection { required, ignored: ["/data"] }) == []
