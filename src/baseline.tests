@@ -27,12 +27,21 @@ test "a baseline replaces an earlier one, and only its owner may read it" {
   expect file_details.metadata("busy", follow: false)?.mode == 0o600
 }
 
-test "a baseline from before sizes were measured still loads" {
-  encoded =
-    "c3RhbmRieS13YXJtIGJhc2VsaW5lAAqGHAAxFHImQXEuoZPRHABg1x0UHgD2unt3ZAZigwUHqmuDpgoAAYN0DcYq"
-      + "rOXgGVPvQQFFZmlyc3SJ3zClSsdKbXFHdXd+uIl4xSfPRmxvb2t1cGDAMqNggv9g4NEAAGKDBQeqa4OmCgABgy8+"
-      + "2aexyYJWgc63oQIkH8CQAwBiAIT/YNFqaK4s4AAAAAdgTS9kYXRhL3N0cmVldHPgYGCD3zBilMreSGxvb2spIHVw"
-      + "ARkJA5J+AssXSlVro1DQExV3Nck7K+7h0neU5qOas15KVpp8"
+// One baseline as two earlier builds wrote it: with `Snapshot.cache`, and then with `lengths` too.
+const with_cache =
+  "c3RhbmRieS13YXJtIGJhc2VsaW5lAAqGHAAxFHImQXEuoZPRHABg1x0UHgD2unt3ZAZigwUHqmuDpgoAAYN0DcYq"
+    + "rOXgGVPvQQFFZmlyc3SJ3zClSsdKbXFHdXd+uIl4xSfPRmxvb2t1cGDAMqNggv9g4NEAAGKDBQeqa4OmCgABgy8+"
+    + "2aexyYJWgc63oQIkH8CQAwBiAIT/YNFqaK4s4AAAAAdgTS9kYXRhL3N0cmVldHPgYGCD3zBilMreSGxvb2spIHVw"
+    + "ARkJA5J+AssXSlVro1DQExV3Nck7K+7h0neU5qOas15KVpp8"
+
+const with_cache_and_lengths =
+  "c3RhbmRieS13YXJtIGJhc2VsaW5lAAqGHAAxFHImQXEuoZPRHABg1x0UHgD2unt3ZAZigwUHqmuDpgoAAYN0DcYq"
+    + "rOXgGVPvQQFFZmlyc3SK3zBXRKVKx0ptcUd1d364iXjFJ89GbG9va3VwYGDAMqNggv9g4NEAAGKDBQeqa4OmCgAB"
+    + "gy8+2aexyYJWgc63oQIkH8CQAwBiAIT/YNFqaK4s4AAAAAdgTS9kYXRhL3N0cmVldHPgYGCD3zBilMreSGxvb2sp"
+    + "IHVwARkJA6Hzpi8Efv+n172HB/RRqsremqR4KMNicKk/csSUvSr1"
+
+test "a baseline from an earlier build still loads" {
+  encoded = each(with_cache, with_cache_and_lengths)
   Fs.files["busy"] = codec.from_base64(encoded) else panic("it's base64")
   snapshot = samples.holding(streets, samples.mapped("/data/streets", 3, :shared))
   expected = encode(Baseline { ..sample(1), snapshot })

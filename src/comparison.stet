@@ -14,20 +14,21 @@ pub type Comparison {
 }
   claim identical(@paired, @view.selection.paired(@active, @view.standby))
   claim identical(@target, @view.selection.target(@active.pairing(@paired)))
-  claim identical(@assessment, assess(@target, @view.standby.pairing(@paired), @policy))
+  claim identical(@assessment, assess(@target, @view.standby.pairing(@paired), @view.now, @policy))
   claim every subject: Subject {
     @assessment.shortfalls.any(shortfall => shortfall.subject() == subject)
-      == falls_short(@target, @view.standby.pairing(@paired), subject)
+      == falls_short(@target, @view.standby.pairing(@paired), @view.now, subject)
   }
 
 // Rules 1, 2 and 5 of NOTES.md.
 pub spec fn shows_ready(active: Snapshot, view: View, policy: Policy) -> Bool {
+  opaque
   paired = view.selection.paired(active, view.standby)
   target = view.selection.target(active.pairing(paired))
   standby = view.standby.pairing(paired)
   view.standby.state == :running
     and (every id, _ in target.files { standby.files.has(id) })
-    and micros_to_load(target, standby, policy) <= policy.max_load.micros()
+    and micros_to_load(target, standby, view.now, policy) <= policy.max_load.micros()
 }
 
 pub fn compare(take active: Snapshot, take view: View, policy: Policy) -> Comparison {
@@ -47,6 +48,6 @@ pub fn compare(take active: Snapshot, take view: View, policy: Policy) -> Compar
     identical(active.pairing(paired).files.get(id), some(file))
   }
 
-  assessment = assess(target, view.standby.pairing(paired), policy)
+  assessment = assess(target, view.standby.pairing(paired), view.now, policy)
   Comparison { active, view, policy, paired, target, assessment }
 }

@@ -61,7 +61,7 @@ spec fn is_left(subject: Subject, earlier: Comparison, later: View) -> Bool {
     }
   } else {
     standby = later.standby.pairing(paired_afterward(earlier, later.selection))
-    falls_short(earlier.target, standby, subject)
+    falls_short(earlier.target, standby, later.now, subject)
   }
 }
 
@@ -156,7 +156,7 @@ fn what_is_left(earlier: Comparison, later: View) -> Remainder {
 
   standby = later.standby.pairing(paired_afterward(earlier, later.selection))
   Remainder {
-    by_subject: by_subject(assess(earlier.target, standby, earlier.policy).shortfalls),
+    by_subject: by_subject(assess(earlier.target, standby, later.now, earlier.policy).shortfalls),
     by_path: missing_by_path(later, held_paths(standby)),
   }
 }
@@ -166,8 +166,12 @@ fn what_is_left(earlier: Comparison, later: View) -> Remainder {
 pub fn effects(earlier: Comparison, later: View) -> List<Effect> {
   // There's an effect for each thing that the standby lacked before, and for nothing else.
   claim every subject: Subject {
-    result.any(effect => effect.before.subject() == subject)
-      == falls_short(earlier.target, earlier.view.standby.pairing(earlier.paired), subject)
+    result.any(effect => effect.before.subject() == subject) == falls_short(
+      earlier.target,
+      earlier.view.standby.pairing(earlier.paired),
+      earlier.view.now,
+      subject,
+    )
   }
 
   claim result.map(effect => effect.before) == earlier.assessment.shortfalls

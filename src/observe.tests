@@ -1,8 +1,7 @@
 import system { FakeDisk }
 import ./fake_proc { FakeKernel, Region, copied_entry, shared_entry, swapped_entry }
 import ./pages { Cold }
-import ./readiness { assess }
-import ./samples { streets, usual_policy }
+import ./samples { assess_live, streets, usual_policy }
 import ./snapshot { PrivateMemory }
 
 with Fs, Disk, FileInfo, FileControl = FakeDisk.new(), Kernel = FakeKernel {}
@@ -37,7 +36,7 @@ test "regions pair by offset, at any address and in any order" (first: Address, 
   ])
 
   cold = Cold { swapped: 30, absent: 20, unmapped: 10, from_disk: 30 }
-  expect assess(snapshot_of(active), snapshot_of(standby), usual_policy()).shortfalls
+  expect assess_live(snapshot_of(active), snapshot_of(standby), usual_policy()).shortfalls
     == [:cold_file(streets, "/data/streets", cold)]
 }
 

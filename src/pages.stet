@@ -39,6 +39,12 @@ pub FilePages is Bytes
 // that the twin shares with it.
 pub type Cache = assumed | measured(FilePages)
 
+// What's known of a file as it is now, whichever process holds it.
+pub data FileNow {
+  cache: Cache = :assumed,
+  length: Size? = none,  // in pages, if it was measured. It may have shrunk since they were seen.
+}
+
 // The claims see a file through these two, one page at a time.
 pub spec fn FilePages.maps(self, page: Int) -> Bool {
   any span in @spans { span.first <= page < span.end }
@@ -231,14 +237,13 @@ spec fn is_past_end(page: Int, length: Size?) -> Bool { length is some(end) and 
 pub spec fn counts_as(
   active: FilePages,
   standby: FilePages,
-  cache: Cache,
-  length: Size?,
+  now: FileNow,
   page: Int,
   count: Count,
 ) -> Bool {
-  if is_past_end(page, length) { return false }
+  if is_past_end(page, now.length) { return false }
   if not active.has_in_memory(page) {
-    return count is :evicted | :from_disk and is_evicted(active, standby, cache, page)
+    return count is :evicted | :from_disk and is_evicted(active, standby, now.cache, page)
   }
 
   is_swapped = standby.has(page, :swapped)
@@ -248,63 +253,50 @@ pub spec fn counts_as(
     :absent => is_lacking and standby.maps(page)
     :unmapped => is_lacking and not standby.maps(page)
     :evicted => false
-    :from_disk => is_swapped or is_lacking and (not active.has(page, :shared) or cache.lacks(page))
+    :from_disk =>
+      is_swapped or is_lacking and (not active.has(page, :shared) or now.cache.lacks(page))
   }
 }
 
 spec fn count_between(
   active: FilePages,
   standby: FilePages,
-  cache: Cache,
-  length: Size?,
+  now: FileNow,
   count: Count,
   first: Int,
   end: Int,
 ) -> Int {
-  range_list(first, end).count(page => counts_as(active, standby, cache, length, page, count))
+  range_list(first, end).count(page => counts_as(active, standby, now, page, count))
 }
 
 // Looks at every page that a file could have, one by one.
-pub spec fn count_all(
-  active: FilePages,
-  standby: FilePages,
-  cache: Cache,
-  length: Size?,
-  count: Count,
-) -> Int {
-  count_between(active, standby, cache, length, count, 0, 1 << 57)
+pub spec fn count_all(active: FilePages, standby: FilePages, now: FileNow, count: Count) -> Int {
+  count_between(active, standby, now, count, 0, 1 << 57)
 }
 
 // Whether the standby could use each page that its twin has in memory, without loading it, and
 // each that its twin had in the page cache, without reading it.
-pub spec fn is_warm(active: FilePages, standby: FilePages, cache: Cache, length: Size?) -> Bool {
+pub spec fn is_warm(active: FilePages, standby: FilePages, now: FileNow) -> Bool {
   opaque
   every page: Int {
-    is_past_end(page, length)
+    is_past_end(page, now.length)
       or if active.has_in_memory(page) {
         standby.has_in_memory(page) and not standby.has(page, :swapped)
       } else {
-        not is_evicted(active, standby, cache, page)
+        not is_evicted(active, standby, now.cache, page)
       }
   }
 }
 
 // Counts the pages of a file that the active process has in memory and the standby doesn't, and
-// those that have been evicted. Only the first `length` are still in the file, if that's known.
-pub fn cold_pages(
-  active: FilePages,
-  standby: FilePages,
-  cache: Cache,
-  length: Size? = none,
-) -> Cold {
-  claim every count: Count {
-    result.get(count) == count_all(active, standby, cache, length, count)
-  }
+// those that have been evicted. Any that the file no longer has are left out.
+pub fn cold_pages(active: FilePages, standby: FilePages, now: FileNow) -> Cold {
+  claim every count: Count { result.get(count) == count_all(active, standby, now, count) }
 
-  claim (result.total() == 0) == is_warm(active, standby, cache, length)
+  claim (result.total() == 0) == is_warm(active, standby, now)
   claim if result.total() == 0 { result == Cold {} }
 
-  proof no_cold_page_is_missed(active, standby, cache, length)
+  proof no_cold_page_is_missed(active, standby, now)
   indexes = active.blocks.keys().sorted()
   mapped = standby.mapped_bits(indexes)
   var cold = Cold {}
@@ -312,7 +304,7 @@ pub fn cold_pages(
   for at, index in indexes {
     invariant next == if at == 0 { 0 } else { indexes[at - 1] + 1 }
     invariant every count: Count {
-      cold.get(count) == count_between(active, standby, cache, length, count, 0, next * 64)
+      cold.get(count) == count_between(active, standby, now, count, 0, next * 64)
     }
 
     wanted = active.blocks.get(index) else panic("each index is one of the map's keys")
@@ -320,9 +312,17 @@ pub fn cold_pages(
       wanted,
       standby.blocks.get(index) else Block {},
       mapped[at],
-      cache.lacking_bits(index),
-    ).only(bits_in_file(index, length))
-    proof block_is_added(active, standby, cache, length, next, index, bits)
+      now.cache.lacking_bits(index),
+    ).only(bits_in_file(index, now.length))
+    prove every count: Count {
+      every bit in 0..64 {
+        has_bit(bits.get(count), bit) == counts_as(active, standby, now, index * 64 + bit, count)
+      }
+    } by {
+      cases count
+    }
+
+    proof block_is_added(active, standby, now, next, index, bits)
     spec next = index + 1
     cold.swapped += bits.swapped.count_ones()
     cold.absent += bits.absent.count_ones()
@@ -331,7 +331,7 @@ pub fn cold_pages(
     cold.from_disk += bits.from_disk.count_ones()
   }
 
-  proof skip_gap(active, standby, cache, length, next, 1 << 51)
+  proof skip_gap(active, standby, now, next, 1 << 51)
   cold
 }
 
@@ -342,10 +342,10 @@ pub proof fn only_a_cached_page_is_spared(
   found: FilePages,
   length: Size?,
 ) {
+  spec now = FileNow { cache: :measured(found), length }
   claim every page: Int, count: Count {
-    if counts_as(active, standby, :measured(found), length, page, count) {
-      found.has(page, :cached)
-        or counts_as(active, standby, :measured(found), length, page, :from_disk)
+    if counts_as(active, standby, now, page, count) {
+      found.has(page, :cached) or counts_as(active, standby, now, page, :from_disk)
     }
   }
 }

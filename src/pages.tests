@@ -32,7 +32,7 @@ test "the counts agree with a look at each page" (active: List<Run>, standby: Li
     }
   }
 
-  expect cold_pages(pages_of(active), pages_of(standby), :assumed) == expected
+  expect cold_pages(pages_of(active), pages_of(standby), FileNow {}) == expected
   expect pages_of(active).resident_count() == resident
 }
 
@@ -41,7 +41,7 @@ test "a measured cache adds reads and evicted pages to the counts" (
   standby: List<Run>,
   cache: List<Run>,
 ) {
-  var expected = cold_pages(pages_of(active), pages_of(standby), :assumed)
+  var expected = cold_pages(pages_of(active), pages_of(standby), FileNow {})
   for page in 0..400 {
     if not states_at(cache, page).is_empty() { continue }
     saved = states_at(active, page)
@@ -56,7 +56,8 @@ test "a measured cache adds reads and evicted pages to the counts" (
   }
 
   found = pages_of(cache.map(run => Run { ..run, state: :cached }))
-  expect cold_pages(pages_of(active), pages_of(standby), :measured(found)) == expected
+  expect cold_pages(pages_of(active), pages_of(standby), FileNow { cache: :measured(found) })
+    == expected
 }
 
 test "as many pages from another part of the file don't make a standby warm" {
@@ -66,7 +67,7 @@ test "as many pages from another part of the file don't make a standby warm" {
     Run { first: 100, size: 100, state: :shared },
   ])
 
-  expect cold_pages(active, standby, :assumed) == Cold { absent: 30, unmapped: 70 }
+  expect cold_pages(active, standby, FileNow {}) == Cold { absent: 30, unmapped: 70 }
 }
 
 test "a huge mapping costs nothing for its empty pages" {
@@ -74,5 +75,5 @@ test "a huge mapping costs nothing for its empty pages" {
   active.mark((1 << 50) - 1, :shared)
   active.mark(1 << 50, :shared)
   standby.add_mapping(0, 1 << 50)
-  expect cold_pages(active, standby, :assumed) == Cold { absent: 1, unmapped: 1 }
+  expect cold_pages(active, standby, FileNow {}) == Cold { absent: 1, unmapped: 1 }
 }

@@ -1,6 +1,7 @@
 // Decides what a standby lacks, how long that would take to load, and whether it's ready.
 part readiness_rules
 
+import ./files_now { FilesNow }
 import ./pages { Cold, FilePages, cold_pages, count_all, is_warm }
 import ./snapshot { FileId, HeldFile, PrivateMemory, Snapshot, State, bare_path }
 
@@ -110,39 +111,35 @@ fn missing_files(active: Snapshot, standby: Snapshot) -> List<Shortfall> {
   found
 }
 
-fn cold_areas(active: Snapshot, standby: Snapshot) -> List<Shortfall> {
+fn cold_areas(active: Snapshot, standby: Snapshot, now: FilesNow) -> List<Shortfall> {
   claim every shortfall in result { not shortfall.is_fatal() }
-  claim every shortfall in result { falls_short(active, standby, shortfall.subject()) }
-  claim if falls_short(active, standby, :memory) { lists(result, :memory) }
+  claim every shortfall in result { falls_short(active, standby, now, shortfall.subject()) }
+  claim if falls_short(active, standby, now, :memory) { lists(result, :memory) }
   claim every id, _ in active.files {
-    if falls_short(active, standby, :pages(id)) { lists(result, :pages(id)) }
+    if falls_short(active, standby, now, :pages(id)) { lists(result, :pages(id)) }
   }
 
   claim every cost: Cost {
-    listed_costs(result, cost) == all_costs(active, standby, cost)
+    listed_costs(result, cost) == all_costs(active, standby, now, cost)
   }
 
   var found = List<Shortfall>()
   for id, file in active.files {
     invariant every cost: Cost {
       listed_costs(found, cost)
-          + _rest.entry_list().sum(left => file_costs(left.key, left.value, standby, cost))
-        == active.files.entry_list().sum(left => file_costs(left.key, left.value, standby, cost))
+          + _rest.entry_list().sum(left => file_costs(left.key, left.value, standby, now, cost))
+        == active.files.entry_list()
+          .sum(left => file_costs(left.key, left.value, standby, now, cost))
     }
 
     invariant every done, _ in active.files {
-      if not _rest.has(done) and falls_short(active, standby, :pages(done)) {
+      if not _rest.has(done) and falls_short(active, standby, now, :pages(done)) {
         lists(found, :pages(done))
       }
     }
 
-    cold = if standby.files.get(id) is some(twin) {
-      cold_pages(file.pages, twin.pages, standby.cache_of(id), standby.lengths.get(id))
-    } else {
-      cold_pages(file.pages, FilePages.new(), standby.cache_of(id), standby.lengths.get(id))
-    }
-
-    prove (cold.total() > 0) == falls_short(active, standby, :pages(id))
+    cold = cold_pages(file.pages, standby.files.get(id)?.pages else FilePages.new(), now.get(id))
+    prove (cold.total() > 0) == falls_short(active, standby, now, :pages(id))
     if cold.total() > 0 { found.push(:cold_file(id, file.path, cold)) }
   }
 
@@ -155,9 +152,12 @@ fn cold_areas(active: Snapshot, standby: Snapshot) -> List<Shortfall> {
 fn unopened_resources(active: Snapshot, standby: Snapshot) -> List<Shortfall> {
   claim every shortfall in result { shortfall is :unopened(_, _) }
   claim every cost: Cost { listed_costs(result, cost) == 0 }
-  claim every shortfall in result { falls_short(active, standby, shortfall.subject()) }
+  claim every shortfall in result {
+    shortfall.subject() is :resource(name) and has_fewer(active, standby, name)
+  }
+
   claim every name, _ in active.resources {
-    if falls_short(active, standby, :resource(name)) { lists(result, :resource(name)) }
+    if has_fewer(active, standby, name) { lists(result, :resource(name)) }
   }
 
   var found = List<Shortfall>()
@@ -169,21 +169,21 @@ fn unopened_resources(active: Snapshot, standby: Snapshot) -> List<Shortfall> {
   found
 }
 
-fn find_shortfalls(active: Snapshot, standby: Snapshot) -> List<Shortfall> {
-  claim every shortfall in result { falls_short(active, standby, shortfall.subject()) }
+fn find_shortfalls(active: Snapshot, standby: Snapshot, now: FilesNow) -> List<Shortfall> {
+  claim every shortfall in result { falls_short(active, standby, now, shortfall.subject()) }
   claim every subject: Subject {
-    if falls_short(active, standby, subject) { lists(result, subject) }
+    if falls_short(active, standby, now, subject) { lists(result, subject) }
   }
 
   claim every cost: Cost {
-    listed_costs(result, cost) == all_costs(active, standby, cost)
+    listed_costs(result, cost) == all_costs(active, standby, now, cost)
   }
 
   var shortfalls = List<Shortfall>()
   if standby.state != :running { shortfalls.push(:not_running(standby.state)) }
   shortfalls.append(missing_files(active, standby))
   prove every cost: Cost { listed_costs(shortfalls, cost) == 0 }
-  shortfalls.append(cold_areas(active, standby))
+  shortfalls.append(cold_areas(active, standby, now))
   shortfalls.append(unopened_resources(active, standby))
   shortfalls
 }
@@ -213,16 +213,16 @@ pub type Assessment {
   pub readonly is_ready: Bool,
 }
 
-pub fn assess(active: Snapshot, standby: Snapshot, policy: Policy) -> Assessment {
+pub fn assess(active: Snapshot, standby: Snapshot, now: FilesNow, policy: Policy) -> Assessment {
   spec has_every_file = every id, _ in active.files { standby.files.has(id) }
   claim result.is_ready
     == (standby.state == :running and has_every_file and result.load_time <= policy.max_load)
 
-  claim result.load_time.micros() == micros_to_load(active, standby, policy)
+  claim result.load_time.micros() == micros_to_load(active, standby, now, policy)
 
   // What's listed is just what the standby lacks.
   claim every subject: Subject {
-    lists(result.shortfalls, subject) == falls_short(active, standby, subject)
+    lists(result.shortfalls, subject) == falls_short(active, standby, now, subject)
   }
 
   // Each missing file is listed, and no file is asked for that the active process doesn't hold.
@@ -239,7 +239,7 @@ pub fn assess(active: Snapshot, standby: Snapshot, policy: Policy) -> Assessment
     every shortfall in result.shortfalls { policy.load_time(shortfall.cold()) <= policy.max_load }
   }
 
-  shortfalls = find_shortfalls(active, standby)
+  shortfalls = find_shortfalls(active, standby, now)
   load_time = total_load_time(shortfalls, policy)
   is_ready = load_time <= policy.max_load and not shortfalls.any(each => each.is_fatal())
   Assessment { shortfalls, load_time, is_ready }

@@ -9,31 +9,29 @@ spec fn pages_of(process: Snapshot, id: FileId) -> FilePages {
   process.files.get(id)?.pages else FilePages.new()
 }
 
-spec fn file_costs(id: FileId, file: HeldFile, standby: Snapshot, cost: Cost) -> Int {
+spec fn file_costs(
+  id: FileId,
+  file: HeldFile,
+  standby: Snapshot,
+  now: FilesNow,
+  cost: Cost,
+) -> Int {
   opaque
 
   claim result >= 0
   claim if cost == :fault {
-    (result == 0)
-      == is_warm(file.pages, pages_of(standby, id), standby.cache_of(id), standby.lengths.get(id))
+    (result == 0) == is_warm(file.pages, pages_of(standby, id), now.get(id))
   } by {
-    pages.no_cold_page_is_missed(
-      file.pages,
-      pages_of(standby, id),
-      standby.cache_of(id),
-      standby.lengths.get(id),
-    )
+    pages.no_cold_page_is_missed(file.pages, pages_of(standby, id), now.get(id))
   }
 
   held = pages_of(standby, id)
-  cache = standby.cache_of(id)
-  length = standby.lengths.get(id)
   match cost {
-    :fault => count_all(file.pages, held, cache, length, :swapped)
-      + count_all(file.pages, held, cache, length, :absent)
-      + count_all(file.pages, held, cache, length, :unmapped)
-      + count_all(file.pages, held, cache, length, :evicted)
-    :read => count_all(file.pages, held, cache, length, :from_disk)
+    :fault => count_all(file.pages, held, now.get(id), :swapped)
+      + count_all(file.pages, held, now.get(id), :absent)
+      + count_all(file.pages, held, now.get(id), :unmapped)
+      + count_all(file.pages, held, now.get(id), :evicted)
+    :read => count_all(file.pages, held, now.get(id), :from_disk)
   }
 }
 
@@ -42,8 +40,8 @@ spec fn private_gap(active: PrivateMemory, standby: PrivateMemory) -> Int {
   max(active.resident - standby.resident, min(standby.swapped, active.resident))
 }
 
-spec fn all_costs(active: Snapshot, standby: Snapshot, cost: Cost) -> Int {
-  active.files.entry_list().sum(file => file_costs(file.key, file.value, standby, cost))
+spec fn all_costs(active: Snapshot, standby: Snapshot, now: FilesNow, cost: Cost) -> Int {
+  active.files.entry_list().sum(file => file_costs(file.key, file.value, standby, now, cost))
     + private_gap(active.memory, standby.memory)
 }
 
@@ -52,25 +50,34 @@ spec fn Policy.micros(self, faults: Int, reads: Int) -> Int {
   min(@fault_time.micros() * faults + @read_time.micros() * reads, 1 << 60)
 }
 
-pub spec fn micros_to_load(active: Snapshot, standby: Snapshot, policy: Policy) -> Int {
-  policy.micros(all_costs(active, standby, :fault), all_costs(active, standby, :read))
+pub spec fn micros_to_load(
+  active: Snapshot,
+  standby: Snapshot,
+  now: FilesNow,
+  policy: Policy,
+) -> Int {
+  policy.micros(all_costs(active, standby, now, :fault), all_costs(active, standby, now, :read))
+}
+
+spec fn has_fewer(active: Snapshot, standby: Snapshot, resource: Text) -> Bool {
+  (standby.resources.get(resource) else 0) < (active.resources.get(resource) else 0)
 }
 
 // Whether a standby lacks anything in this respect.
-pub spec fn falls_short(active: Snapshot, standby: Snapshot, subject: Subject) -> Bool {
+pub spec fn falls_short(
+  active: Snapshot,
+  standby: Snapshot,
+  now: FilesNow,
+  subject: Subject,
+) -> Bool {
   match subject {
     :process => standby.state != :running
     :file(id) => active.files.has(id) and not standby.files.has(id)
     :pages(id) => active.files.get(id) is some(file)
-      and not is_warm(
-        file.pages,
-        pages_of(standby, id),
-        standby.cache_of(id),
-        standby.lengths.get(id),
-      )
+      and not is_warm(file.pages, pages_of(standby, id), now.get(id))
     :memory => standby.memory.resident < active.memory.resident
       or (standby.memory.swapped > 0 and active.memory.resident > 0)
-    :resource(name) => (standby.resources.get(name) else 0) < (active.resources.get(name) else 0)
+    :resource(name) => has_fewer(active, standby, name)
   }
 }
 
@@ -92,12 +99,16 @@ spec fn listed_costs(shortfalls: [Shortfall], cost: Cost) -> Int {
 
 // With no time allowed, a takeover from a ready standby would find every page of every file in
 // memory.
-pub proof fn no_time_allows_no_cold_page(active: Snapshot, standby: Snapshot, policy: Policy) {
+pub proof fn no_time_allows_no_cold_page(
+  active: Snapshot,
+  standby: Snapshot,
+  now: FilesNow,
+  policy: Policy,
+) {
   require policy.max_load == 0s and policy.fault_time > 0s
-  claim if assess(active, standby, policy).is_ready {
+  claim if assess(active, standby, now, policy).is_ready {
     every id, file in active.files {
-      standby.files.get(id) is some(twin)
-        and is_warm(file.pages, twin.pages, standby.cache_of(id), standby.lengths.get(id))
+      standby.files.get(id) is some(twin) and is_warm(file.pages, twin.pages, now.get(id))
     }
   }
 }

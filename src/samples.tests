@@ -1,6 +1,7 @@
 // Snapshots for the tests of several modules.
+import ./files_now { FilesNow }
 import ./pages { FilePages, PageState }
-import ./readiness { Policy }
+import ./readiness { Assessment, Policy, assess }
 import ./selection { RequiredFile }
 import ./snapshot { FileId, HeldFile, Snapshot }
 
@@ -8,6 +9,11 @@ pub const streets = FileId { device: 1, inode: 10 }
 pub const postcodes = FileId { device: 1, inode: 11 }
 
 pub fn usual_policy() -> Policy { Policy { fault_time: 1us, read_time: 100us, max_load: 1s } }
+
+// In a live check, nothing is measured of the files themselves.
+pub fn assess_live(active: Snapshot, standby: Snapshot, policy: Policy) -> Assessment {
+  assess(active, standby, FilesNow {}, policy)
+}
 
 // A file whose first pages are mapped, and all in one state.
 pub fn mapped(path: Str, count: Size, state: PageState) -> HeldFile {

@@ -1,5 +1,6 @@
 // What one process was seen to hold.
-import ./pages { Cache, FilePages }
+import bytes { Bytes }
+import ./pages { FilePages }
 
 // A file's identity. Hard links share one, and a copy or a replacement has its own.
 pub data FileId {
@@ -70,22 +71,10 @@ pub data Snapshot {
   // One descriptor of each file that's open for reading, and one mapping of each that's mapped.
   descriptors: Map<FileId, Int> = Map(),
   addresses: Map<FileId, (u64, u64)> = Map(),
-  // For a standby that's held against a baseline, what the page cache has of the baseline's files.
-  cache: Map<FileId, FilePages>? = none,
-  // How many pages each file has now, for those that may have shrunk since their pages were seen.
-  lengths: Map<FileId, Size> = Map(),
 }
 
-pub fn Snapshot.cache_of(self, id: FileId) -> Cache {
-  // A file that wasn't measured has nothing in the cache.
-  claim every page: Int {
-    result.lacks(page)
-      == (@cache is some(files) and not (files.get(id) is some(found) and found.has(page, :cached)))
-  }
-
-  files = @cache else return :assumed
-  :measured(files.get(id) else FilePages.new())
-}
+// Baselines from earlier builds have these two fields, which a save never filled.
+pub Snapshot is Bytes { removed = ["cache", "lengths"] }
 
 pub fn Snapshot.count_resource(edit self, description: Str) {
   @resources.get_or_insert(description, 0) += 1
@@ -99,7 +88,6 @@ pub fn Snapshot.paths_of(self, id: FileId) -> List<Text> { @files.get(id)?.paths
 // Returns the snapshot with these of its optional files moved in among the others.
 pub fn Snapshot.pairing(self, ids: Set<FileId>) -> Snapshot {
   claim result.state == @state and result.resources == @resources
-  claim identical((result.cache, result.lengths), (@cache, @lengths))
   claim every id: FileId {
     result.files.has(id) == (@files.has(id) or (ids.has(id) and @optional_files.has(id)))
   }

@@ -2,6 +2,7 @@
 // cached.
 import system
 import ./baseline { Baseline }
+import ./files_now { FilesNow }
 import ./identity { Sighting, likeness, locate }
 import ./kernel { Kernel, Stamp }
 import ./leases { Leases }
@@ -118,7 +119,7 @@ pub fn record(active: Process) -> Baseline? {
 }
 
 // What a check has seen of the present.
-pub data View { selection: Selection, standby: Snapshot }
+pub data View { selection: Selection, standby: Snapshot, now: FilesNow = FilesNow {} }
 
 // Returns the view, with an identity of their own for the files that have been given these inodes.
 fn View.apart_from(self, reused: Set<FileId>) -> View {
@@ -129,7 +130,7 @@ fn View.apart_from(self, reused: Set<FileId>) -> View {
     optional_files: set_apart(@standby.optional_files, reused),
   }
 
-  View { selection, standby }
+  View { selection, standby, now: @now }
 }
 
 // The standby holds a required file's inode, and there's no telling whether it's still that file.
@@ -144,8 +145,7 @@ pub Unidentified is Shown {
 // What a second look at some stamped files has found, be it against a baseline or across a warmup.
 // It says nothing of one that wasn't found, or can't be told from a later one.
 data Findings {
-  cached: Map<FileId, FilePages> = Map(),  // for each file of a baseline's that's the same
-  lengths: Map<FileId, Size> = Map(),
+  now: FilesNow,                // Each file that's still the same is among those that are measured.
   reused: Set<FileId> = Set(),  // the inodes that are another file's now
 }
 
@@ -162,7 +162,8 @@ fn Findings.look_for(
   found = try locate(id, standby?.pid, held, names)
   match likeness(stamp, found.stamp) {
     :same => {
-      if length_of(found) is some(length) { @lengths[id] = length }
+      edit file = @now.edit_file(id)
+      if length_of(found) is some(length) { file.length = length }
       return found
     }
     :other => @reused.add(id)
@@ -172,35 +173,38 @@ fn Findings.look_for(
   none
 }
 
-spec fn has_only_seen_pages(findings: Findings) -> Bool {
-  every id, cached in findings.cached {
-    every page: Int {
-      if cached.has(page, :cached) { was_seen_cached(id.without_namespace(), page) }
-    }
+// Whether no page counts as cached unless it was seen to be, in the file that was saved.
+spec fn has_only_seen_pages(saved: Baseline, now: FilesNow) -> Bool {
+  every id: FileId, page: Int {
+    now.get(id).cache.lacks(page)
+      or (was_recognized(saved, id) and was_seen_cached(id.without_namespace(), page))
   }
 }
 
-spec fn has_only_seen_lengths(saved: Baseline, lengths: Map<FileId, Size>) -> Bool {
-  every id, length in lengths {
-    was_recognized(saved, id) and was_seen_within(id.without_namespace(), length)
+spec fn has_only_seen_lengths(saved: Baseline, now: FilesNow) -> Bool {
+  every id: FileId {
+    if now.get(id).length is some(length) {
+      was_recognized(saved, id) and was_seen_within(id.without_namespace(), length)
+    }
   }
 }
 
 // Looks for each file of a baseline's that the standby needs, and at its cache if it's the same.
 fn find_saved_files(saved: Baseline, standby: Process?, seen: View) -> Findings {
   claim if succeeds {
-    every id, _ in result.cached { was_recognized(saved, id) }
+    every id, _ in result.now.measured { was_recognized(saved, id) }
   }
 
   claim if succeeds {
-    has_only_seen_pages(result) and has_only_seen_lengths(saved, result.lengths)
+    has_only_seen_pages(saved, result.now) and has_only_seen_lengths(saved, result.now)
   }
 
-  var findings = Findings {}, watched = leases.watch()
+  var findings = Findings { now: files_now.none_cached() }, watched = leases.watch()
   files = saved.snapshot.pairing(Set.of(saved.snapshot.optional_files.keys())).files
   for id, file in files {
-    invariant has_only_seen_pages(findings)
-    invariant has_only_seen_lengths(saved, findings.lengths)
+    invariant every done, _ in findings.now.measured { was_recognized(saved, done) }
+    invariant has_only_seen_pages(saved, findings.now)
+    invariant has_only_seen_lengths(saved, findings.now)
 
     if not seen.selection.needs(id, file) { continue }
 
@@ -210,7 +214,7 @@ fn find_saved_files(saved: Baseline, standby: Process?, seen: View) -> Findings 
     found = findings.look_for(id, stamp, names, standby, seen.standby) else continue
     var cached = FilePages.new()
     if file.pages.has_marks() { add_cached(edit cached, found, file.path, edit watched) }
-    findings.cached[id] = cached
+    findings.now.edit_file(id).cache = :measured(cached)
   }
 
   findings
@@ -234,15 +238,10 @@ pub fn against_baseline(saved: Baseline, standby: Process?, seen: View) -> View 
   }
 
   // Rule 8: nothing is assumed to be cached, and a successor's pages don't count.
-  claim if succeeds {
-    every id: FileId, page: Int {
-      result.standby.cache_of(id).lacks(page)
-        or (was_recognized(saved, id) and was_seen_cached(id.without_namespace(), page))
-    }
-  }
+  claim if succeeds { has_only_seen_pages(saved, result.now) }
 
   // A page is only let off for being past the end if that very file was seen to end before it.
-  claim if succeeds { has_only_seen_lengths(saved, result.standby.lengths) }
+  claim if succeeds { has_only_seen_lengths(saved, result.now) }
 
   // The standby is made to look no better than it was seen to be.
   claim if succeeds {
@@ -271,10 +270,9 @@ pub fn against_baseline(saved: Baseline, standby: Process?, seen: View) -> View 
 
   findings = find_saved_files(saved, standby, seen)
   latest = with_latest_state(standby, seen.standby)
-  measured = Snapshot { ..latest, cache: findings.cached, lengths: findings.lengths }
-  view = View { ..seen, standby: measured }.apart_from(findings.reused)
+  view = View { ..seen, standby: latest, now: findings.now }.apart_from(findings.reused)
   for id, file in saved.snapshot.files {
-    if view.standby.holds(id) and not findings.cached.has(id) and view.selection.needs(id, file) {
+    if view.standby.holds(id) and not view.now.measured.has(id) and view.selection.needs(id, file) {
       fail Unidentified { path: file.path }
     }
   }
@@ -286,6 +284,16 @@ pub fn against_baseline(saved: Baseline, standby: Process?, seen: View) -> View 
 spec fn may_be_unchanged(id: FileId, stamp: Stamp) -> Bool {
   any locate(of, _, _, _) returned found {
     of == id and not (found is some(now) and likeness(stamp, now.stamp) == :other)
+  }
+}
+
+// Whether all that differs is some lengths, each of which was seen.
+spec fn has_only_new_lengths(before: FilesNow, after: FilesNow) -> Bool {
+  every id: FileId {
+    identical(after.get(id).cache, before.get(id).cache)
+      and (after.get(id).length == before.get(id).length
+        or (after.get(id).length is some(length)
+          and was_seen_within(id.without_namespace(), length)))
   }
 }
 
@@ -319,18 +327,14 @@ pub fn across_warmup(
       ..seen.standby,
       files: result.standby.files,
       optional_files: result.standby.optional_files,
-      lengths: result.standby.lengths,
     })
   }
 
-  claim if succeeds {
-    every id, length in result.standby.lengths {
-      seen.standby.lengths.get(id) == length or was_seen_within(id.without_namespace(), length)
-    }
-  }
+  claim if succeeds { has_only_new_lengths(seen.now, result.now) }
 
-  var findings = Findings { lengths: seen.standby.lengths }
+  var findings = Findings { now: seen.now }
   for id, stamp in stamps {
+    invariant has_only_new_lengths(seen.now, findings.now)
     invariant every done, earlier_stamp in stamps {
       _rest.has(done) or findings.reused.has(done) or may_be_unchanged(done, earlier_stamp)
     }
@@ -338,6 +342,5 @@ pub fn across_warmup(
     _ = findings.look_for(id, stamp, earlier.paths_of(id), standby, seen.standby)
   }
 
-  measured = Snapshot { ..seen.standby, lengths: findings.lengths }
-  View { ..seen, standby: measured }.apart_from(findings.reused)
+  View { ..seen, now: findings.now }.apart_from(findings.reused)
 }

@@ -21,7 +21,11 @@ fn recorded(active: Process) -> Baseline { record(active) else panic("it's runni
 
 fn cached_count(saved: Baseline, id: FileId) -> Int? {
   held = saved.snapshot.pairing(Set.of([id]))
-  cold_pages((try held.files.get(id)).pages, FilePages.new(), :measured(FilePages.new())).evicted
+  cold_pages(
+    (try held.files.get(id)).pages,
+    FilePages.new(),
+    files_now.none_cached().get(id),
+  ).evicted
 }
 
 test "every file is stamped, and the cache is only recorded for those that are open" {
@@ -50,7 +54,7 @@ const no_changes = Selection { required: Map(), ignored: [] }
 
 fn shortfalls(saved: Baseline, standby: Process, selection: Selection) -> List<Shortfall> {
   view = against_baseline(saved, standby, View { selection, standby: observe.snapshot_of(standby) })
-  assess(view.selection.target(saved.snapshot), view.standby, usual_policy()).shortfalls
+  assess(view.selection.target(saved.snapshot), view.standby, view.now, usual_policy()).shortfalls
 }
 
 fn evicted(count: Size) -> Shortfall {

@@ -19,23 +19,16 @@ spec fn ColdBits.get(self, count: Count) -> u64 {
 }
 
 // The blocks that the active process has nothing in add nothing to any count.
-proof fn skip_gap(
-  active: FilePages,
-  standby: FilePages,
-  cache: Cache,
-  length: Size?,
-  first: Int,
-  end: Int,
-) {
+proof fn skip_gap(active: FilePages, standby: FilePages, now: FileNow, first: Int, end: Int) {
   require 0 <= first <= end
   require every index, _ in active.blocks { index < first or index >= end }
   claim every count: Count {
-    count_between(active, standby, cache, length, count, 0, end * 64)
-      == count_between(active, standby, cache, length, count, 0, first * 64)
+    count_between(active, standby, now, count, 0, end * 64)
+      == count_between(active, standby, now, count, 0, first * 64)
   }
 
   prove every count: Count {
-    count_between(active, standby, cache, length, count, first * 64, end * 64) == 0
+    count_between(active, standby, now, count, first * 64, end * 64) == 0
   }
 }
 
@@ -46,31 +39,28 @@ proof fn ones_are_counted(word: u64) {
 proof fn block_is_counted(
   active: FilePages,
   standby: FilePages,
-  cache: Cache,
-  length: Size?,
+  now: FileNow,
   count: Count,
   index: Int,
   word: u64,
 ) {
   require index >= 0
   require every bit in 0..64 {
-    has_bit(word, bit) == counts_as(active, standby, cache, length, index * 64 + bit, count)
+    has_bit(word, bit) == counts_as(active, standby, now, index * 64 + bit, count)
   }
 
-  claim count_between(active, standby, cache, length, count, 0, index * 64 + 64)
-    == count_between(active, standby, cache, length, count, 0, index * 64) + word.count_ones()
+  claim count_between(active, standby, now, count, 0, index * 64 + 64)
+    == count_between(active, standby, now, count, 0, index * 64) + word.count_ones()
 
   ones_are_counted(word)
-  prove count_between(active, standby, cache, length, count, index * 64, index * 64 + 64)
-    == word.count_ones()
+  prove count_between(active, standby, now, count, index * 64, index * 64 + 64) == word.count_ones()
 }
 
 // One iteration of `cold_pages`, which skips from block `next` to block `index` and counts that.
 proof fn block_is_added(
   active: FilePages,
   standby: FilePages,
-  cache: Cache,
-  length: Size?,
+  now: FileNow,
   next: Int,
   index: Int,
   bits: ColdBits,
@@ -79,39 +69,30 @@ proof fn block_is_added(
   require every other, _ in active.blocks { other < next or other >= index }
   require every count: Count {
     every bit in 0..64 {
-      has_bit(bits.get(count), bit)
-        == counts_as(active, standby, cache, length, index * 64 + bit, count)
+      has_bit(bits.get(count), bit) == counts_as(active, standby, now, index * 64 + bit, count)
     }
   }
 
   claim every count: Count {
-    count_between(active, standby, cache, length, count, 0, index * 64 + 64)
-      == count_between(active, standby, cache, length, count, 0, next * 64)
-        + bits.get(count).count_ones()
+    count_between(active, standby, now, count, 0, index * 64 + 64)
+      == count_between(active, standby, now, count, 0, next * 64) + bits.get(count).count_ones()
   } by {
-    skip_gap(active, standby, cache, length, next, index)
-    block_is_counted(active, standby, cache, length, count, index, bits.get(count))
+    skip_gap(active, standby, now, next, index)
+    block_is_counted(active, standby, now, count, index, bits.get(count))
   }
 }
 
-pub proof fn no_cold_page_is_missed(
-  active: FilePages,
-  standby: FilePages,
-  cache: Cache,
-  length: Size?,
-) {
-  claim (count_all(active, standby, cache, length, :swapped)
-        + count_all(active, standby, cache, length, :absent)
-        + count_all(active, standby, cache, length, :unmapped)
-        + count_all(active, standby, cache, length, :evicted)
+pub proof fn no_cold_page_is_missed(active: FilePages, standby: FilePages, now: FileNow) {
+  claim (count_all(active, standby, now, :swapped)
+        + count_all(active, standby, now, :absent)
+        + count_all(active, standby, now, :unmapped)
+        + count_all(active, standby, now, :evicted)
       == 0)
-    == is_warm(active, standby, cache, length)
-  claim if is_warm(active, standby, cache, length) {
-    count_all(active, standby, cache, length, :from_disk) == 0
-  }
+    == is_warm(active, standby, now)
+  claim if is_warm(active, standby, now) { count_all(active, standby, now, :from_disk) == 0 }
 
   prove every count: Count {
-    (count_all(active, standby, cache, length, count) == 0)
-      == every page: Int { not counts_as(active, standby, cache, length, page, count) }
+    (count_all(active, standby, now, count) == 0)
+      == every page: Int { not counts_as(active, standby, now, page, count) }
   }
 }
