@@ -7,10 +7,9 @@ import ./samples { streets, with_streets }
 with Fs, Disk, FileInfo, FileControl = FakeDisk.new(), Kernel = FakeKernel {}
 
 fn sample(pid: process.Pid) -> Baseline {
-  fake_proc.add_process(pid)
   fake_proc.set_boot("first")
   Baseline {
-    process: process.find(pid) else panic("it was just added"),
+    process: fake_proc.start(pid),
     boot: this_boot(),
     saved_at: Moment.from_seconds(1_799_314_200),
     uptime: Kernel.uptime(),

@@ -1,9 +1,16 @@
 // Puts processes in the /proc of a fake disk, and in a fake Kernel.
 import glue
 import io
+import system { FakeDisk }
+import unix { FakeProcess }
 import ./kernel { Descriptor, Kernel, PageRun, PageSize, Stamp }
-import ./process { Pid }
+import ./process { Pid, Process }
 import ./snapshot { FileId }
+
+// This lets the helpers reach the fakes. They get those of the test that calls them.
+with Fs, Disk, FileInfo, FileControl = FakeDisk.new(),
+  ProcessControl = FakeProcess.new(),
+  Kernel = FakeKernel {}
 
 // Entries of a pagemap.
 pub const shared_entry: u64 = 0xa000_0000_0000_0000
@@ -112,14 +119,6 @@ pub fn set_boot(id: Str) {
   io.save("/proc/sys/kernel/random/boot_id", id)
 }
 
-// Adds a sleeping process that holds nothing.
-pub fn add_process(pid: Int) {
-  set_stat(pid, stat_line("S"))
-  set_status(pid, pending: 0)
-  io.save("/proc/{pid}/smaps", "")
-  io.make_folders("/proc/{pid}/fd")
-}
-
 // A mapping whose pages all have the same entry. Its places and its size are in pages.
 pub data Region {
   address: Int,
@@ -130,11 +129,9 @@ pub data Region {
   path: Text = "/data/streets",
 }
 
-pub fn FakeKernel.add_region(edit self, pid: Int, region: Region) {
-  for at in 0..region.size { @entries[(pid, region.address + at)] = region.entry }
-}
+pub fn add_region(pid: Int, region: Region) {
+  for at in 0..region.size { Kernel.entries[(pid, region.address + at)] = region.entry }
 
-pub fn add_to_smaps(pid: Int, region: Region) {
   start = (region.address * 4096).hex(8)
   end = ((region.address + region.size) * 4096).hex(8)
   offset = (region.offset * 4096).hex(8)
@@ -148,6 +145,30 @@ pub fn add_to_smaps(pid: Int, region: Region) {
   lines = "{start}-{end} r--p {offset} 00:01 {region.inode}   {region.path}\n"
     + "Rss: {resident * 4} kB\nSwap: {swapped * 4} kB\n"
   io.save("/proc/{pid}/smaps", io.read_text("/proc/{pid}/smaps") + lines)
+}
+
+// Adds a sleeping process that maps just these. If it's there already, it keeps its descriptors.
+pub fn add_process(pid: Pid, regions: [Region] = []) {
+  set_stat(pid, stat_line("S"))
+  set_status(pid, pending: 0)
+  io.save("/proc/{pid}/smaps", "")
+  io.make_folders("/proc/{pid}/fd")
+  for region in regions { add_region(pid, region) }
+}
+
+// Adds a process, and finds it as the checker would.
+pub fn start(pid: Pid, regions: [Region] = []) -> Process {
+  add_process(pid, regions)
+  process.find(pid) else panic("it was just added")
+}
+
+// Starts a process in a process group, where it can be signaled. `letter` is its state in /proc.
+pub fn start_in_group(pid: Pid, letter: Str, group: Int = 42, regions: [Region] = []) -> Process {
+  started = start(pid, regions)
+  set_stat(pid, stat_line(letter))
+  Kernel.process_groups[pid] = group
+  ProcessControl.live_pids.push(pid)
+  started
 }
 
 // By default it's of a regular file that's open for reading.
@@ -166,3 +187,10 @@ pub fn descriptor_of(
     inode,
   }
 }
+
+pub fn open(pid: Int, number: Int, take descriptor: Descriptor) {
+  Fs.write_file("/proc/{pid}/fd/{number}", "")
+  Kernel.descriptors[(pid, number)] = descriptor
+}
+
+pub fn close(pid: Int, number: Int) { io.remove("/proc/{pid}/fd/{number}") }

@@ -4,7 +4,7 @@ import system { FakeDisk, FakeEnv, FakeLog, FakeStdout }
 import tasks
 import unix { FakeProcess }
 import ./fake_proc {
-  FakeFile, FakeKernel, Region, copied_entry, shared_entry, stat_line, swapped_entry,
+  FakeFile, FakeKernel, Region, add_process, copied_entry, shared_entry, stat_line, swapped_entry,
 }
 import ./process { Pid }
 
@@ -17,14 +17,6 @@ with Env = FakeEnv.new(),
   ProcessControl = FakeProcess.new(),
   Kernel = FakeKernel {}
 
-fn start(pid: Pid, regions: [Region]) {
-  fake_proc.add_process(pid)
-  for region in regions {
-    fake_proc.add_to_smaps(pid, region)
-    Kernel.add_region(pid, region)
-  }
-}
-
 fn streets(entry: u64) -> Region { Region { address: 4096, size: 256, entry } }
 
 fn heap(entry: u64) -> Region {
@@ -33,10 +25,9 @@ fn heap(entry: u64) -> Region {
 
 // The process has one of each thing that's read in its own way.
 fn start_with_socket(pid: Pid) {
-  start(pid, [streets(shared_entry)])
-  Fs.write_file("/proc/{pid}/fd/3", "")
+  add_process(pid, [streets(shared_entry)])
+  fake_proc.open(pid, 3, fake_proc.descriptor_of("socket:[10]", mode: 0o140777))
   Fs.write_file("/proc/{pid}/net/tcp", "")
-  Kernel.descriptors[(pid, 3)] = fake_proc.descriptor_of("socket:[10]", mode: 0o140777)
 }
 
 fn run(arguments: Str) -> u8 {
@@ -45,8 +36,8 @@ fn run(arguments: Str) -> u8 {
 }
 
 test "a warm twin is ready" {
-  start(1, [streets(shared_entry)])
-  start(2, [streets(shared_entry)])
+  add_process(1, [streets(shared_entry)])
+  add_process(2, [streets(shared_entry)])
   expect run("1 2") == 0
   expect Stdout.out == """
     Active 1 (look) up): running, 1 file, 1.0 MiB in memory
@@ -58,8 +49,8 @@ test "a warm twin is ready" {
 }
 
 test "cold memory is listed, slowest first, and timed as the options say" {
-  start(1, [streets(shared_entry), heap(copied_entry)])
-  start(2, [streets(0), heap(swapped_entry)])
+  add_process(1, [streets(shared_entry), heap(copied_entry)])
+  add_process(2, [streets(0), heap(swapped_entry)])
   expect run("1 2 --fault-time 1ms --read-time 9ms --max-load 5s") == 1
   expect Stdout.out == """
     Active 1 (look) up): running, 1 file, 3.0 MiB in memory
@@ -73,16 +64,16 @@ test "cold memory is listed, slowest first, and timed as the options say" {
 }
 
 test "no limit is generous enough for a standby that's stopped" {
-  start(1, [streets(shared_entry)])
-  start(2, [streets(shared_entry)])
+  add_process(1, [streets(shared_entry)])
+  add_process(2, [streets(shared_entry)])
   fake_proc.set_stat(2, stat_line("T"))
   expect run("1 2 --max-load 1000h") == 1
   expect Stdout.out.ends_with("\nNOT READY: the standby is stopped\n")
 }
 
 test "a missing file is named, and its name can't forge a line" {
-  start(1, [Region { ..streets(0), path: "/data/\rREADY" }])
-  start(2, [])
+  add_process(1, [Region { ..streets(0), path: "/data/\rREADY" }])
+  add_process(2)
   expect run("1 2 --max-load 1000h") == 1
   expect Stdout.out.contains("\n  missing file /data/\u{fffd}READY\n")
   expect Stdout.out.ends_with("\nNOT READY: the standby lacks 1 required file\n")
@@ -90,8 +81,8 @@ test "a missing file is named, and its name can't forge a line" {
 
 test "an ignored file takes only its own pages out of the loading time" {
   postcodes = Region { ..streets(shared_entry), address: 8192, inode: 11, path: "/data/postcodes" }
-  start(1, [streets(shared_entry), postcodes, heap(copied_entry)])
-  start(2, [streets(0)])
+  add_process(1, [streets(shared_entry), postcodes, heap(copied_entry)])
+  add_process(2, [streets(0)])
   expect run("1 2 --ignore /data/postcodes --max-load 50ms") == 1
   expect Stdout.out.ends_with("""
       cold private memory: 2.0 MiB absent (51.712ms to load)
@@ -103,22 +94,22 @@ test "an ignored file takes only its own pages out of the loading time" {
 }
 
 test "a standby that's gone is not ready" {
-  start(1, [streets(shared_entry)])
+  add_process(1, [streets(shared_entry)])
   expect run("1 2") == 1
   expect Stdout.out.ends_with("\nStandby 2: gone\nNOT READY: the standby is gone\n")
 }
 
 test "a standby that /proc hides, as with hidepid=2, isn't called gone" {
-  start(1, [streets(shared_entry)])
+  add_process(1, [streets(shared_entry)])
   Kernel.hidden.add(2)
   expect run("1 2") == 2 and Stdout.out == ""
   expect Log.lines.any(line => line.contains("process 2 is hidden"))
 }
 
 test "there's no verdict when the twins can't be compared" {
-  start(1, [streets(shared_entry)])
-  start(2, [streets(shared_entry)])
-  start(3, [])
+  add_process(1, [streets(shared_entry)])
+  add_process(2, [streets(shared_entry)])
+  add_process(3)
   fake_proc.set_stat(3, stat_line("Z"))
   Fs.denied = ["/proc/2/smaps"]
   (arguments, message) = each(
@@ -179,8 +170,8 @@ test "a warmup cures nothing by its exit code alone" {
     (Script { runnable: false }, "couldn't be started"),
   )
 
-  start(1, [streets(shared_entry)])
-  start(2, [streets(0)])
+  add_process(1, [streets(shared_entry)])
+  add_process(2, [streets(0)])
   Exec.register("/bin/sh", script)
   expect run("1 2 --max-load 0s --warmup warm --warmup-timeout 1m") == 1
   expect Stdout.out.contains("""
@@ -190,13 +181,13 @@ test "a warmup cures nothing by its exit code alone" {
 }
 
 test "a standby that's gone isn't warmed, since its ID may be another's by then" {
-  start(1, [streets(shared_entry)])
+  add_process(1, [streets(shared_entry)])
   expect run("1 2 --warmup warm") == 1 and Exec.calls.is_empty()
 }
 
 test "the warmup is told the standby's ID, and nothing of the active process's" {
-  start(41, [])
-  start(52, [])
+  add_process(41)
+  add_process(52)
   Exec.register("/bin/sh", Script {})
   expect run("41 52 --warmup warm") == 0
   expect Exec.calls == [["/bin/sh", "-c", "exec >&2; warm"]]
@@ -211,13 +202,11 @@ fn become(pid: Pid, twin: Twin) {
   var regions = List<Region>()
   if twin.streets != :lacking { regions.push(streets(entry_for(twin.streets, shared_entry))) }
   if twin.heap != :lacking { regions.push(heap(entry_for(twin.heap, copied_entry))) }
-  start(pid, regions)
+  add_process(pid, regions)
   if twin.is_stopped { fake_proc.set_stat(pid, stat_line("T")) }
 
-  io.remove("/proc/{pid}/fd/3")
-  if twin.has_pipe { io.save("/proc/{pid}/fd/3", "") }
-  Kernel.descriptors[(pid, 3)] =
-    fake_proc.descriptor_of("pipe:[{pid}]", mode: 0o10600, inode: u64(pid))
+  pipe = fake_proc.descriptor_of("pipe:[{pid}]", mode: 0o10600, inode: u64(pid))
+  if twin.has_pipe { fake_proc.open(pid, 3, pipe) } else { fake_proc.close(pid, 3) }
 }
 
 fn entry_for(area: Area, resident: u64) -> u64 {
@@ -295,15 +284,14 @@ test "a file is required if any name of it isn't ignored" (
   holds: List<Hold>,
   ignored: List<Folder>,
 ) {
-  start(1, [])
-  start(2, [])
+  add_process(1)
+  add_process(2)
   for at, hold in holds {
     path = "/{hold.folder.name}/streets"
     if hold.is_mapped {
-      fake_proc.add_to_smaps(1, Region { address: at, size: 1, entry: 0, path })
+      fake_proc.add_region(1, Region { address: at, size: 1, entry: 0, path })
     } else {
-      Fs.write_file("/proc/1/fd/{at}", "")
-      Kernel.descriptors[(1, at)] = fake_proc.descriptor_of(path)
+      fake_proc.open(1, at, fake_proc.descriptor_of(path))
     }
   }
 
@@ -320,14 +308,14 @@ data Part { offset: Place, more_pages: Place, area: Area }
 
 // Returns the findings of a check during whose warmup the standby changes, without the path.
 fn report_on_sharing(path: Str, active: Part, standby: (Part, Part)) -> Text {
-  start(1, [heap(copied_entry), active.region(path)])
-  start(2, [heap(0), standby.0.region(path)])
+  add_process(1, [heap(copied_entry), active.region(path)])
+  add_process(2, [heap(0), standby.0.region(path)])
   Stdout.out = ""
   _ = tasks.all(
     () => run("1 2 --warmup warm"),
     () => {
       _ = tasks.sleep(30s)
-      start(2, [heap(copied_entry), standby.1.region(path)])
+      add_process(2, [heap(copied_entry), standby.1.region(path)])
     },
   )
 
@@ -357,8 +345,10 @@ test "memory that both twins map is judged as a file is" (active: Part, standby:
 test "memory that could be shared, but isn't, is compared by amount" {
   // In two IPC namespaces, two segments may have the same number.
   (path, other_inode) = each(("/memfd:index (deleted)", 11), ("/SYSV00000000 (deleted)", 10))
-  start(1, [Region { ..streets(shared_entry), path }])
-  start(2, [Region { ..streets(shared_entry), path, inode: other_inode, offset: 999, size: 128 }])
+  add_process(1, [Region { ..streets(shared_entry), path }])
+  add_process(2, [
+    Region { ..streets(shared_entry), path, inode: other_inode, offset: 999, size: 128 },
+  ])
   Kernel.ipc_namespaces[2] = 4026532201
   expect run("1 2") == 0 and not Stdout.out.contains("cold file")
   expect Stdout.out.contains("\n  cold private memory: 512.0 KiB absent")
@@ -366,15 +356,15 @@ test "memory that could be shared, but isn't, is compared by amount" {
 
 test "shared memory that's ignored doesn't make up for a small heap" {
   index = Region { ..streets(shared_entry), path: "/memfd:index (deleted)" }
-  start(1, [heap(copied_entry), index])
-  start(2, [index])
+  add_process(1, [heap(copied_entry), index])
+  add_process(2, [index])
   expect run("1 2 --ignore /memfd:index") == 0
   expect Stdout.out.contains("\n  cold private memory: 2.0 MiB absent")
 }
 
 test "a save prints the Active line, and one that fails leaves the earlier baseline" {
   fake_proc.set_boot("first")
-  start(1, [streets(shared_entry)])
+  add_process(1, [streets(shared_entry)])
   expect run("--save busy.baseline 1") == 0
   expect Stdout.out == "Active 1 (look) up): running, 1 file, 1.0 MiB in memory\nSAVED\n"
 
@@ -404,8 +394,8 @@ test "a save of a process that's gone makes no file" {
 // Saves process 1, which has touched the streets, and starts process 2, which hasn't.
 fn save_busy_twin() {
   fake_proc.set_boot("first")
-  start(1, [streets(shared_entry)])
-  start(2, [streets(0)])
+  add_process(1, [streets(shared_entry)])
+  add_process(2, [streets(0)])
   Kernel.files["/data/streets"] = FakeFile { cached: 256 }
   expect run("--save busy.baseline 1") == 0
   Stdout.out = ""
@@ -436,12 +426,11 @@ data Use { touched: Count, cached: Count }
 
 // Makes a process that has the streets open, and has touched their first pages.
 fn use_streets(pid: Pid, use: Use, size: Int?) {
-  start(
+  add_process(
     pid,
     if use.touched > 0 { [Region { ..streets(shared_entry), size: use.touched }] } else { [] },
   )
-  Fs.write_file("/proc/{pid}/fd/3", "")
-  Kernel.descriptors[(pid, 3)] = fake_proc.descriptor_of("/data/streets")
+  fake_proc.open(pid, 3, fake_proc.descriptor_of("/data/streets"))
   Kernel.files["/data/streets"] = FakeFile { cached: use.cached, size }
 }
 
@@ -552,14 +541,14 @@ type Which = Int where 0 <= it < 3
 
 // Makes a process that has just these of the three files open.
 fn hold_files(pid: Pid, is_held: [Bool], generations: [u8]) {
-  start(pid, [])
+  add_process(pid)
   for at, generation in generations {
     if not io.exists("./{at}") { io.save("./{at}", "") }
     found = file_details.metadata("./{at}", follow: true) else panic("it was just made")
     inode = u64(found.inode)
     Kernel.files["/data/{at}"] = FakeFile { inode, generation }
-    Kernel.descriptors[(pid, at)] = fake_proc.descriptor_of("/data/{at}", inode: inode)
-    if is_held[at] { io.save("/proc/{pid}/fd/{at}", "") } else { io.remove("/proc/{pid}/fd/{at}") }
+    descriptor = fake_proc.descriptor_of("/data/{at}", inode: inode)
+    if is_held[at] { fake_proc.open(pid, at, descriptor) } else { fake_proc.close(pid, at) }
   }
 }
 
@@ -624,10 +613,7 @@ test "with nothing evicted, a baseline finds what a live check does" (active: Tw
 // Makes a stopped job of these processes.
 fn stop_job(pids: [Pid]) {
   for pid in pids {
-    start(pid, [streets(shared_entry)])
-    fake_proc.set_stat(pid, stat_line("T"))
-    Kernel.process_groups[pid] = 42
-    ProcessControl.live_pids.push(pid)
+    _ = fake_proc.start_in_group(pid, "T", regions: [streets(shared_entry)])
   }
 }
 
@@ -665,7 +651,7 @@ test "a stopped job is resumed ahead of the usual report, and only once" {
 }
 
 test "a stop that --resume ended isn't among the warmup's cures" {
-  start(1, [])
+  add_process(1)
   stop_job([42, 43, 44])
   io.save("extra.db", "")
   Exec.register("/bin/sh", Script {})
@@ -676,7 +662,7 @@ test "a stop that --resume ended isn't among the warmup's cures" {
 }
 
 test "a worker that isn't resumed doesn't change the verdict, and its name can't forge a line" {
-  start(1, [])
+  add_process(1)
   stop_job([42, 43])
   fake_proc.set_stat(42, stat_line("S"))
   fake_proc.set_stat(43, stat_line("T").replace("look) up", "\nREADY"))

@@ -1,17 +1,12 @@
 import sim
 import system { FakeDisk }
 import tasks
-import ./fake_proc { FakeKernel, add_process, set_stat, set_thread, stat_line }
+import ./fake_proc { FakeKernel, add_process, set_stat, set_thread, start, stat_line }
 
 with Fs, Disk, FileInfo, FileControl = FakeDisk.new(), Kernel = FakeKernel {}
 
-fn started() -> Process {
-  add_process(7)
-  find(7) else panic("it was just added")
-}
-
 test "a process is found by its ID" {
-  expect started().name == "look) up"
+  expect start(7).name == "look) up"
   expect find(8) is none
 }
 
@@ -25,13 +20,13 @@ test "each of Linux's letters gives a state" {
     ("Z", State.exited),
     ("X", State.exited),
   )
-  process = started()
+  process = start(7)
   set_stat(7, stat_line(letter))
   expect process.state() == state
 }
 
 test "one stopped thread is enough" {
-  process = started()
+  process = start(7)
   set_thread(7, 9, stat_line("Z"))
   expect process.state() == :running
   set_thread(7, 8, stat_line("t"))
@@ -39,14 +34,14 @@ test "one stopped thread is enough" {
 }
 
 test "a sleeping process in a frozen group is frozen" {
-  process = started()
+  process = start(7)
   fake_proc.set_groups(7, "0::/lookup\n")
   Fs.write_file("/sys/fs/cgroup/lookup/cgroup.events", "frozen 1\n")
   expect process.state() == :frozen
 }
 
 test "a process that's exiting, replaced or gone has exited" {
-  process = started()
+  process = start(7)
   set_stat(7, stat_line("R", flags: 0x40_0004))
   expect process.state() == :exited
   set_stat(7, stat_line("S", start_time: 778))
@@ -70,7 +65,7 @@ test "a thread or a kernel thread is refused" {
 }
 
 test "a stat file that's garbled or denied gives no state" {
-  process = started()
+  process = start(7)
   set_stat(7, "7 (lookup) S 1")
   expect process.state() fails Unreadable.garbled("stat")
   Fs.read.answer_next(:failed(:denied))
@@ -115,14 +110,14 @@ test "a pending signal counts as what it will do, whether it was sent to a proce
   masks =
     [Handling.blocked, :ignored, :caught].map(kind => "{if kind == handling { bit } else { 0 }}")
 
-  process = started()
+  process = start(7)
   fake_proc.set_status(7, pending: to_process)
   set_stat(7, stat_line(each("R", "D"), signals: "{to_thread} {masks.join(" ")}"))
   expect process.state() == if handling == :usual { signal.leaves } else { :running }
 }
 
 test "a stop that the main thread blocks is taken by another" {
-  process = started()
+  process = start(7)
   fake_proc.set_status(7, pending: 1 << 19)
   set_stat(7, stat_line("S", signals: "0 {1 << 19} 0 0"))
   set_thread(7, 8, stat_line("D"))
@@ -130,7 +125,7 @@ test "a stop that the main thread blocks is taken by another" {
 }
 
 test "a process is frozen while its group is still waiting for another member to freeze" {
-  process = started()
+  process = start(7)
   fake_proc.set_groups(7, "0::/lookup\n")
   Fs.write_file("/sys/fs/cgroup/lookup/cgroup.freeze", "1\n")
   Fs.write_file("/sys/fs/cgroup/lookup/cgroup.events", "populated 1\nfrozen 0\n")
@@ -138,7 +133,7 @@ test "a process is frozen while its group is still waiting for another member to
 }
 
 test "one frozen thread is enough" {
-  process = started()
+  process = start(7)
   fake_proc.set_groups(7, "6:freezer:/\n")
   set_thread(7, 8, stat_line("D"))
   io.save("/proc/7/task/8/cgroup", "6:freezer:/workers\n")
@@ -147,7 +142,7 @@ test "one frozen thread is enough" {
 }
 
 test "a paused container is frozen to a checker that has entered its namespaces" {
-  process = started()
+  process = start(7)
   fake_proc.set_groups(7, "0::/\n")
   Fs.write_file("/proc/self/cgroup", "0::/../../user.slice\n")
   Fs.write_file("/sys/fs/cgroup/cgroup.events", "populated 1\nfrozen 1\n")
@@ -170,7 +165,7 @@ test "a process is frozen just when a thread is in or below a group that was tol
   own_group = if told == 0 { "/../outside" } else { each("/../outside", "/..", "/", "/..own") }
   Fs.write_file("/proc/self/cgroup", "{hierarchy}:{own_group}\n")
 
-  process = started()
+  process = start(7)
   main_depth = each(0..groups.size)
   worker_depth = each(0..groups.size)
   fake_proc.set_groups(7, "{hierarchy}:/{groups[main_depth].trim_prefix("/")}\n")
@@ -187,7 +182,7 @@ test "a process is only called gone when none of its threads lives on" {
     stat_line("R", flags: 0x40_0004),
     stat_line("D", flags: 0x40_0400),
   ]
-  process = started()
+  process = start(7)
   (main, worker) = (each(0..lines.size), each(0..lines.size))
   is_alive = min(main, worker) < 2
   set_stat(7, lines[main])
@@ -202,7 +197,7 @@ test "a process is only called gone when none of its threads lives on" {
 }
 
 test "a thread that's slow to follow the main one out doesn't keep a process alive" {
-  process = started()
+  process = start(7)
   set_stat(7, stat_line("Z"))
   set_thread(7, 8, stat_line("R"))
   (state, _) = tasks.all(
@@ -229,11 +224,11 @@ test "a process's motion is that of its live threads, and is read with no waitin
     ("Z", "X", Motion.exited),
   )
 
-  process = started()
+  process = start(7)
   set_stat(7, stat_line(main))
   set_thread(7, 8, stat_line(worker))
-  start = Clock.monotonic()
-  expect process.motion() == motion and Clock.monotonic() == start
+  began = Clock.monotonic()
+  expect process.motion() == motion and Clock.monotonic() == began
 
   set_stat(7, stat_line(main, start_time: 778))
   expect process.motion() == :exited
@@ -251,7 +246,7 @@ test "a signal that has yet to be taken shows in a process's motion" {
     (19, false, 5, Motion.debugged),
   )
 
-  process = started()
+  process = start(7)
   bit = 1 << (number - 1)
   io.save("/proc/7/status", "TracerPid:\t{tracer}\nShdPnd:\t{bit.hex(16)}\n")
   set_stat(7, stat_line("R", signals: "0 0 0 {if is_caught { bit } else { 0 }}"))
@@ -267,9 +262,8 @@ test "a parent hears of its own child if it blocks, catches or waits for SIGCHLD
     ("0 0 0 0", "do_sigtimedwait", true),
   )
 
-  child = started()
-  add_process(1)
-  parent = find(1) else panic("it was just added")
+  child = start(7)
+  parent = start(1)
   for pid in [1, 7] {
     set_thread(pid, pid + 1, stat_line("S", signals: signals))
     io.save("/proc/{pid}/task/{pid + 1}/wchan", call)

@@ -1,21 +1,12 @@
 import sim
 import system { FakeDisk, FakeLog }
 import unix { FakeProcess }
-import ./fake_proc { FakeKernel, set_stat, stat_line }
+import ./fake_proc { FakeKernel, set_stat, start_in_group, stat_line }
 
 with Fs, Disk, FileInfo, FileControl = FakeDisk.new(),
   Log = FakeLog.new(),
   ProcessControl = FakeProcess.new(),
   Kernel = FakeKernel {}
-
-fn start(pid: Pid, letter: Str, group: Int = 42) -> Process {
-  sim.set_max_delay(0ms)
-  fake_proc.add_process(pid)
-  set_stat(pid, stat_line(letter))
-  Kernel.process_groups[pid] = group
-  ProcessControl.live_pids.push(pid)
-  process.find(pid) else panic("it was just added")
-}
 
 fn freeze(pid: Pid) {
   fake_proc.set_groups(pid, "0::/lookup\n")
@@ -47,14 +38,15 @@ data Other { kind: Kind, is_member: Bool }
 type Others = List<Other> where it.size <= 8
 
 test "just the stopped members are signaled and reported, in order of ID" (others: Others) {
-  standby = start(42, "S")
-  active = start(41, "S")
+  sim.set_max_delay(0ms)
+  standby = start_in_group(42, "S")
+  active = start_in_group(41, "S")
   var to_signal = List<Int>(), to_report = List<(Int, Outcome)>()
 
   // As text, these IDs would be in another order.
   for at, other in others {
     pid = 98 + at
-    _ = start(pid, other.kind.letter, group: if other.is_member { 42 } else { 7 })
+    _ = start_in_group(pid, other.kind.letter, group: if other.is_member { 42 } else { 7 })
     if other.kind is :frozen | :stopped_and_frozen { freeze(pid) }
     if other.is_member and other.kind.becomes is not none { to_signal.push(pid) }
     if other.is_member and other.kind.outcome is some(outcome) { to_report.push((pid, outcome)) }
@@ -79,12 +71,13 @@ test "nobody is signaled just when the active process is stopped in the group" (
   twin: Other,
   others: Others,
 ) {
-  standby = start(42, "T")
-  active = start(each(41, 200), twin.kind.letter, group: if twin.is_member { 42 } else { 7 })
+  standby = start_in_group(42, "T")
+  active =
+    start_in_group(each(41, 200), twin.kind.letter, group: if twin.is_member { 42 } else { 7 })
   if twin.kind is :frozen | :stopped_and_frozen { freeze(active.pid) }
   var stopped: List<Int> = [42]
   for at, other in others {
-    _ = start(98 + at, other.kind.letter, group: if other.is_member { 42 } else { 7 })
+    _ = start_in_group(98 + at, other.kind.letter, group: if other.is_member { 42 } else { 7 })
     if other.is_member and other.kind.outcome is not none { stopped.push(98 + at) }
   }
 
@@ -97,25 +90,26 @@ test "nobody is signaled just when the active process is stopped in the group" (
 }
 
 test "each stopped member is told why, if the active process is stopped in the group" {
-  expect outcomes(start(42, "T"), start(41, "T")) == [(41, :active), (42, :beside_active)]
+  expect outcomes(start_in_group(42, "T"), start_in_group(41, "T"))
+    == [(41, :active), (42, :beside_active)]
   expect signaled() == []
 }
 
 test "nobody is signaled if the active process may be stopped in the group" {
-  (standby, active) = (start(42, "T"), start(41, "T"))
+  (standby, active) = (start_in_group(42, "T"), start_in_group(41, "T"))
   if each(true, false) { Kernel.process_groups = Map() } else { Fs.denied = ["/proc/41/status"] }
   expect outcomes(standby, active) == [(42, :beside_active)] and signaled() == []
 }
 
 test "a later process with the active one's ID is resumed like any other" {
-  active = start(41, "S")
+  active = start_in_group(41, "S")
   set_stat(41, stat_line("T", start_time: 778))
-  _ = run(start(42, "S"), active)
+  _ = run(start_in_group(42, "S"), active)
   expect signaled() == [41]
 }
 
 test "a child of the active process isn't resumed if that would signal its parent" {
-  (standby, active) = (start(42, "T"), start(1, "S"))
+  (standby, active) = (start_in_group(42, "T"), start_in_group(1, "S"))
   set_stat(1, stat_line("S", signals: "0 0 0 65536"))
   expect outcomes(standby, active) == [(42, :child_of_active)] and signaled() == []
 
@@ -125,8 +119,8 @@ test "a child of the active process isn't resumed if that would signal its paren
 }
 
 test "a member that can't be signaled doesn't hold up the rest" {
-  (standby, active) = (start(42, "T"), start(41, "S"))
-  for pid in [1, 43, 44] { _ = start(pid, "T") }
+  (standby, active) = (start_in_group(42, "T"), start_in_group(41, "S"))
+  for pid in [1, 43, 44] { _ = start_in_group(pid, "T") }
   ProcessControl.signal_exact.answer_next(:failed(:denied))
   ProcessControl.live_pids = [44]
   expect outcomes(standby, active)
@@ -134,17 +128,18 @@ test "a member that can't be signaled doesn't hold up the rest" {
 }
 
 test "a member that can't be read is named, and isn't signaled" {
-  (standby, active) = (start(42, "S"), start(41, "S"))
-  _ = start(43, "T")
-  _ = start(44, "T", group: 7)
+  (standby, active) = (start_in_group(42, "S"), start_in_group(41, "S"))
+  _ = start_in_group(43, "T")
+  _ = start_in_group(44, "T", group: 7)
   Fs.denied = ["/proc/43/stat", "/proc/44/stat"]
   expect outcomes(standby, active) == [] and signaled() == []
   expect Log.lines.size == 1 and Log.lines[0].contains("can't tell whether 43 is stopped")
 }
 
 test "a member that may be frozen isn't called resumed" {
-  (standby, active) = (start(42, "S"), start(41, "S"))
-  _ = start(43, "T")
+  sim.set_max_delay(0ms)
+  (standby, active) = (start_in_group(42, "S"), start_in_group(41, "S"))
+  _ = start_in_group(43, "T")
   fake_proc.set_groups(43, "0::/hidden\n")
   (reported, _) = tasks.all(
     () => outcomes(standby, active),
@@ -158,8 +153,8 @@ test "a member that may be frozen isn't called resumed" {
 }
 
 test "a member that has woken, gone or left the group by its turn gets no signal" {
-  job = Job { standby: start(42, "S"), group: 42, active: start(41, "S") }
-  member = start(43, "T")
+  job = Job { standby: start_in_group(42, "S"), group: 42, active: start_in_group(41, "S") }
+  member = start_in_group(43, "T")
   match each("woken", "replaced", "moved") {
     "woken" => set_stat(43, stat_line("S"))
     "replaced" => set_stat(43, stat_line("T", start_time: 778))
@@ -170,8 +165,8 @@ test "a member that has woken, gone or left the group by its turn gets no signal
 }
 
 test "processes whose groups have no ID aren't taken for one group" {
-  (standby, active) = (start(42, "T"), start(41, "S"))
-  _ = start(43, "T")
+  (standby, active) = (start_in_group(42, "T"), start_in_group(41, "S"))
+  _ = start_in_group(43, "T")
   Kernel.process_groups = Map()
   _ = run(standby, active)
   expect signaled() == [42]
@@ -179,6 +174,6 @@ test "processes whose groups have no ID aren't taken for one group" {
 }
 
 test "the workers of a standby that has exited stay stopped" {
-  _ = start(43, "T")
-  expect outcomes(start(42, "Z"), start(41, "S")) == [] and signaled() == []
+  _ = start_in_group(43, "T")
+  expect outcomes(start_in_group(42, "Z"), start_in_group(41, "S")) == [] and signaled() == []
 }
