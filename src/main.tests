@@ -35,6 +35,20 @@ fn run(arguments: Str) -> u8 {
   main()
 }
 
+// Runs a check with a warmup, and makes a change halfway through that.
+fn run_with_warmup<E>(arguments: Str, change: fn() fails E) -> u8 {
+  Exec.register("/bin/sh", Script { steps: [:sleep(1m)] })
+  (code, _) = tasks.all(
+    () => run("{arguments} --warmup warm"),
+    () => {
+      _ = tasks.sleep(30s)
+      change()
+    },
+  )
+
+  code
+}
+
 test "a warm twin is ready" {
   add_process(1, [streets(shared_entry)])
   add_process(2, [streets(shared_entry)])
@@ -104,28 +118,6 @@ test "a standby that /proc hides, as with hidepid=2, isn't called gone" {
   Kernel.hidden.add(2)
   expect run("1 2") == 2 and Stdout.out == ""
   expect Log.lines.any(line => line.contains("process 2 is hidden"))
-}
-
-test "there's no verdict when the twins can't be compared" {
-  add_process(1, [streets(shared_entry)])
-  add_process(2, [streets(shared_entry)])
-  add_process(3)
-  fake_proc.set_stat(3, stat_line("Z"))
-  Fs.denied = ["/proc/2/smaps"]
-  (arguments, message) = each(
-    ("1 1", "its own standby"),
-    ("1", "too few arguments for ACTIVE_PID STANDBY_PID"),
-    ("0 1", "ACTIVE_PID"),
-    ("1 2 --max-load=-1s", "--max-load"),
-    ("1 2 --ignore data", "has to start with /"),
-    ("1 4 --require nothing", "nothing: no such file"),
-    ("9 1", "the active process, 9, is gone"),
-    ("3 1", "the active process, 3, is gone"),
-    ("1 2", "/proc/2/smaps: access is denied"),
-  )
-
-  expect run(arguments) == 2 and Stdout.out == ""
-  expect Log.lines.any(line => line.contains(message))
 }
 
 test "there's no verdict when a file of either twin's is garbled or denied" {
@@ -241,15 +233,10 @@ fn is_ready_in_10ms(active: Twin, standby: Twin) -> Bool {
 test "both twins may change during a warmup" (active: (Twin, Twin), standby: (Twin, Twin)) {
   become(1, active.0)
   become(2, standby.0)
-  Exec.register("/bin/sh", Script { steps: [:sleep(1m)] })
-  (code, _) = tasks.all(
-    () => run("1 2 --max-load 10ms --warmup warm"),
-    () => {
-      _ = tasks.sleep(30s)
-      become(1, active.1)
-      become(2, standby.1)
-    },
-  )
+  code = run_with_warmup("1 2 --max-load 10ms", () => {
+    become(1, active.1)
+    become(2, standby.1)
+  })
 
   is_ready = is_ready_in_10ms(active.1, standby.1)
   expect code == if is_ready { 0 } else { 1 }
@@ -311,13 +298,7 @@ fn report_on_sharing(path: Str, active: Part, standby: (Part, Part)) -> Text {
   add_process(1, [heap(copied_entry), active.region(path)])
   add_process(2, [heap(0), standby.0.region(path)])
   Stdout.out = ""
-  _ = tasks.all(
-    () => run("1 2 --warmup warm"),
-    () => {
-      _ = tasks.sleep(30s)
-      add_process(2, [heap(copied_entry), standby.1.region(path)])
-    },
-  )
+  _ = run_with_warmup("1 2", () => { add_process(2, [heap(copied_entry), standby.1.region(path)]) })
 
   findings =
     Stdout.out.utf8_lossy().lines().filter(line => not line.ends_with(" in memory")).join("\n")
@@ -329,7 +310,6 @@ fn Part.region(self, path: Str) -> Region {
 }
 
 test "memory that both twins map is judged as a file is" (active: Part, standby: (Part, Part)) {
-  Exec.register("/bin/sh", Script { steps: [:sleep(1m)] })
   expected = report_on_sharing("/data/streets", active, standby)
   for path in [
     "/memfd:index (deleted)",
@@ -473,43 +453,16 @@ test "a cure leaves out just the pages that the file has lost by the end of the 
     Use { touched: 0, cached: 200 },
     if is_live { 200 * 4096 } else { max(sizes.0, 1) },
   )
-  Exec.register("/bin/sh", Script { steps: [:sleep(1m)] })
   reference = if is_live { "1" } else { "--baseline busy.baseline" }
-  _ = tasks.all(
-    () => run("{reference} 2 --warmup warm"),
-    () => {
-      _ = tasks.sleep(30s)
-      use_streets(2, Use { touched, cached: 200 }, sizes.1)
-    },
-  )
+  _ = run_with_warmup("{reference} 2", () => {
+    use_streets(2, Use { touched, cached: 200 }, sizes.1)
+  })
 
   left = (sizes.1?.ceil_div(4096) else 200) - touched
   report = Stdout.out.utf8_lossy()
   line = (report.cut_text("The warmup").1 else panic("it was run")).lines()[1]
   expect line.starts_with("  cured: ") == (left <= 0)
   expect left <= 0 or line.ends_with(" ({1us * left} to load)")
-}
-
-test "a refusal comes before any warmup or output" {
-  save_busy_twin()
-  Kernel.since_boot += 2s
-  Kernel.files["/data/streets"] = FakeFile { generation: none }
-  io.save("streets.txt", "12 High Street\n")
-  io.save("short", io.read("busy.baseline")[..99])
-  (arguments, message) = each(
-    ("--baseline quiet.baseline 2147483646", "quiet.baseline: no such file"),
-    ("--baseline streets.txt 2147483646", "streets.txt isn't a baseline"),
-    ("--baseline short 2", "short is cut short or damaged"),
-    ("--baseline busy.baseline 2 --max-age 1s", "busy.baseline is older than --max-age"),
-    ("--baseline busy.baseline 1", "busy.baseline is of the standby itself"),
-    ("--baseline busy.baseline 2", "can't tell whether /data/streets is"),
-    ("--baseline busy.baseline 1 2", "--baseline takes only STANDBY_PID"),
-    ("--baseline busy.baseline --save other 1", "--save takes no other option"),
-    ("2147483647 2147483646 --max-age 1h", "--max-age needs --baseline"),
-  )
-
-  expect run("{arguments} --warmup true") == 2 and Stdout.out == "" and Exec.calls.is_empty()
-  expect Log.lines.any(line => line.contains(message))
 }
 
 test "the files are looked at again after a warmup, and the baseline isn't read again" {
@@ -521,16 +474,11 @@ test "the files are looked at again after a warmup, and the baseline isn't read 
 
   save_busy_twin()
   Kernel.files["/data/streets"] = FakeFile {}
-  Exec.register("/bin/sh", Script { steps: [:sleep(1m)] })
-  (exit_code, _) = tasks.all(
-    () => run("--baseline busy.baseline 2 --max-load 10ms --max-age 1s --warmup warm"),
-    () => {
-      _ = tasks.sleep(30s)
-      Kernel.since_boot += 30s
-      Kernel.files["/data/streets"] = file
-      io.remove("busy.baseline")
-    },
-  )
+  exit_code = run_with_warmup("--baseline busy.baseline 2 --max-load 10ms --max-age 1s", () => {
+    Kernel.since_boot += 30s
+    Kernel.files["/data/streets"] = file
+    io.remove("busy.baseline")
+  })
 
   expect exit_code == code and Stdout.out.contains("\n  {line}")
 }
@@ -567,18 +515,13 @@ test "a missing file is cured just when the standby then holds what it lacked" (
   hold_files(2, inodes.map(inode => inode.standby.0), [1, 1, 1])
   give_name("extra.db", extra.0)
   expect run("--save busy.baseline 1") == 0
-  Exec.register("/bin/sh", Script { steps: [:sleep(1m)] })
   reference = if is_live { "1" } else { "--baseline busy.baseline" }
-  _ = tasks.all(
-    () => run("{reference} 2 --require extra.db --warmup warm"),
-    () => {
-      _ = tasks.sleep(30s)
-      generations = inodes.map(inode => u8(if inode.is_reused { 2 } else { 1 }))
-      hold_files(1, inodes.map(inode => inode.active and not inode.is_reused), generations)
-      hold_files(2, inodes.map(inode => inode.standby.1), generations)
-      give_name("extra.db", extra.1)
-    },
-  )
+  _ = run_with_warmup("{reference} 2 --require extra.db", () => {
+    generations = inodes.map(inode => u8(if inode.is_reused { 2 } else { 1 }))
+    hold_files(1, inodes.map(inode => inode.active and not inode.is_reused), generations)
+    hold_files(2, inodes.map(inode => inode.standby.1), generations)
+    give_name("extra.db", extra.1)
+  })
 
   var expected = List<(Bool, Text)>()
   for at, inode in inodes {
@@ -672,50 +615,80 @@ test "a worker that isn't resumed doesn't change the verdict, and its name can't
   )
 }
 
-test "nothing is resumed without --resume, or if a twin is gone or anything is refused" {
-  save_busy_twin()
-  Kernel.since_boot += 2s
-  io.save("streets.txt", "12 High Street\n")
-  stop_job([42, 43, 44, 45])
-  fake_proc.set_stat(45, stat_line("Z"))
-  (arguments, code, message) = each(
-    ("2147483647 2147483646", 2, "gone"),
-    ("9 42", 2, "the active process, 9, is gone"),
-    ("45 42 --require nothing", 2, "the active process, 45, is gone"),
-    ("1 9", 1, "the standby is gone"),
-    ("1 45", 1, "the standby is gone"),
-    ("--baseline busy.baseline 45", 1, "the standby is gone"),
-    ("1 42 --require nothing", 2, "nothing: no such file"),
-    ("1 42 --require /proc", 2, "/proc: "),
-    ("1 42 --resume=yes", 2, "--resume"),
-    ("--baseline quiet.baseline 2147483646", 2, "quiet.baseline"),
-    ("--baseline streets.txt 2147483646", 2, "streets.txt"),
-    ("--baseline busy.baseline 42 --max-age 1s", 2, "older than --max-age"),
-  )
-
-  [plain, resuming] = ["", "--resume"].map(option => {
+// Expects a check to end in the same way with any of these options, and to run and signal nothing.
+// Returns all that it printed.
+fn run_to_no_effect(arguments: Str, code: u8, options: [Str]) -> Text {
+  printed = options.map(option => {
     Stdout.out = ""
     Log.lines = []
     expect run("{option} {arguments}") == code and (code == 1 or Stdout.out == "")
     Stdout.out.utf8_lossy() + Log.lines.join("\n")
-  }) else panic("there are two")
+  })
 
-  expect resuming == plain and plain.contains(message)
-  expect run("1 42") == 1 and Stdout.out.ends_with("the standby is stopped\n")
-  expect ProcessControl.signal_exact never called
+  expect printed.all(text => text == printed[0])
+  expect Exec.calls.is_empty() and ProcessControl.signal_exact never called
+  printed[0]
 }
 
-test "a check that's refused runs no warmup and resumes nothing, whatever else is asked for" {
-  io.save("extra.db", "12 High Street\n")
+test "nothing is resumed without --resume, or if the standby is gone" {
+  save_busy_twin()
+  stop_job([42, 43, 44, 45])
+  fake_proc.set_stat(45, stat_line("Z"))
+  expect run_to_no_effect("1 42", 1, [""]).ends_with("NOT READY: the standby is stopped\n")
+  twins = each("1 9", "1 45", "--baseline busy.baseline 45")
+  expect run_to_no_effect(twins, 1, ["", "--resume"]).contains("the standby is gone")
+}
+
+test "a check that's refused prints no report, runs no warmup and resumes nothing" {
+  save_busy_twin()
+  Kernel.since_boot += 2s
+  stop_job([42, 43, 44, 45])
+  fake_proc.set_stat(45, stat_line("Z"))
+  for name in ["streets.txt", "extra.db"] { io.save("./{name}", "12 High Street\n") }
   io.save("empty.baseline", "")
+  io.save("short", io.read("busy.baseline")[..99])
+  io.save("cut.baseline", "standby-warm baseline\0\n12 High Street\n")
   (arguments, message) = each(
-    ("2147483647 2147483646 --require extra.db --warmup replace", "gone"),
+    ("1 1", "its own standby"),
+    ("2147483647 2147483647", "own standby"),
+    ("1", "too few arguments for ACTIVE_PID STANDBY_PID"),
+    ("0 1", "ACTIVE_PID"),
+    ("1 42 --max-load=-1s", "--max-load"),
+    ("1 42 --resume=yes", "--resume"),
+    ("2147483647 2147483646 --ignore data/streets", "has to start with /"),
+    ("2147483647 2147483646 --max-age 1h", "--max-age needs --baseline"),
+    ("--baseline busy.baseline 1 42", "--baseline takes only STANDBY_PID"),
+    ("--baseline busy.baseline --save other 1", "--save takes no other option"),
     ("--save busy.baseline 2147483647 --require extra.db", "no other option"),
-    ("--baseline empty.baseline 2147483646 --resume --require extra.db", "empty.baseline"),
-    ("2147483647 2147483647 --resume", "own standby"),
+    ("1 4 --require nothing", "nothing: no such file"),
+    ("1 42 --require nothing", "nothing: no such file"),
+    ("1 42 --require /proc", "/proc: "),
+    ("2147483647 2147483646", "gone"),
+    ("2147483647 2147483646 --require extra.db", "gone"),
+    ("9 42", "the active process, 9, is gone"),
+    ("45 42", "the active process, 45, is gone"),
+    ("45 42 --require nothing", "the active process, 45, is gone"),
+    ("--baseline quiet.baseline 2147483646", "quiet.baseline: no such file"),
+    ("--baseline streets.txt 2147483646", "streets.txt isn't a baseline"),
+    ("--baseline empty.baseline 2147483646 --require extra.db", "empty.baseline"),
+    ("--baseline short 42", "short is cut short or damaged"),
+    ("--baseline cut.baseline 2147483646", "cut.baseline is cut short or damaged"),
+    ("--baseline busy.baseline 42 --max-age 1s", "busy.baseline is older than --max-age"),
+    ("--baseline busy.baseline 1", "busy.baseline is of the standby itself"),
   )
 
-  expect run(arguments) == 2 and Stdout.out == "" and Exec.calls.is_empty()
-  expect Log.lines.any(line => line.contains(message))
-  expect ProcessControl.signal_exact never called
+  options = ["", "--resume", "--warmup true", "--resume --warmup true"]
+  expect run_to_no_effect(arguments, 2, options).contains(message)
+}
+
+test "what only measuring finds ends a check before any report or warmup" {
+  save_busy_twin()
+  (twins, message) = each(
+    ("1 2", "/proc/2/smaps: access is denied"),
+    ("--baseline busy.baseline 2", "can't tell whether /data/streets is"),
+  )
+
+  if twins == "1 2" { Fs.denied = ["/proc/2/smaps"] }
+  Kernel.files["/data/streets"] = FakeFile { generation: none }
+  expect run_to_no_effect(twins, 2, ["", "--warmup true"]).contains(message)
 }
