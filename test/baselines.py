@@ -4,7 +4,8 @@ import os
 import re
 import time
 
-from twins import MIB, Twin, check, check_saved, make_file, run, save, without_privileges
+from twins import (MIB, Twin, check, check_saved, make_file, make_file_with_inode, run, save,
+                   without_privileges)
 
 PATH = os.path.realpath("addresses.db")
 OPEN = "index = open('addresses.db', 'rb')"
@@ -104,11 +105,7 @@ def replace_with_the_same_inode():
     """Returns False if the file system gave the inode to someone else, or to nobody."""
     inode = os.stat(PATH).st_ino
     os.remove(PATH)
-    for number in range(1000):
-        name = make_file(f"filler {inode} {number}", 0)
-        if os.stat(name).st_ino == inode:
-            break
-    os.rename(name, PATH)
+    make_file_with_inode(PATH, inode)
     return os.stat(make_file(PATH, 64 * MIB)).st_ino == inode
 
 

@@ -6,7 +6,7 @@ import os
 import signal
 import socket
 
-from twins import MIB, Twin, check, make_file, read, wait_until
+from twins import MIB, Twin, check, make_file, read, stop, wait_until
 
 streets = make_file("streets", 32 * MIB)
 LOAD = "data = map_file('streets'); touch(data)"
@@ -138,8 +138,7 @@ def memory_that_was_never_built_is_measured():
 
 def a_stopped_or_dead_standby_is_not_ready():
     active, standby = Twin(LOAD), Twin(LOAD)
-    standby.process.send_signal(signal.SIGSTOP)
-    os.waitid(os.P_PID, standby.pid, os.WSTOPPED)
+    stop(standby)
     assert check(active, standby, code=1).endswith("NOT READY: the standby is stopped\n")
 
     standby.process.kill()

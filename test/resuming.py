@@ -10,7 +10,7 @@ import subprocess
 import time
 from concurrent.futures import ThreadPoolExecutor
 
-from twins import MIB, Twin, check, check_saved, make_file, read, run, save, wait_until
+from twins import MIB, Twin, check, check_saved, make_file, read, run, save, stop, wait_until
 
 # A process that blocks SIGCONT is still woken by it, and it stays pending for a test to see.
 BLOCK = "signal.pthread_sigmask(signal.SIG_BLOCK, signal.valid_signals())"
@@ -23,12 +23,6 @@ def named(name):
 def start_job(*lines):
     standby = Twin(named("lookup"), *lines, process_group=0)
     return [standby, *(Twin(named("worker"), *lines, process_group=standby.pid) for _ in range(2))]
-
-
-def stop(*children):
-    for child in children:
-        os.kill(child.pid, signal.SIGSTOP)
-        os.waitid(os.P_PID, child.pid, os.WSTOPPED)
 
 
 def status(pid, name):

@@ -3,6 +3,7 @@ import atexit
 import ctypes
 import os
 import re
+import signal
 import subprocess
 import sys
 import time
@@ -50,6 +51,13 @@ class Twin:
         self.process.wait()
 
 
+def stop(*children):
+    """Returns once each has stopped."""
+    for child in children:
+        os.kill(child.pid, signal.SIGSTOP)
+        os.waitid(os.P_PID, child.pid, os.WSTOPPED)
+
+
 def without_privileges():
     """As a child's preexec_fn, this leaves it no more rights than an ordinary user has."""
     for capability in range(64):
@@ -73,6 +81,19 @@ def make_file(name, size):
         for _ in range(size // MIB):
             file.write(b"x" * MIB)
     return os.path.realpath(name)
+
+
+def make_file_with_inode(name, inode):
+    """Makes empty files until one is given this free inode, and gives the last one this name.
+
+    The file system may give the inode to someone else, or to nobody, so look afterward. This needs
+    nothing but `os`, so that a Twin can be sent its source.
+    """
+    for _ in range(1000):
+        os.mknod(filler := f"filler {os.urandom(8).hex()}", 0o666)
+        if os.stat(filler).st_ino == inode:
+            break
+    os.rename(filler, name)
 
 
 def run(*arguments, code, **settings):

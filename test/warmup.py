@@ -1,9 +1,10 @@
 #!/usr/bin/env python3
 """Runs real warmup commands on real processes."""
+import inspect
 import os
 import signal
 
-from twins import MIB, Twin, check, check_saved, make_file, save
+from twins import MIB, Twin, check, check_saved, make_file, make_file_with_inode, save, stop
 
 streets, postcodes, towns = (
     make_file(name, 16 * MIB) for name in ("streets", "postcodes", "towns"))
@@ -33,8 +34,7 @@ def each_shortfall_gets_its_own_outcome():
 
 def the_verdict_comes_after_the_warmup():
     active, standby = Twin(MAP, TOUCH), Twin(MAP, TOUCH)
-    standby.process.send_signal(signal.SIGSTOP)
-    os.waitid(os.P_PID, standby.pid, os.WSTOPPED)
+    stop(standby)
     report = check(active, standby, "--warmup", "kill -CONT $STANDBY_PID", code=0)
     assert "  cured:     the standby is stopped\n" in report
 
@@ -65,25 +65,14 @@ def a_required_file_is_cured_by_holding_what_its_path_then_names():
             assert f"  {outcome} missing file extra.db\n" in report
 
 
-# Lets go of old.db, and makes files until one has its inode. That's then named new.db.
-REUSE = """
-def reuse():
-    inode = os.fstat(old).st_ino
-    os.close(old)
-    for number in range(1000):
-        os.mknod(name := f'filler {os.getpid()} {number}')
-        if os.stat(name).st_ino == inode:
-            break
-    os.rename(name, 'new.db')
-"""
-
-
 def a_new_file_with_a_deleted_ones_inode_is_no_cure():
     for attempt in range(5):
         old = make_file("old.db", MIB)
         inode = os.stat(old).st_ino
+        reuse = f"os.close(old), make_file_with_inode('new.db', {inode})"
         active = Twin("old = os.open('old.db', os.O_RDONLY); os.remove('old.db')",
-                      f"exec({REUSE!r})", on_signal("reuse()", f"reused{attempt}"))
+                      f"exec({inspect.getsource(make_file_with_inode)!r})",
+                      on_signal(reuse, f"reused{attempt}"))
         standby = Twin(on_signal("os.open('new.db', os.O_RDONLY)", f"opened{attempt}"))
         warmup = (signal_and_wait(active.pid, f"reused{attempt}") + "; "
                   + signal_and_wait(standby.pid, f"opened{attempt}"))
