@@ -49,11 +49,17 @@ fn signal_mask(numbers: [Int]) -> u64 { u64(numbers.sum(number => 1 << (number -
 // SIGSTOP, SIGTSTP, SIGTTIN and SIGTTOU.
 const stopping_signals = signal_mask([19, 20, 21, 22])
 
-// SIGKILL, and those that dump core. Linux turns the other fatal ones into SIGKILL as they're sent.
-const fatal_signals = signal_mask([9, 3, 4, 5, 6, 7, 8, 11, 24, 25, 31])
+// `state` and `motion` agree on which pending signals stop a process, but not on which end it.
+//
+// `state` only counts SIGKILL and those that dump core, since Linux turns the other fatal ones into
+// SIGKILL as they're sent. It doesn't if the process is stopped or has another signal waiting, so
+// `state` can miss one such as SIGTERM, as README.md's limits say.
+const kill_and_core_signals = signal_mask([9, 3, 4, 5, 6, 7, 8, 11, 24, 25, 31])
 
-// SIGCHLD, SIGCONT, SIGURG and SIGWINCH, the only ones that neither stop nor kill by default.
+// `motion` is asked about processes that were just stopped, so it counts all but SIGCHLD, SIGCONT,
+// SIGURG and SIGWINCH, which are the only ones that neither stop nor kill by default.
 const harmless_signals = signal_mask([17, 18, 23, 28])
+
 const child_signal = signal_mask([17])
 
 data Stat {
@@ -68,12 +74,21 @@ data Stat {
   heard: u64,    // those that it blocks or catches
 }
 
-// A thread takes no signal while it waits for a disk, but it will before it runs any more code.
+// Returns the signals that will have their default effect. A thread takes none while it waits for a
+// disk, but it will before it runs any more code.
+fn Stat.due_signals(self, sent_to_process: u64) -> u64 { (@pending | sent_to_process) & ~@handled }
+
+// This is how `motion` tells that a thread that isn't stopping is about to die.
+fn Stat.is_ending(self, sent_to_process: u64) -> Bool {
+  (@due_signals(sent_to_process) & ~harmless_signals) != 0
+}
+
+// This is how `state` judges a thread, and how `motion` tells that one is stopped.
 fn Stat.state_after(self, sent_to_process: u64) -> State {
-  due = (@pending | sent_to_process) & ~@handled
+  due = @due_signals(sent_to_process)
   if @state != :running {
     @state
-  } else if (due & fatal_signals) != 0 {
+  } else if (due & kill_and_core_signals) != 0 {
     :exited
   } else if (due & stopping_signals) != 0 {
     :stopped
@@ -229,6 +244,7 @@ fn Process.main_thread_state(self, pending: u64) -> State {
   stat.state_after(pending)
 }
 
+// Says whether a twin is running, for a snapshot and so for the verdict.
 pub fn Process.state(self) -> State {
   // A process is only called running once each way of being stopped has been ruled out.
   claim if succeeds and result == :running {
@@ -261,7 +277,8 @@ pub fn Process.state(self) -> State {
 // What a process's threads are doing. One that's `ending` is awake only to take a fatal signal.
 pub type Motion = awake | stopped | debugged | ending | exited
 
-// Unlike `state`, this never waits, doesn't look at control groups, and needs no main thread.
+// This is for resuming. Unlike `state`, it never waits, doesn't look at control groups, needs no
+// main thread, and counts any fatal signal that's pending.
 pub fn Process.motion(self) -> Motion {
   status = read_unless_gone("/proc/{@pid}/status") else {
     confirm_gone(@pid)
@@ -281,10 +298,7 @@ pub fn Process.motion(self) -> Motion {
     return if has_debugger or threads.any(stat => stat.is_debugged) { :debugged } else { :stopped }
   }
 
-  // A signal such as SIGTERM isn't turned into SIGKILL if it's sent to a stopped process.
-  is_ending =
-    threads.any(stat => ((stat.pending | pending) & ~(stat.handled | harmless_signals)) != 0)
-  if is_ending { :ending } else { :awake }
+  if threads.any(stat => stat.is_ending(pending)) { :ending } else { :awake }
 }
 
 // Linux sends SIGCHLD to the parent of a process that's resumed, unless it would be discarded.

@@ -253,6 +253,22 @@ test "a signal that has yet to be taken shows in a process's motion" {
   expect process.motion() == motion
 }
 
+test "state and motion differ on a pending signal that Linux usually turns into SIGKILL" {
+  (pending, state, motion) = each(
+    (signal_mask([15]), State.running, Motion.ending),
+    (signal_mask([1]), State.running, Motion.ending),
+    (signal_mask([3]), State.exited, Motion.ending),
+    (signal_mask([9]), State.exited, Motion.ending),
+    (signal_mask([19]), State.stopped, Motion.stopped),
+    (signal_mask([15, 19]), State.stopped, Motion.stopped),
+    (signal_mask([3, 19]), State.exited, Motion.ending),
+  )
+
+  process = start(7)
+  fake_proc.set_status(7, pending: Int(pending))
+  expect process.state() == state and process.motion() == motion
+}
+
 test "a parent hears of its own child if it blocks, catches or waits for SIGCHLD" {
   (signals, call, hears) = each(
     ("0 0 0 2", "do_wait", false),
