@@ -69,24 +69,35 @@ fn Job.may_have_stopped_active(self) -> Bool {
   motion is :stopped | :debugged
 }
 
+// What came of trying to wake a member. One that's `not_stopped` has woken or gone by its turn.
+type Waking = signaled | not_stopped | refused(Outcome)
+
 // Sends SIGCONT if it may. It's never sent to the whole group, which would reach running members.
-fn Job.wake(self, member: Process, is_beside_active: Bool) -> Outcome {
-  if member.is_same(@active) { return :active }
+fn Job.wake(self, member: Process, is_beside_active: Bool) -> Waking {
+  if member.is_same(@active) { return :refused(:active) }
 
   // A member that was resumed ahead of this one may have woken it, or moved it to another group.
   motion = member.motion()
-  if motion == :debugged { return :debugged }
-  if motion != :stopped { return :not_running }
-  if is_beside_active { return :beside_active }
-  if @active.would_hear_of(member) { return :child_of_active }
-  if not @has(member.pid) { return :left_group }
+  if motion == :debugged { return :refused(:debugged) }
+  if motion != :stopped { return :not_stopped }
+  if is_beside_active { return :refused(:beside_active) }
+  if @active.would_hear_of(member) { return :refused(:child_of_active) }
+  if not @has(member.pid) { return :refused(:left_group) }
 
   // The library doesn't signal process 1.
-  if member.pid == 1 { return :unsignaled }
+  if member.pid == 1 { return :refused(:unsignaled) }
   match ProcessControl.signal_exact(member.pid, Int(member.start_ticks()), :cont) {
-    :done => :not_running
-    :failed(:missing) => :exited
-    :failed(_) => :unsignaled
+    :done => :signaled
+    :failed(:missing) => :refused(:exited)
+    :failed(_) => :refused(:unsignaled)
+  }
+}
+
+// A member only counts as running once `watch` has seen it so.
+fn Waking.first_outcome(self) -> Outcome {
+  match self {
+    :signaled | :not_stopped => :not_running
+    :refused(outcome) => outcome
   }
 }
 
@@ -177,7 +188,7 @@ pub fn run(standby: Process, active: Process) -> List<Attempt> {
   is_beside_active = job.may_have_stopped_active()
   var attempts = List<Attempt>()
   for member in members {
-    outcome = job.wake(member, is_beside_active) catch _ { :unreadable }
+    outcome = job.wake(member, is_beside_active).first_outcome() catch _ { :unreadable }
     attempts.push(Attempt { member, outcome })
   }
 

@@ -155,13 +155,15 @@ test "a member that may be frozen isn't called resumed" {
 test "a member that has woken, gone or left the group by its turn gets no signal" {
   job = Job { standby: start_in_group(42, "S"), group: 42, active: start_in_group(41, "S") }
   member = start_in_group(43, "T")
-  match each("woken", "replaced", "moved") {
+  change = each("woken", "replaced", "moved")
+  match change {
     "woken" => set_stat(43, stat_line("S"))
     "replaced" => set_stat(43, stat_line("T", start_time: 778))
     else => Kernel.process_groups[43] = 7
   }
 
-  expect job.wake(member, is_beside_active: false) != :resumed and signaled() == []
+  expected: Waking = if change == "moved" { :refused(:left_group) } else { :not_stopped }
+  expect job.wake(member, is_beside_active: false) == expected and signaled() == []
 }
 
 test "processes whose groups have no ID aren't taken for one group" {
