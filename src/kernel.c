@@ -1,7 +1,9 @@
 // The C side of kernel.stet. It runs with no sandbox, so it's kept to plain reads, and
 // leaves their meaning to the Stet code.
 // cc:
+#ifndef _GNU_SOURCE
 #define _GNU_SOURCE
+#endif
 #define _FILE_OFFSET_BITS 64
 #include "stet.h"
 #include <errno.h>
@@ -108,6 +110,43 @@ static int flags_of(int64_t pid, int64_t number, int pinned, struct stat file) {
   return is_same ? (int)theirs.flags : -1;
 }
 
+static bool is_in_proc(int pinned) {
+  struct statfs system;
+  return fstatfs(pinned, &system) == 0 && system.f_type == PROC_SUPER_MAGIC;
+}
+
+// How a look at a descriptor ended. Any other value is the errno of a failure.
+enum { FOUND = 0, CLOSED = -1 };
+
+static int describe_pinned(int64_t pid, int64_t number, int pinned, Descriptor *found) {
+  char own_path[64], target[PATH_MAX];
+  snprintf(own_path, sizeof own_path, "/proc/self/fd/%d", pinned);
+  struct stat file;
+  ssize_t size = fstat(pinned, &file) == 0 ? readlink(own_path, target, sizeof target) : -1;
+  if (size < 0 && errno != ENOENT) return errno;
+
+  // Some folders of a process that has gone can't be looked at, even while they're open.
+  if (size < 0) return is_in_proc(pinned) ? CLOSED : ENOENT;
+
+  // These are no files, and the fdinfo of one such as a large epoll would hold the process up.
+  bool is_anonymous = size >= 11 && memcmp(target, "anon_inode:", 11) == 0;
+  int flags = is_anonymous ? O_RDWR : flags_of(pid, number, pinned, file);
+  if (flags < 0) return errno == ENOENT ? CLOSED : errno;
+
+  int access = flags & O_PATH ? -1 : flags & O_ACCMODE;
+  *found = (Descriptor){
+    .target = stet_bytes(target, size),
+    .can_read = access == O_RDONLY || access == O_RDWR,
+    .can_write = access == O_WRONLY || access == O_RDWR,
+    .mode = file.st_mode,
+    .device = file.st_dev,
+    .inode = file.st_ino,
+  };
+  return FOUND;
+}
+
+// A descriptor counts as closed if it's gone before it's pinned, if it's gone or is another file's
+// before its flags are read, or if it's of a folder in /proc whose process has gone.
 static StetOutcome kernel_descriptor(int64_t pid, int64_t number,
                                      StetOutcome ok(DescriptorOrNone result)) {
   char path[64];
@@ -119,39 +158,12 @@ static StetOutcome kernel_descriptor(int64_t pid, int64_t number,
   if (pinned < 0 && errno == ENOENT) return ok((DescriptorOrNone){.is_some = false});
   if (pinned < 0) return stet_fail("%s: %s", path, strerror(errno));
 
-  char own_path[64], target[PATH_MAX];
-  snprintf(own_path, sizeof own_path, "/proc/self/fd/%d", pinned);
-  struct stat file;
-  ssize_t size = fstat(pinned, &file) == 0 ? readlink(own_path, target, sizeof target) : -1;
-  int error = errno;
-
-  // Some folders of a process that has gone can't be looked at, even while they're open.
-  struct statfs system;
-  bool is_gone = size < 0 && error == ENOENT && fstatfs(pinned, &system) == 0 &&
-                 system.f_type == PROC_SUPER_MAGIC;
-
-  // These are no files, and the fdinfo of one such as a large epoll would hold the process up.
-  bool is_anonymous = size >= 11 && memcmp(target, "anon_inode:", 11) == 0;
-  int flags = size < 0 ? -1 : is_anonymous ? O_RDWR : flags_of(pid, number, pinned, file);
-  if (size >= 0 && flags < 0) {
-    error = errno;
-    is_gone = error == ENOENT;
-  }
-
+  Descriptor found;
+  int ending = describe_pinned(pid, number, pinned, &found);
   close(pinned);
-  if (is_gone) return ok((DescriptorOrNone){.is_some = false});
-  if (flags < 0) return stet_fail("%s: %s", path, strerror(error));
-
-  int access = flags & O_PATH ? -1 : flags & O_ACCMODE;
-  Descriptor found = {
-    .target = stet_bytes(target, size),
-    .can_read = access == O_RDONLY || access == O_RDWR,
-    .can_write = access == O_WRONLY || access == O_RDWR,
-    .mode = file.st_mode,
-    .device = file.st_dev,
-    .inode = file.st_ino,
-  };
-  return ok((DescriptorOrNone){.is_some = true, .value = found});
+  if (ending == FOUND) return ok((DescriptorOrNone){.is_some = true, .value = found});
+  if (ending == CLOSED) return ok((DescriptorOrNone){.is_some = false});
+  return stet_fail("%s: %s", path, strerror(ending));
 }
 
 static BytesOrNone kernel_link_target(Bytes path) {
