@@ -60,11 +60,12 @@ A save records what a check reads of the process, and which pages of its files o
 in the page cache, but no contents. Only the file's owner may read it. An earlier baseline is
 replaced whole, and any other file is refused. It exits with 0, or with 2 if it fails.
 
-Against a baseline, a cold page costs a read too unless it's in the page cache now. Any other page
-that was cached then is `evicted` if it's now in neither the cache nor the standby's memory, and
-costs a fault and a read. So here `cat` on the file does help. Measuring loads none of these pages.
-Pages that are wholly past a file's present end are neither listed nor charged, here or in the cures
-of a live check.
+Against a baseline, a cold page is only spared a read if the active process had it from the page
+cache, it's in the cache now, and the standby has no copy in swap. Any other page that was cached
+then is `evicted` if it's now in neither the cache nor the standby's memory, and costs a fault and a
+read. So here `cat` on the file does help. Measuring loads none of these pages. Pages that are
+wholly past a file's present end are neither listed nor charged, here or in the cures of a live
+check.
 
 A renamed file is the same file, and a new one that's given its inode is another. A baseline is
 refused, with exit code 2, if it's damaged, too old, from another boot or machine, or of the standby
@@ -92,85 +93,94 @@ Nor is a child of the active process resumed, if that process catches, blocks or
 the SIGCHLD that it would get.
 
 ## Known limits
-The estimate is only as good as the two costs, so set them for your machine. The twins aren't paused
-to be read, so a busy one's figures are approximate. On btrfs, and overlayfs on older kernels, a
-mapped file may be reported with another device number than an open one. There `--require` may only
-find files that the standby has open, and btrfs's snapshots of one mapped file can't be told apart,
-which can give a false `READY`. So support for btrfs and overlayfs isn't promised.
 
-Before Linux 5.14, a descriptor's mode can't be read along with its file. The checker then looks at
-the file before and after, and can be misled if a twin gives the number to another file and back.
+### What can harm a twin
+- **A write lease that's never seen.** Looking at a file's cache means opening it, which breaks a
+  write lease, though no lock or read lease. So the checker watches /proc/locks for 20ms, and looks
+  again before each file. If it ever sees a write lease on that inode number, it leaves the file
+  closed, takes its cache as hidden and names it on standard error, or refuses it if it's the
+  baseline. A lease that's taken after the last look is broken, and its holder gets SIGIO, which
+  kills by default. That gap is some tens of microseconds, and 3 more for each lock on the machine.
+  A lease is refused while the file is open, for a few milliseconds a GiB. In a PID namespace,
+  /proc/locks leaves out a lease whose taker is outside it, or has exited.
+- **A file that's closed and reopened at once.** Linux keeps a descriptor and its locks for about a
+  microsecond whenever a program looks at it in /proc, even `ls` or a live check. A twin that
+  reopens its file just then is refused a lock that it won't wait for, or breaks its own write lease
+  and gets SIGIO. So the checker waits up to 2ms for a twin to go to sleep, which helps less with
+  many descriptors or busy threads. A loop that reopens every millisecond came through 90,000
+  checks, but was hit in one of 7,000 with every core overloaded. A file that stays open is safe.
+- **What a resumed process does next.** Above all, it may exit. Linux sends SIGHUP to a group that
+  has a stopped member and no parent left in another group of its session. Starting each twin with
+  `setsid` avoids these hangups, which can kill the active process if:
+  - it's stopped after the checker's one look, just before the first signal;
+  - it's running in the standby's group, and another member stays stopped or stops again;
+  - its own group has a stopped member, and its parent is resumed and exits;
+  - the process that exits leads its terminal's session, or is a parent whose death it has asked to
+    be signaled for.
+- **Who is spared a signal.** Against a baseline that's only the saved process, so a restarted
+  active process in the standby's group is resumed like any worker. A change of a process's group,
+  its debugger or its parent's signals is missed in the instant between the look and the signal.
 
-Private memory is compared by amount, so a standby with a large heap of something else passes. So
-does one that never attached a memfd or System V segment of its twin's.
+### What can give a false `READY`
+None of these comes with a warning.
+- **A standby that can only die** counts as running if it has yet to take a SIGTERM, a SIGHUP or
+  the like that was sent while it was stopping. That's so if it waits for a slow disk, is sent
+  SIGSTOP and then SIGTERM, and is resumed. SIGKILL and the signals that dump core are noticed.
+- **Workers don't count.** A check can exit with 0 while one is `Not resumed`, so read those lines.
+  A stopped worker in a process group of its own isn't even mentioned.
+- **Private memory is compared by amount.** A large heap of something else passes, and makes up for
+  a twin's memfd or System V segment that the standby never attached. A memfd counts once for each
+  mapping of it. A standby that has only read the pages of a file that its twin has privately
+  changed is charged nothing, though it has yet to make its own copies.
+- **An open file that has left the page cache** costs nothing in a live check, or against a baseline
+  whose save couldn't see that cache.
+- **btrfs and overlayfs aren't promised.** On btrfs, and overlayfs on older kernels, a mapped file
+  may have another device number than an open one. There `--require` may only find open files, and
+  btrfs's snapshots of one mapped file can't be told apart. On any file system, a disk image that's
+  mounted in place of its own clone can't be told from it.
+- **A busy twin's figures are approximate,** since it isn't paused. Before Linux 5.14, a
+  descriptor's mode can't be read along with its file, so the checker looks before and after, and
+  can be misled if a twin gives the number to another file and back.
+- **The estimate is only as good as the two costs,** so set them for your machine.
 
-**Files are told from later ones** with the same inode, against a baseline and across a warmup, by
-their file handles, on ext4, XFS, tmpfs and a few others, and by their birth times. That can't be
-done:
-- on a file system that gives neither, such as squashfs, hugetlbfs and most of FUSE;
-- without root, for a deleted file that's mapped but not open.
+### What can give a false alarm, or no verdict
+- **A hidden cache counts as empty.** A save then records none of it, and a check charges a read for
+  each cold page. Linux only shows it to root, the file's owner and those who may write it. Looking
+  also takes the right to read the file, and a watcher can notice it. It's hidden too for a file
+  that the standby lacks and that has been renamed or deleted.
+- **A page that the active process has privately changed** always costs a read, even if it's cached.
+- **A file's size can't be told** for a block device, or for a file that can't be found or told from
+  a later one. All of its saved pages then count, even if it has shrunk.
+- **Some files can't be told from a later one with the same inode.** That takes a file handle, as on
+  ext4, XFS and tmpfs, or a birth time. squashfs, hugetlbfs and most of FUSE give neither, and only
+  root gets them for a deleted file that's mapped but not open. If the standby holds the inode of
+  such a required file of a baseline's, the check names it and exits with 2, but only after any
+  resuming. `--ignore` gets past it. If the active process lets go of such a deleted file during a
+  warmup, and the standby opens a new one with its inode, a live check lists the old one as cured.
+  That doesn't affect the verdict.
+- **`--ignore` can silently match nothing.** For a name that isn't UTF-8, give it the report's
+  spelling, though `--require` takes the exact bytes. For a file that's only mapped, give it a
+  newline as the report does, as `\012`.
+- **An open file whose path is over 4,096 bytes** ends any check or save with exit code 2.
+- **Times are in whole microseconds,** so `250ns` and `0.25us` are refused.
+- **Save and check in the same PID and time namespaces,** since the saved process is known by its ID
+  and start time. If the disk fails as a save syncs the folder, it exits with 2 though the new
+  baseline is in place. A save that's killed may leave a hidden file beside it.
 
-If the standby holds the inode of such a required file of a baseline's, the check names the file and
-exits with 2. `--ignore` gets past it. A disk image that's mounted in place of its own clone can't
-be told from it.
-
-If the active process lets go of such a deleted file during a warmup, and the standby opens a new
-one that's given the same inode, a live check lists the old one as cured. The verdict isn't
-affected.
-
-**The page cache** is only shown by Linux to root, a file's owner and those who may write it. For
-anyone else none of that file counts as cached: a save records none, so none is found evicted, and a
-check charges a read for each cold page. So it is for a file that the standby lacks and that has
-since been renamed or deleted.
-
-**A file's size** can't be told for a block device, or for a file that can't be found or told from a
-later one. All of its saved pages then count, even if it has shrunk.
-
-**Locks and leases.** To look at the cache, the checker opens the file itself, which a watcher can
-notice, and which takes the right to read it. That's no hindrance to a lock or a read lease, but it
-would break a write lease. So it first watches /proc/locks for 20ms, and looks again before each
-file. If it ever sees a write lease on that inode number, it leaves the file closed, takes its cache
-as hidden, and names it on standard error. A baseline's own file is refused for the same reason.
-
-Linux has no way to make that safe for a lease that was never seen:
-- One that's taken between the last look and the opening is broken, and its holder gets SIGIO, which
-  kills by default. That's some tens of microseconds, and 3 more for each lock on the machine.
-- One that's asked for while the file is open is refused. That's a few milliseconds for each GiB.
-- In a PID namespace, /proc/locks leaves out a lease whose taker is outside it, or has exited.
-
-Also, whenever any program looks at a descriptor in /proc, even `ls`, Linux keeps it open for about
-a microsecond. If a twin closes it just then, its locks last that much longer. Should it open the
-file again at once, it's refused a lock that it won't wait for, or breaks its own write lease and
-gets SIGIO. This goes for live checks too. So the checker waits up to 2ms for a twin to go to sleep,
-and looks at its descriptors then. A loop that reopens a file every millisecond came through 90,000
-checks, but with every core overloaded it was hit in about one of 7,000. The wait is also less help
-to a twin with many descriptors or busy threads. A twin that keeps its file open is never hit.
-
-Save and check from the same PID and time namespaces, since the saved process is known by its ID and
-start time. If the disk fails as a save syncs the folder, it exits with 2 though the new baseline is
-in place. A save that's killed may leave a hidden file beside it.
-
-**Resuming** can't signal process 1, and doesn't find a process that /proc leaves out of its list.
-If the standby's group has no ID in the checker's PID namespace, only the standby is resumed. So run
-it from outside a container whose first process is stopped. A process is looked at just before it's
-signaled, so a change of its group, its debugger or its parent's signals in that instant is missed.
-
-A resumed process can still harm the active one by what it does next. Above all, it may exit. When
-no member of a group has a parent left in another group of its session, and any member is stopped,
-Linux sends the whole group SIGHUP. So the active process can still be killed if:
-- it's stopped after the checker's one look, which comes just before the first signal;
-- it's running in the standby's group, and some other member stays stopped, or stops again;
-- it's in a group of its own that has a stopped member, and its parent is resumed and exits;
-- a resumed process that exits leads its terminal's session, or is a parent whose death it has
-  asked to be signaled for.
-
-Against a baseline, only the saved process is protected, and not one that has replaced it. Starting
-each twin in a session of its own, as `setsid` does, avoids all of these hangups.
+### What `--resume` can leave stopped
+- It can't signal process 1, and doesn't find a process that /proc leaves out of its list. If the
+  standby's group has no ID in the checker's PID namespace, only the standby is resumed. So run it
+  from outside a container whose first process is stopped.
+- A standby that the active process forked is never resumed if that process catches SIGCHLD.
+- If the baseline's process has gone, and a later one with its ID catches SIGCHLD, that one's
+  children stay stopped, and it's wrongly called the active process. It may be the standby itself.
+- A wrapper that stops itself whenever it finds its child stopped may be woken first, and stop
+  again. It gets a `Not resumed` line.
 
 ## What's proved, and what's tested
 A snapshot is what the checker has read of one process. The proofs are about those snapshots, and
 about runs that don't panic. That a snapshot is true to the process is mostly only tested. The
-numbers are NOTES.md's rules. REVIEWS.md has the bugs that were found in what isn't proved.
+numbers are NOTES.md's rules.
 
 **The verdict (1, 2, 5).** Proved of the whole program:
 - When a check reaches its verdict, it exits with 0 and ends with `READY` just when the standby is
