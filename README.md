@@ -1,60 +1,86 @@
 # Is the Standby Warm
-Compares an idle standby process with its active twin on Linux, and says whether it could take over
-quickly. It lists the files that the standby lacks and the memory that's cold, estimates the loading
-time, and can run a warmup command and report what that cured. It can also record the active process
-at its busy hour, and check against that baseline later, and can resume a stopped standby's job.
+A service often keeps a spare copy of its program running, to take over from the active copy. But
+weeks of idleness can push the spare's data out of memory, or leave it without a file that it needs.
+This Linux command, `standby-warm`, compares the standby with its active twin and says whether it
+could take over quickly. It lists the files that the standby lacks and the memory that's cold, and
+estimates the loading time.
 
-## Running it
-`stet build` writes tmp/main, and the folder tmp/main.foreign that has to stay beside it. It needs a
-C compiler, and the headers of Linux 5.6 or later. Run it as root, or as the user that both twins
-run as.
+It can also run a warmup command and report what that cured, check against a record of the active
+process at its busy hour, and resume a stopped standby. It only reads the active process, but see
+[what can harm a twin](#what-can-harm-a-twin) before you use it on a real service.
 
-    sleep 60 & active=$!
-    sleep 60 & standby=$!
+## Running a check
+`stet build` writes the program as tmp/main, with a folder tmp/main.foreign that has to stay beside
+it. The build needs a C compiler and headers that have `statx`, as those of Linux 4.11 and glibc
+2.28 do. Run it as root, or as the user that both twins run as, and give it their process IDs.
+
+In this example, the active process has a file open and the standby doesn't:
+
+    echo "12 High Street" >/tmp/streets.txt
+    sleep 600 </tmp/streets.txt & active=$!
+    sleep 600 & standby=$!
     sleep 1; tmp/main $active $standby
 
-    kill -STOP $standby
-    tmp/main $active $standby --resume
+The report looks like this, though your numbers and cold files will differ:
 
-It exits with 0 if the standby is ready, 1 if it isn't, and 2 if that couldn't be checked.
+    Active 41 (sleep): running, 17 files, 1.8 MiB in memory
+    Standby 42 (sleep): running, 16 files, 1.7 MiB in memory
+      missing file /tmp/streets.txt
+      cold file /usr/lib/libc.so.6: 88.0 KiB absent (0.022ms to load)
+    Estimated loading time: 0.022ms (the limit is 1s)
+    NOT READY: the standby lacks 1 required file
 
-| Option | |
-|-|-|
-| `--save FILE` | Records the active process, whose ID is the only operand. It takes no other option |
-| `--baseline FILE` | Checks against that record. The standby's ID is the only operand |
-| `--max-age TIME` | Refuses a baseline that's older. There's no limit by default |
-| `--resume` | Wakes each stopped process in the standby's process group, before measuring |
-| `--warmup COMMAND` | A shell line to run between two measurements. It gets `$STANDBY_PID`, and its output goes to standard error |
-| `--warmup-timeout TIME` | Stops the warmup after that long. There's no limit by default |
-| `--require FILE` | A file that the standby has to have mapped or open for reading, even if its twin doesn't. May be repeated |
-| `--ignore PATH` | A file or folder to leave out, such as a twin's own lock file, by the full path that the report gives, with or without its ` (deleted)`. May be repeated |
-| `--max-load TIME` | The longest loading time that counts as ready. 1s by default |
-| `--fault-time TIME` | What each cold page costs. 1us by default |
-| `--read-time TIME` | What a page costs on top of that if it comes from disk or swap. 100us by default, as for an SSD |
+The cold pages would load well within the limit, so only the missing file needs mending. Start the
+standby again with that file, and the report ends with `READY`:
+
+    kill $standby
+    sleep 600 </tmp/streets.txt & standby=$!
+    sleep 1; tmp/main $active $standby
+
+The exit code is 0 if the standby is ready, 1 if it isn't, and 2 if that couldn't be checked.
 
 ## Reading the report
-| Line | Meaning | Effect |
+| Line | What it means | What to do |
 |-|-|-|
-| `the standby is stopped`, `frozen` or `gone` | It isn't running | Not ready |
-| `missing file` | The active process has it mapped or open for reading, and the standby doesn't | Not ready |
-| `cold file` | The active process has these pages in memory. In the standby they're swapped out, absent from its page tables, or not mapped at all. Against a baseline, others may be `evicted` | Adds to the time |
-| `cold private memory` | The standby's heap and stacks are swapped out, or smaller than its twin's | Adds to the time |
-| `not open` | The standby has fewer of some connection, listener, pipe or other resource | Only reported |
+| `the standby is stopped`, `frozen` or `gone` | It isn't running, so it isn't ready. | Use `--resume`, thaw it, or start it again. |
+| `missing file` | The active process has it mapped or open for reading. The standby doesn't, so it isn't ready. | Have the standby open it. If it's the twin's own, such as a lock file or a temporary one, use `--ignore`. |
+| `cold file` | The active process has these pages in memory. In the standby they're swapped out, absent from its page tables, or not mapped at all. Against a baseline, others may be `evicted`. They add to the time. | If the time is too long, give a `--warmup` that makes the standby use them. |
+| `cold private memory` | The standby's heap and stacks are swapped out, or smaller than its twin's. That adds to the time. | Warm it up in the same way. |
+| `not open` | The standby has fewer of some connection, listener, pipe or other resource. That's only reported. | See that it can open them as it takes over. |
 
-Files are paired by device and inode, and their pages by offset. So is a memfd or other shared
-memory that both twins hold. If only one does, it counts as private memory.
+Files are paired by device and inode, so a copy is another file, and their pages are paired by
+offset. So is a memfd or other shared memory that both twins hold. If only one does, it counts as
+private memory.
 
 In a live check, a page that the active process has from the page cache costs the standby only a
-fault, and any other cold page costs a read too. So a warmup has to make the standby itself touch
-its pages, and `cat` on the file won't cure them.
+fault, unless it has a copy in swap. Any other cold page costs a read too. So a warmup has to make
+the standby itself touch its pages, and `cat` on the file won't cure them.
 
-A `--require` file that the active process didn't hold is cured just when the standby afterward
-holds the file that the path then names. Any other file is only cured by that same file.
+After a warmup, each shortfall is listed as `cured`, `reduced` or `not cured`. A `--require` file
+that the active process didn't hold is cured just when the standby afterward holds the file that the
+path then names. Any other file is only cured by that same file.
+
+## Options
+| Option | What it does |
+|-|-|
+| `--warmup COMMAND` | Runs a shell line between two measurements. It gets `$STANDBY_PID`, and its output goes to standard error. |
+| `--warmup-timeout TIME` | Stops the warmup after that long. There's no limit by default. |
+| `--require FILE` | Requires the standby to have this file mapped or open for reading, even if its twin doesn't. It may be repeated. |
+| `--ignore PATH` | Leaves out a file or a folder, by the full path that the report gives, with or without its ` (deleted)`. It may be repeated. |
+| `--max-load TIME` | Sets the longest loading time that counts as ready. That's 1s by default. |
+| `--fault-time TIME` | Sets what each cold page costs. That's 1us by default. |
+| `--read-time TIME` | Sets what a page costs on top of that if it comes from disk or swap. That's 100us by default, as for an SSD. |
+| `--resume` | Wakes each stopped process in the standby's process group, before measuring. |
+| `--save FILE` | Records the active process, whose ID is the only operand. It takes no other option. |
+| `--baseline FILE` | Checks against that record. The standby's ID is the only operand. |
+| `--max-age TIME` | Refuses a baseline that's older. There's no limit by default. |
 
 ## Baselines
-    tmp/main --save busy.baseline $active
+Save the active process at its busy hour, and you can check against that later, even once it's gone:
+
+    tmp/main --save /tmp/busy.baseline $active
     kill $active
-    tmp/main --baseline busy.baseline $standby --max-age 24h
+    tmp/main --baseline /tmp/busy.baseline $standby --max-age 24h
 
 A save records what a check reads of the process, and which pages of its files open for reading are
 in the page cache, but no contents. Only the file's owner may read it. An earlier baseline is
@@ -72,6 +98,11 @@ refused, with exit code 2, if it's damaged, too old, from another boot or machin
 itself.
 
 ## Resuming
+This stops the standby, and then has a check wake it:
+
+    kill -STOP $standby
+    tmp/main --baseline /tmp/busy.baseline $standby --resume
+
 `--resume` works in a live check or against a baseline. It sends SIGCONT to each stopped process in
 the standby's process group, and waits up to one second in all to see them running. Each gets a line
 ahead of the report, in order of ID:
@@ -177,111 +208,87 @@ None of these comes with a warning.
 - A wrapper that stops itself whenever it finds its child stopped may be woken first, and stop
   again. It gets a `Not resumed` line.
 
-## What's proved, and what's tested
-A snapshot is what the checker has read of one process. The proofs are about those snapshots, and
-about runs that don't panic. That a snapshot is true to the process is mostly only tested. The
-numbers are NOTES.md's rules.
+## What's proved, and what's only tested
+In short, it's proved that the verdict and the cures follow from what was read of the twins, and
+that the checker only signals, runs or writes what you asked for. That it reads Linux correctly is
+mostly only tested. The proofs are about runs that don't panic. A snapshot is what was read of one
+process, and the numbers are NOTES.md's rules.
 
-**The verdict (1, 2, 5).** Proved of the whole program:
-- When a check reaches its verdict, it exits with 0 and ends with `READY` just when the standby is
-  running, holds every required file, and has an estimated loading time within the limit. Otherwise
-  it exits with 1. The only other ways to exit with 0 are to save and to ask for `--help`.
-- The verdict rests on the latest snapshots, of the two IDs that were given, each in its own role.
-  If a warmup ran, both were taken after it, apart from one that comes from a baseline.
-- The required files are those from `--require`, and each in the active process's snapshot unless an
-  `--ignore` covers each name that it's held under. Ignoring a file takes away nothing else.
-- The loading time is the sum over every cold page of the required files, and of private memory, at
-  the costs that were given. It stops at 36,000 years. With `--max-load 0s` and a fault time above
-  0, a ready standby has no cold page in any of those files.
+**The verdict (1, 2, 5, 7).** These are proved of the whole program:
+- A verdict is `READY`, with exit code 0, just when the standby is running, holds every required
+  file, and would load within the limit. Any other has code 1. Only a save and `--help` also give 0.
+- It rests on the latest snapshots of the two IDs, each in its own role, and taken after any warmup
+  unless it's a baseline's.
+- The required files are those from `--require`, and each of the active process's unless `--ignore`
+  covers all of its names. Ignoring a file takes away nothing else.
+- The loading time sums every cold page of those files and of private memory, at the given costs, up
+  to 36,000 years. With `--max-load 0s` and a fault time above 0, no such file may have a cold page.
 - A process only counts as running if, after its holdings were read, it was found to be still there,
-  with no stopped thread and no frozen group. Reading each of those from Linux is only tested, as is
-  noticing a signal that's about to stop or kill it.
-- Every descriptor that's listed is looked at. No file that's recognized among the mappings or
-  descriptors is left out of a snapshot, and nor is any of its names. That a snapshot has no other
-  files is only tested.
+  with no stopped thread and no frozen group.
+- Every listed descriptor is looked at, and a snapshot has each recognized file and all its names.
+- If finding or reading a twin fails, the exit code is 2. One that /proc lacks at the start is only
+  called gone if the kernel has no such process.
 
-**Pairing (4).** Proved: each page of a mapping is filed under its offset in the file, whatever its
-address, unless smaps says that the mapping is empty. Across the whole file, a page is counted as
-cold just when the active process has it in memory, and at the same offset of the same file the
-standby doesn't, or has a copy in swap. Each is counted once, as swapped, absent or not mapped.
-No page is counted past a file's measured end.
-Against a baseline, the evicted pages are counted too, just as described above, and none twice.
-Shared memory that's in both snapshots is compared as a file is. Finding that memory, and keeping a
-mapping's pages with the right file until the snapshot is finished, are only tested.
+It's only tested that those states and pending signals are read correctly, that a snapshot has no
+other files, and that a denied or garbled file is a failure.
 
-**Cures (6).** Proved, of a stop, a missing file, a file's cold pages, private memory and each other
-resource: it's listed just when the standby lacked it before the warmup, and judged cured just when
-the standby doesn't afterward. Both are measured against what the active process held before, but
-a `--require` file that it didn't hold is judged by the files that its paths were taken to name
-afterward. A file doesn't count as held if the one that's found with its inode has another handle or
-birth time than was noted before. Noting those, following each path to its file, and measuring the
-right file's size after the warmup are only tested.
-A warmup is only skipped if the standby is gone. That the shell gets your command, its time limit
-and the right `$STANDBY_PID` is only tested. So are telling `reduced` from `not cured`, and
-printing the outcomes.
+**Pairing (4).** It's proved that each page of a mapping is filed under its offset, unless smaps
+says that the mapping is empty. A page is cold just when the active process has it in memory, and at
+that offset of that file the standby doesn't, or has a copy in swap. Each cold or evicted page is
+counted once, under the right word, and none past a file's measured end. Shared memory that's in
+both snapshots is compared as a file is. Finding that memory, and keeping a mapping's pages with the
+right file until the snapshot is finished, are only tested.
 
-**Leaving the active process alone (3).** Proved or checked by the compiler: the Stet code signals
-no process, starts none and writes no file, except to save a baseline, to resume as below, and to
-run the warmup and stop it. The warmup is run at most once, only if one was given, and in a session
-of its own. This doesn't cover:
-- what your warmup does;
-- what a resumed process does next, or the signals that Linux then sends, which can reach the active
-  process and even kill it;
-- src/kernel.c, which has no sandbox and reads pagemaps, descriptors, file handles and the page
-  cache.
+**Cures (6).** It's proved that each kind of shortfall is listed just when the standby had it before
+the warmup, and is cured just when it doesn't afterward. Both are judged by what the active process
+held before, or for a file that's only required, by what its paths were taken to name afterward. A
+file doesn't count as held if the one that's found with its inode has another handle or birth time
+than was noted. A warmup is only skipped if the standby is gone. Noting those, following the paths,
+measuring the right file's size, telling `reduced` from `not cured` and printing the outcomes are
+only tested. So is giving the shell your command, its time limit and the right `$STANDBY_PID`.
 
-A script checks that a real active process gets no signal, is never woken, and keeps its file
-positions, unread data, locks and leases, also when the warmup fails or times out, or the checker is
-killed during it, and in a save or a check against one.
+**Leaving the twins alone (3).** It's proved, or checked by the compiler, that the Stet code
+signals, starts and writes nothing, except to save, to resume, and to run and stop the warmup. That
+runs at most once, only if given, and in a session of its own. A file's cache is only looked at, and
+a baseline only read, if the watch for leases has just allowed it. This doesn't cover your warmup,
+what follows from resuming a process, or src/kernel.c, which has no sandbox and reads pagemaps,
+descriptors, file handles and the page cache. That the watch sees a lease is only tested.
 
-**Locks (3).** Proved: a file's cache is only looked at, and a baseline only read, if the watch for
-leases has just allowed it. That the watch sees a lease is only tested. A script has real twins keep
-taking each kind of lock and lease, through saves and checks.
+Scripts check that a real active process gets no signal, is never woken, and keeps its file
+positions, unread data, locks and leases. They do so through saves, both kinds of check, a warmup
+that fails or times out, and a checker that's killed, and with twins that keep taking each kind of
+lock and lease.
 
-**No guessing (7).** Proved: if finding a twin or taking its snapshot fails, the exit code is 2.
-A twin that isn't found in /proc at the start is only called gone if the kernel has no such process.
-That a denied or garbled file makes those fail is only tested.
-
-**Baselines (2, 8, 9).** Proved:
-- A standby is only ready if it holds the inode of each required file of the baseline, and the file
-  with that inode was seen to have the saved handle or birth time. That an unchanged or renamed file
-  is recognized is only tested.
-- A cold page is only spared a read if the kernel listed it as cached during that measurement, for a
-  file that was so recognized. That every cached page is found, in saving or checking, is only
-  tested, as are noticing a hidden cache and loading nothing.
-- A page is only let off as past the end if the kernel gave a size that ends before it, for a file
-  that was so recognized. That every such page is let off is only tested.
+**Baselines (2, 8, 9).** These are proved, taking the baseline's word for what was saved:
+- A standby is only ready if it holds each required file's inode, and the file with that inode was
+  seen to have the saved handle or birth time. Only for such a file is a page spared a read, if the
+  kernel listed it as cached in that measurement, or let off, if the kernel's size ends before it.
 - A baseline is read at most once, and only used if its checksum matches, it's from this boot, and
-  it's within `--max-age`. One that's refused ends the check before any warmup or output. That
-  damage changes the checksum is tested at every byte of a sample.
-- A save changes its file only by one call of the library's atomic, private save. That this leaves a
-  whole baseline is tested with simulated crashes and disk faults, and real kills. Telling a
-  baseline from another file is only tested.
+  it's within `--max-age`. One that's refused ends the check before any warmup or output.
+- A save changes its file only by one call of the library's atomic, private save.
 
-These take the baseline's word for what was saved. That a save records all of the process's files
-and pages, with the right boot and time, is only tested. So are reading back just what was saved,
-and telling the saved process from a later one with its ID.
+It's only tested that a save has every file and page and the right boot and time, and reads back the
+same. So is finding every unchanged or renamed file, cached page and page past the end, noticing a
+hidden cache, loading nothing, and telling a baseline from another file and the saved process from a
+later one. Damage is tried at every byte of a sample, and a save with simulated crashes and disk
+faults, and real kills.
 
-**Resuming (3, 10, 11).** Proved:
-- Apart from the warmup, nothing is signaled without `--resume`. With it, signals are only sent once
-  the baseline and each `--require` were accepted, and the standby and any live twin were seen to be
-  there. They come before the standby is measured.
-- The only signal is SIGCONT, and each goes to one process, by its ID and start time. That's the
-  standby, or one that was just found to be in the standby's group. It was last seen stopped, with
-  no debugger, and it's never the active process or the baseline's.
-- No signal is sent unless the active process, or the baseline's, was seen to be in another group
-  or not to be stopped.
+**Resuming (3, 10, 11).** It's proved who may be signaled, and not that anyone is:
+- Apart from the warmup, a signal needs `--resume`, an accepted baseline and `--require` files, and
+  a standby and any live twin that were seen to be there. It comes before the standby is measured.
+- It's always SIGCONT, to one process by its ID and start time. That's the standby, or was just
+  found in its group, and was last seen stopped with no debugger.
+- It never goes to the active process or the baseline's, and that one was seen to be in another
+  group or not to be stopped.
 - A process only counts as `Resumed` if it was seen stopped, and later awake and not frozen.
 
-These say who may be signaled, and not that anyone is. That each stopped process in the group is
-found, is signaled and gets the right line is only tested. So are the order of the lines, the limit
-of one second, reading from /proc whether a process is stopped or debugged, and telling whether the
-active process would get SIGCHLD.
+It's only tested that each stopped member is found, signaled and given the right line, in order and
+within a second. So is reading whether a process is stopped or debugged, or would get SIGCHLD.
 
-**Also only tested:** parsing /proc, decoding a pagemap's entries, telling which file a mapping or a
-descriptor is of, adding up private memory, describing sockets and other resources, parsing the
-options, and the report's other lines. The scripts in test/ use real processes, with up to a
-terabyte mapped or 60,000 mappings. Those in slow/, which are run by hand, have 10,000 locked files,
-and a twin that reopens its file with no pause. Swap, frozen control groups, namespaces, core dumps,
-and hidden processes or denied reads are tested only against a fake /proc. Nothing is tested on
-btrfs or overlayfs, and baselines of real files are tested only on ext4, with no block device.
+**The rest is only tested:** parsing /proc and the options, decoding pagemaps, telling which file a
+mapping or a descriptor is of, adding up private memory, describing resources, and the report's
+other lines. The scripts in test/ use real processes, with up to a terabyte mapped or 60,000
+mappings. Those in slow/ are run by hand, with 10,000 locked files, and a twin that reopens its file
+with no pause. Swap, frozen groups, namespaces, core dumps, hidden processes and denied reads only
+meet a fake /proc. Nothing is tested on btrfs or overlayfs, and real baselines only on ext4, with no
+block device.
