@@ -21,18 +21,14 @@ The code and README.md cite these by number.
 
 ## Other rules that a user would notice
 - Private memory that the standby never built is charged as if it had to be read from disk.
-- A process counts as stopped if any one of its threads is, or is in a control group that has been
-  told to freeze. If a group can't be found below /sys/fs/cgroup, there's no verdict.
+- A process counts as frozen as soon as any thread's control group has been told to freeze. If a
+  group can't be found below /sys/fs/cgroup, there's no verdict.
 - A signal that will stop a process counts as soon as it's sent. So does one that will kill it,
   apart from the case in README.md's limits. A process that's dumping core counts as gone.
 - There's no verdict on a process that /proc hides, or that runs on after its main thread exits.
 - A file that's both required and ignored is required.
-- A file that's held under several names is only ignored if all of them are. It's reported by the
-  first that isn't.
-- The warmup runs even if the standby is ready already, but not if it's gone. Its own failure is
-  reported, and doesn't change the verdict, which rests on the second measurement alone.
-- A cure is judged against what the active process held before the warmup, and the verdict against
-  what it holds after.
+- A file that's held under several names is reported by the first that isn't ignored.
+- The warmup's own failure is reported, and doesn't change the verdict.
 - A file that several `--require` paths named, and that the active process didn't hold, has one line
   among the cures. It's only cured once the standby holds what each of them names.
 - A control character in a path is reported as U+FFFD, which `--ignore` doesn't match. Give it the
@@ -57,8 +53,8 @@ The code and README.md cite these by number.
   and not if it's only frozen. If neither twin's group has an ID, they count as one group.
 - A stopped process that something else wakes before its turn gets no signal, and is `Resumed`.
 - If it can't be told whether a member of the group is stopped, it gets no signal and no line, and
-  is named on standard error. If the group itself can't be told, only the standby is resumed, and
-  standard error says so. Neither changes the exit code.
+  is named on standard error. A group that can't be told is reported there too. Neither is a
+  failure.
 - A `--require` that's missing or a folder is a refused argument.
 - What only measuring finds, such as a file whose identity can't be told, ends the check after the
   resuming.
