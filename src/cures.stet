@@ -150,6 +150,8 @@ fn Remainder.of_subject(self, subject: Subject, earlier: Comparison) -> Shortfal
 }
 
 fn what_is_left(earlier: Comparison, later: View) -> Remainder {
+  // Both were read from the same options. A path that had been lost would pass for a cure.
+  require later.selection.paths().has_all(earlier.view.selection.paths())
   claim every subject: Subject {
     (result.of_subject(subject, earlier) is not none) == is_left(subject, earlier, later)
   }

@@ -15,6 +15,10 @@ pub fn RequiredFile.name(self) -> Str { @paths[@paths.size - 1] }
 
 pub data Selection { required: Map<FileId, RequiredFile>, ignored: List<FullPath> }
 
+pub fn Selection.paths(self) -> Set<Text> {
+  Set.of(@required.values().flat_map(file => file.paths))
+}
+
 // Follows each --require to the file that it names now.
 pub fn read(files: [cli.File], ignored: [FullPath]) -> Selection {
   claim if succeeds { result.ignored == ignored }
