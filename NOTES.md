@@ -28,7 +28,8 @@ The code and README.md cite these by number.
 - There's no verdict on a process that /proc hides, or that runs on after its main thread exits.
 - A file that's both required and ignored is required.
 - A file that's held under several names is reported by the first that isn't ignored.
-- The warmup's own failure is reported, and doesn't change the verdict.
+- A standby that's gone gets no warmup. A warmup that fails is reported, and the verdict still rests
+  on the second measurement.
 - A file that several `--require` paths named, and that the active process didn't hold, has one line
   among the cures. It's only cured once the standby holds what each of them names.
 - A control character in a path is reported as U+FFFD, which `--ignore` doesn't match. Give it the
