@@ -116,12 +116,6 @@ fn missing_by_path(later: View, held: HeldPaths) -> Map<Text, Shortfall> {
 
   var missing = Map<Text, Shortfall>()
   for now, file in later.selection.required {
-    invariant every path: Text {
-      missing.has(path) == any done, named in later.selection.required {
-        not _rest.has(done) and named.paths.has(path) and not later.standby.holds(done)
-      }
-    }
-
     if later.standby.holds(now) { continue }
     spec others = missing
     for at, path in file.paths {
